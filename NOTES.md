@@ -1,0 +1,49 @@
+# Notes
+
+## Open questions about the spec
+- **What is a square that one person has searched in good visibility, finding nothing?** It isn't
+  empty yet, and it isn't unwalked. The spec has four kinds, so it counts as poorly seen, which here
+  means "searched, but not well enough to call it empty". The map draws it half cleared, so that
+  people can tell it from one where nobody could see the soil.
+- **Which squares border a square?** All eight that touch it, corners included, since a plow drags
+  pottery in every direction.
+- **How productive is a square that was searched twice?** Its finds are added up, because walkers
+  pick up what they count.
+- **What follows the doubtful squares on the organizer's list?** Productive squares that nobody has
+  seen clearly, whose counts are probably too low. Unwalked squares need a first look and not a
+  second, so they aren't on it.
+- **Who may join?** Anyone can make an account, but an organizer has to let them in. A map of finds
+  is useful to looters, and "two different people" means little if one person can be both.
+
+## Rules that must always hold
+Who may see and do what:
+- A visitor, or a newcomer who is waiting to be let in, sees nothing of any field and changes nothing.
+- A walker sees every field, and who found what. They claim squares, check them off, give them back
+  and correct their own searches.
+- An organizer is a walker too. Only organizers lay out, change, close and delete fields, see the
+  whole list of second looks, hand a square to someone, free someone else's square, strike out a
+  search, see email addresses, and let people in.
+
+The survey:
+- A square is called empty only after two different people have searched it in good visibility, and
+  nobody has found anything in it.
+- Only one walker holds a square at a time. Nobody's claim passes to someone else until it has been
+  given back, freed by an organizer or has run out.
+- Nobody is offered a second look at their own square. Nor can they claim it, or be handed it.
+- Only the walker who holds a square can check it off, and only in their own name.
+- Nobody changes someone else's count, and no search is ever erased.
+- A field's grid never changes, so a square's name always means the same piece of ground.
+- Nobody gets a square in a closed field, or one that has been left out of the survey.
+
+## Other rules that people will notice
+- Columns are lettered from A and rows are numbered from 1. A field has up to 26 columns and 30 rows.
+- One find makes a square productive, whatever the visibility and whatever others found.
+- A walker may hold several squares, and may claim one that's already empty or productive.
+- A claim runs out after 48 hours. Its walker can still check the square off until someone else
+  takes it, or an organizer frees it or leaves it out.
+- Closing a field stops new claims. Squares that are already held can still be checked off.
+- A search that's struck out stays in the log and counts for nothing, and an organizer can restore
+  it. Its walker can't correct it meanwhile, and still can't search that square again.
+- Squares whose neighbors are equally productive are listed in reading order.
+- A square can be left out, as for a pond, only if nobody has searched it or holds it.
+- A field can be deleted only if nobody has searched any of it.
