@@ -1,0 +1,36 @@
+// Who may see and do what. Queries and mutations get their rows from these functions, and don't
+// test the caller themselves.
+part of state
+
+// Someone who has been let in. Only this module can make one, so a query can't skip the check.
+pub check Viewer { pub readonly id: Text, pub readonly is_organizer: Bool }
+
+pub fn viewer(user: User) -> Viewer {
+  claim succeeds == (user.role >= Role.walker.rank())
+  claim if succeeds { result.id == user.id }
+
+  check_let_in(user.role)
+  Viewer { id: user.id, is_organizer: user.role >= Role.organizer.rank() }
+}
+
+fn check_let_in(rank: Int) {
+  if rank < Role.walker.rank() {
+    fail calls.forbidden("An organizer has to let you in first.").with_code("waiting")
+  }
+}
+
+fn check_organizer(rank: Int) {
+  if rank < Role.organizer.rank() { fail calls.forbidden("Only an organizer can do that.") }
+}
+
+// Every field with its id, newest first.
+pub fn State.all_fields(self, _viewer: Viewer) -> List<(Text, Field)> {
+  @fields.all().reversed().to_list()
+}
+
+pub fn State.add_field(edit self, edit tx: Tx, details: FieldDetails, layout: Grid) -> Text {
+  check_organizer(tx.role)
+  id = tx.new_id()
+  @fields.insert(id, Field { details, grid: layout })
+  id
+}

@@ -1,0 +1,56 @@
+import server/access_test { Customer }
+import server/scenarios { anonymous }
+import server/two_worlds
+import ./account { joined, signed_in }
+import ./fields { add_field }
+import ./main { play }
+import ./people { invited }
+
+// This finds each export by itself, and fails if someone can use one that their role shouldn't. All
+// of the society's walkers work on the same fields, so those are listed as shared.
+test "each route is kept from those who may not use it" with scenarios {
+  set_time_limit(5m)
+  access_test.run(play, set_up_users, [
+    :shared("/_calls/account/join"),
+    :shared("/_calls/reset/*"),
+    :shared("/_calls/fields/list"),
+  ])
+}
+
+// Each of these plays a scene twice, changing only a secret, and fails if any route then sends an
+// outsider something different.
+test "only organizers can tell what a member's email address is" with scenarios {
+  set_time_limit(5m)
+  two_worlds.run(play, worlds => {
+    (organizer, (bo, _)) = (signed_in("organizer"), invited("bo"))
+    _ = worlds.secretly_either(
+      owner: organizer,
+      outsiders: [bo, anonymous()],
+      () => organizer.post_call(Server.people.invite("Ann", "ann@example.com", :walker)),
+      () => organizer.post_call(Server.people.invite("Ann", "amy@example.com", :walker)),
+    )
+  })
+}
+
+// What a role may use comes after `except`, so that a route that's added later is refused too.
+const not_for_newcomers = """
+  /_calls/* except /_calls/account/* /_calls/reset/* /_calls/session /_calls/sign_out
+  """
+
+const only_for_organizers = "/_calls/people/* /_calls/fields/* except /_calls/fields/list"
+
+// This is called for each of two users, on one server.
+fn set_up_users(name: Str) -> Customer {
+  ((walker, _), organizer) = (invited(name), signed_in("organizer"))
+  (newcomer, signed_out) = (joined("new-{name}"), joined("old-{name}"))
+  expect signed_out.post("/_calls/sign_out", "").status() == 204
+  (leaver, leaver_id) = invited("left-{name}", :organizer)
+  _ = add_field(organizer, "{name}'s field")
+  Customer {
+    people: [walker],
+    staff: [copy organizer],
+    staff_only: [only_for_organizers],
+    refused: [(signed_out, "/_calls/account/me"), (newcomer, not_for_newcomers)],
+    leavers: [(leaver, organizer.new_call(Server.people.set_disabled(leaver_id, true)))],
+  }
+}

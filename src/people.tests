@@ -1,0 +1,58 @@
+import test_tabs { open_tab }
+import server/scenarios { TestClient, anonymous, checkpoint }
+import ./account { mailed_code, signed_in }
+import ./main { play }
+import ./people
+import ./reset
+import ./roles { Role }
+
+// Returns someone whom the organizer has invited, and their account's id.
+pub fn invited(name: Str, role: Role = :walker) -> (TestClient, Text) {
+  (organizer, since) = (signed_in("organizer"), checkpoint())
+  organizer.send(Server.people.invite(name, "{name.lower_ascii()}@example.com", role))
+  anonymous().send(Server.reset.set_password(mailed_code(name, since), "a-password"))
+  (signed_in(name.lower_ascii()), id_of(organizer, name))
+}
+
+pub fn id_of(organizer: TestClient, name: Str) -> Text {
+  everyone = organizer.send(Server.people.list())
+  copy (everyone.first_where(it => it.name == name) else panic("not listed")).id
+}
+
+test "an organizer invites another, demotes them, and disables them" with scenarios, test_tabs {
+  play(() => {
+    (office, since) = (signed_in("organizer").open_tab("/account"), checkpoint())
+    office.click("People")
+    office.type("Their name", "ann")
+    office.type("Their email", "ann@example.com")
+    office.type("Their role", "organizer")
+    office.click("Invite")
+    anonymous().send(Server.reset.set_password(mailed_code("ann", since), "a-password"))
+
+    ann = signed_in("ann")
+    expect ann.send(Server.people.list()).size == 2
+    office.click("Make ann@example.com walker")
+    expect ann.send(Server.people.list()) fails e and e.kind is :forbidden
+    office.click("Disable ann@example.com")
+    expect ann.send(Server.people.list()) fails e and e.kind is :signed_out
+  })
+}
+
+test "a walker can't invite anyone, give a role or disable anyone" with scenarios {
+  play(() => {
+    ((ann, ann_id), (_, bo_id)) = (invited("ann"), invited("bo"))
+    inviting = Server.people.invite("cy", "cy@example.com", :walker)
+    expect ann.send(inviting) fails e and e.kind is :forbidden
+    expect ann.send(Server.people.set_role(ann_id, :organizer)) fails e and e.kind is :forbidden
+    expect ann.send(Server.people.set_disabled(bo_id, true)) fails e and e.kind is :forbidden
+  })
+}
+
+test "an organizer can disable another, even the first, but not themselves" with scenarios {
+  play(() => {
+    ((ann, ann_id), first) = (invited("ann", :organizer), signed_in("organizer"))
+    ann.send(Server.people.set_disabled(id_of(ann, "Organizer"), true))
+    expect first.send(Server.people.list()) fails e and e.kind is :signed_out
+    expect ann.send(Server.people.set_disabled(ann_id, true)) fails e and e.kind is :forbidden
+  })
+}

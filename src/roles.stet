@@ -1,0 +1,15 @@
+// Each account has one role, which is saved as its rank (`user.role`). Whoever joins is waiting
+// until an organizer lets them in. An export that takes `Staff` refuses all but the organizers.
+
+pub type Role = waiting | walker | organizer
+
+// The gap is for roles that are added later, since a saved rank can't change its meaning.
+pub table Role.rank(self) -> Int {
+  :waiting   => 0
+  :walker    => 1
+  :organizer => 5
+}
+
+pub fn with_rank(rank: Int) -> Role {
+  Role.all.filter(role => role.rank() <= rank).max_by(role => role.rank()) else :waiting
+}
