@@ -80,3 +80,14 @@ test "nobody joins without the code that was mailed to their address" with scena
     expect anonymous().send(Server.account.sign_in("bo@example.com", "a-password")) fails _
   })
 }
+
+test "someone changes the name that others see, and signs out" with scenarios, test_tabs {
+  play(() => {
+    tab = signed_in("organizer").open_tab("/account")
+    tab.type("Your name", "Olive Hart")
+    tab.click("Change name")
+    expect signed_in("organizer").send(Server.people.list())[0].name == "Olive Hart"
+    tab.click("Sign out")
+    expect tab.is_visible("Sign in")
+  })
+}

@@ -32,6 +32,7 @@ pub data Person {
   role: Role,
   is_invited: Bool,
   is_disabled: Bool,
+  is_at_gate: Bool,
   may_change: Bool,
 }
 
@@ -43,8 +44,16 @@ export query list(staff: Staff) -> List<Person> {
     role: roles.with_rank(member.role),
     is_invited: member.invited,
     is_disabled: member.disabled,
+    is_at_gate: is_at_gate(member),
     may_change: member.id != staff.id,
   })
+}
+
+export query count_at_gate(_: Staff) -> Int { database.members().list().items.count(is_at_gate) }
+
+// Whether they've joined, and have been neither let in nor turned away.
+fn is_at_gate(member: members.Member) -> Bool {
+  roles.with_rank(member.role) is :waiting and not member.disabled
 }
 
 // Adds a member, and mails them a link. Until they've used it, inviting them again sends a new one.

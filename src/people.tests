@@ -1,6 +1,6 @@
-import test_tabs { open_tab }
-import server/scenarios { TestClient, anonymous, checkpoint }
-import ./account { mailed_code, signed_in }
+import test_tabs { css, open_tab }
+import server/scenarios { TestClient, anonymous, becomes_true, checkpoint, wait }
+import ./account { join_by_form, joined, mailed_code, signed_in }
 import ./main { play }
 import ./people
 import ./reset
@@ -21,7 +21,7 @@ pub fn id_of(organizer: TestClient, name: Str) -> Text {
 
 test "an organizer invites another, demotes them, and disables them" with scenarios, test_tabs {
   play(() => {
-    (office, since) = (signed_in("organizer").open_tab("/account"), checkpoint())
+    (office, since) = (signed_in("organizer").open_tab("/"), checkpoint())
     office.click("People")
     office.type("Their name", "ann")
     office.type("Their email", "ann@example.com")
@@ -31,9 +31,12 @@ test "an organizer invites another, demotes them, and disables them" with scenar
 
     ann = signed_in("ann")
     expect ann.send(Server.people.list()).size == 2
-    office.click("Make ann@example.com walker")
+    office.click("Change ann@example.com")
+    office.click("Make walker")
     expect ann.send(Server.people.list()) fails e and e.kind is :forbidden
-    office.click("Disable ann@example.com")
+    wait(1s)
+    office.click("Change ann@example.com")
+    office.click("Disable")
     expect ann.send(Server.people.list()) fails e and e.kind is :signed_out
   })
 }
@@ -54,5 +57,22 @@ test "an organizer can disable another, even the first, but not themselves" with
     ann.send(Server.people.set_disabled(id_of(ann, "Organizer"), true))
     expect first.send(Server.people.list()) fails e and e.kind is :signed_out
     expect ann.send(Server.people.set_disabled(ann_id, true)) fails e and e.kind is :forbidden
+  })
+}
+
+test "a newcomer waits at the gate until an organizer lets them in" with scenarios, test_tabs {
+  play(() => {
+    (newcomer, _) = (open_tab("/"), joined("mal"))
+    join_by_form(newcomer, "ann")
+    expect newcomer.is_visible("You're at the gate")
+
+    office = signed_in("organizer").open_tab("/people")
+    expect office.is_visible("2 waiting") and office.count(css(".newcomers li")) == 2
+    office.click("Turn mal@example.com away")
+    expect office.is_visible("1 waiting") and office.is_visible("Disabled")
+    wait(1s)
+    office.click("Let ann@example.com in")
+    expect not office.is_visible("Waiting to be let in")
+    expect becomes_true(15s, () => newcomer.texts(css("h1")) == ["Fields"])
   })
 }

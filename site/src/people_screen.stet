@@ -1,74 +1,110 @@
-// The organizers' list of accounts. For anyone else the query is refused, and they get the error
-// page.
+// The organizers' list of accounts. Anyone else's query is refused, and they get the error page.
+import avatar { Avatar }
+import icons { Icon }
+import widgets/menus
+import widgets/toasts
 import ../../src/people { Person }
 import ../../src/roles { Role }
-import ./layout { Field, Layout }
+import ./layout { Field, Shell }
 
-view PeopleScreen() at "/people" in Layout {
+view PeopleScreen() at "/people" in Shell {
   live everyone = await Server.people.list()
 
   <title>"People"</title>
-  <nav><a href="/account">"Back"</a></nav>
-  <h1>"People"</h1>
-  <ul class="list">
-    for person in @everyone { <PersonRow person={person}/> }
-  </ul>
-  <h2>"Invite someone"</h2>
+  <main class="flow">
+    <h1>"People"</h1>
+    <div class="columns">
+      <div class="wide stack">
+        newcomers = @everyone.filter(person => person.is_at_gate)
+        if not newcomers.is_empty() {
+          <h2>"Waiting to be let in"</h2>
+          <ul class="list newcomers" tabindex="-1">
+            for person in newcomers { <NewcomerRow person={person}/> }
+          </ul>
+        }
+        <h2>"The society"</h2>
+        <ul class="list members" tabindex="-1">
+          for person in @everyone if not person.is_at_gate { <MemberRow person={person}/> }
+        </ul>
+      </div>
+      <InvitationForm/>
+    </div>
+  </main>
+}
+
+view NewcomerRow(person: Person) {
+  <li>
+    <Avatar name={person.name}/>
+    <div>{person.name} <small>{person.email}</small></div>
+    <button
+      class="ghost"
+      aria-label="Turn {person.email} away"
+      on.click={await Server.people.set_disabled(person.id, true)}
+    >
+      "Turn away"
+    </button>
+    <button
+      aria-label="Let {person.email} in"
+      on.click={await Server.people.set_role(person.id, :walker)}
+    >
+      "Let in"
+    </button>
+  </li>
+}
+
+view MemberRow(person: Person) {
+  <li>
+    <Avatar name={person.name}/>
+    <div>{person.name} <small>{person.email}</small></div>
+    if person.is_invited { <span class="badge">"Invited"</span> }
+    if person.is_disabled {
+      <span class="badge danger">"Disabled"</span>
+    } else if person.role is :organizer {
+      <span class="badge primary">"Organizer"</span>
+    }
+    if person.may_change { <MemberMenu person={person}/> }
+  </li>
+}
+
+view MemberMenu(person: Person) {
+  <menus.Menu class="ghost icon" aria-label="Change {person.email}">
+    view label() { <Icon name={icons.ellipsis}/> }
+    for role in [Role.walker, Role.organizer] if role != person.role key role {
+      <menus.MenuItem on.click={await Server.people.set_role(person.id, role)}>
+        "Make {role.name}"
+      </menus.MenuItem>
+    }
+    <menus.MenuItem on.click={await Server.people.set_disabled(person.id, not person.is_disabled)}>
+      if person.is_disabled { "Enable" } else { "Disable" }
+    </menus.MenuItem>
+    if person.is_invited {
+      <menus.MenuItem on.click={await Server.people.withdraw(person.id)}>
+        "Withdraw the invitation"
+      </menus.MenuItem>
+    }
+  </menus.Menu>
+}
+
+view InvitationForm() {
   <form
-    class="card"
+    class="card invitation"
     on.submit={
       await Server.people.invite(form)
       form.reset()
+      toasts.show("The invitation is on its way.", kind: :success)
     }
   >
+    <h2>"Invite someone"</h2>
     <Field label="Their name" name="name" required autocomplete="off"/>
     <Field label="Their email" name="email" type="email" required autocomplete="off"/>
     <label>
       "Their role"
       <select name="role">
-        for role in [Role.walker, Role.organizer] key role {
-          <option value={role}>{role.name}</option>
-        }
+        <option value={Role.walker}>"Walker"</option>
+        <option value={Role.organizer}>"Organizer"</option>
       </select>
     </label>
-    <p class="muted">"An organizer can demote or disable any other, including you."</p>
+    <small class="muted">"An organizer can demote or disable any other, including you."</small>
     <button class="primary">"Invite"</button>
   </form>
-}
-
-view PersonRow(person: Person) {
-  <li tabindex="-1">
-    <div>
-      "{person.name} ({person.email})"
-      <small>
-        {person.role.name}
-        if person.is_invited { ", invited" }
-      </small>
-    </div>
-    if person.may_change {
-      for role in Role.all.filter(it => it != person.role) key role {
-        <button
-          aria-label="Make {person.email} {role.name}"
-          on.click={await Server.people.set_role(person.id, role)}
-        >
-          "Make {role.name}"
-        </button>
-      }
-      verb = if person.is_disabled { "Enable" } else { "Disable" }
-      <button
-        aria-label="{verb} {person.email}"
-        on.click={await Server.people.set_disabled(person.id, not person.is_disabled)}
-      >
-        {verb}
-      </button>
-      if person.is_invited {
-        <button
-          aria-label="Delete {person.email}"
-          on.click={await Server.people.withdraw(person.id)}
-        >
-          "Delete"
-        </button>
-      }
-    }
-  </li>
 }
