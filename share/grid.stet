@@ -11,3 +11,34 @@ pub type Meters = Int where 1 <= it <= 100, "Choose from 1 to 100 meters."
 
 // `meters` is the length of a square's side.
 pub data Grid { columns: Columns, rows: Rows, meters: Meters }
+
+pub type Column = Int where 0 <= it < max_columns
+pub type Row = Int where 0 <= it < max_rows
+
+// Where a square is. Spots are ordered as a page is read, and the first is called A1.
+pub data Spot { row: Row, column: Column }
+
+pub Spot is Ordered
+
+pub fn column_letter(column: Column) -> Text { "{Char(u8(65 + column))}" }
+
+pub fn Spot.name(self) -> Text { "{column_letter(@column)}{@row + 1}" }
+
+// Whether two squares share a side or a corner.
+pub fn Spot.borders(self, other: Spot) -> Bool {
+  claim result == (max((@row - other.row).abs(), (@column - other.column).abs()) == 1)
+
+  self != other and -1 <= @row - other.row <= 1 and -1 <= @column - other.column <= 1
+}
+
+pub fn Grid.has(self, spot: Spot) -> Bool { spot.row < @rows and spot.column < @columns }
+
+// Every spot, in reading order.
+pub fn Grid.spots(self) -> List<Spot> {
+  var spots = List<Spot>()
+  for row in 0..@rows {
+    for column in 0..@columns { spots.push(Spot { row, column }) }
+  }
+
+  spots
+}

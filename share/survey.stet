@@ -7,3 +7,21 @@ pub type Directions = Text where it.char_count() <= 1_000, "Keep this to 1,000 c
 
 // `directions` is what walkers need to know, such as where to park and where A1 is pegged.
 pub data FieldDetails { name: FieldName, directions: Directions }
+
+pub type Finds = Int where 0 <= it <= 9_999, "Enter a count from 0 to 9,999."
+pub type Note = Text where it.char_count() <= 500, "Keep the note to 500 characters."
+
+// It's good if the soil was clearly visible.
+pub type Visibility = good | poor
+
+// What a walker says when they check a square off.
+pub data Report { finds: Finds, visibility: Visibility, note: Note }
+
+// What a square is called. It's poorly seen if it has been searched and nothing has been found, but
+// not well enough to call it empty.
+pub table Status | label: Str {
+  productive     | "Productive"
+  empty          | "Empty"
+  poorly_seen    | "Poorly seen"
+  unwalked       | "Unwalked"
+}

@@ -1,0 +1,79 @@
+// One square of a field: who holds it, who has searched it, and so what it's called.
+import ../share/survey { Report, Status }
+
+pub const hold_time = 48h
+
+// A claim that has run out stays until something replaces it, so that a walker who is late can
+// still check the square off.
+pub data Hold { walker_id: Text, until: Moment }
+
+pub data Search { report: Report, at: Moment, is_struck_out: Bool = false }
+
+// There's room for just one hold, and for one search by each walker, whose id is its key.
+pub data Square {
+  hold: Hold? = none,
+  searches: Map<Text, Search> = Map(),
+  is_left_out: Bool = false,
+}
+  where hold is not some(held) or not searches.has(held.walker_id),
+    not is_left_out or (hold is none and searches.is_empty())
+
+pub fn Search.finds(self) -> Int {
+  if @is_struck_out { 0 } else { @report.finds }
+}
+
+fn Search.is_clear_look(self) -> Bool { not @is_struck_out and @report.visibility is :good }
+
+pub fn Square.finds(self) -> Int { @searches.values().sum(search => search.finds()) }
+
+// How many people have searched it in good visibility.
+pub fn Square.clear_looks(self) -> Int { @searches.count((_, search) => search.is_clear_look()) }
+
+pub fn Square.status(self) -> Status {
+  spec has_finds = any _, search in @searches {
+    not search.is_struck_out and search.report.finds > 0
+  }
+
+  spec is_confirmed = any one, first in @searches {
+    any other, second in @searches { one != other and saw_nothing(first) and saw_nothing(second) }
+  }
+
+  claim (result is :productive) == has_finds
+  claim (result is :empty) == (is_confirmed and not has_finds)
+  claim (result is :unwalked) == (every _, search in @searches { search.is_struck_out })
+
+  if @searches.any((_, search) => search.finds() > 0) { return :productive }
+  if @has_two_clear_looks() { return :empty }
+  if @searches.all((_, search) => search.is_struck_out) { :unwalked } else { :poorly_seen }
+}
+
+fn Square.has_two_clear_looks(self) -> Bool {
+  @searches.any((one, first) => {
+    first.is_clear_look()
+      and @searches.any((other, second) => other != one and second.is_clear_look())
+  })
+}
+
+spec fn saw_nothing(search: Search) -> Bool {
+  not search.is_struck_out and search.report.visibility is :good and search.report.finds == 0
+}
+
+// The hold, unless it has run out.
+pub fn Square.hold_at(self, now: Moment) -> Hold? {
+  if @hold is some(hold) and now < hold.until { hold } else { none }
+}
+
+// Why a square can't go to someone.
+pub type Obstacle = left_out | searched_by_them | held
+
+// Returns none if the square is free for this walker. Claiming a square, handing one over and
+// offering one all ask this.
+pub fn Square.obstacle(self, walker_id: Str, now: Moment) -> Obstacle? {
+  spec is_held = @hold is some(hold) and now < hold.until
+  claim (result is none) == (not @is_left_out and not @searches.has(walker_id) and not is_held)
+
+  if @is_left_out { return :left_out }
+  if @searches.has(walker_id) { return :searched_by_them }
+  if @hold_at(now) is not none { return :held }
+  none
+}
