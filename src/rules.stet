@@ -8,7 +8,7 @@ pub State is saved_state.Stored {
   staff_role = Role.organizer.rank()
 
   fn rules(before: State, after: State, edit tx: Tx) {
-    State { names, fields } = after
+    State { names, fields, squares } = after
     is_organizer = tx.role >= Role.organizer.rank()
 
     only_own_name = names.all_changes(before.names, (member_id, _, _) => member_id == tx.user_id)
@@ -27,5 +27,97 @@ pub State is saved_state.Stored {
       }),
     )
     proved require kept_grids
+
+    kept_members = tx.keeps_rule(
+      "only someone who has been let in can change a square",
+      squares.all_changes(before.squares, (_, _, _) => tx.role >= Role.walker.rank()),
+    )
+    proved require kept_members
+
+    kept_holds = tx.keeps_rule(
+      "nobody takes over a square that someone holds",
+      squares.all_changes(before.squares, (_, was, now) => {
+        respects_hold(or_blank(was), or_blank(now), tx.user_id, is_organizer, tx.now)
+      }),
+    )
+    proved require kept_holds
+
+    kept_claims = tx.keeps_rule(
+      "a square is claimed in an open field, by its walker or an organizer",
+      squares.all_changes(before.squares, (key, was, now) => {
+        hold = or_blank(now).hold else return true
+        or_blank(was).hold == hold
+          or ((hold.walker_id == tx.user_id or is_organizer) and fields.get(key.0)?.is_open == true)
+      }),
+    )
+    proved require kept_claims
+
+    kept_check_offs = tx.keeps_rule(
+      "only its holder checks a square off, and in their own name",
+      squares.all_changes(before.squares, (_, was, now) => {
+        adds_only_holders_search(or_blank(was), or_blank(now), tx.user_id)
+      }),
+    )
+    proved require kept_check_offs
+
+    kept_searches = tx.keeps_rule(
+      "a search is never erased, is corrected only by its walker, and is struck out only by an organizer",
+      squares.all_changes(before.squares, (_, was, now) => {
+        respects_searches(or_blank(was), or_blank(now), tx.user_id, is_organizer)
+      }),
+    )
+    proved require kept_searches
+
+    kept_outline = tx.keeps_rule(
+      "only an organizer leaves a square out, or brings it back",
+      squares.all_changes(before.squares, (_, was, now) => {
+        is_organizer or or_blank(was).is_left_out == or_blank(now).is_left_out
+      }),
+    )
+    proved require kept_outline
   }
+
+  // A release also tests these on the rows that it starts with.
+  fn invariants(before: State, after: State, edit checks: saved_state.Checks) {
+    State { fields, squares, .. } = after
+
+    kept_inside = checks.keeps_rule(
+      "a square lies inside its field",
+      squares.all_changes(before.squares, (key, _, now) => {
+        now is none or (fields.get(key.0) is some(field) and field.grid.has(key.1))
+      }),
+    )
+    proved require kept_inside
+
+    kept_tidy = checks.keeps_rule(
+      "a deleted field leaves no squares behind",
+      fields.all_changes(before.fields, (id, _, now) => {
+        now is not none or squares.count_under(id) == 0
+      }),
+    )
+    proved require kept_tidy
+  }
+}
+
+fn or_blank(row: Square?) -> Square { row else Square {} }
+
+// A hold that hasn't run out can only stay or end, and only its walker or an organizer ends it.
+fn respects_hold(was: Square, now: Square, user_id: Str, is_organizer: Bool, time: Moment) -> Bool {
+  hold = was.hold else return true
+  if time >= hold.until or now.hold == hold { return true }
+  now.hold is none and (hold.walker_id == user_id or is_organizer)
+}
+
+fn adds_only_holders_search(was: Square, now: Square, user_id: Str) -> Bool {
+  now.searches.all((walker_id, _) => {
+    was.searches.has(walker_id) or (walker_id == user_id and was.hold?.walker_id == user_id)
+  })
+}
+
+fn respects_searches(was: Square, now: Square, user_id: Str, is_organizer: Bool) -> Bool {
+  was.searches.all((walker_id, earlier) => {
+    now.searches.get(walker_id) is some(later)
+      and (later.report == earlier.report or walker_id == user_id)
+      and (later.is_struck_out == earlier.is_struck_out or is_organizer)
+  })
 }

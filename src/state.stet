@@ -7,9 +7,10 @@ import server/backend { User }
 import server/members
 import server/saved_state { Tx }
 import server/store
-import ../share/grid { Grid }
+import ../share/grid { Grid, Spot }
 import ../share/survey { FieldDetails }
 import ./roles { Role }
+import ./square { Square }
 
 pub type UserName = Text
   where not it.is_blank() and it.char_count() <= 100, "Enter a name of up to 100 characters."
@@ -20,6 +21,9 @@ pub type State {
   // By user id. Show these to others, and not email addresses.
   pub names: store.Table<Text, UserName> = store.Table(),
   fields: store.Table<Text, Field> = store.Table(),  // by id
+
+  // By field id and spot. A square that nobody has touched has no row.
+  squares: store.Table<(Text, Spot), Square> = store.Table(),
 }
 
 pub State is store.Tables
