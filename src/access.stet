@@ -28,6 +28,19 @@ pub fn State.all_fields(self, _viewer: Viewer) -> List<(Text, Field)> {
   @fields.all().reversed().to_list()
 }
 
+pub fn State.field(self, _viewer: Viewer, id: Str) -> Field { @find_field(id) }
+
+fn State.find_field(self, id: Str) -> Field {
+  @fields.get(id) else fail calls.not_found("That field isn't here. It may have been deleted.")
+}
+
+// Every square of a field, in reading order.
+pub fn State.squares_of(self, _viewer: Viewer, field_id: Text) -> List<(Spot, Square)> {
+  @find_field(field_id).grid
+    .spots()
+    .map(spot => (spot, or_blank(@squares.get(key_of(field_id, spot)))))
+}
+
 pub fn State.add_field(edit self, edit tx: Tx, details: FieldDetails, layout: Grid) -> Text {
   check_organizer(tx.role)
   id = tx.new_id()

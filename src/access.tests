@@ -1,10 +1,12 @@
 import server/access_test { Customer }
 import server/scenarios { anonymous }
 import server/two_worlds
+import ../share/grid { spot }
 import ./account { joined, signed_in }
 import ./fields { add_field }
 import ./main { play }
 import ./people { invited }
+import ./walking { claim_it, walk }
 
 // This finds each export by itself, and fails if someone can use one that their role shouldn't. All
 // of the society's walkers work on the same fields, so those are listed as shared.
@@ -13,7 +15,7 @@ test "each route is kept from those who may not use it" with scenarios {
   access_test.run(play, set_up_users, [
     :shared("/_calls/account/join"),
     :shared("/_calls/reset/*"),
-    :shared("/_calls/fields/list"),
+    :shared("/_calls/fields/list /_calls/board/* /_calls/walking/*"),
   ])
 }
 
@@ -32,6 +34,20 @@ test "only organizers can tell what a member's email address is" with scenarios 
   })
 }
 
+test "nobody outside the society can tell that a field or a find exists" with scenarios {
+  set_time_limit(5m)
+
+  // A sign-in's cookie is random, and adding a field uses up some of the scene's random numbers.
+  two_worlds.run(play, except: ["POST /_calls/account/sign_in"], worlds => {
+    (organizer, newcomer) = (signed_in("organizer"), joined("mal"))
+    _ = worlds.secretly(owner: organizer, outsiders: [newcomer, anonymous()], () => {
+      field_id = add_field(organizer)
+      walk(organizer, field_id, "A1", 7, :good)
+      organizer.post_call(Server.walking.claim_square(field_id, spot("B1")))
+    })
+  })
+}
+
 // What a role may use comes after `except`, so that a route that's added later is refused too.
 const not_for_newcomers = """
   /_calls/* except /_calls/account/* /_calls/reset/* /_calls/session /_calls/sign_out
@@ -45,7 +61,10 @@ fn set_up_users(name: Str) -> Customer {
   (newcomer, signed_out) = (joined("new-{name}"), joined("old-{name}"))
   expect signed_out.post("/_calls/sign_out", "").status() == 204
   (leaver, leaver_id) = invited("left-{name}", :organizer)
-  _ = add_field(organizer, "{name}'s field")
+  field_id = add_field(organizer, "{name}'s field")
+  walk(walker, field_id, "A1", 2, :good)
+  claim_it(walker, field_id, "B1")
+  claim_it(leaver, field_id, "C1")
   Customer {
     people: [walker],
     staff: [copy organizer],

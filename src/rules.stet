@@ -84,7 +84,7 @@ pub State is saved_state.Stored {
     kept_inside = checks.keeps_rule(
       "a square lies inside its field",
       squares.all_changes(before.squares, (key, _, now) => {
-        now is none or (fields.get(key.0) is some(field) and field.grid.has(key.1))
+        now is none or (fields.get(key.0) is some(field) and field.grid.has(spot_of(key)))
       }),
     )
     proved require kept_inside
@@ -98,8 +98,6 @@ pub State is saved_state.Stored {
     proved require kept_tidy
   }
 }
-
-fn or_blank(row: Square?) -> Square { row else Square {} }
 
 // A hold that hasn't run out can only stay or end, and only its walker or an organizer ends it.
 fn respects_hold(was: Square, now: Square, user_id: Str, is_organizer: Bool, time: Moment) -> Bool {

@@ -1,32 +1,43 @@
 // What the server saves. The survey's tables are private to this module, so everything else reads
 // and changes them through its parts.
-part access, rules
+part access, changes, rules
 
 import calls
 import server/backend { User }
 import server/members
 import server/saved_state { Tx }
 import server/store
-import ../share/grid { Grid, Spot }
-import ../share/survey { FieldDetails }
+import ../share/grid { Column, Grid, Row, Spot }
+import ../share/survey { FieldDetails, Report }
 import ./roles { Role }
-import ./square { Square }
+import ./square { Hold, Search, Square }
 
 pub type UserName = Text
   where not it.is_blank() and it.char_count() <= 100, "Enter a name of up to 100 characters."
 
 pub data Field { details: FieldDetails, grid: Grid, is_open: Bool = true }
 
+// A field's id comes first, so that its squares are next to each other.
+type SquareKey = (Text, Row, Column)
+
+fn key_of(field_id: Text, spot: Spot) -> SquareKey { (field_id, spot.row, spot.column) }
+
+fn spot_of(key: SquareKey) -> Spot { Spot { row: key.1, column: key.2 } }
+
 pub type State {
   // By user id. Show these to others, and not email addresses.
   pub names: store.Table<Text, UserName> = store.Table(),
   fields: store.Table<Text, Field> = store.Table(),  // by id
 
-  // By field id and spot. A square that nobody has touched has no row.
-  squares: store.Table<(Text, Spot), Square> = store.Table(),
+  // A square that nobody has touched has no row.
+  squares: store.Table<SquareKey, Square> = store.Table(),
 }
 
 pub State is store.Tables
+
+pub fn State.name_of(self, user_id: Str) -> Text { @names.get(user_id) else "" }
+
+fn or_blank(row: Square?) -> Square { row else Square {} }
 
 pub const database = saved_state.Database<State>.new()
 

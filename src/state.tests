@@ -1,7 +1,7 @@
 // These tests break each rule on purpose. The mutations never do, so nothing else would notice if a
 // rule were weakened or removed.
 import ../share/grid { spot }
-import ./square { Hold, Search, search, struck_out }
+import ./square { search, struck_out }
 
 const long_acre = Field {
   details: FieldDetails { name: "Long Acre", directions: "" },
@@ -19,7 +19,7 @@ fn sample_state() -> State {
   sample
 }
 
-fn put(edit db: State, name: Str, row: Square) { db.squares.put(("acre", spot(name)), row) }
+fn put(edit db: State, name: Str, row: Square) { db.squares.put(key_of("acre", spot(name)), row) }
 
 fn held_by(walker_id: Str) -> Square {
   Square { hold: Hold { walker_id, until: Moment.epoch() + 1h } }
@@ -76,15 +76,17 @@ test "nobody takes over a square that someone holds" {
   expect broken_rule(each("ann", "olive"), db => put(edit db, "A1", Square {})) is none
   expect broken_rule("bo", db => put(edit db, "C1", held_by("bo"))) is none
   expect broken_rule(each("bo", "olive"), db => put(edit db, "A1", held_by("bo"))) == rule
-  expect broken_rule("bo", db => db.squares.remove(("acre", spot("A1")))) == rule
+  expect broken_rule("bo", db => db.squares.remove(key_of("acre", spot("A1")))) == rule
 }
 
 test "a square is claimed in an open field, by its walker or an organizer" {
   rule = "a square is claimed in an open field, by its walker or an organizer"
   expect broken_rule("olive", db => put(edit db, "D1", held_by("di"))) is none
   expect broken_rule("bo", db => put(edit db, "D1", held_by("di"))) == rule
-  expect broken_rule(each("di", "olive"), db => db.squares.put(("mill", spot("A1")), held_by("di")))
-    == rule
+  expect broken_rule(
+    each("di", "olive"),
+    db => db.squares.put(key_of("mill", spot("A1")), held_by("di")),
+  ) == rule
 }
 
 test "only its holder checks a square off, and in their own name" {

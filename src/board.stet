@@ -1,0 +1,93 @@
+// A field as one person sees it, with all that's known about each square.
+import server/backend { Now, User }
+import ../share/grid { Grid, Spot }
+import ../share/survey { FieldDetails, Report, Status }
+import ./square { Square }
+import ./state { State, Viewer }
+
+pub data Claim { walker_id: Text, walker: Text, until: Moment, is_mine: Bool, has_run_out: Bool }
+
+pub data Entry {
+  key walker_id: Text,
+  walker: Text,
+  report: Report,
+  at: Moment,
+  is_struck_out: Bool,
+  is_mine: Bool,
+}
+
+pub data Tile {
+  key spot: Spot,
+  status: Status,
+  finds: Int,
+  clear_looks: Int,
+  is_left_out: Bool,
+  held: Claim?,
+  entries: List<Entry>,
+  may_claim: Bool,
+}
+
+// There's a tile for each square, in reading order.
+pub data Board {
+  id: Text,
+  details: FieldDetails,
+  grid: Grid,
+  is_open: Bool,
+  may_organize: Bool,
+  tiles: List<Tile>,
+}
+
+export query of_field(user: User, db: State, now: Now, field_id: Text) -> Board {
+  viewer = state.viewer(user)
+  field = db.field(viewer, field_id)
+  Board {
+    id: field_id,
+    details: field.details,
+    grid: field.grid,
+    is_open: field.is_open,
+    may_organize: viewer.is_organizer,
+    tiles: db.squares_of(viewer, field_id)
+      .map(((spot, saved)) => tile(db, viewer, now, field.is_open, spot, saved)),
+  }
+}
+
+fn tile(db: State, viewer: Viewer, now: Moment, is_open: Bool, spot: Spot, saved: Square) -> Tile {
+  claim result.spot == spot and result.status == saved.status()
+  claim if result.may_claim { not saved.searches.has(viewer.id) }
+
+  Tile {
+    spot,
+    status: saved.status(),
+    finds: saved.finds(),
+    clear_looks: saved.clear_looks(),
+    is_left_out: saved.is_left_out,
+    held: shown_claim(db, viewer, now, saved),
+    entries: entries(db, viewer, saved),
+    may_claim: is_open and saved.obstacle(viewer.id, now) is none,
+  }
+}
+
+// A claim that has run out is only shown to its walker. To everyone else the square is free.
+fn shown_claim(db: State, viewer: Viewer, now: Moment, saved: Square) -> Claim? {
+  hold = try saved.hold
+  (is_mine, has_run_out) = (hold.walker_id == viewer.id, saved.hold_at(now) is none)
+  if has_run_out and not is_mine { return none }
+  Claim {
+    walker_id: hold.walker_id,
+    walker: db.name_of(hold.walker_id),
+    until: hold.until,
+    is_mine,
+    has_run_out,
+  }
+}
+
+fn entries(db: State, viewer: Viewer, saved: Square) -> List<Entry> {
+  saved.searches.map((walker_id, search) => Entry {
+    walker_id,
+    walker: db.name_of(walker_id),
+    report: search.report,
+    at: search.at,
+    is_struck_out: search.is_struck_out,
+    is_mine: walker_id == viewer.id,
+  })
+}

@@ -1,0 +1,17 @@
+// What a walker does with a square.
+import server/backend { Tx }
+import ../share/grid { Spot }
+import ../share/survey { Report }
+import ./state { State }
+
+export mutation claim_square(edit db: State, edit tx: Tx, field_id: Text, spot: Spot) {
+  db.hold_square(tx, field_id, spot, tx.user_id)
+}
+
+export mutation give_back(edit db: State, edit tx: Tx, field_id: Text, spot: Spot) {
+  db.end_hold(tx, field_id, spot, tx.user_id)
+}
+
+export mutation check_off(edit db: State, edit tx: Tx, field_id: Text, spot: Spot, report: Report) {
+  db.check_off(tx, field_id, spot, report)
+}

@@ -1,0 +1,140 @@
+import tasks
+import server/scenarios { TestClient, anonymous, kill, start, wait }
+import ../share/grid { spot }
+import ../share/survey { Finds, Visibility }
+import ./account { joined, signed_in }
+import ./board { Tile }
+import ./fields { add_field }
+import ./main { play }
+import ./people { invited }
+
+// Most scenes begin with these: an organizer, two walkers and the id of a field from A1 to D3.
+pub data Society { organizer: TestClient, ann: TestClient, bo: TestClient, acre: Text }
+
+pub fn society() -> Society {
+  organizer = signed_in("organizer")
+  acre = add_field(organizer)
+  Society { organizer, ann: invited("Ann").0, bo: invited("Bo").0, acre }
+}
+
+pub fn claim_it(walker: TestClient, field_id: Str, name: Str) {
+  walker.send(Server.walking.claim_square(field_id, spot(name)))
+}
+
+fn check_it(walker: TestClient, field_id: Str, name: Str, finds: Finds, visibility: Visibility) {
+  walker.send(Server.walking.check_off(field_id, spot(name), Report {
+    finds,
+    visibility,
+    note: "",
+  }))
+}
+
+pub fn walk(walker: TestClient, field_id: Str, name: Str, finds: Finds, visibility: Visibility) {
+  claim_it(walker, field_id, name)
+  check_it(walker, field_id, name, finds, visibility)
+}
+
+pub fn tile_at(viewer: TestClient, field_id: Str, name: Str) -> Tile {
+  tiles = viewer.send(Server.board.of_field(field_id)).tiles
+  copy (tiles.first_where(tile => tile.spot == spot(name)) else panic("there's no such square"))
+}
+
+test "it takes two different people to call a square empty" with scenarios {
+  play(() => {
+    Society { ann, bo, acre, .. } = society()
+    walk(ann, acre, "B2", 0, :good)
+    expect tile_at(bo, acre, "B2").status is :poorly_seen
+    expect tile_at(bo, acre, "B2").may_claim and not tile_at(ann, acre, "B2").may_claim
+    expect claim_it(ann, acre, "B2") fails e
+      and e.message == "A second look at B2 has to be by someone who hasn't searched it."
+    expect check_it(ann, acre, "B2", 0, :good) fails e
+      and e.message == "You've already checked B2 off."
+
+    walk(bo, acre, "B2", 0, :good)
+    expect tile_at(ann, acre, "B2").status is :empty
+  })
+}
+
+test "nobody else can claim, check off or give back a square that's held" with scenarios {
+  play(() => {
+    Society { ann, bo, acre, .. } = society()
+    giving_back = Server.walking.give_back(acre, spot("A1"))
+    claim_it(ann, acre, "A1")
+    expect claim_it(bo, acre, "A1") fails e and e.message == "Ann already has A1."
+    expect check_it(bo, acre, each("A1", "B1"), 2, :good) fails e
+      and e.message.starts_with("You don't hold")
+    expect bo.send(giving_back) fails e and e.message == "That claim on A1 has already ended."
+
+    ann.send(giving_back)
+    claim_it(bo, acre, "A1")
+  })
+}
+
+test "of five people who claim a square at once, exactly one gets it" with scenarios {
+  play(() => {
+    acre = add_field(signed_in("organizer"))
+    walkers = ["Ann", "Bo", "Cy", "Di", "Ed"].map(name => invited(name).0)
+    simulate(only: [], () => {
+      claiming = Server.walking.claim_square(acre, spot("C3"))
+      replies = tasks.map_index(walkers.size, i => walkers[i].post_call(claiming))
+      expect replies.count(reply => reply.status() == 200) == 1
+      for i, reply in replies {
+        expect tile_at(walkers[i], acre, "C3").held?.is_mine == (reply.status() == 200)
+      }
+    })
+  })
+}
+
+test "a claim runs out, but can be checked off until someone else takes the square" with scenarios {
+  play(() => {
+    Society { ann, bo, acre, .. } = society()
+    for name in ["A1", "B1"] { claim_it(ann, acre, name) }
+    wait(47h + 59m)
+    expect claim_it(bo, acre, "A1") fails e and e.message == "Ann already has A1."
+    wait(2m)
+    expect tile_at(bo, acre, "A1").held is none
+      and tile_at(ann, acre, "A1").held?.has_run_out == true
+
+    claim_it(bo, acre, "A1")
+    expect check_it(ann, acre, "A1", 1, :good) fails e and e.message.starts_with("You don't hold")
+    check_it(ann, acre, "B1", 1, :good)
+  })
+}
+
+test "claims and searches outlast a restart" with scenarios {
+  play(() => {
+    Society { ann, bo, acre, .. } = society()
+    claim_it(ann, acre, "A1")
+    walk(ann, acre, "B1", 6, :poor)
+    kill()
+    start([])
+    expect claim_it(bo, acre, "A1") fails e and e.message == "Ann already has A1."
+    expect tile_at(bo, acre, "B1").finds == 6
+  })
+}
+
+test "a search is saved once, even if the server crashes or its disk fails" with scenarios {
+  play(() => {
+    Society { ann, acre, .. } = society()
+    claim_it(ann, acre, "A1")
+    report = Report { finds: 5, visibility: :good, note: "" }
+    checking_off = Server.walking.check_off(acre, spot("A1"), report)
+    same_call = ann.with_header("idempotency-key", "first-search")
+    _ = simulate(() => same_call.post_call(checking_off))
+    same_call.send(checking_off)
+    expect tile_at(ann, acre, "A1").entries.map(entry => copy entry.report) == [report]
+  })
+}
+
+test "a stranger can't see or claim a square, and nobody can claim one that isn't there"
+    with scenarios {
+  play(() => {
+    Society { ann, acre, .. } = society()
+    stranger = joined("mal")
+    expect tile_at(stranger, acre, "A1") fails e and e.code == "waiting"
+    expect claim_it(stranger, each(acre, "nowhere"), "A1") fails e and e.code == "waiting"
+    expect claim_it(anonymous(), acre, "A1") fails e and e.kind is :signed_out
+    expect claim_it(ann, acre, "E1") fails e and e.message == "This field has no square E1."
+    expect claim_it(ann, "nowhere", "A1") fails e and e.kind is :not_found
+  })
+}
