@@ -25,3 +25,6 @@ pub table Status | label: Str {
   poorly_seen    | "Poorly seen"
   unwalked       | "Unwalked"
 }
+
+// What the map shows of a square. `clear_looks` is how many people have seen its soil clearly.
+pub data Ground { status: Status, finds: Int, clear_looks: Int, is_left_out: Bool }

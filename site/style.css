@@ -11,20 +11,41 @@
   --doubt: light-dark(#f6d77c, #7a5f17);
   --doubt-line: light-dark(#e2b23f, #a17f22);
   --cleared: light-dark(#c5dcdc, #2e4c50);
+  --mine: light-dark(#1d4ed8, #93b4ff);
 }
 
 /* Each kind of square has a texture as well as a color, for bright sun and for color blindness. */
-.ground { print-color-adjust: exact; color: var(--foreground) }
-.ground.unwalked { background: repeating-linear-gradient(var(--soil) 0 4px, var(--furrow) 4px 6px) }
-.ground.empty_square { background: var(--cleared) }
-.ground.poorly_seen {
+.ground {
   --hatching: repeating-linear-gradient(135deg, var(--doubt) 0 5px, var(--doubt-line) 5px 7px);
-  background: var(--hatching);
+  print-color-adjust: exact;
+  color: var(--foreground);
 }
-.ground.productive { background: #eba583; color: #3a1405 }
-.ground.productive.shade-2 { background: #dd7d4e; color: #2b0e02 }
-.ground.productive.shade-3 { background: #b04a1d; color: white }
-.ground.productive.shade-4 { background: #7d2a0b; color: white }
+.ground.furrowed { background: repeating-linear-gradient(var(--soil) 0 4px, var(--furrow) 4px 6px) }
+.ground.hatched { background: var(--hatching) }
+.ground.half-cleared {
+  background: linear-gradient(135deg, var(--cleared) 50%, transparent 50%), var(--hatching);
+}
+.ground.cleared { background: var(--cleared) }
+.ground.finds-1 { background: #eba583; color: #3a1405 }
+.ground.finds-2 { background: #dd7d4e; color: #2b0e02 }
+.ground.finds-3 { background: #b04a1d; color: white }
+.ground.finds-4 { background: #7d2a0b; color: white }
+.ground.left-out { background: none; box-shadow: inset 0 0 0 1px var(--border) }
+
+.legend { display: grid; grid-template-columns: repeat(auto-fit, minmax(9.5rem, 1fr)); gap: 0.75rem 1rem }
+.legend > div { display: flex; flex-wrap: wrap; align-content: start; align-items: baseline; gap: 0.2rem 0.4rem }
+.legend dt { font-weight: 600; color: var(--foreground) }
+.legend dd { margin: 0 }
+.legend .tally { order: -1; font: 700 1.4rem/1 var(--font-heading) }
+.legend .samples { display: flex; flex-wrap: wrap; gap: 0.2rem 0.6rem; width: 100%; font-size: 0.8rem; color: var(--muted-foreground) }
+.legend .samples > span { display: flex; align-items: center }
+.legend i { width: 1rem; height: 1rem; border-radius: 2px }
+.legend i:last-of-type { margin-inline-end: 0.35rem }
+
+.map-and-panel { display: grid; gap: 1.5rem 2rem; align-items: start }
+.map-and-panel > * { min-width: 0 }
+@media (min-width: 56rem) { .map-and-panel { grid-template-columns: 1fr 23rem } }
+.typed { white-space: pre-line; overflow-wrap: anywhere }
 
 .logo { display: inline-grid; flex: none; grid-template: 1fr 1fr / 1fr 1fr; gap: 2px; width: 1.5em; height: 1.5em }
 .logo > * { border-radius: 12% }

@@ -1,7 +1,7 @@
 // A field as one person sees it, with all that's known about each square.
 import server/backend { Now, User }
 import ../share/grid { Grid, Spot }
-import ../share/survey { FieldDetails, Report, Status }
+import ../share/survey { FieldDetails, Ground, Report }
 import ./square { Square }
 import ./state { State, Viewer }
 
@@ -18,10 +18,7 @@ pub data Entry {
 
 pub data Tile {
   key spot: Spot,
-  status: Status,
-  finds: Int,
-  clear_looks: Int,
-  is_left_out: Bool,
+  ground: Ground,
   held: Claim?,
   entries: List<Entry>,
   may_claim: Bool,
@@ -52,15 +49,12 @@ export query of_field(user: User, db: State, now: Now, field_id: Text) -> Board 
 }
 
 fn tile(db: State, viewer: Viewer, now: Moment, is_open: Bool, spot: Spot, saved: Square) -> Tile {
-  claim result.spot == spot and result.status == saved.status()
+  claim result.spot == spot and result.ground.status == saved.status()
   claim if result.may_claim { not saved.searches.has(viewer.id) }
 
   Tile {
     spot,
-    status: saved.status(),
-    finds: saved.finds(),
-    clear_looks: saved.clear_looks(),
-    is_left_out: saved.is_left_out,
+    ground: saved.ground(),
     held: shown_claim(db, viewer, now, saved),
     entries: entries(db, viewer, saved),
     may_claim: is_open and saved.obstacle(viewer.id, now) is none,

@@ -1,5 +1,5 @@
 // One square of a field: who holds it, who has searched it, and so what it's called.
-import ../share/survey { Report, Status }
+import ../share/survey { Ground, Report, Status }
 
 pub const hold_time = 48h
 
@@ -56,6 +56,15 @@ fn Square.has_two_clear_looks(self) -> Bool {
 
 spec fn saw_nothing(search: Search) -> Bool {
   not search.is_struck_out and search.report.visibility is :good and search.report.finds == 0
+}
+
+pub fn Square.ground(self) -> Ground {
+  Ground {
+    status: @status(),
+    finds: @finds(),
+    clear_looks: @clear_looks(),
+    is_left_out: @is_left_out,
+  }
 }
 
 // The hold, unless it has run out.

@@ -43,7 +43,7 @@ test "it takes two different people to call a square empty" with scenarios {
   play(() => {
     Society { ann, bo, acre, .. } = society()
     walk(ann, acre, "B2", 0, :good)
-    expect tile_at(bo, acre, "B2").status is :poorly_seen
+    expect tile_at(bo, acre, "B2").ground.status is :poorly_seen
     expect tile_at(bo, acre, "B2").may_claim and not tile_at(ann, acre, "B2").may_claim
     expect claim_it(ann, acre, "B2") fails e
       and e.message == "A second look at B2 has to be by someone who hasn't searched it."
@@ -51,7 +51,7 @@ test "it takes two different people to call a square empty" with scenarios {
       and e.message == "You've already checked B2 off."
 
     walk(bo, acre, "B2", 0, :good)
-    expect tile_at(ann, acre, "B2").status is :empty
+    expect tile_at(ann, acre, "B2").ground.status is :empty
   })
 }
 
@@ -109,7 +109,7 @@ test "claims and searches outlast a restart" with scenarios {
     kill()
     start([])
     expect claim_it(bo, acre, "A1") fails e and e.message == "Ann already has A1."
-    expect tile_at(bo, acre, "B1").finds == 6
+    expect tile_at(bo, acre, "B1").ground.finds == 6
   })
 }
 

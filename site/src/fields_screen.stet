@@ -8,7 +8,7 @@ view FieldsScreen() at "/" in Shell {
   <main class="flow">
     <h1>"Fields"</h1>
     <ul class="list">
-      for field in @all_fields { <li>{field.name}</li> }
+      for field in @all_fields { <li><a href="/fields/{field.id}">{field.name}</a></li> }
     </ul>
   </main>
 }

@@ -4,6 +4,7 @@ import icons { Icon }
 import router
 import widgets/dialog
 import widgets/toasts
+import widgets/tooltips
 import ../../src/account
 import ../../src/people
 import ./sign_in { SignInAgain }
@@ -17,6 +18,7 @@ pub view Layout(children: view()) {
   <div class.signed-out={Server.session_ended}>children()</div>
   <dialog.ConfirmDialog/>
   <toasts.ToastList/>
+  <tooltips.Tooltips/>
 
   // The last title wins, and the screen's may be private.
   if Server.session_ended { <title>"Sign in again"</title> }
@@ -63,10 +65,10 @@ view PeopleLink(is_current: Bool) {
 // One square of each kind.
 pub view Logo() {
   <span class="logo" aria-hidden="true">
-    <span class="ground productive shade-3"></span>
-    <span class="ground poorly_seen"></span>
-    <span class="ground unwalked"></span>
-    <span class="ground empty_square"></span>
+    <span class="ground finds-3"></span>
+    <span class="ground hatched"></span>
+    <span class="ground furrowed"></span>
+    <span class="ground cleared"></span>
   </span>
 }
 

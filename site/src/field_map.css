@@ -1,0 +1,51 @@
+/* The map is as large as fits both the column and the window, and its text scales with its squares. */
+.map {
+  --across: calc(var(--columns) + 0.5);
+  --down: calc(var(--rows) + 0.5);
+  width: min(100%, var(--across) * 6rem, max(100dvh - 20rem, 26rem) * var(--across) / var(--down));
+  margin-inline: auto;
+  container-type: inline-size;
+}
+
+/* The zoom buttons go under the map, where they can't cover a square. */
+.frame { padding-bottom: 3rem }
+.tiles {
+  --side: calc(100cqi / var(--across));
+  box-sizing: border-box;
+  width: 100cqi;
+  display: grid;
+  grid-template-columns: 0.5fr repeat(var(--columns), minmax(0, 1fr));
+  gap: clamp(1px, var(--side) * 0.045, 3px);
+  padding: 0 3px 3px 0;
+}
+.axis {
+  place-self: center;
+  font-size: min(0.8rem, var(--side) * 0.42);
+  color: var(--muted-foreground);
+}
+.tile {
+  position: relative;
+  display: grid;
+  place-items: center;
+  aspect-ratio: 1;
+  min-width: 0;
+  min-height: 0;
+  padding: 0;
+  border-radius: 8%;
+  font-size: calc(var(--side) * 0.36);
+  line-height: 1;
+}
+.tile:hover { filter: brightness(1.06) }
+.tile[aria-current] { outline: 3px solid var(--foreground); outline-offset: 0; z-index: 1 }
+.tile:focus-visible { outline: 3px solid var(--ring); outline-offset: 0; z-index: 2 }
+.tile.mine { box-shadow: inset 0 0 0 calc(var(--side) * 0.07) var(--mine) }
+.holder { position: absolute; inset: 18%; display: grid }
+b + .holder { inset: 52% 3% 3% 52% }
+.holder :global(*) {
+  width: 100%;
+  height: 100%;
+  min-width: 0;
+  font-size: calc(var(--side) * 0.26);
+  box-shadow: 0 0 0 1.5px var(--foreground);
+}
+b + .holder :global(*) { font-size: calc(var(--side) * 0.19) }

@@ -1,0 +1,65 @@
+// The field from above, with a button for each square.
+import avatar { Avatar }
+import extra/data_table/cells { Cell }
+import extra/zoomable { Zoomable }
+import ../../share/grid { Grid, Spot }
+import ../../src/board { Tile }
+import ./ground
+
+// `tiles` is in reading order. The map is one stop for the Tab key, and the arrows move within it.
+pub view FieldMap(layout: Grid, tiles: List<Tile>, selected: Spot? = none, on.pick: Spot) {
+  var cursor = selected else Spot { row: 0, column: 0 }
+
+  fn move_cursor(key: KeyEvent) {
+    move = cells.move_for(key.key, false, false) else return
+    last = Cell { line: layout.rows - 1, column: layout.columns - 1 }
+    next = Cell { line: @cursor.row, column: @cursor.column }.after(move, last, layout.rows)
+    key.prevent_default()
+    key.stop_propagation()
+    Window.focus("tile-{next.line}-{next.column}")
+  }
+
+  <div class="map" style.--columns={layout.columns} style.--rows={layout.rows}>
+    <Zoomable class="frame" label="Map of the field" most={4.0}>
+      <div class="tiles" on.keydown={move_cursor(event)}>
+        <span></span>
+        for column in 0..layout.columns {
+          <span class="axis" aria-hidden="true">{grid.column_letter(column)}</span>
+        }
+        for tile in tiles {
+          if tile.spot.column == 0 {
+            <span class="axis" aria-hidden="true">"{tile.spot.row + 1}"</span>
+          }
+          <TileButton
+            tile={tile}
+            tabindex={if tile.spot == @cursor { 0 } else { -1 }}
+            aria-current={if selected == tile.spot { "true" }}
+            on.focus={@cursor = tile.spot}
+            on.click={on.pick(tile.spot)}
+          />
+        }
+      </div>
+    </Zoomable>
+  </div>
+}
+
+view TileButton(tile: Tile, ...button) {
+  <button
+    type="button"
+    id="tile-{tile.spot.row}-{tile.spot.column}"
+    class="plain tile {ground.pattern(tile.ground)}"
+    class.mine={tile.held?.is_mine == true}
+    aria-label={description(tile)}
+    data-tip={description(tile)}
+    ...
+  >
+    if tile.ground.finds > 0 { <b>"{tile.ground.finds}"</b> }
+    if tile.held is some(held) { <span class="holder"><Avatar name={held.walker}/></span> }
+  </button>
+}
+
+fn description(tile: Tile) -> Text {
+  text = "{tile.spot.name()}: {ground.summary(tile.ground)}"
+  held = tile.held else return text
+  "{text}, held by {if held.is_mine { "you" } else { held.walker }}"
+}

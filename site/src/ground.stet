@@ -1,0 +1,84 @@
+// How each kind of square is drawn and described.
+import ../../share/survey { Ground, Status }
+
+// The classes in style.css that give a square its color and texture.
+pub fn pattern(ground: Ground) -> Literal {
+  if ground.is_left_out { return "ground left-out" }
+  match ground.status {
+    :productive => productive_pattern(ground.finds)
+    :empty => "ground cleared"
+    :poorly_seen => if ground.clear_looks == 0 { "ground hatched" } else { "ground half-cleared" }
+    :unwalked => "ground furrowed"
+  }
+}
+
+table productive_pattern(finds: Int) -> Literal {
+  1..=2  => "ground finds-1"
+  3..=5  => "ground finds-2"
+  6..=11 => "ground finds-3"
+  else   => "ground finds-4"
+}
+
+pub fn summary(ground: Ground) -> Text {
+  if ground.is_left_out { return "Left out" }
+  match ground.status {
+    :productive => "Productive, {ground.finds.with_noun("find", "finds")}"
+    :poorly_seen if ground.clear_looks == 1 => "Poorly seen, one clear look"
+    else => Text(ground.status.label)
+  }
+}
+
+pub fn explanation(ground: Ground) -> Str {
+  if ground.is_left_out { return "This square isn't part of the survey." }
+  explain(ground.status, has_clear_look: ground.clear_looks > 0)
+}
+
+table explain(status: Status, has_clear_look: Bool) -> Str {
+  :productive  | true  => "Pottery has turned up here."
+  :productive  | false => "Pottery turned up even though the soil was hard to see, so there may be more."
+  :empty       | _     => "At least two people saw the soil clearly, and nobody found anything."
+  :poorly_seen | true  => "One person saw the soil clearly and found nothing. It takes a second to call it empty."
+  :poorly_seen | false => "Nothing has been found, but nobody has seen the soil clearly."
+  :unwalked    | _     => "Nobody has searched this square yet."
+}
+
+pub fn count(grounds: [Ground], status: Status) -> Int {
+  grounds.count(ground => ground.status == status and not ground.is_left_out)
+}
+
+pub fn progress(grounds: [Ground]) -> Text {
+  total = grounds.count(ground => not ground.is_left_out)
+  walked = total - count(grounds, :unwalked)
+  finds = grounds.sum(ground => ground.finds)
+  "{walked} of {total.with_noun("square", "squares")} walked · {finds.with_noun("find", "finds")}"
+}
+
+// The map's key, with how many squares there are of each kind.
+pub view Legend(grounds: List<Ground>) {
+  <dl class="legend">
+    for status in Status.all {
+      <div>
+        <dt>{status.label}</dt>
+        <dd class="tally">"{count(grounds, status)}"</dd>
+        <dd class="samples"><Samples status={status}/></dd>
+      </div>
+    }
+  </dl>
+}
+
+view Samples(status: Status) {
+  match status {
+    :productive => {
+      <span>
+        for finds in [1, 3, 6, 12] { <i class={productive_pattern(finds)}></i> }
+        "Darker is more"
+      </span>
+    }
+    :empty => <span><i class="ground cleared"></i>"Two clear looks"</span>
+    :poorly_seen => {
+      <span><i class="ground half-cleared"></i>"One clear look"</span>
+      <span><i class="ground hatched"></i>"None"</span>
+    }
+    :unwalked => <span><i class="ground furrowed"></i>"No search yet"</span>
+  }
+}

@@ -1,0 +1,32 @@
+// A field's map, with a panel beside it about the square that's chosen.
+import ../../src/board
+import ./field_layout { FieldLayout }
+import ./field_map { FieldMap }
+import ./ground { Legend }
+
+// `square` is the chosen square's name. It's kept in the address, so that a link can point to one.
+view MapScreen(id: Text, edit square: Text = "") at "/fields/{id}" in FieldLayout {
+  live field = await Server.board.of_field(id)
+  live chosen = @field.tiles.first_where(tile => tile.spot.name() == @square)
+
+  <div class="map-and-panel">
+    <div class="stack">
+      <FieldMap
+        layout={@field.grid}
+        tiles={@field.tiles}
+        selected={@chosen?.spot}
+        on.pick={@square = value.name()}
+      />
+      <Legend grounds={@field.tiles.map(tile => tile.ground)}/>
+    </div>
+    <aside class="stack">
+      <div class="card stack">
+        <h2>"About this field"</h2>
+        if not @field.details.directions.is_blank() {
+          <p class="typed">{@field.details.directions}</p>
+        }
+        <p class="muted">"Each square is {@field.grid.meters} m across."</p>
+      </div>
+    </aside>
+  </div>
+}
