@@ -45,6 +45,37 @@
 .map-and-panel { display: grid; gap: 1.5rem 2rem; align-items: start }
 .map-and-panel > * { min-width: 0 }
 @media (min-width: 56rem) { .map-and-panel { grid-template-columns: 1fr 23rem } }
+.map-and-panel .card { --gap: 0.75rem }
+
+.square-heading { display: flex; align-items: center; gap: 0.75rem }
+.square-heading > div { flex: 1 }
+.square-heading h2 { margin: 0; font: 700 1.35rem/1.2 var(--font-heading) }
+.square-heading p { margin: 0 }
+.swatch { display: grid; place-items: center; flex: none; width: 2.75rem; height: 2.75rem; border-radius: 6px }
+.aside-note { display: flex; align-items: center; gap: 0.6rem; padding: 0.6rem 0.75rem; border-radius: var(--radius); background: var(--secondary) }
+.aside-note > p { flex: 1; margin: 0 }
+.aside-note.mine { background: color-mix(in srgb, var(--mine) 12%, transparent) }
+.choices { display: grid; grid-template-columns: 1fr 1fr; gap: 0.5rem }
+.choices > label { margin: 0; padding: 0.6rem 0.75rem; border: 1px solid var(--input); border-radius: var(--radius) }
+.choices > label:has(:checked) { border-color: var(--primary); background: var(--selected) }
+.entries > li { align-items: start; gap: 0.6rem }
+.entries p { margin: 0 }
+.outcome { font-weight: 600 }
+
+/* On a phone, the chosen square's panel rises over the page, and leaves the map in reach. */
+@media screen and (width < 56rem) {
+  .square-panel {
+    position: fixed;
+    inset: auto 0 0;
+    z-index: 50;
+    max-height: 62dvh;
+    overflow-y: auto;
+    border-radius: 1rem 1rem 0 0;
+    box-shadow: 0 -4px 24px rgb(0 0 0 / 0.2);
+  }
+  .map-and-panel:has(.square-panel) { padding-bottom: 40dvh }
+}
+
 .typed { white-space: pre-line; overflow-wrap: anywhere }
 
 .logo { display: inline-grid; flex: none; grid-template: 1fr 1fr / 1fr 1fr; gap: 2px; width: 1.5em; height: 1.5em }

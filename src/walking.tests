@@ -1,9 +1,10 @@
 import tasks
-import server/scenarios { TestClient, anonymous, kill, start, wait }
+import test_tabs { BrowserTab, css }
+import server/scenarios { TestClient, anonymous, becomes_true, kill, start, wait }
 import ../share/grid { spot }
 import ../share/survey { Finds, Visibility }
 import ./account { joined, signed_in }
-import ./board { Tile }
+import ./board { Tile, on_map }
 import ./fields { add_field }
 import ./main { play }
 import ./people { invited }
@@ -136,5 +137,107 @@ test "a stranger can't see or claim a square, and nobody can claim one that isn'
     expect claim_it(anonymous(), acre, "A1") fails e and e.kind is :signed_out
     expect claim_it(ann, acre, "E1") fails e and e.message == "This field has no square E1."
     expect claim_it(ann, "nowhere", "A1") fails e and e.kind is :not_found
+  })
+}
+
+// ## Through the page
+
+fn fill_report(tab: BrowserTab, finds: Str, answer: Str) {
+  tab.type("Pieces of pottery found", finds)
+  tab.click(answer)
+}
+
+test "a walker claims a square on the map, and checks it off" with scenarios, test_tabs {
+  play(() => {
+    Society { ann, bo, acre, .. } = society()
+    tab = ann.open_tab("/fields/{acre}")
+    tab.click(on_map("C2"))
+    tab.click("Claim C2")
+    expect tab.is_visible("C2: Unwalked, held by you")
+    expect tab.has_text(css(".square-panel"), "It's yours until Mar 3, 2027")
+
+    fill_report(tab, "4", "No, poorly")
+    tab.type("Note (optional)", "A rim sherd")
+    tab.click("Check off C2")
+    expect tab.is_visible("C2: Productive, 4 finds")
+      and not tab.is_visible("Claim C2 for another look")
+    expect tab.texts(css(".entries p")) == ["4 finds, in poor visibility", "A rim sherd"]
+    expect tab.is_visible("You've searched this square, so another look has to be someone else's.")
+    expect bo.open_tab("/fields/{acre}?square=C2").is_enabled("Claim C2 for another look")
+  })
+}
+
+test "a report needs a count that makes sense, and an answer about the soil"
+    with scenarios, test_tabs {
+  play(() => {
+    Society { ann, acre, .. } = society()
+    claim_it(ann, acre, "A1")
+    tab = ann.open_tab("/fields/{acre}?square=A1")
+    tab.type("Pieces of pottery found", "0")
+    tab.click("Check off A1")
+    expect tab.is_visible("This is required.") and tile_at(ann, acre, "A1").entries.is_empty()
+
+    fill_report(tab, "-1", "Yes, clearly")
+    tab.click("Check off A1")
+    expect tab.is_visible("Enter a count from 0 to 9,999.")
+    tab.click("Give it back")
+    expect tab.is_visible("A1: Unwalked") and tab.is_enabled("Claim A1")
+  })
+}
+
+test "what's typed for one square isn't carried to another" with scenarios, test_tabs {
+  play(() => {
+    Society { ann, acre, .. } = society()
+    for name in ["A1", "B1"] { claim_it(ann, acre, name) }
+    tab = ann.open_tab("/fields/{acre}?square=A1")
+    fill_report(tab, "9", "Yes, clearly")
+    tab.click(on_map("B1"))
+    expect tab.value("Pieces of pottery found") == "" and not tab.is_checked("Yes, clearly")
+  })
+}
+
+test "of two people who both see a square as free, the slower is told who has it"
+    with scenarios, test_tabs {
+  play(() => {
+    Society { ann, bo, acre, .. } = society()
+    (fast, slow) =
+      (ann.open_tab("/fields/{acre}?square=A1"), bo.open_tab("/fields/{acre}?square=A1"))
+    slow.set_network(:late_request(2s))
+    slow.click("Claim A1")
+    fast.click("Claim A1")
+    expect becomes_true(10s, () => slow.is_visible("Ann already has A1."))
+    expect slow.is_visible("A1: Unwalked, held by Ann") and not slow.is_visible("Check off A1")
+  })
+}
+
+test "a square is checked off once, whatever the network does" with scenarios, test_tabs {
+  play(() => {
+    Society { ann, acre, .. } = society()
+    claim_it(ann, acre, "A1")
+    tab = ann.open_tab("/fields/{acre}?square=A1")
+    fill_report(tab, "3", "Yes, clearly")
+    tab.set_network(each(:lost_request(1), :lost_reply(1), :repeat(5s)))
+    tab.click("Check off A1")
+    wait(45s)
+    expect tab.is_visible("A1: Productive, 3 finds") and tab.count(css(".entries li")) == 1
+    expect not tab.has_text(css("body"), "already checked")
+  })
+}
+
+test "a count that couldn't be sent stays in the form until there's a signal"
+    with scenarios, test_tabs {
+  play(() => {
+    Society { ann, acre, .. } = society()
+    claim_it(ann, acre, "A1")
+    tab = ann.open_tab("/fields/{acre}?square=A1")
+    fill_report(tab, "3", "Yes, clearly")
+    tab.set_network(:offline)
+    tab.click("Check off A1")
+    wait(2m)
+    expect tab.has_text(css("body"), "can't be reached")
+    tab.set_network(:ok)
+    wait(5s)
+    tab.click("Check off A1")
+    expect tab.is_visible("A1: Productive, 3 finds")
   })
 }

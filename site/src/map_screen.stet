@@ -3,6 +3,7 @@ import ../../src/board
 import ./field_layout { FieldLayout }
 import ./field_map { FieldMap }
 import ./ground { Legend }
+import ./square_panel { SquarePanel }
 
 // `square` is the chosen square's name. It's kept in the address, so that a link can point to one.
 view MapScreen(id: Text, edit square: Text = "") at "/fields/{id}" in FieldLayout {
@@ -20,6 +21,9 @@ view MapScreen(id: Text, edit square: Text = "") at "/fields/{id}" in FieldLayou
       <Legend grounds={@field.tiles.map(tile => tile.ground)}/>
     </div>
     <aside class="stack">
+      if @chosen is some(tile) {
+        <SquarePanel field={@field} tile={tile} key={tile.spot.name()} on.close={@square = ""}/>
+      }
       <div class="card stack">
         <h2>"About this field"</h2>
         if not @field.details.directions.is_blank() {

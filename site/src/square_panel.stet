@@ -1,0 +1,86 @@
+// All that's known about one square, and what this person can do with it.
+import avatar { Avatar }
+import icons { Icon }
+import locale
+import widgets/toasts
+import ../../src/board { Board, Claim, Tile }
+import ../../src/walking
+import ./entries { EntryRow }
+import ./ground
+import ./report_forms { CheckOffForm }
+
+pub view SquarePanel(field: Board, tile: Tile, on.close) {
+  <section class="card stack square-panel" aria-label="Square {tile.spot.name()}" tabindex="-1">
+    <div class="square-heading">
+      <span class="swatch {ground.pattern(tile.ground)}"></span>
+      <div>
+        <h2>"Square {tile.spot.name()}"</h2>
+        <p class="verdict">{ground.summary(tile.ground)}</p>
+      </div>
+      <button class="ghost icon" aria-label="Close" on.click={on.close()}>
+        <Icon name={icons.x}/>
+      </button>
+    </div>
+    <p class="muted">{ground.explanation(tile.ground)}</p>
+    match tile.held {
+      some(held) if held.is_mine => <MyClaim field_id={field.id} tile={tile} held={held}/>
+      some(held) => <TheirClaim held={held}/>
+      none => <Unclaimed field={field} tile={tile}/>
+    }
+    if not tile.entries.is_empty() {
+      <ul class="list entries" aria-label="Searches">
+        for entry in tile.entries { <EntryRow entry={entry}/> }
+      </ul>
+    }
+  </section>
+}
+
+view Unclaimed(field: Board, tile: Tile) {
+  if tile.may_claim {
+    <button
+      class.primary={tile.ground.status is :unwalked | :poorly_seen}
+      on.click={await Server.walking.claim_square(field.id, tile.spot)}
+    >
+      if tile.entries.is_empty() {
+        "Claim {tile.spot.name()}"
+      } else {
+        "Claim {tile.spot.name()} for another look"
+      }
+    </button>
+  } else if tile.entries.any(entry => entry.is_mine) {
+    <p class="aside-note">"You've searched this square, so another look has to be someone else's."</p>
+  } else if not field.is_open and not tile.ground.is_left_out {
+    <p class="aside-note">"This field is closed, so its squares can't be claimed."</p>
+  }
+}
+
+view MyClaim(field_id: Text, tile: Tile, held: Claim) {
+  live name = tile.spot.name()
+
+  <p class="aside-note mine">
+    if held.has_run_out {
+      "Your claim has run out. You can still check it off until someone else takes it."
+    } else {
+      "It's yours until {locale.date_time(held.until)}."
+    }
+  </p>
+  <CheckOffForm field_id={field_id} spot={tile.spot}>
+    <button
+      type="button"
+      class="ghost"
+      on.click={
+        await Server.walking.give_back(field_id, tile.spot)
+        toasts.show("You've given {@name} back.")
+      }
+    >
+      "Give it back"
+    </button>
+  </CheckOffForm>
+}
+
+view TheirClaim(held: Claim) {
+  <div class="aside-note">
+    <Avatar name={held.walker}/>
+    <p>"{held.walker} has it until {locale.date_time(held.until)}."</p>
+  </div>
+}
