@@ -60,7 +60,10 @@
 .choices > label:has(:checked) { border-color: var(--primary); background: var(--selected) }
 .entries > li { align-items: start; gap: 0.6rem }
 .entries p { margin: 0 }
+.entries form { width: 100% }
+.entry-actions { --gap: 0.75rem; font-size: 0.9em }
 .outcome { font-weight: 600 }
+.struck-out p { text-decoration: line-through; color: var(--muted-foreground) }
 
 /* On a phone, the chosen square's panel rises over the page, and leaves the map in reach. */
 @media screen and (width < 56rem) {

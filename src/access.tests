@@ -16,6 +16,7 @@ test "each route is kept from those who may not use it" with scenarios {
     :shared("/_calls/account/join"),
     :shared("/_calls/reset/*"),
     :shared("/_calls/fields/list /_calls/board/* /_calls/walking/*"),
+    :shared("/_calls/corrections/correct"),
   ])
 }
 
@@ -53,7 +54,10 @@ const not_for_newcomers = """
   /_calls/* except /_calls/account/* /_calls/reset/* /_calls/session /_calls/sign_out
   """
 
-const only_for_organizers = "/_calls/people/* /_calls/fields/* except /_calls/fields/list"
+const only_for_organizers = """
+  /_calls/people/* /_calls/fields/* /_calls/corrections/*
+  except /_calls/fields/list /_calls/corrections/correct
+  """
 
 // This is called for each of two users, on one server.
 fn set_up_users(name: Str) -> Customer {

@@ -65,6 +65,45 @@ pub fn State.check_off(edit self, tx: Tx, field_id: Text, spot: Spot, report: Re
   @squares.put(key_of(field_id, spot), changed)
 }
 
+// Changes the caller's own report, and returns it as it's saved.
+pub fn State.correct_search(
+  edit self,
+  tx: Tx,
+  field_id: Text,
+  spot: Spot,
+  change: Edit<Report>,
+) -> Report {
+  var changed = @square_to_change(tx, field_id, spot)
+  search = changed.searches.get(tx.user_id)
+    else fail calls.not_found("You haven't searched {spot.name()}.")
+  if search.is_struck_out {
+    fail calls.invalid("Your search has been struck out. Ask an organizer to restore it first.")
+  }
+
+  report = change.over(search.report)
+  changed.searches[tx.user_id] = Search { ..search, report }
+  @squares.put(key_of(field_id, spot), changed)
+  report
+}
+
+pub fn State.set_struck_out(
+  edit self,
+  tx: Tx,
+  field_id: Text,
+  spot: Spot,
+  walker_id: Text,
+  seen: Seen<Report>,
+  is_struck_out: Bool,
+) {
+  check_organizer(tx.role)
+  var changed = @square_to_change(tx, field_id, spot)
+  search = changed.searches.get(walker_id)
+    else fail calls.not_found("They haven't searched {spot.name()}.")
+  seen.check_unchanged(search.report)
+  changed.searches[walker_id] = Search { ..search, is_struck_out }
+  @squares.put(key_of(field_id, spot), changed)
+}
+
 fn State.square_to_change(self, tx: Tx, field_id: Text, spot: Spot) -> Square {
   check_let_in(tx.role)
   if not @find_field(field_id).grid.has(spot) {

@@ -4,6 +4,7 @@ import server/http
 import ./account
 import ./account_mail
 import ./board
+import ./corrections
 import ./fields
 import ./people
 import ./reset
@@ -21,6 +22,7 @@ pub fn config() -> http.Config {
 pub fn add(edit router: backend.Router) {
   account.add_routes(edit router)
   board.add_routes(edit router)
+  corrections.add_routes(edit router)
   fields.add_routes(edit router)
   people.add_routes(edit router)
   reset.add_routes(edit router)

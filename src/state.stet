@@ -2,7 +2,7 @@
 // and changes them through its parts.
 part access, changes, rules
 
-import calls
+import calls { Edit, Seen }
 import server/backend { User }
 import server/members
 import server/saved_state { Tx }

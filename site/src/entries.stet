@@ -1,21 +1,69 @@
 // One search of a square, as its panel lists it.
 import avatar { Avatar }
+import calls
 import widgets/relative_time { RelativeTime }
+import ../../share/grid { Spot }
 import ../../share/survey { Report }
 import ../../src/board { Entry }
+import ../../src/corrections
+import ./report_forms { CorrectionForm }
 
 pub fn outcome(report: Report) -> Text {
   finds = if report.finds == 0 { "Nothing" } else { report.finds.with_noun("find", "finds") }
   "{finds}, in {report.visibility.name} visibility"
 }
 
-pub view EntryRow(entry: Entry) {
-  <li>
-    <Avatar name={entry.walker}/>
-    <div>
-      <p class="outcome">{outcome(entry.report)}</p>
-      if not entry.report.note.is_blank() { <p class="typed">{entry.report.note}</p> }
-      <small>"{entry.walker}, " <RelativeTime at={entry.at} is_past={true}/></small>
-    </div>
+pub view EntryRow(field_id: Text, spot: Spot, entry: Entry, may_organize: Bool) {
+  var is_correcting = false
+
+  <li tabindex="-1" class.struck-out={entry.is_struck_out}>
+    if @is_correcting {
+      <CorrectionForm
+        field_id={field_id}
+        spot={spot}
+        report={entry.report}
+        on.close={@is_correcting = false}
+      />
+    } else {
+      <Avatar name={entry.walker}/>
+      <div>
+        <p class="outcome">{outcome(entry.report)}</p>
+        if not entry.report.note.is_blank() {
+          <p class="typed">{entry.report.note}</p>
+        }
+        <small>"{entry.walker}, " <RelativeTime at={entry.at} is_past={true}/></small>
+        <div class="row entry-actions">
+          if entry.is_struck_out { <span class="badge">"Struck out"</span> }
+          if entry.is_mine and not entry.is_struck_out {
+            <button class="link" on.click={@is_correcting = true}>"Correct"</button>
+          }
+          if may_organize {
+            <StrikeButton field_id={field_id} spot={spot} entry={entry}/>
+          }
+        </div>
+      </div>
+    }
   </li>
+}
+
+// This doesn't ask first, since the same button undoes it.
+view StrikeButton(field_id: Text, spot: Spot, entry: Entry) {
+  live decision = calls.deciding_on(entry.report)
+  live verb = if entry.is_struck_out { "Restore" } else { "Strike out" }
+
+  <button
+    class="link"
+    aria-label="{@verb} {entry.walker}'s search"
+    on.click={
+      await Server.corrections.set_struck_out(
+        field_id,
+        spot,
+        entry.walker_id,
+        @decision.seen,
+        not entry.is_struck_out,
+      )
+    }
+  >
+    {@verb}
+  </button>
 }

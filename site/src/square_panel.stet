@@ -2,8 +2,11 @@
 import avatar { Avatar }
 import icons { Icon }
 import locale
+import widgets/dialog
 import widgets/toasts
+import ../../share/grid { Spot }
 import ../../src/board { Board, Claim, Tile }
+import ../../src/corrections
 import ../../src/walking
 import ./entries { EntryRow }
 import ./ground
@@ -24,12 +27,19 @@ pub view SquarePanel(field: Board, tile: Tile, on.close) {
     <p class="muted">{ground.explanation(tile.ground)}</p>
     match tile.held {
       some(held) if held.is_mine => <MyClaim field_id={field.id} tile={tile} held={held}/>
-      some(held) => <TheirClaim held={held}/>
+      some(held) => <TheirClaim field={field} spot={tile.spot} held={held}/>
       none => <Unclaimed field={field} tile={tile}/>
     }
     if not tile.entries.is_empty() {
       <ul class="list entries" aria-label="Searches">
-        for entry in tile.entries { <EntryRow entry={entry}/> }
+        for entry in tile.entries {
+          <EntryRow
+            field_id={field.id}
+            spot={tile.spot}
+            entry={entry}
+            may_organize={field.may_organize}
+          />
+        }
       </ul>
     }
   </section>
@@ -48,7 +58,9 @@ view Unclaimed(field: Board, tile: Tile) {
       }
     </button>
   } else if tile.entries.any(entry => entry.is_mine) {
-    <p class="aside-note">"You've searched this square, so another look has to be someone else's."</p>
+    <p class="aside-note">
+      "You've searched this square, so another look has to be someone else's."
+    </p>
   } else if not field.is_open and not tile.ground.is_left_out {
     <p class="aside-note">"This field is closed, so its squares can't be claimed."</p>
   }
@@ -78,9 +90,24 @@ view MyClaim(field_id: Text, tile: Tile, held: Claim) {
   </CheckOffForm>
 }
 
-view TheirClaim(held: Claim) {
+view TheirClaim(field: Board, spot: Spot, held: Claim) {
+  fn free() {
+    walker_id = copy held.walker_id
+    is_sure = await dialog.confirm(
+      "Take {spot.name()} from {held.walker}?",
+      detail: "If they've walked it, they'll have to claim it again to check it off.",
+      accept: "Free {spot.name()}",
+    )
+    if is_sure {
+      await Server.corrections.free_square(field.id, spot, walker_id)
+    }
+  }
+
   <div class="aside-note">
     <Avatar name={held.walker}/>
     <p>"{held.walker} has it until {locale.date_time(held.until)}."</p>
+    if field.may_organize {
+      <button class="link" on.click={await free()}>"Free it"</button>
+    }
   </div>
 }

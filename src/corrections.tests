@@ -1,0 +1,100 @@
+import test_tabs { css }
+import server/scenarios { TestClient }
+import ../share/grid { spot }
+import ./main { play }
+import ./people { id_of }
+import ./walking { Society, claim_it, society, tile_at, walk }
+
+const forty = Report { finds: 40, visibility: :good, note: "" }
+const four = Report { finds: 4, visibility: :good, note: "" }
+
+fn correct_a1(walker: TestClient, field_id: Str, was: Report, now: Report) {
+  _ = walker.send(Server.corrections.correct(field_id, spot("A1"), Edit.of(was, now)))
+}
+
+pub fn strike_a1(organizer: TestClient, field_id: Str, walker_id: Str, seen: Report) {
+  organizer.send(
+    Server.corrections.set_struck_out(field_id, spot("A1"), walker_id, Seen.of(seen), true)
+  )
+}
+
+test "a walker corrects their own search, and the square is no longer empty"
+    with scenarios, test_tabs {
+  play(() => {
+    Society { ann, bo, acre, .. } = society()
+    for walker in [copy ann, bo] { walk(walker, acre, "A1", 0, :good) }
+    tab = ann.open_tab("/fields/{acre}?square=A1")
+    expect tab.is_visible("A1: Empty") and tab.texts(css(".entry-actions button")) == ["Correct"]
+    tab.click("Correct")
+    tab.click("No, poorly")
+    tab.click("Save")
+    expect tab.is_visible("A1: Poorly seen, one clear look")
+    expect tab.texts(css(".outcome"))
+      == ["Nothing, in poor visibility", "Nothing, in good visibility"]
+  })
+}
+
+test "an organizer strikes a search out, and restores it" with scenarios, test_tabs {
+  play(() => {
+    Society { organizer, ann, bo, acre } = society()
+    walk(ann, acre, "A1", 40, :good)
+    walk(bo, acre, "A1", 2, :good)
+    tab = organizer.open_tab("/fields/{acre}?square=A1")
+    tab.click("Strike out Ann's search")
+    expect tab.is_visible("A1: Productive, 2 finds")
+    expect tab.texts(css(".struck-out .outcome")) == ["40 finds, in good visibility"]
+    expect not ann.open_tab("/fields/{acre}?square=A1").is_visible("Correct")
+    expect correct_a1(ann, acre, forty, four) fails e and e.message.contains("struck out")
+    expect claim_it(ann, acre, "A1") fails e and e.message.starts_with("A second look")
+
+    tab.click("Restore Ann's search")
+    expect tab.is_visible("A1: Productive, 42 finds")
+  })
+}
+
+test "nobody corrects someone else's search, and a walker can't strike one out" with scenarios {
+  play(() => {
+    Society { organizer, ann, bo, acre } = society()
+    walk(ann, acre, "A1", 40, :good)
+    for other in [copy bo, copy organizer] {
+      expect correct_a1(other, acre, forty, four) fails e and e.kind is :not_found
+    }
+
+    for walker in [copy ann, copy bo] {
+      expect strike_a1(walker, acre, id_of(organizer, "Ann"), forty) fails e
+        and e.kind is :forbidden
+    }
+
+    expect tile_at(ann, acre, "A1").ground.finds == 40
+  })
+}
+
+test "a screen that's out of date can't undo a correction, or strike it out" with scenarios {
+  play(() => {
+    Society { organizer, ann, acre, .. } = society()
+    walk(ann, acre, "A1", 40, :good)
+    correct_a1(ann, acre, forty, four)
+    expect correct_a1(ann, acre, forty, Report { ..forty, note: "Tile" }) fails e
+      and e.code == "changed_elsewhere"
+    expect strike_a1(organizer, acre, id_of(organizer, "Ann"), forty) fails e
+      and e.code == "changed_elsewhere"
+  })
+}
+
+test "an organizer frees a forgotten square, but not from whoever took it next"
+    with scenarios, test_tabs {
+  play(() => {
+    Society { organizer, ann, bo, acre } = society()
+    freeing = Server.corrections.free_square(acre, spot("A1"), id_of(organizer, "Ann"))
+    claim_it(ann, acre, "A1")
+    expect not bo.open_tab("/fields/{acre}?square=A1").is_visible("Free it")
+    expect bo.send(freeing) fails e and e.kind is :forbidden
+
+    tab = organizer.open_tab("/fields/{acre}?square=A1")
+    tab.click("Free it")
+    tab.click("Free A1")
+    claim_it(bo, acre, "A1")
+    expect organizer.send(freeing) fails e and e.message == "That claim on A1 has already ended."
+    expect tile_at(bo, acre, "A1").held?.walker == "Bo"
+  })
+}
