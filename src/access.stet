@@ -35,10 +35,10 @@ fn State.find_field(self, id: Str) -> Field {
 }
 
 // Every square of a field, in reading order.
-pub fn State.squares_of(self, _viewer: Viewer, field_id: Text) -> List<(Spot, Square)> {
+pub fn State.squares_of(self, _viewer: Viewer, field_id: Text) -> List<Plot> {
   @find_field(field_id).grid
     .spots()
-    .map(spot => (spot, or_blank(@squares.get(key_of(field_id, spot)))))
+    .map(spot => Plot { spot, square: or_blank(@squares.get(key_of(field_id, spot))) })
 }
 
 pub fn State.add_field(edit self, edit tx: Tx, details: FieldDetails, layout: Grid) -> Text {

@@ -44,7 +44,7 @@ export query of_field(user: User, db: State, now: Now, field_id: Text) -> Board 
     is_open: field.is_open,
     may_organize: viewer.is_organizer,
     tiles: db.squares_of(viewer, field_id)
-      .map(((spot, saved)) => tile(db, viewer, now, field.is_open, spot, saved)),
+      .map(plot => tile(db, viewer, now, field.is_open, plot.spot, plot.square)),
   }
 }
 

@@ -1,4 +1,5 @@
 // One square of a field: who holds it, who has searched it, and so what it's called.
+import ../share/grid { Spot }
 import ../share/survey { Ground, Report, Status }
 
 pub const hold_time = 48h
@@ -17,6 +18,9 @@ pub data Square {
 }
   where hold is not some(held) or not searches.has(held.walker_id),
     not is_left_out or (hold is none and searches.is_empty())
+
+// A square, and where it is.
+pub data Plot { spot: Spot, square: Square }
 
 pub fn Search.finds(self) -> Int {
   if @is_struck_out { 0 } else { @report.finds }

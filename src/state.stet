@@ -10,7 +10,7 @@ import server/store
 import ../share/grid { Column, Grid, Row, Spot }
 import ../share/survey { FieldDetails, Report }
 import ./roles { Role }
-import ./square { Hold, Search, Square }
+import ./square { Hold, Plot, Search, Square }
 
 pub type UserName = Text
   where not it.is_blank() and it.char_count() <= 100, "Enter a name of up to 100 characters."

@@ -1,0 +1,74 @@
+// Which squares are worth walking next, and in what order.
+import ../share/grid { Spot }
+import ./square { Plot, Square }
+
+// `finds_around` is the total of the finds in the squares that border this one.
+pub data Lead { spot: Spot, square: Square, finds_around: Int }
+
+fn Lead.new(plot: Plot, field: [Plot]) -> Lead {
+  claim result.spot == plot.spot and identical(result.square, plot.square)
+  claim result.finds_around
+    == field.filter(other => other.spot.borders(plot.spot)).sum(other => other.square.finds())
+
+  var finds_around = 0
+  for other in field {
+    if other.spot.borders(plot.spot) { finds_around += other.square.finds() }
+  }
+
+  Lead { spot: plot.spot, square: plot.square, finds_around }
+}
+
+fn is_doubtful(square: Square) -> Bool { square.status() is :poorly_seen }
+
+// It has finds, but there are probably more, since nobody has seen its soil clearly.
+fn is_undercounted(square: Square) -> Bool {
+  square.status() is :productive and square.clear_looks() == 0
+}
+
+// The squares that pass `is_wanted`, starting with those that have the most finds around them. Ties
+// stay in the order of `field`.
+fn ranked(field: [Plot], is_wanted: fn(Square) -> Bool) -> List<Lead> {
+  var leads = field.filter(plot => is_wanted(plot.square)).map(plot => Lead(plot, field))
+  leads.sort_by(lead => -lead.finds_around)
+  leads
+}
+
+// The organizer's list.
+pub fn second_looks(field: [Plot]) -> List<Lead> {
+  // No doubtful square is missed, and nobody is sent back to one that's settled or unwalked.
+  claim every plot in field {
+    if plot.square.status() is :poorly_seen {
+      any lead in result { lead.spot == plot.spot }
+    }
+  }
+
+  claim every lead in result {
+    lead.square.status() is :poorly_seen
+      or (lead.square.status() is :productive and lead.square.clear_looks() == 0)
+  }
+
+  // The doubtful ones come first, starting with those whose neighbors are the most productive.
+  claim every later in 1..result.size {
+    if result[later].square.status() is :poorly_seen {
+      result[later - 1].square.status() is :poorly_seen
+        and result[later - 1].finds_around >= result[later].finds_around
+    }
+  }
+
+  ranked(field, is_doubtful) + ranked(field, is_undercounted)
+}
+
+// The unwalked squares, starting with the most promising.
+pub fn first_looks(field: [Plot]) -> List<Lead> {
+  ranked(field, square => square.status() is :unwalked)
+}
+
+// The leads that this walker could claim now.
+pub fn open_to(leads: [Lead], walker_id: Str, now: Moment) -> List<Lead> {
+  // Nobody is offered their own square, or one that someone holds.
+  claim every lead in result {
+    not lead.square.searches.has(walker_id) and lead.square.hold_at(now) is none
+  }
+
+  leads.filter(lead => lead.square.obstacle(walker_id, now) is none)
+}

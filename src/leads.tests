@@ -1,0 +1,53 @@
+import ../share/grid { Grid }
+import ./square { Hold, search, searched, struck_out }
+
+// Each letter is a square, and a digit is that many finds in good visibility.
+table square_for(letter: u8) -> Square {
+  '?'       => searched([search(0, :poor)])
+  'h'       => searched([search(0, :good)])
+  'e'       => searched([search(0, :good), search(0, :good)])
+  'p'       => searched([search(1, :poor)])
+  'x'       => searched([struck_out(9, :good)])
+  '1'..='9' => searched([search(Int(letter - '0'), :good)])
+  else      => Square {}
+}
+
+fn drawn(rows: [Str]) -> List<Plot> {
+  layout = Grid { columns: rows[0].size, rows: rows.size, meters: 10 }
+  layout.spots().map(spot => Plot { spot, square: square_for(rows[spot.row][spot.column]) })
+}
+
+fn listed(leads: [Lead]) -> Text {
+  leads.map(lead => "{lead.spot.name()}:{lead.finds_around}").join(" ")
+}
+
+test "doubtful squares come first, by the finds around them, and then undercounted ones" {
+  field = drawn([
+    "?e2h.",
+    "..e9p",
+    "h3?..",
+  ])
+
+  expect listed(second_looks(field)) == "D1:12 C3:12 A3:3 A1:0 E2:9"
+}
+
+test "a search that's struck out adds nothing to its neighbors" {
+  expect listed(second_looks(drawn(["x?.?1"]))) == "D1:1 B1:0"
+}
+
+test "a field with nothing doubtful has no second looks" {
+  expect second_looks(drawn([each(".", "..x", "e5e")])).is_empty()
+}
+
+test "first looks start beside the finds" {
+  expect listed(first_looks(drawn(["..1.4x?"]))) == "D1:5 F1:4 B1:1 A1:0"
+}
+
+test "a walker isn't offered a square that they've searched, or one that's held" {
+  var field = drawn(["?5?h"])
+  field[2].square.hold = Hold { walker_id: "bo", until: Moment.epoch() + 1h }
+  leads = second_looks(field)
+  expect listed(open_to(leads, "ann", Moment.epoch())) == "A1:5 D1:0"
+  expect listed(open_to(leads, "ann", Moment.epoch() + 1h)) == "A1:5 C1:5 D1:0"
+  expect open_to(leads, "1", Moment.epoch()).is_empty()
+}
