@@ -33,6 +33,13 @@ pub fn Spot.borders(self, other: Spot) -> Bool {
 
 pub fn Grid.has(self, spot: Spot) -> Bool { spot.row < @rows and spot.column < @columns }
 
+pub fn Grid.spot_at(self, row: Int, column: Int) -> Spot? {
+  if 0 <= row < @rows and 0 <= column < @columns { Spot { row, column } } else { none }
+}
+
+// Where a spot comes in `spots`.
+pub fn Grid.position(self, spot: Spot) -> Int { spot.row * @columns + spot.column }
+
 // Every spot, in reading order.
 pub fn Grid.spots(self) -> List<Spot> {
   var spots = List<Spot>()

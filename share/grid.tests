@@ -11,6 +11,9 @@ test "a grid's squares are named in reading order" {
 
 test "a grid has just its own spots" (layout: Grid, place: Spot) {
   expect layout.has(place) == layout.spots().has(place)
+  if layout.spot_at(place.row, place.column) is some(inside) {
+    expect layout.spots()[layout.position(inside)] == place
+  }
 }
 
 test "a square borders those that touch it, and the edges don't wrap around" {

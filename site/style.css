@@ -42,6 +42,16 @@
 .legend i { width: 1rem; height: 1rem; border-radius: 2px }
 .legend i:last-of-type { margin-inline-end: 0.35rem }
 
+.field-nav { display: flex; gap: 2px; padding: 3px; border-radius: calc(var(--radius) + 3px); background: var(--secondary) }
+.field-nav a { flex: auto; padding: 0.4rem 0.8rem; border-radius: var(--radius); color: var(--muted-foreground); font-weight: 500; text-align: center; text-decoration: none; white-space: nowrap }
+.field-nav a:hover { color: var(--foreground) }
+.field-nav a[aria-current] { background: var(--card); color: var(--foreground); box-shadow: 0 1px 2px rgb(0 0 0 / 0.15) }
+
+.square-link { --gap: 0.75rem; flex-wrap: nowrap; padding-block: 0.25rem; color: inherit; text-decoration: none }
+.square-link:hover b { text-decoration: underline }
+.surroundings { display: inline-grid; flex: none; grid-template: repeat(3, 0.85rem) / repeat(3, 0.85rem); gap: 1px }
+.surroundings > :nth-child(5) { outline: 1.5px solid var(--foreground); z-index: 0 }
+
 .map-and-panel { display: grid; gap: 1.5rem 2rem; align-items: start }
 .map-and-panel > * { min-width: 0 }
 @media (min-width: 56rem) { .map-and-panel { grid-template-columns: 1fr 23rem } }

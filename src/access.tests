@@ -55,7 +55,7 @@ const not_for_newcomers = """
   """
 
 const only_for_organizers = """
-  /_calls/people/* /_calls/fields/* /_calls/corrections/*
+  /_calls/people/* /_calls/fields/* /_calls/corrections/* /_calls/second_looks/*
   except /_calls/fields/list /_calls/corrections/correct
   """
 

@@ -3,6 +3,7 @@
 //
 // Nothing here sets a password or an address, since whoever can do that can sign in as anyone, and
 // read what's private to them. People choose their own passwords, by a link that's mailed to them.
+import unicode
 import server/backend { After, Staff, Tx }
 import server/members
 import server/password_reset
@@ -54,6 +55,20 @@ export query count_at_gate(_: Staff) -> Int { database.members().list().items.co
 // Whether they've joined, and have been neither let in nor turned away.
 fn is_at_gate(member: members.Member) -> Bool {
   roles.with_rank(member.role) is :waiting and not member.disabled
+}
+
+pub data Walker { key id: Text, name: Text }
+
+// Those who can be handed a square, by name.
+export query walkers(_: Staff) -> List<Walker> {
+  everyone = database.members().list().items.filter(can_walk)
+  named =
+    everyone.map(member => Walker { id: member.id, name: database.state().name_of(member.id) })
+  named.sorted_by(walker => unicode.lower(walker.name))
+}
+
+pub fn can_walk(member: members.Member) -> Bool {
+  member.role >= Role.walker.rank() and not member.disabled and not member.invited
 }
 
 // Adds a member, and mails them a link. Until they've used it, inviting them again sends a new one.

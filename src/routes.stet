@@ -8,6 +8,7 @@ import ./corrections
 import ./fields
 import ./people
 import ./reset
+import ./second_looks
 import ./state { database }
 import ./walking
 
@@ -26,6 +27,7 @@ pub fn add(edit router: backend.Router) {
   fields.add_routes(edit router)
   people.add_routes(edit router)
   reset.add_routes(edit router)
+  second_looks.add_routes(edit router)
   walking.add_routes(edit router)
   backend.add_sign_out(edit router, database)
   router.background(() => account_mail.send_codes(database))

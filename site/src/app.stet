@@ -8,6 +8,7 @@ import ./fields_screen
 import ./map_screen
 import ./people_screen
 import ./reset_screens
+import ./second_looks_screen
 import ./welcome { Welcome }
 
 const config = site.Config {}

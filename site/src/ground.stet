@@ -42,6 +42,15 @@ table explain(status: Status, has_clear_look: Bool) -> Str {
   :unwalked    | _     => "Nobody has searched this square yet."
 }
 
+// Why a square is worth a second look.
+pub fn doubt(ground: Ground) -> Text {
+  if ground.finds > 0 {
+    return "{ground.finds.with_noun("find", "finds")}, but no clear look"
+  }
+
+  if ground.clear_looks == 0 { "No clear look yet" } else { "Only one clear look" }
+}
+
 pub fn count(grounds: [Ground], status: Status) -> Int {
   grounds.count(ground => ground.status == status and not ground.is_left_out)
 }

@@ -10,6 +10,7 @@ import ../../src/corrections
 import ../../src/walking
 import ./entries { EntryRow }
 import ./ground
+import ./hand_menu { HandMenu }
 import ./report_forms { CheckOffForm }
 
 pub view SquarePanel(field: Board, tile: Tile, on.close) {
@@ -29,6 +30,9 @@ pub view SquarePanel(field: Board, tile: Tile, on.close) {
       some(held) if held.is_mine => <MyClaim field_id={field.id} tile={tile} held={held}/>
       some(held) => <TheirClaim field={field} spot={tile.spot} held={held}/>
       none => <Unclaimed field={field} tile={tile}/>
+    }
+    if field.may_organize and field.is_open and tile.held is none and not tile.ground.is_left_out {
+      <HandMenu field_id={field.id} tile={tile}/>
     }
     if not tile.entries.is_empty() {
       <ul class="list entries" aria-label="Searches">

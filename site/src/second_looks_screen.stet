@@ -1,0 +1,105 @@
+// The organizers' list of squares that are worth a second look, best first.
+import fields
+import icons { Icon }
+import locale
+import extra/data_table
+import ../../share/grid { Spot }
+import ../../src/board { Board, Tile }
+import ../../src/second_looks { SecondLook }
+import ./field_layout { FieldLayout }
+import ./ground
+import ./hand_menu { HandMenu }
+
+data Line { rank: Int, spot: Spot, square: Text, why: Text, finds_around: Int, searched_by: Text }
+
+Line is fields.Fields
+
+fn Line.new(rank: Int, look: SecondLook, tile: Tile) -> Line {
+  searchers = tile.entries.filter(entry => not entry.is_struck_out).map(entry => copy entry.walker)
+  Line {
+    rank,
+    spot: look.spot,
+    square: look.spot.name(),
+    why: ground.doubt(tile.ground),
+    finds_around: look.finds_around,
+    searched_by: locale.list(searchers),
+  }
+}
+
+fn tile_at(field: Board, spot: Spot) -> read Tile? { field.tiles.get(field.grid.position(spot)) }
+
+view SecondLooksScreen(id: Text) at "/fields/{id}/second-looks" in FieldLayout {
+  live field = await Server.board.of_field(id)
+  live looks = await Server.second_looks.list(id)
+  live lines = lines_for(@field, @looks)
+  live columns = [
+    data_table.column("rank", "No.", sortable: false, cell_class: "wide-only"),
+    data_table.column("square", "Square", sortable: false, cell_class: "card-top"),
+    data_table.column("finds_around", "Finds around it", sortable: false),
+    data_table.column("why", "Why", sortable: false),
+    data_table.column("searched_by", "Searched by", sortable: false, cell_class: "wrap"),
+    data_table.column("walker", "Next walker", cell_class: "card-top", has_data: false),
+  ]
+  live table = data_table.table(@lines, line => line.square, @columns)
+
+  if @lines.is_empty() {
+    <div class="empty">
+      <Icon name={icons.eye}/>
+      <h2>"Nothing needs a second look"</h2>
+      <p>"A square is listed here when it has been searched, but not well enough to be sure of."</p>
+    </div>
+  } else {
+    <p class="muted">
+      "Doubtful squares come first, starting with those that have the most finds in the eight squares around them."
+    </p>
+    <data_table.Table table={@table} label="Second looks" class="second-looks">
+      view cell(line, column) {
+        match column {
+          "square" => {
+            <a class="row square-link" href="/fields/{id}?square={line.square}">
+              <Surroundings field={@field} middle={line.spot}/>
+              <b>{line.square}</b>
+            </a>
+          }
+          "walker" => <NextWalker field={@field} spot={line.spot}/>
+          else => "{@table.cell_text(line, column)}"
+        }
+      }
+    </data_table.Table>
+    <data_table.Footer table={@table}/>
+  }
+}
+
+fn lines_for(field: Board, looks: [SecondLook]) -> List<Line> {
+  var lines = List<Line>()
+  for index, look in looks {
+    if tile_at(field, look.spot) is some(tile) { lines.push(Line(index + 1, look, tile)) }
+  }
+
+  lines
+}
+
+// A square among its neighbors, which shows why it has its place in the list.
+view Surroundings(field: Board, middle: Spot) {
+  <span class="surroundings" aria-hidden="true">
+    for row in middle.row - 1..=middle.row + 1 {
+      for column in middle.column - 1..=middle.column + 1 {
+        if field.grid.spot_at(row, column) is some(spot) and tile_at(field, spot) is some(tile) {
+          <i class={ground.pattern(tile.ground)}></i>
+        } else {
+          <i></i>
+        }
+      }
+    }
+  </span>
+}
+
+view NextWalker(field: Board, spot: Spot) {
+  tile = tile_at(field, spot) else return
+
+  if tile.held is some(held) and not held.has_run_out {
+    "{held.walker} has it"
+  } else if field.is_open {
+    <HandMenu field_id={field.id} tile={tile}/>
+  }
+}

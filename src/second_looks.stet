@@ -1,0 +1,31 @@
+// The organizers' list of squares that are worth a second look.
+import calls
+import server/backend { Staff, Tx, User }
+import ../share/grid { Spot }
+import ./leads
+import ./people
+import ./state { State }
+
+pub data SecondLook { spot: Spot, finds_around: Int }
+
+export query list(staff: Staff, db: State, field_id: Text) -> List<SecondLook> {
+  field = db.squares_of(state.viewer(User.of_staff(staff)), field_id)
+  leads.second_looks(field)
+    .map(lead => SecondLook { spot: lead.spot, finds_around: lead.finds_around })
+}
+
+// Claims a square on a walker's behalf.
+export mutation hand_over(
+  _: Staff,
+  edit db: State,
+  edit tx: Tx,
+  field_id: Text,
+  spot: Spot,
+  walker_id: Text,
+) {
+  if not (tx.members.get(walker_id) is some(member) and people.can_walk(member)) {
+    fail calls.invalid("That person isn't one of the society's walkers.")
+  }
+
+  db.hold_square(tx, field_id, spot, walker_id)
+}

@@ -1,0 +1,76 @@
+import test_tabs { BrowserTab, css }
+import server/scenarios { TestClient, wait }
+import ../share/grid { spot }
+import ./account { joined }
+import ./board { half_walked }
+import ./main { play }
+import ./people { id_of, invited }
+import ./walking { Society, claim_it, society, tile_at, walk }
+
+pub fn column(tab: BrowserTab, number: Int) -> List<Text> {
+  tab.texts(css("tbody tr > :nth-child({number})"))
+}
+
+fn hand(organizer: TestClient, field_id: Str, name: Str, walker_id: Str) {
+  organizer.send(Server.second_looks.hand_over(field_id, spot(name), walker_id))
+}
+
+test "the organizer's list has the doubtful squares first, by the finds around them"
+    with scenarios, test_tabs {
+  play(() => {
+    Society { organizer, ann, acre, .. } = half_walked()
+    claim_it(ann, acre, "A2")
+    tab = organizer.open_tab("/fields/{acre}")
+    tab.click("Second looks")
+    expect column(tab, 1) == ["1", "2", "3", "4"]
+    expect column(tab, 2) == ["D3", "B1", "A2", "B2"]
+    expect column(tab, 3) == ["12", "9", "9", "19"]
+    expect column(tab, 4) == [
+      "No clear look yet",
+      "Only one clear look",
+      "No clear look yet",
+      "2 finds, but no clear look",
+    ]
+    expect column(tab, 5) == ["Ann", "Ann", "Bo", "Bo"]
+    expect column(tab, 6) == ["Hand to", "Hand to", "Ann has it", "Hand to"]
+
+    // D3 is in a corner, with C3's finds on its left.
+    expect tab.count(css("tbody tr:first-child .surroundings .ground")) == 4
+    expect tab.count(css("tbody tr:first-child .surroundings .finds-4:nth-child(4)")) == 1
+  })
+}
+
+test "an organizer hands a second look to someone who hasn't searched the square"
+    with scenarios, test_tabs {
+  play(() => {
+    Society { organizer, ann, bo, acre } = society()
+    _ = joined("mal")
+    tab = organizer.open_tab("/fields/{acre}/second-looks")
+    expect tab.is_visible("Nothing needs a second look")
+
+    walk(ann, acre, "B1", 0, :good)
+    wait(3s)
+    tab.click("Hand B1 to someone")
+    expect tab.texts(css("[role=menuitem]")) == ["Bo", "Organizer"]
+    tab.click("Bo")
+    expect column(tab, 6) == ["Bo has it"] and tile_at(bo, acre, "B1").held?.is_mine == true
+  })
+}
+
+test "a square can't be handed to its own searcher, to an outsider, or while it's held"
+    with scenarios {
+  play(() => {
+    Society { organizer, ann, bo, acre } = half_walked()
+    (ann_id, (_, gone_id), _) = (id_of(organizer, "Ann"), invited("Cy"), joined("mal"))
+    organizer.send(Server.people.set_disabled(gone_id, true))
+    expect hand(organizer, acre, "B1", ann_id) fails e and e.message.starts_with("A second look")
+    expect hand(organizer, acre, "D1", ann_id) fails e and e.message == "Bo already has D1."
+    for outsider in [gone_id, id_of(organizer, "mal"), "nobody"] {
+      expect hand(organizer, acre, "B1", outsider) fails e
+        and e.message == "That person isn't one of the society's walkers."
+    }
+
+    expect hand(bo, acre, "A2", ann_id) fails e and e.kind is :forbidden
+    expect ann.send(Server.second_looks.list(acre)) fails e and e.kind is :forbidden
+  })
+}
