@@ -68,6 +68,8 @@
 .choices { display: grid; grid-template-columns: 1fr 1fr; gap: 0.5rem }
 .choices > label { margin: 0; padding: 0.6rem 0.75rem; border: 1px solid var(--input); border-radius: var(--radius) }
 .choices > label:has(:checked) { border-color: var(--primary); background: var(--selected) }
+.offers .swatch { width: 2.4rem; height: 2.4rem; font-size: 0.85rem }
+.offers:empty { display: none }
 .entries > li { align-items: start; gap: 0.6rem }
 .entries p { margin: 0 }
 .entries form { width: 100% }

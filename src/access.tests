@@ -15,7 +15,7 @@ test "each route is kept from those who may not use it" with scenarios {
   access_test.run(play, set_up_users, [
     :shared("/_calls/account/join"),
     :shared("/_calls/reset/*"),
-    :shared("/_calls/fields/list /_calls/board/* /_calls/walking/*"),
+    :shared("/_calls/fields/list /_calls/board/* /_calls/offers/* /_calls/walking/*"),
     :shared("/_calls/corrections/correct"),
   ])
 }

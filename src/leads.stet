@@ -18,6 +18,10 @@ fn Lead.new(plot: Plot, field: [Plot]) -> Lead {
   Lead { spot: plot.spot, square: plot.square, finds_around }
 }
 
+pub spec fn Lead.is_from(self, field: [Plot]) -> Bool {
+  any plot in field { plot.spot == @spot and identical(plot.square, @square) }
+}
+
 fn is_doubtful(square: Square) -> Bool { square.status() is :poorly_seen }
 
 // It has finds, but there are probably more, since nobody has seen its soil clearly.
@@ -35,6 +39,8 @@ fn ranked(field: [Plot], is_wanted: fn(Square) -> Bool) -> List<Lead> {
 
 // The organizer's list.
 pub fn second_looks(field: [Plot]) -> List<Lead> {
+  claim every lead in result { lead.is_from(field) }
+
   // No doubtful square is missed, and nobody is sent back to one that's settled or unwalked.
   claim every plot in field {
     if plot.square.status() is :poorly_seen {
@@ -60,6 +66,8 @@ pub fn second_looks(field: [Plot]) -> List<Lead> {
 
 // The unwalked squares, starting with the most promising.
 pub fn first_looks(field: [Plot]) -> List<Lead> {
+  claim every lead in result { lead.is_from(field) }
+
   ranked(field, square => square.status() is :unwalked)
 }
 

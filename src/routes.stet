@@ -6,6 +6,7 @@ import ./account_mail
 import ./board
 import ./corrections
 import ./fields
+import ./offers
 import ./people
 import ./reset
 import ./second_looks
@@ -25,6 +26,7 @@ pub fn add(edit router: backend.Router) {
   board.add_routes(edit router)
   corrections.add_routes(edit router)
   fields.add_routes(edit router)
+  offers.add_routes(edit router)
   people.add_routes(edit router)
   reset.add_routes(edit router)
   second_looks.add_routes(edit router)

@@ -1,13 +1,16 @@
 // A field's map, with a panel beside it about the square that's chosen.
 import ../../src/board
+import ../../src/offers
 import ./field_layout { FieldLayout }
 import ./field_map { FieldMap }
 import ./ground { Legend }
+import ./next_steps { MySquares, Offers }
 import ./square_panel { SquarePanel }
 
 // `square` is the chosen square's name. It's kept in the address, so that a link can point to one.
 view MapScreen(id: Text, edit square: Text = "") at "/fields/{id}" in FieldLayout {
   live field = await Server.board.of_field(id)
+  live offered = await Server.offers.list(id)
   live chosen = @field.tiles.first_where(tile => tile.spot.name() == @square)
 
   <div class="map-and-panel">
@@ -23,6 +26,9 @@ view MapScreen(id: Text, edit square: Text = "") at "/fields/{id}" in FieldLayou
     <aside class="stack">
       if @chosen is some(tile) {
         <SquarePanel field={@field} tile={tile} key={tile.spot.name()} on.close={@square = ""}/>
+      } else {
+        <MySquares tiles={@field.tiles} on.pick={@square = value.name()}/>
+        <Offers field={@field} offered={@offered} on.pick={@square = value.name()}/>
       }
       <div class="card stack">
         <h2>"About this field"</h2>

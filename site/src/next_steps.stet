@@ -1,0 +1,59 @@
+// What a walker sees beside the map until they choose a square: those that they hold, and a few
+// that are worth claiming.
+import ../../share/grid { Spot }
+import ../../src/board { Board, Tile }
+import ../../src/offers { Offer }
+import ../../src/walking
+import ./ground
+
+pub view MySquares(tiles: List<Tile>, on.pick: Spot) {
+  live mine = tiles.filter(tile => tile.held?.is_mine == true)
+
+  if not @mine.is_empty() {
+    <section class="card stack">
+      <h2>"Your squares"</h2>
+      <div class="row my-squares">
+        for tile in @mine {
+          <button class="primary" on.click={on.pick(tile.spot)}>"Report on {tile.spot.name()}"</button>
+        }
+      </div>
+    </section>
+  }
+}
+
+pub view Offers(field: Board, offered: List<Offer>, on.pick: Spot) {
+  <section class="card stack">
+    <h2>"Where to walk next"</h2>
+    if not field.is_open {
+      <p class="muted">"This field is closed, so its squares can't be claimed."</p>
+    } else if offered.is_empty() {
+      <p class="muted">"There's nothing for you here just now. What's left needs someone else's eyes, or is already held."</p>
+    }
+    <ul class="list offers" tabindex="-1">
+      for offer in offered {
+        <li>
+          <span class="swatch {ground.pattern(offer.ground)}"><b>{offer.spot.name()}</b></span>
+          <div>{title(offer)} <small>{reason(offer)}</small></div>
+          <button
+            aria-label="Claim {offer.spot.name()}"
+            on.click={
+              await Server.walking.claim_square(field.id, offer.spot)
+              await on.pick(offer.spot)
+            }
+          >
+            "Claim"
+          </button>
+        </li>
+      }
+    </ul>
+  </section>
+}
+
+fn title(offer: Offer) -> Text {
+  if offer.ground.status is :unwalked { "Unwalked" } else { ground.doubt(offer.ground) }
+}
+
+fn reason(offer: Offer) -> Text {
+  if offer.finds_around == 0 { return "No finds around it yet" }
+  "{offer.finds_around.with_noun("find", "finds")} around it"
+}

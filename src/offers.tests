@@ -1,0 +1,46 @@
+import test_tabs { css }
+import server/scenarios { TestClient }
+import ./board { half_walked }
+import ./main { play }
+import ./walking { Society, claim_it, society }
+
+pub fn offered_to(walker: TestClient, field_id: Str) -> List<Text> {
+  walker.send(Server.offers.list(field_id)).map(offer => offer.spot.name())
+}
+
+test "each walker is offered the best squares that they haven't searched" with scenarios {
+  play(() => {
+    Society { organizer, ann, bo, acre } = half_walked()
+    expect offered_to(organizer, acre) == ["D3", "B1", "A2", "C2", "B3"]
+    expect offered_to(ann, acre) == ["A2", "B2", "C2", "B3"]
+    expect offered_to(bo, acre) == ["D3", "B1", "C2", "B3"]
+
+    claim_it(organizer, acre, "D3")
+    claim_it(ann, acre, "C2")
+    expect offered_to(bo, acre) == ["B1", "B3", "D2"]
+  })
+}
+
+test "a walker takes an offer, and finds it again among their squares" with scenarios, test_tabs {
+  play(() => {
+    Society { bo, acre, .. } = half_walked()
+    tab = bo.open_tab("/fields/{acre}")
+    expect tab.texts(css(".offers b")) == ["D3", "B1", "C2", "B3"]
+    expect tab.texts(css(".offers small"))
+      == ["12 finds around it", "9 finds around it", "14 finds around it", "14 finds around it"]
+
+    tab.click("Claim B1")
+    expect tab.is_enabled("Check off B1")
+    tab.click("Close")
+    expect tab.texts(css(".my-squares button")) == ["Report on B1", "Report on D1"]
+    tab.click("Report on D1")
+    expect tab.is_enabled("Check off D1")
+  })
+}
+
+test "in a new field, walkers are offered its first squares" with scenarios {
+  play(() => {
+    Society { ann, acre, .. } = society()
+    expect offered_to(ann, acre) == ["A1", "B1"]
+  })
+}
