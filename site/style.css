@@ -32,6 +32,17 @@
 .ground.finds-4 { background: #7d2a0b; color: white }
 .ground.left-out { background: none; box-shadow: inset 0 0 0 1px var(--border) }
 
+.thumbnail {
+  display: grid;
+  grid-template: repeat(var(--rows), 1fr) / repeat(var(--columns), 1fr);
+  gap: 1px;
+  width: min(100%, var(--thumbnail-height) * var(--columns) / var(--rows));
+  aspect-ratio: var(--columns) / var(--rows);
+}
+.preview { --thumbnail-height: 24rem; align-content: start; align-items: center; justify-items: center }
+.grid-fields { display: grid; grid-template-columns: repeat(3, minmax(0, 1fr)); gap: 0.75rem }
+h1 .badge { font-family: var(--font-sans); letter-spacing: normal; vertical-align: middle }
+
 .legend { display: grid; grid-template-columns: repeat(auto-fit, minmax(9.5rem, 1fr)); gap: 0.75rem 1rem }
 .legend > div { display: flex; flex-wrap: wrap; align-content: start; align-items: baseline; gap: 0.2rem 0.4rem }
 .legend dt { font-weight: 600; color: var(--foreground) }

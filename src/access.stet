@@ -40,10 +40,3 @@ pub fn State.squares_of(self, _viewer: Viewer, field_id: Text) -> List<Plot> {
     .spots()
     .map(spot => Plot { spot, square: or_blank(@squares.get(key_of(field_id, spot))) })
 }
-
-pub fn State.add_field(edit self, edit tx: Tx, details: FieldDetails, layout: Grid) -> Text {
-  check_organizer(tx.role)
-  id = tx.new_id()
-  @fields.insert(id, Field { details, grid: layout })
-  id
-}

@@ -1,6 +1,7 @@
 // The society's fields.
+import calls { Edit }
 import server/backend { Tx, User }
-import ../share/grid { Grid }
+import ../share/grid { Grid, Spot }
 import ../share/survey { FieldDetails }
 import ./state { State }
 
@@ -16,7 +17,28 @@ export query list(user: User, db: State) -> List<FieldSummary> {
   })
 }
 
+pub data Plan { details: FieldDetails, grid: Grid }
+
 // Returns the new field's id.
-export mutation add(edit db: State, edit tx: Tx, details: FieldDetails, layout: Grid) -> Text {
-  db.add_field(edit tx, details, layout)
+export mutation add(edit db: State, edit tx: Tx, plan: Plan) -> Text {
+  db.add_field(edit tx, plan.details, plan.grid)
 }
+
+export mutation describe(
+  edit db: State,
+  edit tx: Tx,
+  id: Text,
+  change: Edit<FieldDetails>,
+) -> FieldDetails {
+  db.describe_field(tx, id, change)
+}
+
+export mutation set_open(edit db: State, edit tx: Tx, id: Text, is_open: Bool) {
+  db.set_open(tx, id, is_open)
+}
+
+export mutation set_left_out(edit db: State, edit tx: Tx, id: Text, spot: Spot, is_left_out: Bool) {
+  db.set_left_out(tx, id, spot, is_left_out)
+}
+
+export mutation delete(edit db: State, edit tx: Tx, id: Text) { db.delete_field(tx, id) }

@@ -1,10 +1,13 @@
 import test_tabs { css }
-import server/scenarios { TestClient, anonymous }
-import ../share/grid { Columns, Rows }
+import server/scenarios { TestClient, anonymous, wait }
+import ../share/grid { Columns, Rows, spot }
 import ../share/survey { FieldName }
 import ./account { joined, signed_in }
+import ./board { on_map }
 import ./main { play }
 import ./people { invited }
+import ./offers { offered_to }
+import ./walking { Society, check_it, claim_it, society, tile_at, walk }
 
 // Returns the new field's id.
 pub fn add_field(
@@ -14,7 +17,7 @@ pub fn add_field(
   rows: Rows = 3,
 ) -> Text {
   details = FieldDetails { name, directions: "" }
-  organizer.send(Server.fields.add(details, Grid { columns, rows, meters: 20 }))
+  organizer.send(Server.fields.add(Plan { details, grid: Grid { columns, rows, meters: 20 } }))
 }
 
 test "a walker sees the fields, newest first" with scenarios, test_tabs {
@@ -31,5 +34,114 @@ test "only an organizer adds a field, and only those who were let in see it" wit
     expect add_field(invited("Ann").0) fails e and e.message == "Only an organizer can do that."
     expect joined("mal").send(Server.fields.list()) fails e and e.code == "waiting"
     expect anonymous().send(Server.fields.list()) fails e and e.kind is :signed_out
+  })
+}
+
+test "an organizer lays out a field, and is told if its grid is too large"
+    with scenarios, test_tabs {
+  play(() => {
+    tab = signed_in("organizer").open_tab("/")
+    tab.click("Lay out a field")
+    tab.type("Name", "Long Acre")
+    tab.type("Directions for walkers", "Park by the barn.")
+    tab.type("Columns", "27")
+    tab.click("Lay it out")
+    expect tab.is_visible("Choose from 1 to 26 columns.")
+
+    tab.type("Columns", "5")
+    tab.type("Rows", "3")
+    tab.type("Square size (m)", "10")
+    expect tab.is_visible("15 squares, from A1 to E3, covering 50 m by 30 m")
+    tab.click("Lay it out")
+    expect tab.is_visible("0 of 15 squares walked · 0 finds")
+      and tab.is_visible("Park by the barn.")
+  })
+}
+
+test "a square that's left out isn't counted, offered or claimed" with scenarios, test_tabs {
+  play(() => {
+    Society { organizer, ann, acre, .. } = society()
+    tab = organizer.open_tab("/fields/{acre}/settings")
+    tab.click(on_map("A1"))
+    expect tab.is_visible("A1: Left out") and tab.is_visible("0 of 11 squares walked · 0 finds")
+    expect ann.open_tab("/fields/{acre}").texts(css(".tally")) == ["0", "0", "0", "11"]
+    expect offered_to(ann, acre) == ["B1", "C1"]
+    expect claim_it(ann, acre, "A1") fails e and e.message == "A1 has been left out of the survey."
+
+    wait(1s)  // Any sooner would be a double click, which zooms.
+    tab.click(on_map("A1"))
+    claim_it(ann, acre, "A1")
+  })
+}
+
+test "a square that's searched or held can't be left out" with scenarios {
+  play(() => {
+    Society { organizer, ann, acre, .. } = society()
+    walk(ann, acre, "A1", 0, :poor)
+    claim_it(ann, acre, "B1")
+    expect organizer.send(Server.fields.set_left_out(acre, spot("A1"), true)) fails e
+      and e.message == "A1 has been searched, so it can't be left out."
+    expect organizer.send(Server.fields.set_left_out(acre, spot("B1"), true)) fails e
+      and e.message == "Ann has B1, so it can't be left out."
+
+    organizer.send(Server.fields.set_left_out(acre, spot("B1"), false))
+    expect tile_at(ann, acre, "B1").held is not none
+    wait(49h)
+    organizer.send(Server.fields.set_left_out(acre, spot("B1"), true))
+  })
+}
+
+test "a closed field takes no new claims, but a held square can be checked off"
+    with scenarios, test_tabs {
+  play(() => {
+    Society { organizer, ann, acre, .. } = society()
+    claim_it(ann, acre, "A1")
+    office = organizer.open_tab("/fields/{acre}/settings")
+    office.click("Close the field")
+    expect office.texts(css("h1")) == ["Long Acre Closed"]
+    expect offered_to(ann, acre).is_empty()
+    expect not ann.open_tab("/fields/{acre}?square=B1").is_visible("Claim B1")
+    expect claim_it(ann, acre, "B1") fails e and e.message.starts_with("This field is closed")
+    check_it(ann, acre, "A1", 2, :good)
+
+    wait(3s)
+    office.click("Open the field")
+    claim_it(ann, acre, "B1")
+  })
+}
+
+test "a field can be deleted, but only until someone has searched it" with scenarios, test_tabs {
+  play(() => {
+    Society { organizer, ann, acre, .. } = society()
+    mill = add_field(organizer, "Mill Piece")
+    claim_it(ann, acre, "A1")
+    walk(ann, acre, "B1", 0, :poor)
+    claim_it(ann, mill, "A1")
+    expect not organizer.open_tab("/fields/{acre}/settings").is_visible("Delete the field")
+    expect organizer.send(Server.fields.delete(acre)) fails e
+      and e.message.contains("Close it instead")
+
+    tab = organizer.open_tab("/fields/{mill}/settings")
+    tab.click("Delete the field")
+    tab.click("Delete")
+    expect tab.address() == "/" and not tab.is_visible("Mill Piece")
+    expect tile_at(ann, acre, "A1").held is not none
+  })
+}
+
+test "an organizer renames a field, and a walker can't" with scenarios, test_tabs {
+  play(() => {
+    Society { organizer, ann, acre, .. } = society()
+    tab = organizer.open_tab("/fields/{acre}/settings")
+    tab.type("Name", "Church Acre")
+    tab.click("Save")
+    expect tab.texts(css("h1")) == ["Church Acre"]
+    expect ann.open_tab("/fields/{acre}/settings")
+      .is_visible("Only an organizer can change a field.")
+
+    was = FieldDetails { name: "Long Acre", directions: "" }
+    stale = Server.fields.describe(acre, Edit.of(was, FieldDetails { ..was, directions: "Muddy" }))
+    expect ann.send(stale) fails e and e.kind is :forbidden
+    expect organizer.send(stale) fails e and e.code == "changed_elsewhere"
   })
 }

@@ -1,6 +1,6 @@
 // What the server saves. The survey's tables are private to this module, so everything else reads
 // and changes them through its parts.
-part access, changes, rules
+part access, field_changes, rules, square_changes
 
 import calls { Edit, Seen }
 import server/backend { User }

@@ -22,7 +22,13 @@ pub fn claim_it(walker: TestClient, field_id: Str, name: Str) {
   walker.send(Server.walking.claim_square(field_id, spot(name)))
 }
 
-fn check_it(walker: TestClient, field_id: Str, name: Str, finds: Finds, visibility: Visibility) {
+pub fn check_it(
+  walker: TestClient,
+  field_id: Str,
+  name: Str,
+  finds: Finds,
+  visibility: Visibility,
+) {
   walker.send(Server.walking.check_off(field_id, spot(name), Report {
     finds,
     visibility,

@@ -4,11 +4,13 @@ import icons { Icon }
 import site
 import ./layout { Layout }
 import ./account_screen
+import ./field_forms
 import ./fields_screen
 import ./map_screen
 import ./people_screen
 import ./reset_screens
 import ./second_looks_screen
+import ./settings_screen
 import ./welcome { Welcome }
 
 const config = site.Config {}

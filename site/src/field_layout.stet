@@ -12,23 +12,28 @@ pub view FieldLayout(id: Text, children: view()) at "/fields/{id}" in Shell {
   <main class="flow field-page">
     <header>
       <hgroup>
-        <h1>{@field.details.name}</h1>
+        <h1>
+          {@field.details.name}
+          if not @field.is_open { " " <span class="badge">"Closed"</span> }
+        </h1>
         <p>{ground.progress(@field.tiles.map(tile => tile.ground))}</p>
       </hgroup>
       <nav class="field-nav" aria-label="This field">
-        <a href="/fields/{id}" aria-current={if @screen == "map" { "page" }}>
-          "Map"
-        </a>
+        <Tab href="/fields/{id}" is_current={@screen == "map"}>"Map"</Tab>
         if @field.may_organize {
-          <a
-            href="/fields/{id}/second-looks"
-            aria-current={if @screen == "second-looks" { "page" }}
-          >
+          <Tab href="/fields/{id}/second-looks" is_current={@screen == "second-looks"}>
             "Second looks"
-          </a>
+          </Tab>
+          <Tab href="/fields/{id}/settings" is_current={@screen == "settings"}>"Settings"</Tab>
         }
       </nav>
     </header>
     children()
   </main>
+}
+
+view Tab(is_current: Bool, children: view(), ...a) {
+  <a aria-current={if is_current { "page" }} ...>
+    children()
+  </a>
 }

@@ -1,4 +1,5 @@
 // How each kind of square is drawn and described.
+import ../../share/grid { Grid }
 import ../../share/survey { Ground, Status }
 
 // The classes in style.css that give a square its color and texture.
@@ -60,6 +61,18 @@ pub fn progress(grounds: [Ground]) -> Text {
   walked = total - count(grounds, :unwalked)
   finds = grounds.sum(ground => ground.finds)
   "{walked} of {total.with_noun("square", "squares")} walked · {finds.with_noun("find", "finds")}"
+}
+
+// A small picture of a whole field. `grounds` is in reading order.
+pub view Thumbnail(layout: Grid, grounds: List<Ground>) {
+  <span
+    class="thumbnail"
+    aria-hidden="true"
+    style.--columns={layout.columns}
+    style.--rows={layout.rows}
+  >
+    for index, ground in grounds key index { <i class={pattern(ground)}></i> }
+  </span>
 }
 
 // The map's key, with how many squares there are of each kind.

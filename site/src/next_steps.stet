@@ -14,7 +14,9 @@ pub view MySquares(tiles: List<Tile>, on.pick: Spot) {
       <h2>"Your squares"</h2>
       <div class="row my-squares">
         for tile in @mine {
-          <button class="primary" on.click={on.pick(tile.spot)}>"Report on {tile.spot.name()}"</button>
+          <button class="primary" on.click={on.pick(tile.spot)}>
+            "Report on {tile.spot.name()}"
+          </button>
         }
       </div>
     </section>
@@ -27,7 +29,9 @@ pub view Offers(field: Board, offered: List<Offer>, on.pick: Spot) {
     if not field.is_open {
       <p class="muted">"This field is closed, so its squares can't be claimed."</p>
     } else if offered.is_empty() {
-      <p class="muted">"There's nothing for you here just now. What's left needs someone else's eyes, or is already held."</p>
+      <p class="muted">
+        "There's nothing for you here just now. What's left needs someone else's eyes, or is already held."
+      </p>
     }
     <ul class="list offers" tabindex="-1">
       for offer in offered {

@@ -1,0 +1,86 @@
+// Where an organizer renames a field, gives it its shape, and closes or deletes it.
+import editing { Draft }
+import router
+import widgets/dialog
+import widgets/toasts
+import ../../share/grid { Spot }
+import ../../src/board { Board }
+import ../../src/fields
+import ./field_forms { DetailsFields }
+import ./field_layout { FieldLayout }
+import ./field_map { FieldMap }
+
+view SettingsScreen(id: Text) at "/fields/{id}/settings" in FieldLayout {
+  live field = await Server.board.of_field(id)
+
+  fn toggle_left_out(spot: Spot) {
+    tile = @field.tiles.get(@field.grid.position(spot)) else return
+    Server.fields.set_left_out(id, spot, not tile.ground.is_left_out)
+  }
+
+  if not @field.may_organize {
+    <p class="empty">"Only an organizer can change a field."</p>
+    return
+  }
+
+  <div class="map-and-panel">
+    <div class="stack">
+      <p class="muted">
+        "Press a square to leave it out of the survey, as for a pond or the far side of a hedge. Press it again to bring it back."
+      </p>
+      <FieldMap layout={@field.grid} tiles={@field.tiles} on.pick={toggle_left_out(value)}/>
+    </div>
+    <aside class="stack">
+      <DetailsForm field={@field}/>
+      <Season field={@field}/>
+    </aside>
+  </div>
+}
+
+view DetailsForm(field: Board) {
+  var draft = Draft.of(field.details)
+
+  <form
+    class="card"
+    edits={edit @draft}
+    key={field.id}
+    on.submit={
+      await Server.fields.describe(field.id, form)
+      toasts.show("Saved.", kind: :success)
+    }
+  >
+    <DetailsFields details={edit @draft}/>
+    <footer><button class="primary">"Save"</button></footer>
+  </form>
+}
+
+view Season(field: Board) {
+  fn delete() {
+    is_sure = await dialog.confirm(
+      "Delete {field.details.name}?",
+      detail: "Any claims on its squares go with it.",
+      accept: "Delete",
+      is_destructive: true,
+    )
+    if not is_sure { return }
+    await Server.fields.delete(field.id)
+    router.push("/")
+  }
+
+  <section class="card stack">
+    <h2>
+      if field.is_open { "Open for walking" } else { "Closed for walking" }
+    </h2>
+    <p class="muted">
+      "Close the field once it's sown. That stops new claims, and those who hold a square can still check it off."
+    </p>
+    <div class="row">
+      <button on.click={await Server.fields.set_open(field.id, not field.is_open)}>
+        if field.is_open { "Close the field" } else { "Open the field" }
+      </button>
+      if field.tiles.all(tile => tile.entries.is_empty()) {
+        <button class="ghost danger" on.click={await delete()}>"Delete the field"</button>
+      }
+    </div>
+  </section>
+}
