@@ -39,6 +39,13 @@
   width: min(100%, var(--thumbnail-height) * var(--columns) / var(--rows));
   aspect-ratio: var(--columns) / var(--rows);
 }
+.field-cards { display: grid; grid-template-columns: repeat(auto-fill, minmax(min(19rem, 100%), 1fr)); gap: 1.25rem; padding: 0; list-style: none }
+.field-cards > li { margin: 0 }
+.field-card { --thumbnail-height: 12rem; display: grid; gap: 0.15rem; height: 100%; color: inherit; text-decoration: none }
+.field-card:hover { border-color: var(--primary) }
+.field-card h2 { margin: 0; font: 700 1.3rem var(--font-heading); overflow-wrap: anywhere }
+.field-card .picture { display: grid; place-items: center; height: var(--thumbnail-height); margin-bottom: 0.75rem }
+.aside-note.reminders { flex-wrap: wrap; column-gap: 1.25rem }
 .preview { --thumbnail-height: 24rem; align-content: start; align-items: center; justify-items: center }
 .grid-fields { display: grid; grid-template-columns: repeat(3, minmax(0, 1fr)); gap: 0.75rem }
 h1 .badge { font-family: var(--font-sans); letter-spacing: normal; vertical-align: middle }

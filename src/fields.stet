@@ -2,19 +2,36 @@
 import calls { Edit }
 import server/backend { Tx, User }
 import ../share/grid { Grid, Spot }
-import ../share/survey { FieldDetails }
-import ./state { State }
+import ../share/survey { FieldDetails, Ground }
+import ./state { Field, State, Viewer }
 
-pub data FieldSummary { key id: Text, name: Text, grid: Grid, is_open: Bool }
+// `grounds` is in reading order, and `my_spots` are the squares that the user has yet to check off.
+pub data FieldSummary {
+  key id: Text,
+  name: Text,
+  grid: Grid,
+  is_open: Bool,
+  grounds: List<Ground>,
+  my_spots: List<Spot>,
+}
 
-// The newest field comes first.
+// The open fields come first, starting with the newest.
 export query list(user: User, db: State) -> List<FieldSummary> {
-  db.all_fields(state.viewer(user)).map(((id, field)) => FieldSummary {
+  viewer = state.viewer(user)
+  summaries = db.all_fields(viewer).map(((id, field)) => summary(db, viewer, id, field))
+  summaries.sorted_by(field => not field.is_open)
+}
+
+fn summary(db: State, viewer: Viewer, id: Text, field: Field) -> FieldSummary {
+  plots = db.squares_of(viewer, id)
+  FieldSummary {
     id,
     name: field.details.name,
     grid: field.grid,
     is_open: field.is_open,
-  })
+    grounds: plots.map(plot => plot.square.ground()),
+    my_spots: plots.filter(plot => plot.square.hold?.walker_id == viewer.id).map(plot => plot.spot),
+  }
 }
 
 pub data Plan { details: FieldDetails, grid: Grid }

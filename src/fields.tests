@@ -3,7 +3,7 @@ import server/scenarios { TestClient, anonymous, wait }
 import ../share/grid { Columns, Rows, spot }
 import ../share/survey { FieldName }
 import ./account { joined, signed_in }
-import ./board { on_map }
+import ./board { half_walked, on_map }
 import ./main { play }
 import ./people { invited }
 import ./offers { offered_to }
@@ -20,12 +20,35 @@ pub fn add_field(
   organizer.send(Server.fields.add(Plan { details, grid: Grid { columns, rows, meters: 20 } }))
 }
 
-test "a walker sees the fields, newest first" with scenarios, test_tabs {
+test "a walker sees each field's progress, with the newest open one first"
+    with scenarios, test_tabs {
   play(() => {
-    organizer = signed_in("organizer")
-    _ = add_field(organizer, "Long Acre")
-    _ = add_field(organizer, "Mill Piece")
-    expect invited("Ann").0.open_tab("/").texts(css("li")) == ["Mill Piece", "Long Acre"]
+    Society { organizer, ann, .. } = half_walked()
+    _ = add_field(organizer, "Mill Piece", 2, 1)
+    organizer.send(Server.fields.set_open(add_field(organizer, "Glebe", 1, 1), false))
+    tab = ann.open_tab("/")
+    expect tab.texts(css(".field-card h2")) == ["Mill Piece", "Long Acre", "Glebe"]
+    expect tab.texts(css(".field-card small")) == [
+      "0 of 2 squares walked · 0 finds",
+      "7 of 12 squares walked · 21 finds",
+      "0 of 1 square walked · 0 finds",
+    ]
+    expect tab.count(css("li:nth-child(2) .thumbnail > .cleared:nth-child(3)")) == 1
+    expect tab.count(css("li:nth-child(3) .badge")) == 1 and tab.count(css("li .badge")) == 1
+    expect not tab.is_visible("Yours to check off") and not tab.is_visible("Lay out a field")
+    tab.visit("/new-field")
+    expect tab.is_visible("Only an organizer can lay out a field.")
+  })
+}
+
+test "the first screen leads a walker to the squares that they hold" with scenarios, test_tabs {
+  play(() => {
+    Society { organizer, bo, .. } = half_walked()
+    claim_it(bo, add_field(organizer, "Mill Piece"), "B3")
+    tab = bo.open_tab("/")
+    expect tab.texts(css(".reminders a")) == ["B3 in Mill Piece", "D1 in Long Acre"]
+    tab.click("D1 in Long Acre")
+    expect tab.is_enabled("Check off D1")
   })
 }
 
@@ -41,6 +64,7 @@ test "an organizer lays out a field, and is told if its grid is too large"
     with scenarios, test_tabs {
   play(() => {
     tab = signed_in("organizer").open_tab("/")
+    expect tab.is_visible("No fields yet")
     tab.click("Lay out a field")
     tab.type("Name", "Long Acre")
     tab.type("Directions for walkers", "Park by the barn.")

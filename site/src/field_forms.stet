@@ -4,6 +4,7 @@ import editing { Draft }
 import router
 import ../../share/grid { Grid }
 import ../../share/survey { FieldDetails, Ground }
+import ../../src/account
 import ../../src/fields { Plan }
 import ./ground { Thumbnail }
 import ./layout { Field, Shell }
@@ -12,7 +13,13 @@ const usual_grid = Grid { columns: 10, rows: 8, meters: 20 }
 const unwalked = Ground { status: :unwalked, finds: 0, clear_looks: 0, is_left_out: false }
 
 view NewFieldScreen() at "/new-field" in Shell {
+  live me = await Server.account.me()
   var draft = Draft<Plan>.blank().preset((edit plan) => plan.grid.set(usual_grid))
+
+  if @me.role is not :organizer {
+    <main class="flow"><p class="empty">"Only an organizer can lay out a field."</p></main>
+    return
+  }
 
   <title>"Lay out a field"</title>
   <main class="flow">
