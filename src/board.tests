@@ -1,7 +1,13 @@
+import csv
 import test_tabs { BrowserTab, css }
 import server/scenarios { becomes_true }
+import ../share/grid { spot }
+import ./corrections { strike_a1 }
 import ./main { play }
+import ./people { id_of }
+import ./second_looks { column }
 import ./walking { Society, claim_it, society, walk }
+import ./fields
 
 // Walks the society's field until it looks like this, where a number is a count of finds:
 //
@@ -72,5 +78,70 @@ test "the arrow keys move around the map, and stop at its edges" with scenarios,
     expect tab.is_focused(on_map("B3"))
     tab.press("enter")
     expect tab.address() == "/fields/{acre}?square=B3"
+  })
+}
+
+// ## The log
+
+test "the log lists every search, newest first, and marks those that are struck out"
+    with scenarios, test_tabs {
+  play(() => {
+    Society { organizer, bo, acre, .. } = half_walked()
+    strike_a1(organizer, acre, id_of(organizer, "Ann"), Report {
+      finds: 4,
+      visibility: :good,
+      note: "",
+    })
+
+    tab = bo.open_tab("/fields/{acre}")
+    tab.click("Log")
+    expect column(tab, 1) == ["D3", "C3", "B2", "A2", "C1", "C1", "B1", "A1", "A1 Struck out"]
+    expect column(tab, 2) == ["Ann", "Ann", "Bo", "Bo", "Bo", "Ann", "Ann", "Bo", "Ann"]
+    expect column(tab, 3) == ["0", "12", "2", "0", "0", "0", "0", "3", "4"]
+    expect column(tab, 4)[..3] == ["Poor", "Good", "Poor"] and tab.texts(css("del")) == ["4"]
+
+    tab.click("C3")
+    expect tab.is_visible("Square C3")
+  })
+}
+
+// Each row's cells are joined by |.
+fn download(tab: BrowserTab, choice: Str) -> List<Text> {
+  tab.click("Download")
+  tab.click(choice)
+  file = tab.downloads().last() else panic("nothing was downloaded")
+  csv.rows(file.text(), ',').map(row => row.join("|"))
+}
+
+test "the spreadsheet of squares doesn't give an unwalked one a count" with scenarios, test_tabs {
+  play(() => {
+    Society { organizer, acre, .. } = half_walked()
+    organizer.send(Server.fields.set_left_out(acre, spot("C2"), true))
+    rows = download(organizer.open_tab("/fields/{acre}/log"), "A row for each square")
+    expect rows.size == 12
+    expect rows[1..8] == [
+      "A1|0|0|Productive|7|1",
+      "B1|20|0|Poorly seen|0|1",
+      "C1|40|0|Empty|0|2",
+      "D1|60|0|Unwalked||0",
+      "A2|0|20|Poorly seen|0|0",
+      "B2|20|20|Productive|2|0",
+      "D2|60|20|Unwalked||0",
+    ]
+  })
+}
+
+test "the spreadsheet of searches can't run a note as a formula" with scenarios, test_tabs {
+  play(() => {
+    Society { ann, acre, .. } = society()
+    tab = ann.open_tab("/fields/{acre}/log")
+    expect tab.is_visible("Nobody has searched this field yet.")
+    claim_it(ann, acre, "B2")
+    report = Report { finds: 2, visibility: :poor, note: "=1+1, \"samian\"" }
+    ann.send(Server.walking.check_off(acre, spot("B2"), report))
+    tab.reload()
+    [_, row] = download(tab, "A row for each search") else panic("there should be one search")
+    expect row.starts_with("B2|Ann|2|poor|'=1+1, \"samian\"|2027-03-01T09:")
+      and row.ends_with("|no")
   })
 }

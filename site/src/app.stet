@@ -6,6 +6,7 @@ import ./layout { Layout }
 import ./account_screen
 import ./field_forms
 import ./fields_screen
+import ./log_screen
 import ./map_screen
 import ./people_screen
 import ./reset_screens

@@ -20,6 +20,7 @@ pub view FieldLayout(id: Text, children: view()) at "/fields/{id}" in Shell {
       </hgroup>
       <nav class="field-nav" aria-label="This field">
         <Tab href="/fields/{id}" is_current={@screen == "map"}>"Map"</Tab>
+        <Tab href="/fields/{id}/log" is_current={@screen == "log"}>"Log"</Tab>
         if @field.may_organize {
           <Tab href="/fields/{id}/second-looks" is_current={@screen == "second-looks"}>
             "Second looks"
