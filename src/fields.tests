@@ -145,10 +145,13 @@ test "a field can be deleted, but only until someone has searched it" with scena
     expect organizer.send(Server.fields.delete(acre)) fails e
       and e.message.contains("Close it instead")
 
-    tab = organizer.open_tab("/fields/{mill}/settings")
+    (tab, onlooker) =
+      (organizer.open_tab("/fields/{mill}/settings"), ann.open_tab("/fields/{mill}"))
     tab.click("Delete the field")
     tab.click("Delete")
     expect tab.address() == "/" and not tab.is_visible("Mill Piece")
+    wait(5s)
+    expect onlooker.is_visible("That field isn't here. It may have been deleted.")
     expect tile_at(ann, acre, "A1").held is not none
   })
 }

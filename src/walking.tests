@@ -191,6 +191,29 @@ test "a report needs a count that makes sense, and an answer about the soil"
   })
 }
 
+test "a walker sees that their claim has run out, and renews it" with scenarios, test_tabs {
+  play(() => {
+    Society { ann, bo, acre, .. } = society()
+    claim_it(ann, acre, "A1")
+    wait(47h + 59m)
+    tab = ann.open_tab("/fields/{acre}?square=A1")
+    expect not tab.is_visible("Renew")
+    wait(70s)
+    expect tab.has_text(css(".square-panel"), "Your claim has run out.")
+    tab.click("Renew")
+    expect claim_it(bo, acre, "A1") fails e and e.message == "Ann already has A1."
+  })
+}
+
+test "Escape closes a square's panel, and goes back to it on the map" with scenarios, test_tabs {
+  play(() => {
+    Society { ann, acre, .. } = society()
+    tab = ann.open_tab("/fields/{acre}?square=C2")
+    tab.press_in("Claim C2", "escape")
+    expect not tab.is_visible("Square C2") and tab.is_focused(on_map("C2"))
+  })
+}
+
 test "what's typed for one square isn't carried to another" with scenarios, test_tabs {
   play(() => {
     Society { ann, acre, .. } = society()

@@ -9,7 +9,7 @@ pub view FieldLayout(id: Text, children: view()) at "/fields/{id}" in Shell {
   live screen = router.segments().get(2) else "map"
 
   <title>{@field.details.name}</title>
-  <main class="flow field-page">
+  <main class="flow">
     <header>
       <hgroup>
         <h1>

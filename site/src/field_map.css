@@ -35,6 +35,7 @@
   font-size: calc(var(--side) * 0.36);
   line-height: 1;
 }
+@media print { .frame :global(button:not(.tile)) { display: none } }
 .tile:hover { filter: brightness(1.06) }
 .tile[aria-current] { outline: 3px solid var(--foreground); outline-offset: 0; z-index: 1 }
 .tile:focus-visible { outline: 3px solid var(--ring); outline-offset: 0; z-index: 2 }

@@ -16,7 +16,7 @@ pub view FieldMap(layout: Grid, tiles: List<Tile>, selected: Spot? = none, on.pi
     next = Cell { line: @cursor.row, column: @cursor.column }.after(move, last, layout.rows)
     key.prevent_default()
     key.stop_propagation()
-    Window.focus("tile-{next.line}-{next.column}")
+    if layout.spot_at(next.line, next.column) is some(spot) { focus(spot) }
   }
 
   <div class="map" style.--columns={layout.columns} style.--rows={layout.rows}>
@@ -42,6 +42,8 @@ pub view FieldMap(layout: Grid, tiles: List<Tile>, selected: Spot? = none, on.pi
     </Zoomable>
   </div>
 }
+
+pub fn focus(spot: Spot) { Window.focus("tile-{spot.row}-{spot.column}") }
 
 view TileButton(tile: Tile, ...button) {
   <button

@@ -13,7 +13,9 @@ view FieldsScreen() at "/" in Shell {
   <main class="flow">
     <header>
       <h1>"Fields"</h1>
-      if @is_organizer { <a class="button primary" href="/new-field">"Lay out a field"</a> }
+      if @is_organizer {
+        <a class="button primary" href="/new-field">"Lay out a field"</a>
+      }
     </header>
     <Reminders all_fields={@all_fields}/>
     if @all_fields.is_empty() {

@@ -93,13 +93,13 @@ view Samples(status: Status) {
     :productive => {
       <span>
         for finds in [1, 3, 6, 12] { <i class={productive_pattern(finds)}></i> }
-        "Darker is more"
+        "Few to many"
       </span>
     }
     :empty => <span><i class="ground cleared"></i>"Two clear looks"</span>
     :poorly_seen => {
       <span><i class="ground half-cleared"></i>"One clear look"</span>
-      <span><i class="ground hatched"></i>"None"</span>
+      <span><i class="ground hatched"></i>"No clear look"</span>
     }
     :unwalked => <span><i class="ground furrowed"></i>"No search yet"</span>
   }

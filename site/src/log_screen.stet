@@ -1,9 +1,9 @@
 // Every search of a field, newest first.
 import browser
-import extra/data_table { DataTable }
 import fields
 import icons { Icon }
 import locale
+import extra/data_table { DataTable }
 import widgets/menus
 import ../../share/survey { Visibility }
 import ../../src/board { Board }
@@ -51,6 +51,7 @@ view LogScreen(id: Text) at "/fields/{id}/log" in FieldLayout {
   ]
   live table = data_table.table(@lines, line => line.id, @columns, default_sort: "-at")
 
+  <title>"Log of {@field.details.name}"</title>
   <DataTable table={@table} label="Searches" empty="Nobody has searched this field yet.">
     view cell(line, column) {
       match column {
@@ -63,7 +64,7 @@ view LogScreen(id: Text) at "/fields/{id}/log" in FieldLayout {
         else => "{@table.cell_text(line, column)}"
       }
     }
-    view buttons() {<DownloadMenu field={@field}/>}
+    view buttons() { <DownloadMenu field={@field}/> }
   </DataTable>
 }
 
@@ -73,7 +74,7 @@ view DownloadMenu(field: Board) {
   }
 
   <menus.Menu>
-    view label() {<Icon name={icons.download}/>"Download"}
+    view label() { <Icon name={icons.download}/>"Download" }
     <menus.MenuItem on.click={download("squares", spreadsheets.squares(field))}>
       "A row for each square"
     </menus.MenuItem>

@@ -1,4 +1,5 @@
 // A field's map, with a panel beside it about the square that's chosen.
+import ../../share/grid { Spot }
 import ../../src/board
 import ../../src/offers
 import ./field_layout { FieldLayout }
@@ -13,6 +14,11 @@ view MapScreen(id: Text, edit square: Text = "") at "/fields/{id}" in FieldLayou
   live offered = await Server.offers.list(id)
   live chosen = @field.tiles.first_where(tile => tile.spot.name() == @square)
 
+  fn close(spot: Spot) {
+    @square = ""
+    field_map.focus(spot)
+  }
+
   <div class="map-and-panel">
     <div class="stack">
       <FieldMap
@@ -25,7 +31,7 @@ view MapScreen(id: Text, edit square: Text = "") at "/fields/{id}" in FieldLayou
     </div>
     <aside class="stack">
       if @chosen is some(tile) {
-        <SquarePanel field={@field} tile={tile} key={tile.spot.name()} on.close={@square = ""}/>
+        <SquarePanel field={@field} tile={tile} key={tile.spot.name()} on.close={close(tile.spot)}/>
       } else {
         <MySquares tiles={@field.tiles} on.pick={@square = value.name()}/>
         <Offers field={@field} offered={@offered} on.pick={@square = value.name()}/>

@@ -10,7 +10,7 @@ pub view MySquares(tiles: List<Tile>, on.pick: Spot) {
   live mine = tiles.filter(tile => tile.held?.is_mine == true)
 
   if not @mine.is_empty() {
-    <section class="card stack">
+    <section class="card stack on-screen">
       <h2>"Your squares"</h2>
       <div class="row my-squares">
         for tile in @mine {
@@ -24,7 +24,7 @@ pub view MySquares(tiles: List<Tile>, on.pick: Spot) {
 }
 
 pub view Offers(field: Board, offered: List<Offer>, on.pick: Spot) {
-  <section class="card stack">
+  <section class="card stack on-screen">
     <h2>"Where to walk next"</h2>
     if not field.is_open {
       <p class="muted">"This field is closed, so its squares can't be claimed."</p>
@@ -50,6 +50,9 @@ pub view Offers(field: Board, offered: List<Offer>, on.pick: Spot) {
         </li>
       }
     </ul>
+    if field.is_open {
+      <small class="muted">"You can also choose any square on the map."</small>
+    }
   </section>
 }
 

@@ -38,10 +38,11 @@ view SecondLooksScreen(id: Text) at "/fields/{id}/second-looks" in FieldLayout {
     data_table.column("finds_around", "Finds around it", sortable: false),
     data_table.column("why", "Why", sortable: false),
     data_table.column("searched_by", "Searched by", sortable: false, cell_class: "wrap"),
-    data_table.column("walker", "Next walker", cell_class: "card-top", has_data: false),
+    data_table.column("walker", "Next walker", cell_class: "card-top next-walker", has_data: false),
   ]
   live table = data_table.table(@lines, line => line.square, @columns)
 
+  <title>"Second looks in {@field.details.name}"</title>
   if @lines.is_empty() {
     <div class="empty">
       <Icon name={icons.eye}/>

@@ -23,6 +23,7 @@ view SettingsScreen(id: Text) at "/fields/{id}/settings" in FieldLayout {
     return
   }
 
+  <title>"Settings of {@field.details.name}"</title>
   <div class="map-and-panel">
     <div class="stack">
       <p class="muted">

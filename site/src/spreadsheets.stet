@@ -4,7 +4,14 @@ import ../../src/board { Board }
 
 pub fn squares(field: Board) -> Text {
   var sheet = csv.Writer.for_people(',')
-  sheet.write_row(["Square", "Meters across from A1", "Meters down from A1", "Result", "Finds", "Clear looks"])
+  sheet.write_row([
+    "Square",
+    "Meters across from A1",
+    "Meters down from A1",
+    "Result",
+    "Finds",
+    "Clear looks",
+  ])
   for tile in field.tiles {
     if tile.ground.is_left_out { continue }
 

@@ -14,7 +14,11 @@ import ./hand_menu { HandMenu }
 import ./report_forms { CheckOffForm }
 
 pub view SquarePanel(field: Board, tile: Tile, on.close) {
-  <section class="card stack square-panel" aria-label="Square {tile.spot.name()}" tabindex="-1">
+  <section
+    class="card stack square-panel"
+    aria-label="Square {tile.spot.name()}"
+    on.keydown.escape={on.close()}
+  >
     <div class="square-heading">
       <span class="swatch {ground.pattern(tile.ground)}"></span>
       <div>
@@ -30,9 +34,6 @@ pub view SquarePanel(field: Board, tile: Tile, on.close) {
       some(held) if held.is_mine => <MyClaim field_id={field.id} tile={tile} held={held}/>
       some(held) => <TheirClaim field={field} spot={tile.spot} held={held}/>
       none => <Unclaimed field={field} tile={tile}/>
-    }
-    if field.may_organize and field.is_open and tile.held is none and not tile.ground.is_left_out {
-      <HandMenu field_id={field.id} tile={tile}/>
     }
     if not tile.entries.is_empty() {
       <ul class="list entries" aria-label="Searches">
@@ -50,24 +51,28 @@ pub view SquarePanel(field: Board, tile: Tile, on.close) {
 }
 
 view Unclaimed(field: Board, tile: Tile) {
-  if tile.may_claim {
-    <button
-      class.primary={tile.ground.status is :unwalked | :poorly_seen}
-      on.click={await Server.walking.claim_square(field.id, tile.spot)}
-    >
-      if tile.entries.is_empty() {
-        "Claim {tile.spot.name()}"
-      } else {
-        "Claim {tile.spot.name()} for another look"
-      }
-    </button>
-  } else if tile.entries.any(entry => entry.is_mine) {
+  if tile.ground.is_left_out { return }
+  if not field.is_open {
+    <p class="aside-note">"This field is closed, so its squares can't be claimed."</p>
+    return
+  }
+
+  if tile.entries.any(entry => entry.is_mine) {
     <p class="aside-note">
       "You've searched this square, so another look has to be someone else's."
     </p>
-  } else if not field.is_open and not tile.ground.is_left_out {
-    <p class="aside-note">"This field is closed, so its squares can't be claimed."</p>
   }
+  <div class="row actions">
+    if tile.may_claim {
+      <button
+        class.primary={tile.ground.status is :unwalked | :poorly_seen}
+        on.click={await Server.walking.claim_square(field.id, tile.spot)}
+      >
+        "Claim {tile.spot.name()}{if tile.entries.is_empty() { "" } else { " for another look" }}"
+      </button>
+    }
+    if field.may_organize { <HandMenu field_id={field.id} tile={tile}/> }
+  </div>
 }
 
 view MyClaim(field_id: Text, tile: Tile, held: Claim) {
@@ -76,6 +81,11 @@ view MyClaim(field_id: Text, tile: Tile, held: Claim) {
   <p class="aside-note mine">
     if held.has_run_out {
       "Your claim has run out. You can still check it off until someone else takes it."
+      if tile.may_claim {
+        <button class="link" on.click={await Server.walking.claim_square(field_id, tile.spot)}>
+          "Renew"
+        </button>
+      }
     } else {
       "It's yours until {locale.date_time(held.until)}."
     }

@@ -1,0 +1,1 @@
+.offers:empty { display: none }

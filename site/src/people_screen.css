@@ -1,0 +1,2 @@
+li { align-items: center; gap: 0.75rem }
+.invitation { align-self: start }
