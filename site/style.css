@@ -49,6 +49,7 @@
 .map-and-panel .card { --gap: 0.75rem }
 @media (width >= 56rem) {
   .map-and-panel { grid-template-columns: 1fr 23rem }
+  .map-and-panel > aside { position: sticky; top: 4.5rem }
 }
 
 /* This leaves room to scroll the map out from under a square's panel. */

@@ -1,5 +1,5 @@
 import csv
-import test_tabs { BrowserTab, css }
+import test_tabs { BrowserTab, browser_only, css }
 import server/scenarios { becomes_true }
 import ../share/grid { spot }
 import ./corrections { strike_a1 }
@@ -143,5 +143,16 @@ test "the spreadsheet of searches can't run a note as a formula" with scenarios,
     [_, row] = download(tab, "A row for each search") else panic("there should be one search")
     expect row.starts_with("B2|Ann|2|poor|'=1+1, \"samian\"|2027-03-01T09:")
       and row.ends_with("|no")
+  })
+}
+
+// Random steps need Chromium, so this runs with `stet test --browser`.
+test "no screen of a field fails, whatever is pressed" with scenarios, test_tabs {
+  browser_only()
+  set_time_limit(2m)
+  play(() => {
+    Society { organizer, bo, acre, .. } = half_walked()
+    tab = each(organizer, bo).open_tab("/fields/{acre}{each("?square=A1", "?square=Z99", "/log")}")
+    tab.run_random_steps(40)
   })
 }

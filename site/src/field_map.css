@@ -1,8 +1,9 @@
-/* The map is as large as fits both the column and the window, and its text scales with its squares. */
+/* The map fits the window, unless that would make its squares too small to press. */
 .map {
   --across: calc(var(--columns) + 0.5);
   --down: calc(var(--rows) + 0.5);
-  width: min(100%, var(--across) * 6rem, max(100dvh - 20rem, 26rem) * var(--across) / var(--down));
+  --best-side: clamp(2rem, max(100dvh - 20rem, 26rem) / var(--down), 6rem);
+  width: min(100%, var(--across) * var(--best-side));
   margin-inline: auto;
   container-type: inline-size;
 }
@@ -32,7 +33,7 @@
   min-height: 0;
   padding: 0;
   border-radius: 8%;
-  font-size: calc(var(--side) * 0.36);
+  font-size: min(var(--side) * 0.45, var(--side) * 0.2 + 0.55rem);
   line-height: 1;
 }
 @media print { .frame :global(button:not(.tile)) { display: none } }
@@ -40,6 +41,16 @@
 .tile[aria-current] { outline: 3px solid var(--foreground); outline-offset: 0; z-index: 1 }
 .tile:focus-visible { outline: 3px solid var(--ring); outline-offset: 0; z-index: 2 }
 .tile.mine { box-shadow: inset 0 0 0 calc(var(--side) * 0.07) var(--mine) }
+
+/* Zooming in takes the letters and numbers out of view, so each square then shows its own name. */
+.zoomed .tile::before {
+  content: attr(data-name);
+  position: absolute;
+  inset: 5% auto auto 7%;
+  font-size: calc(var(--side) * 0.24);
+  opacity: 0.75;
+}
+
 .holder { position: absolute; inset: 18%; display: grid }
 b + .holder { inset: 52% 3% 3% 52% }
 .holder :global(*) {

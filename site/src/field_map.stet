@@ -1,7 +1,7 @@
 // The field from above, with a button for each square.
 import avatar { Avatar }
 import extra/data_table/cells { Cell }
-import extra/zoomable { Zoomable }
+import extra/zoomable { Zoom, Zoomable }
 import ../../share/grid { Grid, Spot }
 import ../../src/board { Tile }
 import ./ground
@@ -9,6 +9,7 @@ import ./ground
 // `tiles` is in reading order. The map is one stop for the Tab key, and the arrows move within it.
 pub view FieldMap(layout: Grid, tiles: List<Tile>, selected: Spot? = none, on.pick: Spot) {
   var cursor = selected else Spot { row: 0, column: 0 }
+  var zoom = Zoom()
 
   fn move_cursor(key: KeyEvent) {
     move = cells.move_for(key.key, false, false) else return
@@ -20,8 +21,8 @@ pub view FieldMap(layout: Grid, tiles: List<Tile>, selected: Spot? = none, on.pi
   }
 
   <div class="map" style.--columns={layout.columns} style.--rows={layout.rows}>
-    <Zoomable class="frame" label="Map of the field" most={4.0}>
-      <div class="tiles" on.keydown={move_cursor(event)}>
+    <Zoomable class="frame" label="Map of the field" most={4.0} zoom={edit @zoom}>
+      <div class="tiles" class.zoomed={@zoom.scale > 1.0} on.keydown={move_cursor(event)}>
         <span></span>
         for column in 0..layout.columns {
           <span class="axis" aria-hidden="true">{grid.column_letter(column)}</span>
@@ -52,6 +53,7 @@ view TileButton(tile: Tile, ...button) {
     class="plain tile {ground.pattern(tile.ground)}"
     class.mine={tile.held?.is_mine == true}
     aria-label={description(tile)}
+    data-name={tile.spot.name()}
     data-tip={description(tile)}
     ...
   >

@@ -1,0 +1,89 @@
+#!/usr/bin/env node
+// Walks every square of the largest field on the built server, with the longest notes, and checks
+// the map and the second looks against answers that are worked out here.
+import assert from "node:assert/strict";
+import { spawn } from "node:child_process";
+import { randomUUID } from "node:crypto";
+import { setTimeout as sleep } from "node:timers/promises";
+
+const [columns, rows] = [26, 30];
+const login = { email: "organizer@example.com", password: "a-long-password" };
+let cookie = "";
+
+async function call(name, args) {
+  const reply = await fetch(`${process.env.URL}/_calls/${name}`, {
+    method: "POST",
+    headers: { "content-type": "application/json", "idempotency-key": randomUUID(), cookie },
+    body: JSON.stringify(args),
+  });
+  const body = await reply.text();
+  assert.equal(reply.status, 200, `${name}: ${body}`);
+  cookie = reply.headers.get("set-cookie")?.split(";")[0] ?? cookie;
+  return JSON.parse(body);
+}
+
+async function waitForServer() {
+  for (let tries = 0; tries < 300; tries++) {
+    const reply = await fetch(`${process.env.URL}/healthz`).catch(() => null);
+    if (reply?.ok) return;
+    await sleep(100);
+  }
+  assert.fail("the server didn't start");
+}
+
+const spots = Array.from({ length: rows * columns }, (_, at) => ({
+  row: Math.floor(at / columns),
+  column: at % columns,
+}));
+
+function findsAt({ row, column }) {
+  const isInside = row >= 0 && row < rows && column >= 0 && column < columns;
+  return isInside && (row * 7 + column * 3) % 5 === 0 ? (row * column) % 11 : 0;
+}
+
+function findsAround({ row, column }) {
+  const block = [-1, 0, 1].flatMap((down) =>
+    [-1, 0, 1].map((across) => findsAt({ row: row + down, column: column + across })),
+  );
+  return block.reduce((sum, finds) => sum + finds) - findsAt({ row, column });
+}
+
+async function survey() {
+  await call("account/sign_in", login);
+  const details = { name: "Hundred Acre", directions: "" };
+  const field_id = await call("fields/add", { plan: { details, grid: { columns, rows, meters: 10 } } });
+  await Promise.all(
+    Array.from({ length: 10 }, async (_, lane) => {
+      for (const spot of spots.filter((_, at) => at % 10 === lane)) {
+        const report = { finds: findsAt(spot), visibility: "good", note: "n".repeat(500) };
+        await call("walking/claim_square", { field_id, spot });
+        await call("walking/check_off", { field_id, spot, report });
+      }
+    }),
+  );
+
+  const board = await call("board/of_field", { field_id });
+  assert.deepEqual(
+    board.tiles.map((tile) => [tile.spot, tile.ground.status, tile.ground.finds]),
+    spots.map((spot) => [spot, findsAt(spot) > 0 ? "productive" : "poorly_seen", findsAt(spot)]),
+  );
+
+  const doubtful = spots
+    .filter((spot) => findsAt(spot) === 0)
+    .map((spot) => ({ spot, finds_around: findsAround(spot) }))
+    .sort((a, b) => b.finds_around - a.finds_around);
+  assert.deepEqual(await call("second_looks/list", { field_id }), doubtful);
+  assert.deepEqual(await call("offers/list", { field_id }), []);
+}
+
+const server = spawn(process.env.PROGRAM, {
+  env: { ...process.env, ADMIN_EMAIL: login.email, ADMIN_PASSWORD: login.password },
+  stdio: "ignore",
+  timeout: 120_000,
+});
+try {
+  await waitForServer();
+  await survey();
+} finally {
+  server.kill();
+}
