@@ -7,8 +7,7 @@ pub data Lead { spot: Spot, square: Square, finds_around: Int }
 
 fn Lead.new(plot: Plot, field: [Plot]) -> Lead {
   claim result.spot == plot.spot and identical(result.square, plot.square)
-  claim result.finds_around
-    == field.filter(other => other.spot.borders(plot.spot)).sum(other => other.square.finds())
+  claim result.finds_around == finds_bordering(plot.spot, field)
 
   var finds_around = 0
   for other in field {
@@ -16,6 +15,10 @@ fn Lead.new(plot: Plot, field: [Plot]) -> Lead {
   }
 
   Lead { spot: plot.spot, square: plot.square, finds_around }
+}
+
+spec fn finds_bordering(spot: Spot, field: [Plot]) -> Int {
+  field.filter(other => other.spot.borders(spot)).sum(other => other.square.finds())
 }
 
 pub spec fn Lead.is_from(self, field: [Plot]) -> Bool {
@@ -40,6 +43,7 @@ fn ranked(field: [Plot], is_wanted: fn(Square) -> Bool) -> List<Lead> {
 // The organizer's list.
 pub fn second_looks(field: [Plot]) -> List<Lead> {
   claim every lead in result { lead.is_from(field) }
+  claim every lead in result { lead.finds_around == finds_bordering(lead.spot, field) }
 
   // No doubtful square is missed, and nobody is sent back to one that's settled or unwalked.
   claim every plot in field {

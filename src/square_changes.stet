@@ -12,6 +12,13 @@ pub fn State.hold_square(edit self, tx: Tx, field_id: Text, spot: Spot, walker_i
       and field.grid.has(spot)
       and or_blank(old @squares.row(key_of(field_id, spot))).obstacle(walker_id, tx.now) is none)
 
+  // Whatever else is allowed, nobody ends up holding a square that they've searched.
+  claim if succeeds {
+    @squares.row(key_of(field_id, spot)) is some(saved)
+      and saved.hold?.walker_id == walker_id
+      and not saved.searches.has(walker_id)
+  }
+
   if walker_id != tx.user_id { check_organizer(tx.role) }
   var changed = @square_to_change(tx, field_id, spot)
   if not @find_field(field_id).is_open {
