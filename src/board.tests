@@ -59,6 +59,51 @@ test "the map draws each kind of square, and its key counts them" with scenarios
   })
 }
 
+test "a square's panel says why it's called what it is" with scenarios, test_tabs {
+  play(() => {
+    Society { ann, acre, .. } = half_walked()
+    tab = ann.open_tab("/fields/{acre}")
+    expect tab.is_visible("Each square is 20 m across.")
+    for (name, explanation) in [
+      ("A1", "Pottery has turned up here."),
+      ("B1", "It takes a second to call it empty."),
+      ("C1", "At least two people saw the soil clearly"),
+      ("A2", "nobody has seen the soil clearly"),
+      ("B2", "so there may be more"),
+      ("C2", "Nobody has searched this square yet."),
+    ] {
+      tab.click(on_map(name))
+      expect tab.has_text(css(".square-panel"), explanation)
+    }
+  })
+}
+
+test "a square's shade steps up at 3, 6 and 12 finds" with scenarios, test_tabs {
+  play(() => {
+    Society { ann, acre, .. } = society()
+    for (name, finds) in [("A1", 2), ("B1", 3), ("C1", 5), ("D1", 6), ("A2", 11), ("B2", 12)] {
+      walk(ann, acre, name, finds, :good)
+    }
+
+    tab = ann.open_tab("/fields/{acre}")
+    shades = [1, 2, 3, 4].map(shade => tab.texts(css(".tile.finds-{shade}")).join(" "))
+    expect shades == ["2", "3 5", "6 11", "12"]
+  })
+}
+
+test "a walker isn't shown an organizer's links or buttons" with scenarios, test_tabs {
+  play(() => {
+    Society { organizer, bo, acre, .. } = half_walked()
+    (tab, office) =
+      (bo.open_tab("/fields/{acre}?square=B1"), organizer.open_tab("/fields/{acre}?square=B1"))
+    expect tab.texts(css(".field-nav a")) == ["Map", "Log"]
+    expect office.texts(css(".field-nav a")) == ["Map", "Log", "Second looks", "Settings"]
+    for button in ["Hand B1 to someone", "Strike out Ann's search"] {
+      expect office.is_visible(button) and not tab.is_visible(button)
+    }
+  })
+}
+
 test "the map follows what other people do" with scenarios, test_tabs {
   play(() => {
     Society { ann, bo, acre, .. } = society()
@@ -99,6 +144,8 @@ test "the log lists every search, newest first, and marks those that are struck 
     expect column(tab, 2) == ["Ann", "Ann", "Bo", "Bo", "Bo", "Ann", "Ann", "Bo", "Ann"]
     expect column(tab, 3) == ["0", "12", "2", "0", "0", "0", "0", "3", "4"]
     expect column(tab, 4)[..3] == ["Poor", "Good", "Poor"] and tab.texts(css("del")) == ["4"]
+    rows = download(tab, "A row for each search")
+    expect rows.size == 10 and rows[1].ends_with("|yes") and rows[2].ends_with("|no")
 
     tab.click("C3")
     expect tab.is_visible("Square C3")

@@ -123,7 +123,7 @@ test "a closed field takes no new claims, but a held square can be checked off"
     office = organizer.open_tab("/fields/{acre}/settings")
     office.click("Close the field")
     expect office.texts(css("h1")) == ["Long Acre Closed"]
-    expect offered_to(ann, acre).is_empty()
+    expect offered_to(ann, acre).is_empty() and not tile_at(ann, acre, "B1").may_claim
     expect not ann.open_tab("/fields/{acre}?square=B1").is_visible("Claim B1")
     expect claim_it(ann, acre, "B1") fails e and e.message.starts_with("This field is closed")
     check_it(ann, acre, "A1", 2, :good)

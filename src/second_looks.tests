@@ -1,8 +1,10 @@
 import test_tabs { BrowserTab, css }
 import server/scenarios { TestClient, wait }
 import ../share/grid { spot }
+import ../share/survey { Report }
 import ./account { joined }
 import ./board { half_walked }
+import ./corrections { strike_a1 }
 import ./main { play }
 import ./people { id_of, invited }
 import ./walking { Society, claim_it, society, tile_at, walk }
@@ -54,6 +56,25 @@ test "an organizer hands a second look to someone who hasn't searched the square
     expect tab.texts(css("[role=menuitem]")) == ["Bo", "Organizer"]
     tab.click("Bo")
     expect column(tab, 6) == ["Bo has it"] and tile_at(bo, acre, "B1").held?.is_mine == true
+  })
+}
+
+test "someone whose search was struck out isn't named, and can't be handed that square"
+    with scenarios, test_tabs {
+  play(() => {
+    Society { organizer, ann, bo, acre } = society()
+    walk(ann, acre, "A1", 0, :good)
+    walk(bo, acre, "A1", 0, :good)
+    strike_a1(organizer, acre, id_of(organizer, "Ann"), Report {
+      finds: 0,
+      visibility: :good,
+      note: "",
+    })
+
+    tab = organizer.open_tab("/fields/{acre}/second-looks")
+    expect column(tab, 5) == ["Bo"]
+    tab.click("Hand A1 to someone")
+    expect tab.texts(css("[role=menuitem]")) == ["Organizer"]
   })
 }
 
