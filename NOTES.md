@@ -39,11 +39,15 @@ The survey:
 - Columns are lettered from A and rows are numbered from 1. A field has up to 26 columns and 30 rows.
 - One find makes a square productive, whatever the visibility and whatever others found.
 - A walker may hold several squares, and may claim one that's already empty or productive.
-- A claim runs out after 48 hours. Its walker can still check the square off until someone else
-  takes it, or an organizer frees it or leaves it out.
+- A claim runs out after 48 hours, and the square then looks free to everyone else. Its walker can
+  still check it off, or renew the claim, until someone else takes it or it's left out.
+- Each walker is offered the three best second looks that are open to them, and then the two
+  unwalked squares that have the most finds around them.
+- An organizer can only hand a square to someone who has been let in and can sign in.
 - Closing a field stops new claims. Squares that are already held can still be checked off.
 - A search that's struck out stays in the log and counts for nothing, and an organizer can restore
   it. Its walker can't correct it meanwhile, and still can't search that square again.
 - Squares whose neighbors are equally productive are listed in reading order.
 - A square can be left out, as for a pond, only if nobody has searched it or holds it.
+- In the spreadsheet of squares, an unwalked one has a blank for its finds, and not a 0.
 - A field can be deleted only if nobody has searched any of it.
