@@ -15,7 +15,7 @@ NOTES.md has the rules, and what was decided where the spec is silent. Start rea
 - **Claims.** No mutation passes a square to someone else while its claim lasts, and only its walker or an organizer ends that claim. Claiming works exactly when the caller may do it, the field is open, and the square is in the survey, is free and is new to that walker.
 - **Searches.** Only a square's holder adds a search, in their own name, and it's saved as they reported it. No mutation erases one, changes someone else's report, or lets a walker strike one out.
 - **Fields.** Only an organizer changes a field or leaves a square out, no grid ever changes, and nobody who is waiting to be let in changes a square.
-- **Second looks.** The list has every poorly seen square, ahead of any other, in order of the finds around it. No square that's suggested to a walker is one that they've searched or that someone holds. Adding up one square's finds, and fetching a field's squares for these lists, are only tested.
+- **Second looks.** The list has every poorly seen square, ahead of any other, in order of the finds around it. No square that's suggested to a walker is one that they've searched or that someone holds. Adding up one square's finds, and giving these lists the right field and walker, are only tested.
 
 ## What's only tested
 `stet test --scripts` covers the rest. `--browser` adds a test that presses things at random.

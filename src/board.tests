@@ -1,6 +1,6 @@
 import csv
 import test_tabs { BrowserTab, browser_only, css }
-import server/scenarios { becomes_true }
+import server/scenarios { becomes_true, wait }
 import ../share/grid { spot }
 import ./corrections { strike_a1 }
 import ./main { play }
@@ -74,6 +74,7 @@ test "a square's panel says why it's called what it is" with scenarios, test_tab
     ] {
       tab.click(on_map(name))
       expect tab.has_text(css(".square-panel"), explanation)
+      wait(1s)  // Any sooner, the next click might be half of a double click.
     }
   })
 }
