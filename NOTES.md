@@ -32,6 +32,7 @@ The survey:
 - Nobody is offered a second look at their own square. Nor can they claim it, or be handed it.
 - Only the walker who holds a square can check it off, and only in their own name.
 - Nobody changes someone else's count, and no search is ever erased.
+- A search keeps the time at which it was checked off, even if it's corrected or struck out.
 - A field's grid never changes, so a square's name always means the same piece of ground.
 - Nobody gets a square in a closed field, or one that has been left out of the survey.
 

@@ -1,5 +1,5 @@
 import test_tabs { css }
-import server/scenarios { TestClient }
+import server/scenarios { TestClient, wait }
 import ../share/grid { spot }
 import ./main { play }
 import ./people { id_of }
@@ -49,6 +49,18 @@ test "an organizer strikes a search out, and restores it" with scenarios, test_t
 
     tab.click("Restore Ann's search")
     expect tab.is_visible("A1: Productive, 42 finds")
+  })
+}
+
+test "a search keeps its time when it's corrected and struck out" with scenarios {
+  play(() => {
+    Society { organizer, ann, acre, .. } = society()
+    walk(ann, acre, "A1", 40, :good)
+    searched_at = tile_at(ann, acre, "A1").entries[0].at
+    wait(1h)
+    correct_a1(ann, acre, forty, four)
+    strike_a1(organizer, acre, id_of(organizer, "Ann"), four)
+    expect tile_at(ann, acre, "A1").entries.map(entry => entry.at) == [searched_at]
   })
 }
 

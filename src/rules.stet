@@ -68,6 +68,22 @@ pub State is saved_state.Stored {
     )
     proved require kept_searches
 
+    kept_times = tx.keeps_rule(
+      "a search keeps the time at which it was checked off",
+      squares.all_changes(before.squares, (_, was, now) => {
+        has_true_times(or_blank(was), or_blank(now), tx.now)
+      }),
+    )
+    proved require kept_times
+
+    kept_strikes = tx.keeps_rule(
+      "a search counts when it's made, and isn't corrected while it's struck out",
+      squares.all_changes(before.squares, (_, was, now) => {
+        respects_strikes(or_blank(was), or_blank(now))
+      }),
+    )
+    proved require kept_strikes
+
     kept_outline = tx.keeps_rule(
       "only an organizer leaves a square out, or brings it back",
       squares.all_changes(before.squares, (_, was, now) => {
@@ -117,5 +133,16 @@ fn respects_searches(was: Square, now: Square, user_id: Str, is_organizer: Bool)
     now.searches.get(walker_id) is some(later)
       and (later.report == earlier.report or walker_id == user_id)
       and (later.is_struck_out == earlier.is_struck_out or is_organizer)
+  })
+}
+
+fn has_true_times(was: Square, now: Square, time: Moment) -> Bool {
+  now.searches.all((walker_id, search) => search.at == (was.searches.get(walker_id)?.at else time))
+}
+
+fn respects_strikes(was: Square, now: Square) -> Bool {
+  now.searches.all((walker_id, later) => match was.searches.get(walker_id) {
+    some(earlier) => not earlier.is_struck_out or later.report == earlier.report
+    none => not later.is_struck_out
   })
 }

@@ -8,7 +8,8 @@ const long_acre = Field {
   grid: Grid { columns: 4, rows: 3, meters: 20 },
 }
 
-// Ann holds A1, Bo has searched B1, Cy's claim on C1 has just run out, and Mill Piece is closed.
+// Ann holds A1, Bo has searched B1, and Cy's claim on C1 has just run out. Bo's search of A2 is
+// struck out, and he searched B2 yesterday. Mill Piece is closed.
 fn sample_state() -> State {
   var sample = State {}
   sample.fields.insert("acre", long_acre)
@@ -16,8 +17,12 @@ fn sample_state() -> State {
   put(edit sample, "A1", held_by("ann"))
   put(edit sample, "B1", searched_by("bo", search(3, :good)))
   put(edit sample, "C1", Square { hold: Hold { walker_id: "cy", until: Moment.epoch() } })
+  put(edit sample, "A2", searched_by("bo", struck_out(3, :good)))
+  put(edit sample, "B2", searched_by("bo", yesterday(search(3, :good))))
   sample
 }
+
+fn yesterday(made: Search) -> Search { Search { ..made, at: Moment.epoch() - 24h } }
 
 fn put(edit db: State, name: Str, row: Square) { db.squares.put(key_of("acre", spot(name)), row) }
 
@@ -113,6 +118,28 @@ test "a search is never erased, is corrected only by its walker, and is struck o
   )
   expect broken_rule(user_id, db => put(edit db, "B1", row)) is some(rule)
     and rule.starts_with("a search is never erased")
+}
+
+test "a search keeps the time at which it was checked off" {
+  corrected = searched_by("bo", yesterday(search(0, :good)))
+  expect broken_rule("bo", db => put(edit db, "B2", corrected)) is none
+
+  rule = "a search keeps the time at which it was checked off"
+  redated = searched_by("bo", search(3, :good))
+  expect broken_rule(each("bo", "ann", "olive"), db => put(edit db, "B2", redated)) == rule
+  backdated = searched_by("ann", yesterday(search(0, :good)))
+  expect broken_rule("ann", db => put(edit db, "A1", backdated)) == rule
+}
+
+test "a search counts when it's made, and isn't corrected while it's struck out" {
+  restored = searched_by("bo", search(3, :good))
+  expect broken_rule("olive", db => put(edit db, "A2", restored)) is none
+
+  rule = "a search counts when it's made, and isn't corrected while it's struck out"
+  expect broken_rule("bo", db => put(edit db, "A2", searched_by("bo", struck_out(0, :good))))
+    == rule
+  expect broken_rule("ann", db => put(edit db, "A1", searched_by("ann", struck_out(0, :good))))
+    == rule
 }
 
 test "only an organizer leaves a square out, or brings it back" {
