@@ -29,6 +29,8 @@ The survey:
   nobody has found anything in it.
 - Only one walker holds a square at a time. Nobody's claim passes to someone else until it has been
   given back, freed by an organizer or has run out.
+- A claim lasts 48 hours, whether it's made, renewed or handed over.
+- An organizer can only hand a square to someone who has been let in and can sign in.
 - Nobody is offered a second look at their own square. Nor can they claim it, or be handed it.
 - Only the walker who holds a square can check it off, and only in their own name.
 - Nobody changes someone else's count, and no search is ever erased.
@@ -40,11 +42,10 @@ The survey:
 - Columns are lettered from A and rows are numbered from 1. A field has up to 26 columns and 30 rows.
 - One find makes a square productive, whatever the visibility and whatever others found.
 - A walker may hold several squares, and may claim one that's already empty or productive.
-- A claim runs out after 48 hours, and the square then looks free to everyone else. Its walker can
-  still check it off, or renew the claim, until someone else takes it or it's left out.
+- Once a claim has run out, the square looks free to everyone else. Its walker can still check it
+  off, or renew the claim, until someone else takes it or it's left out.
 - Each walker is offered the three best second looks that are open to them, and then the two
   unwalked squares that have the most finds around them.
-- An organizer can only hand a square to someone who has been let in and can sign in.
 - Closing a field stops new claims. Squares that are already held can still be checked off.
 - A search that's struck out stays in the log and counts for nothing, and an organizer can restore
   it. Its walker can't correct it meanwhile, and still can't search that square again.

@@ -45,12 +45,31 @@ pub State is saved_state.Stored {
     kept_claims = tx.keeps_rule(
       "a square is claimed in an open field, by its walker or an organizer",
       squares.all_changes(before.squares, (key, was, now) => {
-        hold = or_blank(now).hold else return true
-        or_blank(was).hold == hold
-          or ((hold.walker_id == tx.user_id or is_organizer) and fields.get(key.0)?.is_open == true)
+        hold = new_hold(or_blank(was), or_blank(now)) else return true
+        (hold.walker_id == tx.user_id or is_organizer) and fields.get(key.0)?.is_open == true
       }),
     )
     proved require kept_claims
+
+    // This doesn't use `hold_time`, so that a slip there breaks the rule.
+    kept_terms = tx.keeps_rule(
+      "a claim lasts 48 hours, however it's made",
+      squares.all_changes(before.squares, (_, was, now) => {
+        new_hold(or_blank(was), or_blank(now)) is not some(hold) or hold.until == tx.now + 48h
+      }),
+    )
+    proved require kept_terms
+
+    kept_hand_overs = tx.keeps_rule(
+      "a square is only handed to someone who has been let in and can sign in",
+      squares.all_changes(before.squares, (_, was, now) => {
+        hold = new_hold(or_blank(was), or_blank(now)) else return true
+        if hold.walker_id == tx.user_id { return true }
+        member = tx.members.get(hold.walker_id) else return false
+        member.role >= Role.walker.rank() and not (member.disabled or member.invited)
+      }),
+    )
+    proved require kept_hand_overs
 
     kept_check_offs = tx.keeps_rule(
       "only its holder checks a square off, and in their own name",
@@ -115,11 +134,16 @@ pub State is saved_state.Stored {
   }
 }
 
-// A hold that hasn't run out can only stay or end, and only its walker or an organizer ends it.
+// The hold that a change has made or renewed, if it has.
+fn new_hold(was: Square, now: Square) -> Hold? {
+  if now.hold == was.hold { none } else { now.hold }
+}
+
+// Only its walker or an organizer ends a hold, and another can't replace it until it has run out.
 fn respects_hold(was: Square, now: Square, user_id: Str, is_organizer: Bool, time: Moment) -> Bool {
   hold = was.hold else return true
-  if time >= hold.until or now.hold == hold { return true }
-  now.hold is none and (hold.walker_id == user_id or is_organizer)
+  if now.hold is none { return hold.walker_id == user_id or is_organizer }
+  now.hold == hold or time >= hold.until
 }
 
 fn adds_only_holders_search(was: Square, now: Square, user_id: Str) -> Bool {

@@ -95,3 +95,33 @@ test "a square can't be handed to its own searcher, to an outsider, or while it'
     expect ann.send(Server.second_looks.list(acre)) fails e and e.kind is :forbidden
   })
 }
+
+test "someone who was invited can't be handed a square until they've accepted" with scenarios {
+  play(() => {
+    Society { organizer, acre, .. } = society()
+    organizer.send(Server.people.invite("Cy", "cy@example.com", each(:walker, :organizer)))
+    expect walker_names(organizer) == ["Ann", "Bo", "Organizer"]
+    expect hand(organizer, acre, "A1", id_of(organizer, "Cy")) fails e
+      and e.message == "That person isn't one of the society's walkers."
+
+    (cy, cy_id) = invited("Cy")
+    expect walker_names(organizer) == ["Ann", "Bo", "Cy", "Organizer"]
+    hand(organizer, acre, "A1", cy_id)
+    expect tile_at(cy, acre, "A1").held?.is_mine == true
+  })
+}
+
+fn walker_names(organizer: TestClient) -> List<Text> {
+  organizer.send(Server.people.walkers()).map(walker => copy walker.name)
+}
+
+test "a square that's handed over is free again after 48 hours" with scenarios {
+  play(() => {
+    Society { organizer, bo, acre, .. } = society()
+    hand(organizer, acre, "A1", id_of(organizer, "Ann"))
+    wait(47h + 59m)
+    expect claim_it(bo, acre, "A1") fails e and e.message == "Ann already has A1."
+    wait(2m)
+    claim_it(bo, acre, "A1")
+  })
+}

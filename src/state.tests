@@ -1,5 +1,6 @@
 // These tests break each rule on purpose. The mutations never do, so nothing else would notice if a
 // rule were weakened or removed.
+import system
 import ../share/grid { spot }
 import ./square { search, struck_out }
 
@@ -16,7 +17,7 @@ fn sample_state() -> State {
   sample.fields.insert("mill", Field { ..long_acre, is_open: false })
   put(edit sample, "A1", held_by("ann"))
   put(edit sample, "B1", searched_by("bo", search(3, :good)))
-  put(edit sample, "C1", Square { hold: Hold { walker_id: "cy", until: Moment.epoch() } })
+  put(edit sample, "C1", held_by("cy", time_left: 0s))
   put(edit sample, "A2", searched_by("bo", struck_out(3, :good)))
   put(edit sample, "B2", searched_by("bo", yesterday(search(3, :good))))
   sample
@@ -26,8 +27,8 @@ fn yesterday(made: Search) -> Search { Search { ..made, at: Moment.epoch() - 24h
 
 fn put(edit db: State, name: Str, row: Square) { db.squares.put(key_of("acre", spot(name)), row) }
 
-fn held_by(walker_id: Str) -> Square {
-  Square { hold: Hold { walker_id, until: Moment.epoch() + 1h } }
+fn held_by(walker_id: Str, time_left: Duration = 48h) -> Square {
+  Square { hold: Hold { walker_id, until: Moment.epoch() + time_left } }
 }
 
 fn searched_by(walker_id: Text, made: Search) -> Square {
@@ -43,12 +44,50 @@ table role_of(user_id: Str) -> Role {
 
 // Returns the name of the rule that stops `user_id` from making this edit, if one does.
 fn broken_rule(user_id: Str, make_edit: fn(edit State)) -> Text? {
+  var tx = tx_of(user_id)
+  rule_broken_in(edit tx, make_edit)
+}
+
+fn tx_of(user_id: Str) -> Tx {
+  saved_state.fake_tx(user_id, Moment.epoch(), role_of(user_id).rank())
+}
+
+fn rule_broken_in(edit tx: Tx, make_edit: fn(edit State)) -> Text? {
   before = sample_state()
   var after = copy before
-  var tx = saved_state.fake_tx(user_id, Moment.epoch(), role_of(user_id).rank())
   make_edit(edit after)
   saved_state.run_rules(before, after, edit tx)
   tx.broken_rule.map(rule => "{rule.text()}")
+}
+
+// How things stand with the account of someone who is handed a square.
+type Standing = can_walk | waiting | invited | disabled | unknown
+
+// Hashing needs an open store.
+fn hashed_password() -> members.PasswordHash {
+  with Fs, Disk, FileInfo, FileControl = system.FakeDisk.new(), Env = system.FakeEnv() {
+    with saved_state.Store = database.open(store_options) {
+      members.hash_password("a-password", database)
+    }
+  }
+}
+
+// Has Olive hand D1 to such a person.
+fn rule_broken_by_handing(standing: Standing, time_left: Duration = 48h) -> Text? {
+  var tx = tx_of("olive")
+  password = if standing is :invited { members.no_password() } else { hashed_password() }
+
+  id = members.add_account(edit tx, "di@example.com", password, database).id
+  if standing is not :waiting {
+    members.set_role(edit tx, id, Role.walker.rank(), members.allowed_by_app(), database)
+  }
+
+  if standing is :disabled {
+    members.disable(edit tx, id, members.allowed_by_app(), database)
+  }
+
+  handed = held_by(if standing is :unknown { "nobody" } else { id }, time_left)
+  rule_broken_in(edit tx, db => put(edit db, "D1", handed))
 }
 
 test "only an organizer can set someone else's name" {
@@ -82,11 +121,15 @@ test "nobody takes over a square that someone holds" {
   expect broken_rule("bo", db => put(edit db, "C1", held_by("bo"))) is none
   expect broken_rule(each("bo", "olive"), db => put(edit db, "A1", held_by("bo"))) == rule
   expect broken_rule("bo", db => db.squares.remove(key_of("acre", spot("A1")))) == rule
+
+  // Cy can still check C1 off, until someone takes it.
+  expect broken_rule(each("cy", "olive"), db => put(edit db, "C1", Square {})) is none
+  expect broken_rule("bo", db => put(edit db, "C1", Square {})) == rule
 }
 
 test "a square is claimed in an open field, by its walker or an organizer" {
   rule = "a square is claimed in an open field, by its walker or an organizer"
-  expect broken_rule("olive", db => put(edit db, "D1", held_by("di"))) is none
+  expect rule_broken_by_handing(:can_walk) is none
   expect broken_rule("bo", db => put(edit db, "D1", held_by("di"))) == rule
   expect broken_rule(
     each("di", "olive"),
@@ -94,11 +137,27 @@ test "a square is claimed in an open field, by its walker or an organizer" {
   ) == rule
 }
 
+test "a claim lasts 48 hours, however it's made" {
+  rule = "a claim lasts 48 hours, however it's made"
+  time_left = each(48h - 1ms, 48h + 1ms)
+  expect broken_rule("cy", db => put(edit db, each("C1", "D1"), held_by("cy", time_left))) == rule
+  expect rule_broken_by_handing(:can_walk, time_left) == rule
+}
+
+test "a square is only handed to someone who has been let in and can sign in" {
+  expect rule_broken_by_handing(each(:waiting, :invited, :disabled, :unknown))
+    == "a square is only handed to someone who has been let in and can sign in"
+}
+
 test "only its holder checks a square off, and in their own name" {
   rule = "only its holder checks a square off, and in their own name"
   (by_ann, by_bo) = (searched_by("ann", search(0, :good)), searched_by("bo", search(0, :good)))
   expect broken_rule("ann", db => put(edit db, "A1", by_ann)) is none
-  expect broken_rule("ann", db => put(edit db, each("C1", "D1"), by_ann)) == rule
+  expect broken_rule("ann", db => put(edit db, "D1", by_ann)) == rule
+  still_held = Square { ..by_ann, hold: held_by("cy", time_left: 0s).hold }
+  expect broken_rule("ann", db => put(edit db, "C1", still_held)) == rule
+  expect broken_rule("ann", db => put(edit db, "C1", by_ann))
+    == "nobody takes over a square that someone holds"
   expect broken_rule("ann", db => put(edit db, "A1", by_bo)) == rule
   expect broken_rule("olive", db => put(edit db, "A1", by_ann)) == rule
 }
