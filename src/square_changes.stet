@@ -1,16 +1,23 @@
 // The changes that people make to squares. Each tests its caller, and says why if it refuses.
-// rules.stet has the last word.
+// rules.stet has the last word. Its rules would all hold if every change were refused, so the
+// claims here say exactly when each one works, and what it saves.
 part of state
 
 // Claims a square for the caller, or hands it to someone else.
 pub fn State.hold_square(edit self, tx: Tx, field_id: Text, spot: Spot, walker_id: Text) {
-  // The rules would all hold if every claim were refused, so this says exactly when one works.
+  spec was = old @saved_square(field_id, spot)
   claim succeeds
-    == (tx.role >= (if walker_id == tx.user_id { Role.walker } else { Role.organizer }).rank()
-      and old @fields.row(field_id) is some(field)
-      and field.is_open
-      and field.grid.has(spot)
-      and or_blank(old @squares.row(key_of(field_id, spot))).obstacle(walker_id, tx.now) is none)
+    == (may_act_for(tx, walker_id)
+      and old @has_square(field_id, spot)
+      and old @saved_field(field_id)?.is_open == true
+      and was.obstacle(walker_id, tx.now) is none)
+
+  claim if succeeds {
+    @replaces_square(old self, field_id, spot, Square {
+      ..was,
+      hold: Hold { walker_id, until: tx.now + 48h },
+    })
+  }
 
   // Whatever else is allowed, nobody ends up holding a square that they've searched.
   claim if succeeds {
@@ -40,6 +47,15 @@ pub fn State.hold_square(edit self, tx: Tx, field_id: Text, spot: Spot, walker_i
 
 // Naming the walker keeps a screen that's out of date from ending someone else's newer claim.
 pub fn State.end_hold(edit self, tx: Tx, field_id: Text, spot: Spot, walker_id: Text) {
+  spec was = old @saved_square(field_id, spot)
+  claim succeeds
+    == (may_act_for(tx, walker_id)
+      and old @has_square(field_id, spot)
+      and was.hold?.walker_id == walker_id)
+  claim if succeeds {
+    @replaces_square(old self, field_id, spot, Square { ..was, hold: none })
+  }
+
   if walker_id != tx.user_id { check_organizer(tx.role) }
   var changed = @square_to_change(tx, field_id, spot)
   if changed.hold?.walker_id != walker_id {
@@ -51,11 +67,16 @@ pub fn State.end_hold(edit self, tx: Tx, field_id: Text, spot: Spot, walker_id: 
 }
 
 pub fn State.check_off(edit self, tx: Tx, field_id: Text, spot: Spot, report: Report) {
+  // It doesn't matter if the claim has run out, or the field has been closed.
+  spec was = old @saved_square(field_id, spot)
+  claim succeeds
+    == (tx.role >= Role.walker.rank()
+      and old @has_square(field_id, spot)
+      and was.hold?.walker_id == tx.user_id)
+
   // What's saved is what the walker reported.
   claim if succeeds {
-    @squares.row(key_of(field_id, spot)) is some(saved)
-      and saved.hold is none
-      and saved.searches.get(tx.user_id) == Search { report, at: tx.now }
+    @saves_search(old self, field_id, spot, tx.user_id, Search { report, at: tx.now }, hold: none)
   }
 
   var changed = @square_to_change(tx, field_id, spot)
@@ -80,6 +101,28 @@ pub fn State.correct_search(
   spot: Spot,
   change: Edit<Report>,
 ) -> Report {
+  spec was = old @saved_square(field_id, spot)
+  claim succeeds
+    == (tx.role >= Role.walker.rank()
+      and old @has_square(field_id, spot)
+      and was.searches.get(tx.user_id) is some(own)
+      and not own.is_struck_out
+      and change.over(own.report) returns _)
+
+  claim if succeeds {
+    was.searches.get(tx.user_id) is some(own)
+      and change.over(own.report) returns typed
+      and result == typed
+      and @saves_search(
+        old self,
+        field_id,
+        spot,
+        tx.user_id,
+        Search { ..own, report: typed },
+        hold: was.hold,
+      )
+  }
+
   var changed = @square_to_change(tx, field_id, spot)
   search = changed.searches.get(tx.user_id)
     else fail calls.not_found("You haven't searched {spot.name()}.")
@@ -102,6 +145,24 @@ pub fn State.set_struck_out(
   seen: Seen<Report>,
   is_struck_out: Bool,
 ) {
+  spec was = old @saved_square(field_id, spot)
+  claim succeeds
+    == (tx.role >= Role.organizer.rank()
+      and old @has_square(field_id, spot)
+      and was.searches.get(walker_id)?.report == seen.value)
+
+  claim if succeeds {
+    was.searches.get(walker_id) is some(theirs)
+      and @saves_search(
+        old self,
+        field_id,
+        spot,
+        walker_id,
+        Search { ..theirs, is_struck_out },
+        hold: was.hold,
+      )
+  }
+
   check_organizer(tx.role)
   var changed = @square_to_change(tx, field_id, spot)
   search = changed.searches.get(walker_id)
@@ -118,4 +179,29 @@ fn State.square_to_change(self, tx: Tx, field_id: Text, spot: Spot) -> Square {
   }
 
   or_blank(@squares.get(key_of(field_id, spot)))
+}
+
+spec fn may_act_for(tx: Tx, walker_id: Text) -> Bool {
+  tx.role >= (if walker_id == tx.user_id { Role.walker } else { Role.organizer }).rank()
+}
+
+// Whether this is `before` with one walker's search of a square saved, and that square's hold as
+// given.
+spec fn State.saves_search(
+  self,
+  before: State,
+  field_id: Text,
+  spot: Spot,
+  walker_id: Text,
+  search: Search,
+  hold: Hold?,
+) -> Bool {
+  (was, now) = (before.saved_square(field_id, spot), @saved_square(field_id, spot))
+  now.searches.get(walker_id) == search
+    and (every other: Text {
+      other == walker_id or now.searches.get(other) == was.searches.get(other)
+    })
+    and now.hold == hold
+    and now.is_left_out == was.is_left_out
+    and @replaces_square(before, field_id, spot, now)
 }

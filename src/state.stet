@@ -20,7 +20,12 @@ pub data Field { details: FieldDetails, grid: Grid, is_open: Bool = true }
 // A field's id comes first, so that its squares are next to each other.
 type SquareKey = (Text, Row, Column)
 
-fn key_of(field_id: Text, spot: Spot) -> SquareKey { (field_id, spot.row, spot.column) }
+fn key_of(field_id: Text, spot: Spot) -> SquareKey {
+  // No two squares share a key.
+  claim result.0 == field_id and spot_of(result) == spot
+
+  (field_id, spot.row, spot.column)
+}
 
 fn spot_of(key: SquareKey) -> Spot { Spot { row: key.1, column: key.2 } }
 
@@ -38,6 +43,36 @@ pub State is store.Tables
 pub fn State.name_of(self, user_id: Str) -> Text { @names.get(user_id) else "" }
 
 fn or_blank(row: Square?) -> Square { row else Square {} }
+
+// ## For claims
+// These never run, so they don't let other modules read the tables.
+
+pub spec fn State.saved_field(self, id: Text) -> Field? { @fields.row(id) }
+
+pub spec fn State.has_square(self, field_id: Text, spot: Spot) -> Bool {
+  @saved_field(field_id) is some(field)
+    and spot.row < field.grid.rows
+    and spot.column < field.grid.columns
+}
+
+pub spec fn State.saved_square(self, field_id: Text, spot: Spot) -> Square {
+  @squares.row(key_of(field_id, spot)) else Square {}
+}
+
+// Whether this is `before` with one square replaced by `square`, and nothing else changed.
+pub spec fn State.replaces_square(
+  self,
+  before: State,
+  field_id: Text,
+  spot: Spot,
+  square: Square,
+) -> Bool {
+  identical(@saved_square(field_id, spot), square)
+    and @squares.differs_only_at(before.squares, key_of(field_id, spot))
+    and identical(self, State { ..before, squares: @squares })
+}
+
+// ## The store
 
 pub const database = saved_state.Database<State>.new()
 
