@@ -2,6 +2,12 @@
 part of state
 
 pub fn State.add_field(edit self, edit tx: Tx, details: FieldDetails, layout: Grid) -> Text {
+  claim succeeds == (old tx.role >= Role.organizer.rank())
+  claim if succeeds {
+    old @saved_field(result) is none
+      and @replaces_field(old self, result, Field { details, grid: layout, is_open: true })
+  }
+
   check_organizer(tx.role)
   id = tx.new_id()
   @fields.insert(id, Field { details, grid: layout })
@@ -15,6 +21,17 @@ pub fn State.describe_field(
   id: Text,
   change: Edit<FieldDetails>,
 ) -> FieldDetails {
+  claim succeeds
+    == (tx.role >= Role.organizer.rank()
+      and old @saved_field(id) is some(was)
+      and change.over(was.details) returns _)
+  claim if succeeds {
+    old @saved_field(id) is some(was)
+      and change.over(was.details) returns typed
+      and result == typed
+      and @replaces_field(old self, id, Field { ..was, details: typed })
+  }
+
   check_organizer(tx.role)
   field = @find_field(id)
   details = change.over(field.details)
@@ -23,11 +40,31 @@ pub fn State.describe_field(
 }
 
 pub fn State.set_open(edit self, tx: Tx, id: Text, is_open: Bool) {
+  claim succeeds == (tx.role >= Role.organizer.rank() and old @saved_field(id) is not none)
+  claim if succeeds {
+    old @saved_field(id) is some(was) and @replaces_field(old self, id, Field { ..was, is_open })
+  }
+
   check_organizer(tx.role)
   @fields.put(id, Field { ..@find_field(id), is_open })
 }
 
 pub fn State.set_left_out(edit self, tx: Tx, field_id: Text, spot: Spot, is_left_out: Bool) {
+  spec was = old @saved_square(field_id, spot)
+  spec is_in_use = not was.searches.is_empty() or (was.hold is some(hold) and tx.now < hold.until)
+  claim succeeds
+    == (tx.role >= Role.organizer.rank()
+      and old @has_square(field_id, spot)
+      and not (is_left_out and is_in_use))
+  claim if succeeds {
+    @replaces_square(
+      old self,
+      field_id,
+      spot,
+      if was.is_left_out == is_left_out { was } else { Square { is_left_out } },
+    )
+  }
+
   check_organizer(tx.role)
   saved = @square_to_change(tx, field_id, spot)
   if saved.is_left_out == is_left_out { return }
@@ -43,18 +80,44 @@ pub fn State.set_left_out(edit self, tx: Tx, field_id: Text, spot: Spot, is_left
 }
 
 pub fn State.delete_field(edit self, tx: Tx, id: Text) {
+  spec is_unsearched = every spot: Spot { old @saved_square(id, spot).searches.is_empty() }
+  claim succeeds == (tx.role >= Role.organizer.rank() and is_unsearched)
+  claim if succeeds {
+    @saved_field(id) is none and @fields.differs_only_at(old @fields, id)
+  }
+
+  // Nobody loses a claim in another field.
+  claim every key: SquareKey {
+    key.0 == id or identical(@squares.row(key), old @squares.row(key))
+  }
+
   check_organizer(tx.role)
   keys = @squares.keys_in(:under(id))
   for done, key in keys {
     invariant @squares.count_in(:under(id)) == keys.size - done
     invariant every later in done..keys.size { @squares.row(keys[later]) is not none }
+    invariant every earlier in keys[..done] {
+      or_blank(old @squares.row(earlier)).searches.is_empty()
+    }
 
     if not or_blank(@squares.get(key)).searches.is_empty() {
+      prove not (old self).saved_square(id, spot_of(key)).searches.is_empty()
       fail calls.invalid("This field has been searched, so it can't be deleted. Close it instead.")
     }
 
     @squares.remove(key)
   }
 
+  prove every spot: Spot {
+    old @squares.row(key_of(id, spot)) is none or keys.has(key_of(id, spot))
+  }
+
   @fields.remove(id)
+}
+
+// Whether this is `before` with one field added or replaced, and nothing else changed.
+spec fn State.replaces_field(self, before: State, id: Text, field: Field) -> Bool {
+  @saved_field(id) == field
+    and @fields.differs_only_at(before.fields, id)
+    and identical(self, State { ..before, fields: @fields })
 }
