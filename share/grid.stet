@@ -20,6 +20,10 @@ pub data Spot { row: Row, column: Column }
 
 pub Spot is Ordered
 
+pub spec fn Spot.is_read_before(self, other: Spot) -> Bool {
+  @row < other.row or (@row == other.row and @column < other.column)
+}
+
 pub fn column_letter(column: Column) -> Text { "{Char(u8(65 + column))}" }
 
 pub fn Spot.name(self) -> Text { "{column_letter(@column)}{@row + 1}" }
@@ -42,9 +46,33 @@ pub fn Grid.position(self, spot: Spot) -> Int { spot.row * @columns + spot.colum
 
 // Every spot, in reading order.
 pub fn Grid.spots(self) -> List<Spot> {
+  claim every spot: Spot {
+    result.has(spot) == (spot.row < @rows and spot.column < @columns)
+  }
+
+  claim every later in 0..result.size {
+    every earlier in 0..later { result[earlier].is_read_before(result[later]) }
+  }
+
+  claim result.size == @rows * @columns and every index, spot in result { @position(spot) == index }
+
   var spots = List<Spot>()
   for row in 0..@rows {
-    for column in 0..@columns { spots.push(Spot { row, column }) }
+    invariant spots.size == row * @columns
+    invariant every spot: Spot {
+      spots.has(spot) == (spot.row < row and spot.column < @columns)
+    }
+
+    for column in 0..@columns {
+      invariant spots.size == row * @columns + column
+      invariant every spot: Spot {
+        spots.has(spot)
+          == (spot.column < @columns
+            and (spot.row < row or (spot.row == row and spot.column < column)))
+      }
+
+      spots.push(Spot { row, column })
+    }
   }
 
   spots

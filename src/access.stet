@@ -7,7 +7,9 @@ pub check Viewer { pub readonly id: Text, pub readonly is_organizer: Bool }
 
 pub fn viewer(user: User) -> Viewer {
   claim succeeds == (user.role >= Role.walker.rank())
-  claim if succeeds { result.id == user.id }
+  claim if succeeds {
+    result.id == user.id and result.is_organizer == (user.role >= Role.organizer.rank())
+  }
 
   check_let_in(user.role)
   Viewer { id: user.id, is_organizer: user.role >= Role.organizer.rank() }
@@ -36,6 +38,9 @@ fn State.find_field(self, id: Str) -> Field {
 
 // Every square of a field, in reading order.
 pub fn State.squares_of(self, _viewer: Viewer, field_id: Text) -> List<Plot> {
+  claim succeeds == (@saved_field(field_id) is not none)
+  claim if succeeds { @is_laid_out_as(field_id, result) }
+
   @find_field(field_id).grid
     .spots()
     .map(spot => Plot { spot, square: or_blank(@squares.get(key_of(field_id, spot))) })

@@ -2,6 +2,7 @@
 import server/backend { Now, User }
 import ../share/grid { Grid, Spot }
 import ../share/survey { FieldDetails, Ground, Report }
+import ./roles { Role }
 import ./square { Square }
 import ./state { State, Viewer }
 
@@ -35,6 +36,27 @@ pub data Board {
 }
 
 export query of_field(user: User, db: State, now: Now, field_id: Text) -> Board {
+  claim succeeds == (user.role >= Role.walker.rank() and db.saved_field(field_id) is not none)
+
+  // Each of the field's squares has a tile, in the place where the page looks for it.
+  claim if succeeds {
+    db.saved_field(field_id)?.grid == result.grid
+      and (every index, shown in result.tiles { result.grid.position(shown.spot) == index })
+      and (every spot: Spot {
+        db.has_square(field_id, spot) == (any shown in result.tiles { shown.spot == spot })
+      })
+  }
+
+  // It shows its own square, and can be claimed exactly when `hold_square` would agree.
+  claim if succeeds {
+    every shown in result.tiles {
+      saved = db.saved_square(field_id, shown.spot)
+      shown.ground == saved.ground()
+        and shown.may_claim
+          == (db.saved_field(field_id)?.is_open == true and saved.obstacle(user.id, now) is none)
+    }
+  }
+
   viewer = state.viewer(user)
   field = db.field(viewer, field_id)
   Board {

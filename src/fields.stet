@@ -3,6 +3,7 @@ import calls { Edit }
 import server/backend { Tx, User }
 import ../share/grid { Grid, Spot }
 import ../share/survey { FieldDetails, Ground }
+import ./roles { Role }
 import ./state { Field, State, Viewer }
 
 // `grounds` is in reading order, and `my_spots` are the squares that the user has yet to check off.
@@ -15,14 +16,39 @@ pub data FieldSummary {
   my_spots: List<Spot>,
 }
 
+// Whether each square is called what the map calls it, and is in the same place.
+spec fn FieldSummary.is_true_of(self, db: State) -> Bool {
+  db.saved_field(@id)?.grid == @grid
+    and @grounds.size == @grid.rows * @grid.columns
+    and every spot: Spot {
+      if db.has_square(@id, spot) {
+        @grounds.get(@grid.position(spot)) == db.saved_square(@id, spot).ground()
+      }
+    }
+}
+
 // The open fields come first, starting with the newest.
 export query list(user: User, db: State) -> List<FieldSummary> {
+  claim succeeds == (user.role >= Role.walker.rank())
+  claim if succeeds {
+    every id: Text {
+      (db.saved_field(id) is not none) == (any shown in result { shown.id == id })
+    }
+  }
+
+  claim if succeeds {
+    every shown in result { shown.is_true_of(db) }
+  }
+
   viewer = state.viewer(user)
   summaries = db.all_fields(viewer).map(((id, field)) => summary(db, viewer, id, field))
   summaries.sorted_by(field => not field.is_open)
 }
 
 fn summary(db: State, viewer: Viewer, id: Text, field: Field) -> FieldSummary {
+  proved require db.saved_field(id) == field
+  claim succeeds and result.id == id and result.is_true_of(db)
+
   plots = db.squares_of(viewer, id)
   FieldSummary {
     id,

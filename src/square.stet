@@ -22,16 +22,35 @@ pub data Square {
 // A square, and where it is.
 pub data Plot { spot: Spot, square: Square }
 
+// It follows that no spot comes twice.
+pub spec fn is_in_reading_order(plots: [Plot]) -> Bool {
+  every later in 0..plots.size {
+    every earlier in 0..later { plots[earlier].spot.is_read_before(plots[later].spot) }
+  }
+}
+
 pub fn Search.finds(self) -> Int {
   if @is_struck_out { 0 } else { @report.finds }
 }
 
 fn Search.is_clear_look(self) -> Bool { not @is_struck_out and @report.visibility is :good }
 
-pub fn Square.finds(self) -> Int { @searches.values().sum(search => search.finds()) }
+pub fn Square.finds(self) -> Int {
+  claim result == @searches.values()
+    .filter(search => not search.is_struck_out)
+    .sum(search => search.report.finds)
+
+  @searches.values().sum(search => search.finds())
+}
 
 // How many people have searched it in good visibility.
-pub fn Square.clear_looks(self) -> Int { @searches.count((_, search) => search.is_clear_look()) }
+pub fn Square.clear_looks(self) -> Int {
+  claim result == @searches.count(
+    (_, search) => not search.is_struck_out and search.report.visibility is :good
+  )
+
+  @searches.count((_, search) => search.is_clear_look())
+}
 
 pub fn Square.status(self) -> Status {
   spec has_finds = any _, search in @searches {
@@ -63,6 +82,9 @@ spec fn saw_nothing(search: Search) -> Bool {
 }
 
 pub fn Square.ground(self) -> Ground {
+  claim result.status == @status() and result.is_left_out == @is_left_out
+  claim result.finds == @finds() and result.clear_looks == @clear_looks()
+
   Ground {
     status: @status(),
     finds: @finds(),

@@ -59,6 +59,15 @@ pub spec fn State.saved_square(self, field_id: Text, spot: Spot) -> Square {
   @squares.row(key_of(field_id, spot)) else Square {}
 }
 
+// Whether `plots` has every spot of this field once, in reading order, each with its own square.
+pub spec fn State.is_laid_out_as(self, field_id: Text, plots: [Plot]) -> Bool {
+  square.is_in_reading_order(plots)
+    and (every spot: Spot {
+      @has_square(field_id, spot) == (any plot in plots { plot.spot == spot })
+    })
+    and (every plot in plots { identical(plot.square, @saved_square(field_id, plot.spot)) })
+}
+
 // Whether this is `before` with one square replaced by `square`, and nothing else changed.
 pub spec fn State.replaces_square(
   self,
