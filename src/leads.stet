@@ -1,6 +1,6 @@
 // Which squares are worth walking next, and in what order.
 import ../share/grid { Spot }
-import ./square { Plot, Square }
+import ./square { Plot, Square, is_in_reading_order }
 
 // `finds_around` is the total of the finds in the squares that border this one.
 pub data Lead { spot: Spot, square: Square, finds_around: Int }
@@ -25,6 +25,28 @@ pub spec fn Lead.is_from(self, field: [Plot]) -> Bool {
   any plot in field { plot.spot == @spot and identical(plot.square, @square) }
 }
 
+pub spec fn lists(leads: [Lead], plot: Plot) -> Bool {
+  any lead in leads {
+    lead.spot == plot.spot and identical(lead.square, plot.square)
+  }
+}
+
+// More finds around a square put it first, and a tie goes by reading order.
+spec fn Lead.outranks(self, other: Lead) -> Bool {
+  @finds_around > other.finds_around
+    or (@finds_around == other.finds_around and @spot.is_read_before(other.spot))
+}
+
+spec fn is_ranked(leads: [Lead]) -> Bool {
+  every later in 0..leads.size {
+    every earlier in 0..later { leads[earlier].outranks(leads[later]) }
+  }
+}
+
+pub spec fn needs_second_look(square: Square) -> Bool {
+  square.status() is :poorly_seen or (square.status() is :productive and square.clear_looks() == 0)
+}
+
 fn is_doubtful(square: Square) -> Bool { square.status() is :poorly_seen }
 
 // It has finds, but there are probably more, since nobody has seen its soil clearly.
@@ -35,6 +57,13 @@ fn is_undercounted(square: Square) -> Bool {
 // The squares that pass `is_wanted`, starting with those that have the most finds around them. Ties
 // stay in the order of `field`.
 fn ranked(field: [Plot], is_wanted: fn(Square) -> Bool) -> List<Lead> {
+  claim every lead in result { is_wanted(lead.square) and lead.is_from(field) }
+  claim every plot in field {
+    if is_wanted(plot.square) { lists(result, plot) }
+  }
+
+  claim if is_in_reading_order(field) { is_ranked(result) }
+
   var leads = field.filter(plot => is_wanted(plot.square)).map(plot => Lead(plot, field))
   leads.sort_by(lead => -lead.finds_around)
   leads
@@ -45,17 +74,16 @@ pub fn second_looks(field: [Plot]) -> List<Lead> {
   claim every lead in result { lead.is_from(field) }
   claim every lead in result { lead.finds_around == finds_bordering(lead.spot, field) }
 
-  // No doubtful square is missed, and nobody is sent back to one that's settled or unwalked.
+  // No square is missed, and nobody is sent back to one that's settled or unwalked.
   claim every plot in field {
-    if plot.square.status() is :poorly_seen {
-      any lead in result { lead.spot == plot.spot }
+    if needs_second_look(plot.square) {
+      any lead in result {
+        lead.spot == plot.spot and identical(lead.square, plot.square)
+      }
     }
   }
 
-  claim every lead in result {
-    lead.square.status() is :poorly_seen
-      or (lead.square.status() is :productive and lead.square.clear_looks() == 0)
-  }
+  claim every lead in result { needs_second_look(lead.square) }
 
   // The doubtful ones come first, starting with those whose neighbors are the most productive.
   claim every later in 1..result.size {
@@ -65,12 +93,39 @@ pub fn second_looks(field: [Plot]) -> List<Lead> {
     }
   }
 
+  // Both kinds go by the same ranking, which settles every tie.
+  claim if is_in_reading_order(field) {
+    every later in 0..result.size {
+      every earlier in 0..later {
+        result[earlier].square.status() != result[later].square.status()
+          or result[earlier].outranks(result[later])
+      }
+    }
+  }
+
+  // No square is listed twice.
+  claim if is_in_reading_order(field) {
+    every later in 0..result.size {
+      every earlier in 0..later { result[earlier].spot != result[later].spot }
+    }
+  }
+
   ranked(field, is_doubtful) + ranked(field, is_undercounted)
 }
 
 // The unwalked squares, starting with the most promising.
 pub fn first_looks(field: [Plot]) -> List<Lead> {
-  claim every lead in result { lead.is_from(field) }
+  claim every lead in result { lead.is_from(field) and lead.square.status() is :unwalked }
+  claim every lead in result { lead.finds_around == finds_bordering(lead.spot, field) }
+  claim every plot in field {
+    if plot.square.status() is :unwalked {
+      any lead in result {
+        lead.spot == plot.spot and identical(lead.square, plot.square)
+      }
+    }
+  }
+
+  claim if is_in_reading_order(field) { is_ranked(result) }
 
   ranked(field, square => square.status() is :unwalked)
 }

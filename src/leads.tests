@@ -31,6 +31,10 @@ test "doubtful squares come first, by the finds around them, and then undercount
   expect listed(second_looks(field)) == "D1:12 C3:12 A3:3 A1:0 E2:9"
 }
 
+test "every undercounted square is listed, by the finds around it and then in reading order" {
+  expect listed(second_looks(drawn(["p.p.p3", "......", "p.?..."]))) == "C3:0 E1:3 A1:0 C1:0 A3:0"
+}
+
 test "a search that's struck out adds nothing to its neighbors" {
   expect listed(second_looks(drawn(["x?.?1"]))) == "D1:1 B1:0"
 }

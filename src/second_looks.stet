@@ -4,11 +4,23 @@ import server/backend { Staff, Tx, User }
 import ../share/grid { Spot }
 import ./leads
 import ./people
+import ./roles { Role }
 import ./state { State }
 
 pub data SecondLook { spot: Spot, finds_around: Int }
 
 export query list(staff: Staff, db: State, field_id: Text) -> List<SecondLook> {
+  claim succeeds
+    == (User.of_staff(staff).role >= Role.walker.rank() and db.saved_field(field_id) is not none)
+
+  // It's the whole list, for this field.
+  claim if succeeds {
+    ranked = leads.second_looks(db.squares_of(state.viewer(User.of_staff(staff)), field_id))
+    result.size == ranked.size and every index, look in result {
+      look.spot == ranked[index].spot and look.finds_around == ranked[index].finds_around
+    }
+  }
+
   field = db.squares_of(state.viewer(User.of_staff(staff)), field_id)
   leads.second_looks(field)
     .map(lead => SecondLook { spot: lead.spot, finds_around: lead.finds_around })
