@@ -53,7 +53,7 @@ export query of_field(user: User, db: State, now: Now, field_id: Text) -> Board 
       saved = db.saved_square(field_id, shown.spot)
       shown.ground == saved.ground()
         and shown.may_claim
-          == (db.saved_field(field_id)?.is_open == true and saved.obstacle(user.id, now) is none)
+          == (db.saved_field(field_id)?.is_open == true and saved.is_free_for(user.id, now))
     }
   }
 

@@ -132,6 +132,8 @@ pub fn first_looks(field: [Plot]) -> List<Lead> {
 
 // The leads that this walker could claim now.
 pub fn open_to(leads: [Lead], walker_id: Str, now: Moment) -> List<Lead> {
+  claim identical(result, leads.filter(lead => lead.square.is_free_for(walker_id, now)))
+
   // Nobody is offered their own square, or one that someone holds.
   claim every lead in result {
     not lead.square.searches.has(walker_id) and lead.square.hold_at(now) is none

@@ -3,6 +3,8 @@ import server/backend { Now, User }
 import ../share/grid { Spot }
 import ../share/survey { Ground }
 import ./leads
+import ./leads { Lead }
+import ./roles { Role }
 import ./square { Plot }
 import ./state { State }
 
@@ -13,18 +15,52 @@ pub data Offer { key spot: Spot, ground: Ground, finds_around: Int }
 
 // The second looks come first. A closed field has no offers.
 export query list(user: User, db: State, now: Now, field_id: Text) -> List<Offer> {
+  claim succeeds == (user.role >= Role.walker.rank() and db.saved_field(field_id) is not none)
+
+  // They're for this field, this walker and this moment.
+  claim if succeeds {
+    if db.saved_field(field_id)?.is_open == true {
+      result == offers_for(db.squares_of(state.viewer(user), field_id), user.id, now)
+    } else {
+      result.is_empty()
+    }
+  }
+
+  // Nobody is offered a square that they'd be refused.
+  claim if succeeds {
+    every offer in result {
+      db.has_square(field_id, offer.spot)
+        and db.saved_square(field_id, offer.spot).is_free_for(user.id, now)
+    }
+  }
+
   viewer = state.viewer(user)
   if not db.field(viewer, field_id).is_open { return [] }
   offers_for(db.squares_of(viewer, field_id), viewer.id, now)
 }
 
 fn offers_for(field: [Plot], walker_id: Str, now: Moment) -> List<Offer> {
+  spec best = best_free(leads.second_looks(field), 3, walker_id, now)
+    + best_free(leads.first_looks(field), 2, walker_id, now)
+  claim result.size == best.size
+  claim every index, offer in result {
+    offer.spot == best[index].spot
+      and offer.ground == best[index].square.ground()
+      and offer.finds_around == best[index].finds_around
+  }
+
+  // Nobody is told that there's nothing for them while a square that they could take needs walking.
+  claim every plot in field {
+    if plot.square.is_free_for(walker_id, now)
+        and (plot.square.status() is :unwalked or leads.needs_second_look(plot.square)) {
+      not result.is_empty()
+    }
+  }
+
   // Nobody is offered a square that they've searched, or one that someone holds.
   claim every offer in result {
     any plot in field {
-      plot.spot == offer.spot
-        and not plot.square.searches.has(walker_id)
-        and plot.square.hold_at(now) is none
+      plot.spot == offer.spot and plot.square.is_free_for(walker_id, now)
     }
   }
 
@@ -34,9 +70,7 @@ fn offers_for(field: [Plot], walker_id: Str, now: Moment) -> List<Offer> {
   first.truncate(most_first_looks)
   chosen = second + first
   prove every lead in chosen {
-    lead.is_from(field)
-      and not lead.square.searches.has(walker_id)
-      and lead.square.hold_at(now) is none
+    lead.is_from(field) and lead.square.is_free_for(walker_id, now)
   }
 
   chosen.map(lead => Offer {
@@ -44,4 +78,10 @@ fn offers_for(field: [Plot], walker_id: Str, now: Moment) -> List<Offer> {
     ground: lead.square.ground(),
     finds_around: lead.finds_around,
   })
+}
+
+// The first `most` of the leads that are free for this walker.
+spec fn best_free(ranked: [Lead], most: Int, walker_id: Str, now: Moment) -> [Lead] {
+  free = ranked.filter(lead => lead.square.is_free_for(walker_id, now))
+  free[..min(most, free.size)]
 }

@@ -1,5 +1,5 @@
 import test_tabs { css }
-import server/scenarios { TestClient }
+import server/scenarios { TestClient, wait }
 import ./board { half_walked }
 import ./main { play }
 import ./walking { Society, claim_it, society }
@@ -18,6 +18,18 @@ test "each walker is offered the best squares that they haven't searched" with s
     claim_it(organizer, acre, "D3")
     claim_it(ann, acre, "C2")
     expect offered_to(bo, acre) == ["B1", "B3", "D2"]
+  })
+}
+
+test "a square is offered again once its claim has run out" with scenarios {
+  play(() => {
+    Society { organizer, ann, bo, acre } = half_walked()
+    claim_it(organizer, acre, "D3")
+    claim_it(ann, acre, "C2")
+    wait(47h + 59m)
+    expect offered_to(bo, acre) == ["B1", "B3", "D2"]
+    wait(2m)
+    expect offered_to(bo, acre) == ["D3", "B1", "C2", "B3"]
   })
 }
 

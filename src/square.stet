@@ -98,14 +98,18 @@ pub fn Square.hold_at(self, now: Moment) -> Hold? {
   if @hold is some(hold) and now < hold.until { hold } else { none }
 }
 
+pub spec fn Square.is_free_for(self, walker_id: Str, now: Moment) -> Bool {
+  is_held = @hold is some(hold) and now < hold.until
+  not @is_left_out and not @searches.has(walker_id) and not is_held
+}
+
 // Why a square can't go to someone.
 pub type Obstacle = left_out | searched_by_them | held
 
 // Returns none if the square is free for this walker. Claiming a square, handing one over and
 // offering one all ask this.
 pub fn Square.obstacle(self, walker_id: Str, now: Moment) -> Obstacle? {
-  spec is_held = @hold is some(hold) and now < hold.until
-  claim (result is none) == (not @is_left_out and not @searches.has(walker_id) and not is_held)
+  claim (result is none) == @is_free_for(walker_id, now)
 
   if @is_left_out { return :left_out }
   if @searches.has(walker_id) { return :searched_by_them }

@@ -10,7 +10,7 @@ pub fn State.hold_square(edit self, tx: Tx, field_id: Text, spot: Spot, walker_i
     == (may_act_for(tx, walker_id)
       and old @has_square(field_id, spot)
       and old @saved_field(field_id)?.is_open == true
-      and was.obstacle(walker_id, tx.now) is none)
+      and was.is_free_for(walker_id, tx.now))
 
   claim if succeeds {
     @replaces_square(old self, field_id, spot, Square {
