@@ -1,0 +1,243 @@
+// Four people make a long run of random changes to two fields, on the real server and on a plain
+// model. After each, the two have to agree on whether it was allowed, and on what one of them is
+// shown.
+import calls { Edit, Seen }
+import random { Rng }
+import server/scenarios { TestClient, kill, start, wait }
+import ../share/survey { Report, Status }
+import ./account { signed_in }
+import ./board { Tile }
+import ./corrections
+import ./fields { add_field }
+import ./main { play }
+import ./model { Action, Model, Person, Place, Site, Step }
+import ./offers
+import ./people { id_of, invited }
+import ./second_looks
+import ./walking
+
+// A run takes about two seconds. To search further, raise `runs`.
+const runs = 12
+const steps_in_a_run = 200
+
+test "the server agrees with a plain model through a long run of changes" with scenarios {
+  set_time_limit(5m)
+  seed = each(0..runs)
+  play(() => {
+    var rng = random.new(seed), plain = Model {}, real = set_up()
+    for turn in 0..steps_in_a_run {
+      match draw_turn(edit rng, plain) {
+        :change(step) => {
+          expect (step, real.accepts(step, plain)) == (step, plain.allows(step))
+          if plain.allows(step) { plain.apply(step) }
+        }
+        :wait(hours) => {
+          wait(1h * hours)
+          plain.hour += hours
+        }
+        :restart => {
+          kill()
+          start([])
+        }
+      }
+
+      real.expect_to_show(plain, Person.all[turn % Person.all.size])
+    }
+  })
+}
+
+// Without this, a change to the draw could leave the runs above with nothing to compare.
+test "the runs have every kind of change, allowed and refused, and every kind of square" {
+  var outcomes = Set<(Action, Bool)>(), statuses = Set<Status>(), has_run_out = false
+  for seed in 0..runs {
+    var rng = random.new(seed), plain = Model {}
+    for _ in 0..steps_in_a_run {
+      match draw_turn(edit rng, plain) {
+        :change(step) => {
+          outcomes.add((step.action, plain.allows(step)))
+          if plain.allows(step) { plain.apply(step) }
+        }
+        :wait(hours) => plain.hour += hours
+        :restart => {}
+      }
+
+      for place in Site.acre.places() { statuses.add(plain.ground(place).status) }
+      has_run_out = has_run_out or plain.claims.any(it => not plain.is_held(it.place))
+    }
+  }
+
+  expect outcomes.size == 2 * Action.all.size and statuses.size == Status.all.size and has_run_out
+}
+
+// ## Drawing a run
+
+type Turn = change(Step) | wait(hours: Int) | restart
+
+fn draw_turn(edit rng: Rng, plain: Model) -> Turn {
+  match rng.below(100) {
+    0 => :restart
+    1..=7 => :wait(draw(edit rng, [1, 24, 47]))
+    else => :change(draw_change(edit rng, plain))
+  }
+}
+
+// Most blind steps would be refused, so this looks for one that's allowed. It then sometimes
+// changes who takes it or where, since a near miss is the likeliest to be let through by mistake.
+fn draw_change(edit rng: Rng, plain: Model) -> Step {
+  action =
+    Action.all[rng.weighted(Action.all.map(it => it.weight)) else panic("there are no weights")]
+  var step = draw_step(edit rng, action)
+  for _ in 0..200 {
+    if plain.allows(step) { break }
+    step = draw_step(edit rng, action)
+  }
+
+  other = draw_step(edit rng, action)
+  match rng.below(8) {
+    0 => Step { ..step, who: other.who }
+    1 => Step { ..step, place: other.place }
+    else => step
+  }
+}
+
+fn draw_step(edit rng: Rng, action: Action) -> Step {
+  Step {
+    who: draw(edit rng, Person.all),
+    action,
+    place: draw(edit rng, Site.acre.places() + Site.mill.places()),
+    walker: draw(edit rng, Person.all),
+    report: Report {
+      finds: draw(edit rng, [0, 0, 0, 0, 0, 1, 2, 3]),
+      visibility: if rng.chance(0.55) { :good } else { :poor },
+      note: "Note {rng.below(100)}",
+    },
+    is_on: rng.chance(if action is :set_left_out { 0.3 } else { 0.65 }),
+  }
+}
+
+fn draw<T: Copy>(edit rng: Rng, choices: [T]) -> T { copy choices[rng.below(choices.size)] }
+
+// ## The real server
+
+// The lists are in the order of Person and of Site.
+data Real { clients: List<TestClient>, user_ids: List<Text>, field_ids: List<Text>, began: Moment }
+
+fn set_up() -> Real {
+  organizer = signed_in("organizer")
+  clients =
+    Person.all.map(it => if it is :organizer { copy organizer } else { invited(it.shown_as).0 })
+  Real {
+    clients,
+    user_ids: Person.all.map(it => id_of(organizer, it.shown_as)),
+    field_ids: Site.all.map(site => lay_out(organizer, site)),
+    began: Clock.now(),
+  }
+}
+
+fn lay_out(organizer: TestClient, site: Site) -> Text {
+  add_field(organizer, site.name, site.columns, site.rows)
+}
+
+// A broken rule or a panic isn't a refusal, and fails the test.
+fn Real.accepts(edit self, step: Step, plain: Model) -> Bool {
+  @send(step, plain) catch e {
+    expect e.kind is :invalid | :forbidden | :not_found
+    return false
+  }
+
+  true
+}
+
+fn Real.send(edit self, step: Step, plain: Model) {
+  Step { who, action, place, walker, report, is_on } = step
+  (client, walker_id) = (@clients[Int(who)], @user_ids[Int(walker)])
+  (id, spot) = (copy @field_ids[Int(place.site)], place.spot)
+  match action {
+    :claim_square => client.send(Server.walking.claim_square(id, spot))
+    :hand_over => client.send(Server.second_looks.hand_over(id, spot, walker_id))
+    :give_back => client.send(Server.walking.give_back(id, spot))
+    :free_square => client.send(Server.corrections.free_square(id, spot, walker_id))
+    :check_off => client.send(Server.walking.check_off(id, spot, report))
+    :correct => {
+      change = Edit.of(plain.search_by(who, place)?.report else report, report)
+      saved = client.send(Server.corrections.correct(id, spot, change))
+      expect saved == report
+    }
+    :set_struck_out => {
+      seen = Seen.of(plain.search_by(walker, place)?.report else report)
+      client.send(Server.corrections.set_struck_out(id, spot, walker_id, seen, is_on))
+    }
+    :set_left_out => client.send(Server.fields.set_left_out(id, spot, is_on))
+    :set_open => client.send(Server.fields.set_open(id, is_on))
+    :replace_field => {
+      client.send(Server.fields.delete(id))
+      @field_ids[Int(place.site)] = lay_out(client, place.site)
+    }
+    :let_cy_in => client.send(
+      Server.people.set_role(@user_ids[Int(Person.cy)], if is_on { :walker } else { :waiting })
+    )
+  }
+}
+
+// ## Comparing what's shown
+
+fn Real.expect_to_show(self, plain: Model, viewer: Person) {
+  (client, organizer) = (@clients[Int(viewer)], @clients[Int(Person.organizer)])
+  if not plain.is_let_in(viewer) {
+    expect client.send(Server.fields.list()) fails e and e.code == "waiting"
+    return
+  }
+
+  summaries = client.send(Server.fields.list())
+  expect summaries.size == Site.all.size
+  for site in Site.all {
+    (id, places) = (@field_ids[Int(site)], site.places())
+    board = client.send(Server.board.of_field(id))
+    expect board.tiles.size == places.size and board.is_open == not plain.closed.has(site)
+    for index, place in places { @expect_tile(board.tiles[index], plain, viewer, place) }
+
+    summary = summaries.first_where(it => it.id == id) else panic("a field isn't listed")
+    expect summary.grounds == places.map(it => plain.ground(it))
+      and summary.is_open == board.is_open
+    expect summary.my_spots
+      == places.filter(it => plain.claim_on(it)?.walker == viewer).map(it => it.spot)
+
+    expect client.send(Server.offers.list(id)).map(it => (it.spot, it.ground, it.finds_around))
+      == plain.offers(viewer, site).map(it => (it.spot, plain.ground(it), plain.finds_around(it)))
+    expect organizer.send(Server.second_looks.list(id)).map(it => (it.spot, it.finds_around))
+      == plain.second_looks(site).map(it => (it.spot, plain.finds_around(it)))
+  }
+}
+
+fn Real.expect_tile(self, tile: Tile, plain: Model, viewer: Person, place: Place) {
+  expect (tile.spot, tile.ground) == (place.spot, plain.ground(place))
+  expect tile.may_claim == plain.may_have(viewer, place)
+
+  // A claim that has run out is shown only to its walker.
+  if plain.claim_on(place) is some(made) and (plain.is_held(place) or made.walker == viewer) {
+    held = tile.held else panic("a claim isn't shown")
+    expect @is_named(made.walker, held.walker_id, held.walker)
+      and held.is_mine == (made.walker == viewer)
+    expect @hour_of(held.until) == made.hour + 48 and held.has_run_out == not plain.is_held(place)
+  } else {
+    expect tile.held is none
+  }
+
+  searches = plain.searches.filter(it => it.place == place)
+  expect tile.entries.size == searches.size
+  for index, entry in tile.entries {
+    made = searches[index]
+    expect @is_named(made.walker, entry.walker_id, entry.walker)
+      and entry.is_mine == (made.walker == viewer)
+    expect (entry.report, @hour_of(entry.at), entry.is_struck_out)
+      == (made.report, made.hour, made.is_struck_out)
+  }
+}
+
+fn Real.is_named(self, person: Person, id: Str, name: Str) -> Bool {
+  id == @user_ids[Int(person)] and name == person.shown_as
+}
+
+// A run's calls take far less than an hour in all, so only its waits move this on. The server
+// saves whole milliseconds.
+fn Real.hour_of(self, moment: Moment) -> Int { (moment.ms() - @began.ms()) / 1h.ms() }

@@ -1,0 +1,186 @@
+// A plain model of the survey, written from SPEC.md and NOTES.md. It calls none of the server's
+// code, so that a slip there can't be in both. long_runs.tests compares the two.
+import ../share/grid { Grid, Spot }
+import ../share/survey { Ground, Report, Status }
+
+// Cy is sometimes sent back to the gate.
+pub table Person | shown_as: Str {
+  organizer      | "Organizer"
+  ann            | "Ann"
+  bo             | "Bo"
+  cy             | "Cy"
+}
+
+// The two fields have different shapes, and squares with the same names.
+pub table Site | columns: Int | rows: Int {
+  acre         | 4            | 3
+  mill         | 2            | 3
+}
+
+pub data Place { site: Site, spot: Spot }
+
+// In reading order.
+pub fn Site.places(self) -> List<Place> {
+  List.filled_by(@rows * @columns, at => Place {
+    site: self,
+    spot: Spot { row: at / @columns, column: at % @columns },
+  })
+}
+
+// `weight` is how often a run tries it. To replace a field is to delete it and lay out another.
+pub table Action | weight: F64 {
+  claim_square   | 20.0
+  hand_over      | 10.0
+  give_back      | 2.0
+  free_square    | 2.0
+  check_off      | 24.0
+  correct        | 7.0
+  set_struck_out | 7.0
+  set_left_out   | 4.0
+  set_open       | 3.0
+  replace_field  | 3.0
+  let_cy_in      | 2.0
+}
+
+// An action uses only the parts that it needs. `walker` is whom an organizer does it to.
+pub data Step {
+  who: Person,
+  action: Action,
+  place: Place,
+  walker: Person,
+  report: Report,
+  is_on: Bool,
+}
+
+pub data Claim { place: Place, walker: Person, hour: Int }
+pub data Search { place: Place, walker: Person, hour: Int, report: Report, is_struck_out: Bool }
+
+pub data Model {
+  hour: Int = 0,
+  is_cy_in: Bool = true,
+  closed: List<Site> = [],
+  left_out: List<Place> = [],
+  claims: List<Claim> = [],
+  searches: List<Search> = [],
+}
+
+pub fn Model.is_let_in(self, person: Person) -> Bool { person != :cy or @is_cy_in }
+
+pub fn Model.claim_on(self, place: Place) -> Claim? { @claims.first_where(it => it.place == place) }
+
+pub fn Model.search_by(self, walker: Person, place: Place) -> Search? {
+  @searches.first_where(it => it.place == place and it.walker == walker)
+}
+
+pub fn Model.is_held(self, place: Place) -> Bool {
+  @claims.any(it => it.place == place and @hour - it.hour < 48)
+}
+
+pub fn Model.may_have(self, walker: Person, place: Place) -> Bool {
+  @is_let_in(walker)
+    and not (@closed.has(place.site) or @left_out.has(place) or @is_held(place))
+    and @search_by(walker, place) is none
+}
+
+// ## Changes
+
+pub fn Model.allows(self, step: Step) -> Bool {
+  Step { who, action, place, walker, is_on, .. } = step
+  (is_organizer, holder) = (who is :organizer, @claim_on(place)?.walker)
+  @is_let_in(who) and match action {
+    :claim_square => @may_have(who, place)
+    :hand_over => is_organizer and @may_have(walker, place)
+    :give_back | :check_off => holder == who
+    :free_square => is_organizer and holder == walker
+    :correct => @search_by(who, place)?.is_struck_out == false
+    :set_struck_out => is_organizer and @search_by(walker, place) is not none
+    :set_left_out if is_on =>
+      is_organizer and not @is_held(place) and not @searches.any(it => it.place == place)
+    :replace_field => is_organizer and not @searches.any(it => it.place.site == place.site)
+    :set_left_out | :set_open | :let_cy_in => is_organizer
+  }
+}
+
+// Makes a change that's allowed.
+pub fn Model.apply(edit self, step: Step) {
+  Step { who, action, place, walker, report, is_on } = step
+  match action {
+    :claim_square => @set_holder(place, who)
+    :hand_over => @set_holder(place, walker)
+    :give_back | :free_square => @set_holder(place, none)
+    :check_off => {
+      @set_holder(place, none)
+      @searches.push(Search { place, walker: who, hour: @hour, report, is_struck_out: false })
+    }
+    :correct => for edit it in @searches {
+      if it.place == place and it.walker == who { it.report = report }
+    }
+    :set_struck_out => for edit it in @searches {
+      if it.place == place and it.walker == walker { it.is_struck_out = is_on }
+    }
+    :set_left_out if is_on => {
+      @set_holder(place, none)
+      @left_out.push(place)
+    }
+    :set_left_out => @left_out.retain(it => it != place)
+    :set_open if is_on => @closed.retain(it => it != place.site)
+    :set_open => @closed.push(place.site)
+    :replace_field => {
+      @closed.retain(it => it != place.site)
+      @left_out.retain(it => it.site != place.site)
+      @claims.retain(it => it.place.site != place.site)
+    }
+    :let_cy_in => @is_cy_in = is_on
+  }
+}
+
+fn Model.set_holder(edit self, place: Place, holder: Person?) {
+  @claims.retain(it => it.place != place)
+  if holder is some(walker) { @claims.push(Claim { place, walker, hour: @hour }) }
+}
+
+// ## What people are shown
+
+pub fn Model.ground(self, place: Place) -> Ground {
+  counted = @searches.filter(it => it.place == place and not it.is_struck_out)
+  finds = counted.sum(it => it.report.finds)
+  clear_looks =
+    Set.of(counted.filter(it => it.report.visibility is :good).map(it => it.walker)).size
+  status: Status = if counted.is_empty() {
+    :unwalked
+  } else if finds > 0 {
+    :productive
+  } else if clear_looks >= 2 {
+    :empty
+  } else {
+    :poorly_seen
+  }
+
+  Ground { status, finds, clear_looks, is_left_out: @left_out.has(place) }
+}
+
+pub fn Model.finds_around(self, place: Place) -> Int {
+  block = place.site.places().filter(
+    it => (it.spot.row - place.spot.row).abs() < 2
+      and (it.spot.column - place.spot.column).abs() < 2
+  )
+  block.sum(it => @ground(it).finds) - @ground(place).finds
+}
+
+fn Model.ranked(self, site: Site, is_wanted: fn(Ground) -> Bool) -> List<Place> {
+  wanted = site.places().filter(it => is_wanted(@ground(it)))
+  wanted.sorted_by(it => (-@finds_around(it), it.spot.row, it.spot.column))
+}
+
+pub fn Model.second_looks(self, site: Site) -> List<Place> {
+  @ranked(site, it => it.status is :poorly_seen)
+    + @ranked(site, it => it.finds > 0 and it.clear_looks == 0)
+}
+
+pub fn Model.offers(self, walker: Person, site: Site) -> List<Place> {
+  var second = @second_looks(site).filter(it => @may_have(walker, it))
+  var first = @ranked(site, it => it.status is :unwalked).filter(it => @may_have(walker, it))
+  second.truncate(3)
+  first.truncate(2)
+  second + first
+}
