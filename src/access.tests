@@ -41,6 +41,7 @@ test "nobody outside the society can tell that a field or a find exists" with sc
   // A sign-in's cookie is random, and adding a field uses up some of the scene's random numbers.
   two_worlds.run(play, except: ["POST /_calls/account/sign_in"], worlds => {
     (organizer, newcomer) = (signed_in("organizer"), joined("mal"))
+    _ = invited("bo")  // This shows two_worlds how to call reset/set_password.
     _ = worlds.secretly(owner: organizer, outsiders: [newcomer, anonymous()], () => {
       field_id = add_field(organizer)
       walk(organizer, field_id, "A1", 7, :good)

@@ -11,6 +11,7 @@ import server/config
 import server/earlier_pages
 import server/http
 import server/saved_state
+import ./outsiders  // so that it's proved
 import ./people
 import ./routes
 import ./state { database }
