@@ -108,6 +108,30 @@ test "a claim runs out, but can be checked off until someone else takes the squa
   })
 }
 
+test "a late check-off races a new claim and the square's being left out" with scenarios {
+  play(() => {
+    Society { organizer, ann, bo, acre } = society()
+    claim_it(ann, acre, "A1")
+    wait(49h)
+    (a1, report) = (spot("A1"), Report { finds: 5, visibility: :good, note: "" })
+    simulate(only: [], () => {
+      statuses = tasks.map_index(3, racer => match racer {
+        0 => ann.post_call(Server.walking.check_off(acre, a1, report)).status()
+        1 => bo.post_call(Server.walking.claim_square(acre, a1)).status()
+        else => organizer.post_call(Server.fields.set_left_out(acre, a1, true)).status()
+      })
+
+      // Whoever comes first decides it, except that Bo can claim a square that Ann has checked off.
+      tile = tile_at(bo, acre, "A1")
+      outcomes: List<List<Int>> = [[200, 200, 400], [400, 200, 400], [400, 400, 200]]
+      expect outcomes.has(statuses)
+      expect tile.ground.finds == if statuses[0] == 200 { 5 } else { 0 }
+      expect (tile.held?.is_mine == true) == (statuses[1] == 200)
+      expect tile.ground.is_left_out == (statuses[2] == 200)
+    })
+  })
+}
+
 test "claims and searches outlast a restart" with scenarios {
   play(() => {
     Society { ann, bo, acre, .. } = society()
