@@ -25,7 +25,7 @@ pub spec fn Lead.is_from(self, field: [Plot]) -> Bool {
   any plot in field { plot.spot == @spot and identical(plot.square, @square) }
 }
 
-pub spec fn lists(leads: [Lead], plot: Plot) -> Bool {
+spec fn lists(leads: [Lead], plot: Plot) -> Bool {
   any lead in leads {
     lead.spot == plot.spot and identical(lead.square, plot.square)
   }
@@ -76,11 +76,7 @@ pub fn second_looks(field: [Plot]) -> List<Lead> {
 
   // No square is missed, and nobody is sent back to one that's settled or unwalked.
   claim every plot in field {
-    if needs_second_look(plot.square) {
-      any lead in result {
-        lead.spot == plot.spot and identical(lead.square, plot.square)
-      }
-    }
+    if needs_second_look(plot.square) { lists(result, plot) }
   }
 
   claim every lead in result { needs_second_look(lead.square) }
@@ -118,11 +114,7 @@ pub fn first_looks(field: [Plot]) -> List<Lead> {
   claim every lead in result { lead.is_from(field) and lead.square.status() is :unwalked }
   claim every lead in result { lead.finds_around == finds_bordering(lead.spot, field) }
   claim every plot in field {
-    if plot.square.status() is :unwalked {
-      any lead in result {
-        lead.spot == plot.spot and identical(lead.square, plot.square)
-      }
-    }
+    if plot.square.status() is :unwalked { lists(result, plot) }
   }
 
   claim if is_in_reading_order(field) { is_ranked(result) }

@@ -10,6 +10,9 @@ pub table Role.rank(self) -> Int {
   :organizer => 5
 }
 
+// The other claims compare ranks, and a new account's is 0.
+claim 0 == Role.waiting.rank() < Role.walker.rank() < Role.organizer.rank()
+
 pub fn with_rank(rank: Int) -> Role {
   Role.all.filter(role => role.rank() <= rank).max_by(role => role.rank()) else :waiting
 }
