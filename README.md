@@ -9,21 +9,38 @@ Then sign in at http://127.0.0.1:8081, as the first organizer. Invite walkers fr
 NOTES.md has the rules, and what was decided where the spec is silent. Start reading the code at src/square.stet, src/leads.stet and src/rules.stet. The page is in site/.
 
 ## What's proved
-`stet prove` shows these for every input. It takes Stet's store and its sign-in on trust.
+`stet prove` shows these for every input, in calls that end without a panic. It takes Stet's store and its sign-in on trust.
 
-- **What a square is called.** It's empty exactly when two different accounts have searched it in good visibility and nobody has found anything, leaving aside searches that are struck out. Productive and unwalked are as exact.
-- **Claims.** No mutation passes a square to someone else while its claim lasts, and only its walker or an organizer ends that claim. Claiming works exactly when the caller may do it, the field is open, and the square is in the survey, is free and is new to that walker.
-- **Searches.** Only a square's holder adds a search, in their own name, and it's saved as they reported it. No mutation erases one, changes someone else's report, or lets a walker strike one out.
-- **Fields.** Only an organizer changes a field or leaves a square out, no grid ever changes, and nobody who is waiting to be let in changes a square.
-- **Second looks.** The list has every poorly seen square, ahead of any other, in order of the finds around it. No square that's suggested to a walker is one that they've searched or that someone holds. Adding up one square's finds, and giving these lists the right field and walker, are only tested.
+**No mutation can break these,** even one that's added later (src/rules.stet). They're checked at each save too, and say nothing of rows that an earlier release saved.
+- A square never passes to someone else while its claim lasts, and only its walker or an organizer ends a claim.
+- Every claim lasts 48 hours, and is made in an open field. Only an organizer hands a square over, and only to someone who has been let in, has accepted any invitation and isn't disabled.
+- Only a square's holder adds a search, in their own name and at that moment. No search is erased or redated. Only its walker corrects it, and not while it's struck out. Only an organizer strikes it out or restores it.
+- Only an organizer changes a field or leaves a square out, no grid ever changes, and nobody who is waiting to be let in changes a square.
+
+**Each change works exactly when NOTES.md allows it, and saves what was asked for** (src/square_changes.stet and src/field_changes.stet). That covers claiming, giving back, freeing, checking off, correcting, striking out, and all that organizers do to fields. None alters any other square or field. These proofs stop at the functions that the mutations call, and leave it to Stet's `Edit` to say whether a form is out of date. That each mutation passes its arguments on, and that a hand-over to a proper walker gets that far, are only tested.
+
+**What the server sends** is proved from the saved rows to the query's result.
+- **What a square is called.** It's empty exactly when two different accounts have searched it in good visibility and nobody has found anything, leaving aside searches that are struck out. Productive and unwalked are as exact, and so are its counts of finds and of clear looks.
+- **The map** has each of the field's squares once, in its place, with what it's called and those counts. It says that someone may claim a square exactly when the field is open and the square is free for them. **The first screen** has every field, and calls each square what the map does.
+- **The second looks** are all the poorly seen squares, and then all the productive ones that nobody has seen clearly, each once. Both kinds go by the finds around them, and then by reading order.
+- **A walker's offers** are the first three of those that are free for them now, and then the best two unwalked squares that are. So none is one that they've searched, that someone holds or that's left out. A closed field has none.
+- **A newcomer** who asks for the fields, a map or offers is refused, in the same way whatever has been saved (src/outsiders.stet).
+
+## What's checked as it runs
+- Only an organizer sets someone else's name. A change that breaks this isn't saved.
+- No square has a holder who has searched it, and one that's left out has no holder and no search. The type `Square` demands this wherever one is made.
+- Stet's `Staff` keeps everyone but organizers from the second looks and from People.
 
 ## What's only tested
 `stet test --scripts` covers the rest. `--browser` adds a test that presses things at random.
 
-- Everything on the page, including the map, its totals, the spreadsheets, and whom "Hand to" offers.
-- That outsiders can't tell that a field or a find exists. The survey's tables are private to src/state.stet, and reading them takes a `Viewer`, which only someone who has been let in can get.
-- That claims last 48 hours, and that a square is only handed to one of the society's walkers.
+- Everything on the page, including how the map is drawn, its totals, the spreadsheets, and whom "Hand to" offers.
+- The holders and searches that the map shows, and the first screen's names, order and reminders.
+- That visitors can't tell that a field or a find exists, that newcomers can't by trying a change, and that only organizers can tell anyone's email address. The survey's tables are private to src/state.stet, and reading them takes a `Viewer`, which only someone who has been let in can get.
+- Joining, signing in, and what organizers do to accounts.
 - People who act at once, screens that are out of date, lost replies, crashes and restarts, and the largest field on the built server.
+
+src/long_runs.tests also has four people make 12 runs of 200 random turns in two fields, with waits and restarts. After each turn it compares the server with the plain model in src/model.tests: whether the change was allowed, and the maps, the first screen, the offers and the second looks.
 
 Nothing shows that two accounts are two people, so organizers should know whom they let in. Saving needs a signal: a report that can't be sent stays in its form, to be sent again.
 
