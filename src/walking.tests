@@ -294,3 +294,26 @@ test "a count that couldn't be sent stays in the form until there's a signal"
     expect tab.is_visible("A1: Productive, 3 finds")
   })
 }
+
+test "a count that couldn't be sent is still there after a look at another square"
+    with scenarios, test_tabs {
+  play(() => {
+    Society { ann, acre, .. } = society()
+    for name in ["A1", "B1"] { claim_it(ann, acre, name) }
+    tab = ann.open_tab("/fields/{acre}?square=A1")
+    fill_report(tab, "37", "Yes, clearly")
+    tab.set_network(:offline)
+    tab.click("Check off A1")
+    wait(2m)
+    tab.click(on_map("B1"))
+    fill_report(tab, "2", "No, poorly")
+
+    tab.set_network(:ok)
+    wait(5s)
+    tab.click("Check off B1")
+    wait(1s)
+    tab.click(on_map("A1"))
+    tab.click("Check off A1")
+    expect tab.is_visible("A1: Productive, 37 finds") and tab.is_visible("B1: Productive, 2 finds")
+  })
+}
