@@ -317,3 +317,49 @@ test "a count that couldn't be sent is still there after a look at another squar
     expect tab.is_visible("A1: Productive, 37 finds") and tab.is_visible("B1: Productive, 2 finds")
   })
 }
+
+// The ways to leave A1's panel that don't say to throw away what's in it.
+type Detour = another_square | close | escape | log | reload | new_tab
+
+// Returns the tab in which A1's panel is open again.
+fn leave_and_come_back(walker: TestClient, tab: BrowserTab, detour: Detour) -> BrowserTab {
+  address = tab.address()
+  match detour {
+    :another_square => tab.click(on_map("B1"))
+    :close => tab.click("Close")
+    :escape => tab.press_in("Note (optional)", "escape")
+    :log => {
+      tab.click("Log")
+      tab.click("Map")
+    }
+    :reload => tab.reload()
+    :new_tab => {
+      tab.close()
+      return walker.open_tab(address)
+    }
+  }
+
+  wait(1s)  // Any sooner, the next click might be half of a double click.
+  tab.click(on_map("A1"))
+  tab
+}
+
+test "a report or a correction can still be sent as it was typed, however its square is left"
+    with scenarios, test_tabs {
+  set_time_limit(2m)
+  (is_correction, detour) = (each(false, true), Detour.all[each(0..Detour.all.size)])
+  play(() => {
+    Society { ann, acre, .. } = society()
+    claim_it(ann, acre, "A1")
+    if is_correction { check_it(ann, acre, "A1", 1, :good) }
+    tab = ann.open_tab("/fields/{acre}?square=A1")
+    if is_correction { tab.click("Correct") }
+    fill_report(tab, "37", "No, poorly")
+    tab.type("Note (optional)", "A rim sherd")
+
+    back = leave_and_come_back(ann, tab, detour)
+    back.click(if is_correction { "Save" } else { "Check off A1" })
+    expect tile_at(ann, acre, "A1").entries.map(entry => copy entry.report)
+      == [Report { finds: 37, visibility: :poor, note: "A rim sherd" }]
+  })
+}
