@@ -46,6 +46,8 @@ The survey:
   off, or renew the claim, until someone else takes it or it's left out.
 - Each walker is offered the three best second looks that are open to them, and then the two
   unwalked squares that have the most finds around them.
+- A report or a correction that hasn't been saved stays on that device, for that account, even
+  through a sign-out. It's listed beside the map, and goes at Give it back, Cancel or Discard.
 - Closing a field stops new claims. Squares that are already held can still be checked off.
 - A search that's struck out stays in the log and counts for nothing, and an organizer can restore
   it. Its walker can't correct it meanwhile, and still can't search that square again.

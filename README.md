@@ -42,7 +42,7 @@ NOTES.md has the rules, and what was decided where the spec is silent. Start rea
 
 src/long_runs.tests also has four people make 12 runs of 200 random turns in two fields, with waits and restarts. After each turn it compares the server with the plain model in src/model.tests: whether the change was allowed, and the maps, the first screen, the offers and the second looks.
 
-Nothing shows that two accounts are two people, so organizers should know whom they let in. Saving needs a signal: a report that can't be sent stays in its form, to be sent again.
+Nothing shows that two accounts are two people, so organizers should know whom they let in. Saving needs a signal: a report that can't be sent stays on the walker's device, and is back in its form when they next open that square, to be sent again.
 
 ## Stet's parts
 The page uses the look, data_table, zoomable, dialog, toasts, menus, tooltips, avatar, relative_time and icons. It leaves these:

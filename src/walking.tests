@@ -173,7 +173,7 @@ test "a stranger can't see or claim a square, and nobody can claim one that isn'
 // ## Through the page
 
 fn fill_report(tab: BrowserTab, finds: Str, answer: Str) {
-  tab.type("Pieces of pottery found", finds)
+  tab.type(css("input[inputmode=numeric]"), finds)
   tab.click(answer)
 }
 
@@ -203,7 +203,7 @@ test "a report needs a count that makes sense, and an answer about the soil"
     Society { ann, acre, .. } = society()
     claim_it(ann, acre, "A1")
     tab = ann.open_tab("/fields/{acre}?square=A1")
-    tab.type("Pieces of pottery found", "0")
+    tab.type("Pieces of pottery found in A1", "0")
     tab.click("Check off A1")
     expect tab.is_visible("This is required.") and tile_at(ann, acre, "A1").entries.is_empty()
 
@@ -245,7 +245,7 @@ test "what's typed for one square isn't carried to another" with scenarios, test
     tab = ann.open_tab("/fields/{acre}?square=A1")
     fill_report(tab, "9", "Yes, clearly")
     tab.click(on_map("B1"))
-    expect tab.value("Pieces of pottery found") == "" and not tab.is_checked("Yes, clearly")
+    expect tab.value("Pieces of pottery found in B1") == "" and not tab.is_checked("Yes, clearly")
   })
 }
 
@@ -361,5 +361,41 @@ test "a report or a correction can still be sent as it was typed, however its sq
     back.click(if is_correction { "Save" } else { "Check off A1" })
     expect tile_at(ann, acre, "A1").entries.map(entry => copy entry.report)
       == [Report { finds: 37, visibility: :poor, note: "A rim sherd" }]
+  })
+}
+
+test "a report can still be read, with its square's name, once the claim has been taken away"
+    with scenarios, test_tabs {
+  play(() => {
+    Society { ann, bo, acre, .. } = society()
+    claim_it(ann, acre, "A1")
+    wait(49h)
+    tab = ann.open_tab("/fields/{acre}?square=A1")
+    fill_report(tab, "37", "No, poorly")
+    claim_it(bo, acre, "A1")
+    wait(5s)
+    tab.reload()
+    expect not tab.is_visible("Check off A1")
+    expect tab.texts(css("aside dt, aside dd")) == [
+      "Pieces of pottery found in A1",
+      "37",
+      "Could you see the soil in A1 clearly?",
+      "No, poorly",
+    ]
+  })
+}
+
+test "nothing is kept of a report that's given back, saved or canceled" with scenarios, test_tabs {
+  play(() => {
+    Society { ann, acre, .. } = society()
+    claim_it(ann, acre, "A1")
+    tab = ann.open_tab("/fields/{acre}?square=A1")
+    for button in ["Give it back", "Check off A1", "Cancel", "Save"] {
+      fill_report(tab, if button == "Check off A1" { "37" } else { "5" }, "No, poorly")
+      tab.click(button)
+      tab.reload()
+      expect not tab.has_text(css("body"), "You typed this earlier")
+      tab.click(if button == "Give it back" { "Claim A1" } else { "Correct" })
+    }
   })
 }

@@ -1,12 +1,13 @@
 // One search of a square, as its panel lists it.
 import avatar { Avatar }
 import calls
+import drafts
 import widgets/relative_time { RelativeTime }
 import ../../share/grid { Spot }
 import ../../share/survey { Report }
 import ../../src/board { Entry }
 import ../../src/corrections
-import ./report_forms { CorrectionForm }
+import ./report_forms { CorrectionForm, correction_draft }
 
 pub fn outcome(report: Report) -> Text {
   finds = if report.finds == 0 { "Nothing" } else { report.finds.with_noun("find", "finds") }
@@ -14,7 +15,8 @@ pub fn outcome(report: Report) -> Text {
 }
 
 pub view EntryRow(field_id: Text, spot: Spot, entry: Entry, may_organize: Bool) {
-  var is_correcting = false
+  live may_correct = entry.is_mine and not entry.is_struck_out
+  var is_correcting = @may_correct and drafts.exists(correction_draft(spot))
 
   <li tabindex="-1" class.struck-out={entry.is_struck_out}>
     if @is_correcting {
@@ -34,7 +36,7 @@ pub view EntryRow(field_id: Text, spot: Spot, entry: Entry, may_organize: Bool) 
         <small>"{entry.walker}, " <RelativeTime at={entry.at} is_past={true}/></small>
         <div class="row entry-actions">
           if entry.is_struck_out { <span class="badge">"Struck out"</span> }
-          if entry.is_mine and not entry.is_struck_out {
+          if @may_correct {
             <button class="link" on.click={@is_correcting = true}>"Correct"</button>
           }
           if may_organize {

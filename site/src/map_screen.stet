@@ -1,4 +1,5 @@
 // A field's map, with a panel beside it about the square that's chosen.
+import drafts
 import ../../share/grid { Spot }
 import ../../src/board
 import ../../src/offers
@@ -36,6 +37,7 @@ view MapScreen(id: Text, edit square: Text = "") at "/fields/{id}" in FieldLayou
         <MySquares tiles={@field.tiles} on.pick={@square = value.name()}/>
         <Offers field={@field} offered={@offered} on.pick={@square = value.name()}/>
       }
+      <drafts.UnsavedDrafts/>
       <div class="card stack">
         <h2>"About this field"</h2>
         if not @field.details.directions.is_blank() {

@@ -1,4 +1,6 @@
-// The forms in which a walker says what they found.
+// The forms in which a walker says what they found. Each keeps its draft on the device until it's
+// saved, since a field may have no signal.
+import drafts
 import editing { Draft }
 import widgets/toasts
 import ../../share/grid { Spot }
@@ -7,8 +9,7 @@ import ../../src/corrections
 import ../../src/walking
 import ./layout { Field }
 
-// `children` are any buttons that follow the form's own.
-pub view CheckOffForm(field_id: Text, spot: Spot, children: view()) {
+pub view CheckOffForm(field_id: Text, spot: Spot) {
   var draft = Draft<Report>.blank()
 
   <form
@@ -19,13 +20,26 @@ pub view CheckOffForm(field_id: Text, spot: Spot, children: view()) {
       toasts.show("{spot.name()} is checked off. Thank you!", kind: :success)
     }
   >
-    <ReportFields report={edit @draft}/>
+    <ReportFields spot={spot} report={edit @draft}/>
+    <drafts.Autosave name="report on {spot.name()}"/>
     <footer>
       <button class="primary">"Check off {spot.name()}"</button>
-      children()
+      <button
+        type="button"
+        class="ghost"
+        on.click={
+          await Server.walking.give_back(field_id, spot)
+          form.reset()
+          toasts.show("You've given {spot.name()} back.")
+        }
+      >
+        "Give it back"
+      </button>
     </footer>
   </form>
 }
+
+pub fn correction_draft(spot: Spot) -> Text { "correction of {spot.name()}" }
 
 pub view CorrectionForm(field_id: Text, spot: Spot, report: Report, on.close) {
   var draft = Draft.of(report)
@@ -38,19 +52,35 @@ pub view CorrectionForm(field_id: Text, spot: Spot, report: Report, on.close) {
       on.close()
     }
   >
-    <ReportFields report={edit @draft}/>
+    <ReportFields spot={spot} report={edit @draft}/>
+    <drafts.Autosave name={correction_draft(spot)}/>
     <footer>
       <button class="primary">"Save"</button>
-      <button type="button" class="ghost" on.click={on.close()}>"Cancel"</button>
+      <button
+        type="button"
+        class="ghost"
+        on.click={
+          form.reset()
+          on.close()
+        }
+      >
+        "Cancel"
+      </button>
     </footer>
   </form>
 }
 
 // Neither the count nor the visibility has a default, since a square could be called empty on one.
-view ReportFields(edit report: Draft<Report>) {
-  <Field label="Pieces of pottery found" inputmode="numeric" value={edit @report.finds} required/>
+// Their labels name the square, because a draft whose form has gone is listed by its labels.
+view ReportFields(spot: Spot, edit report: Draft<Report>) {
+  <Field
+    label="Pieces of pottery found in {spot.name()}"
+    inputmode="numeric"
+    value={edit @report.finds}
+    required
+  />
   <fieldset class="choices">
-    <legend>"Could you see the soil clearly?"</legend>
+    <legend>"Could you see the soil in {spot.name()} clearly?"</legend>
     <label>
       <input
         type="radio"

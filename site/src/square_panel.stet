@@ -3,7 +3,6 @@ import avatar { Avatar }
 import icons { Icon }
 import locale
 import widgets/dialog
-import widgets/toasts
 import ../../share/grid { Spot }
 import ../../src/board { Board, Claim, Tile }
 import ../../src/corrections
@@ -76,8 +75,6 @@ view Unclaimed(field: Board, tile: Tile) {
 }
 
 view MyClaim(field_id: Text, tile: Tile, held: Claim) {
-  live name = tile.spot.name()
-
   <p class="aside-note mine">
     if held.has_run_out {
       "Your claim has run out. You can still check it off until someone else takes it."
@@ -90,18 +87,7 @@ view MyClaim(field_id: Text, tile: Tile, held: Claim) {
       "It's yours until {locale.date_time(held.until)}."
     }
   </p>
-  <CheckOffForm field_id={field_id} spot={tile.spot}>
-    <button
-      type="button"
-      class="ghost"
-      on.click={
-        await Server.walking.give_back(field_id, tile.spot)
-        toasts.show("You've given {@name} back.")
-      }
-    >
-      "Give it back"
-    </button>
-  </CheckOffForm>
+  <CheckOffForm field_id={field_id} spot={tile.spot}/>
 }
 
 view TheirClaim(field: Board, spot: Spot, held: Claim) {
