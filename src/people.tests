@@ -5,6 +5,7 @@ import ./main { play }
 import ./people
 import ./reset
 import ./roles { Role }
+import ./fields
 
 // Returns someone whom the organizer has invited, and their account's id.
 pub fn invited(name: Str, role: Role = :walker) -> (TestClient, Text) {
@@ -74,5 +75,18 @@ test "a newcomer waits at the gate until an organizer lets them in" with scenari
     office.click("Let ann@example.com in")
     expect not office.is_visible("Waiting to be let in")
     expect becomes_true(15s, () => newcomer.texts(css("h1")) == ["Fields"])
+  })
+}
+
+test "a Turn away that arrives late doesn't lock out someone who has been let in"
+    with scenarios, test_tabs {
+  play(() => {
+    ((eve, _), mal) = (invited("Eve", :organizer), joined("mal"))
+    office = signed_in("organizer").open_tab("/people")
+    office.set_network(:late_request(5s))
+    office.click("Turn mal@example.com away")
+    eve.send(Server.people.set_role(id_of(eve, "mal"), :walker))
+    wait(20s)
+    expect mal.send(Server.fields.list()).is_empty()
   })
 }
