@@ -90,3 +90,29 @@ test "a Turn away that arrives late doesn't lock out someone who has been let in
     expect mal.send(Server.fields.list()).is_empty()
   })
 }
+
+test "an answer at the gate counts only if no other organizer has answered first"
+    with scenarios, test_tabs {
+  set_time_limit(2m)
+
+  // How an account stands is its role, and whether it's disabled.
+  (button, asked_for) = each(
+    ("Let mal@example.com in", (Role.walker, false)),
+    ("Turn mal@example.com away", (Role.waiting, true)),
+  )
+  earlier = (Role.all[each(0..Role.all.size)], each(false, true))
+  is_answered = earlier != (Role.waiting, false)
+  play(() => {
+    ((eve, _), _) = (invited("Eve", :organizer), joined("mal"))
+    (office, id) = (signed_in("organizer").open_tab("/people"), id_of(eve, "mal"))
+    office.set_network(:late_request(5s))
+    office.click(button)
+    eve.send(Server.people.set_role(id, earlier.0))
+    eve.send(Server.people.set_disabled(id, earlier.1))
+    wait(12s)
+
+    mal = eve.send(Server.people.list()).first_where(it => it.id == id) else panic("not listed")
+    expect (mal.role, mal.is_disabled) == if is_answered { earlier } else { asked_for }
+    expect office.is_visible("mal has already been let in or turned away.") == is_answered
+  })
+}
