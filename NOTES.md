@@ -39,6 +39,7 @@ The survey:
 - Nobody gets a square in a closed field, or one that has been left out of the survey.
 
 ## Other rules that people will notice
+- If two organizers answer the same newcomer, the first answer stands, and the second is told so.
 - Columns are lettered from A and rows are numbered from 1. A field has up to 26 columns and 30 rows.
 - One find makes a square productive, whatever the visibility and whatever others found.
 - A walker may hold several squares, and may claim one that's already empty or productive.

@@ -3,6 +3,7 @@
 //
 // Nothing here sets a password or an address, since whoever can do that can sign in as anyone, and
 // read what's private to them. People choose their own passwords, by a link that's mailed to them.
+import calls
 import unicode
 import server/backend { After, Staff, Tx }
 import server/members
@@ -55,6 +56,28 @@ export query count_at_gate(_: Staff) -> Int { database.members().list().items.co
 // Whether they've joined, and have been neither let in nor turned away.
 fn is_at_gate(member: members.Member) -> Bool {
   roles.with_rank(member.role) is :waiting and not member.disabled
+}
+
+pub type Answer = let_in | turn_away
+
+// Another organizer may have answered since this one's screen was drawn, and the first answer
+// stands.
+export mutation answer_at_gate(
+  staff: Staff,
+  edit db: State,
+  edit tx: Tx,
+  id: Text,
+  answer: Answer,
+) {
+  member = tx.members.get(id) else fail calls.not_found()
+  if not is_at_gate(member) {
+    fail calls.invalid("{db.name_of(id)} has already been let in or turned away.")
+  }
+
+  match answer {
+    :let_in => members.set_role(edit tx, id, Role.walker.rank(), members.as_staff(staff), database)
+    :turn_away => members.disable(edit tx, id, members.as_staff(staff), database)
+  }
 }
 
 pub data Walker { key id: Text, name: Text }

@@ -39,13 +39,13 @@ view NewcomerRow(person: Person) {
     <button
       class="ghost"
       aria-label="Turn {person.email} away"
-      on.click={await Server.people.set_disabled(person.id, true)}
+      on.click={await Server.people.answer_at_gate(person.id, :turn_away)}
     >
       "Turn away"
     </button>
     <button
       aria-label="Let {person.email} in"
-      on.click={await Server.people.set_role(person.id, :walker)}
+      on.click={await Server.people.answer_at_gate(person.id, :let_in)}
     >
       "Let in"
     </button>
