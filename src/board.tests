@@ -7,7 +7,7 @@ import ./main { play }
 import ./people { id_of }
 import ./second_looks { column }
 import ./walking { Society, claim_it, society, walk }
-import ./fields
+import ./fields { add_field }
 
 // Walks the society's field until it looks like this, where a number is a count of finds:
 //
@@ -124,6 +124,28 @@ test "the arrow keys move around the map, and stop at its edges" with scenarios,
     expect tab.is_focused(on_map("B3"))
     tab.press("enter")
     expect tab.address() == "/fields/{acre}?square=B3"
+  })
+}
+
+// Whether the square has the focus, and all of it is inside the map's frame.
+fn is_focused_in_view(tab: BrowserTab, name: Str) -> Bool {
+  (tile, frame) = (tab.bounding_box(on_map(name)), tab.bounding_box(css(".zoomable-frame")))
+  tab.is_focused(on_map(name))
+    and frame.x <= tile.x <= frame.x + frame.width - tile.width
+    and frame.y <= tile.y <= frame.y + frame.height - tile.height
+}
+
+test "a map that's zoomed in follows the arrow keys" with scenarios, test_tabs {
+  browser_only()
+  play(() => {
+    Society { organizer, ann, .. } = society()
+    tab = ann.open_tab("/fields/{add_field(organizer, "Hundred Acre", 26, 30)}?square=M15")
+    tab.click("Zoom in")
+    wait(1s)
+    tab.focus(on_map("M15"))
+    for _ in 0..13 { tab.press("right") }
+    wait(1s)
+    expect is_focused_in_view(tab, "Z15")
   })
 }
 
