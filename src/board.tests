@@ -149,6 +149,33 @@ test "a map that's zoomed in follows the arrow keys" with scenarios, test_tabs {
   })
 }
 
+test "whichever key takes the focus to a square, it's in view at any zoom"
+    with scenarios, test_tabs {
+  browser_only()
+  set_time_limit(3m)
+  (zoom_steps, (columns, rows)) = (each(1, 2), each((26, 30), (10, 8)))
+  play(() => {
+    Society { organizer, ann, .. } = society()
+    tab = ann.open_tab("/fields/{add_field(organizer, "Glebe", columns, rows)}?square=A1")
+    for _ in 0..zoom_steps { tab.press_in("Zoom in", "enter") }
+    (key_from, key) = each(("Zoom in", "shift+tab"), ("Claim A1", "escape"))
+    tab.press_in(key_from, key)
+    wait(1s)
+    expect is_focused_in_view(tab, "A1")
+
+    last = grid.column_letter(columns - 1)
+    for (arrow, presses, corner) in [
+      ("right", columns, "{last}1"),
+      ("down", rows, "{last}{rows}"),
+      ("left", columns, "A{rows}"),
+    ] {
+      for _ in 0..presses { tab.press(arrow) }
+      wait(1s)
+      expect is_focused_in_view(tab, corner)
+    }
+  })
+}
+
 // ## The log
 
 test "the log lists every search, newest first, and marks those that are struck out"
