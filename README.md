@@ -32,7 +32,7 @@ NOTES.md has the rules, and what was decided where the spec is silent. Start rea
 - Stet's `Staff` keeps everyone but organizers from the second looks and from People.
 
 ## What's only tested
-`stet test --scripts` covers the rest. `--browser` adds a test that presses things at random.
+`stet test --scripts` covers the rest. `--browser` adds a test that presses things at random, and two that a map which is zoomed in follows the keyboard. The gate doesn't run those.
 
 - Everything on the page, including how the map is drawn, its totals, the spreadsheets, and whom "Hand to" offers.
 - The holders and searches that the map shows, and the first screen's names, order and reminders.

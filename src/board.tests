@@ -135,6 +135,13 @@ fn is_focused_in_view(tab: BrowserTab, name: Str) -> Bool {
     and frame.y <= tile.y <= frame.y + frame.height - tile.height
 }
 
+// This allows a pixel for rounding.
+fn fills_frame(tab: BrowserTab) -> Bool {
+  (map, frame) = (tab.bounding_box(css(".tiles")), tab.bounding_box(css(".zoomable-frame")))
+  frame.x + frame.width - map.width - 1.0 <= map.x <= frame.x + 1.0
+    and frame.y + frame.height - map.height - 1.0 <= map.y <= frame.y + 1.0
+}
+
 test "a map that's zoomed in follows the arrow keys" with scenarios, test_tabs {
   browser_only()
   play(() => {
@@ -153,7 +160,7 @@ test "whichever key takes the focus to a square, it's in view at any zoom"
     with scenarios, test_tabs {
   browser_only()
   set_time_limit(3m)
-  (zoom_steps, (columns, rows)) = (each(1, 2), each((26, 30), (10, 8)))
+  (zoom_steps, (columns, rows)) = (each(0, 1, 2), each((26, 30), (10, 8)))
   play(() => {
     Society { organizer, ann, .. } = society()
     tab = ann.open_tab("/fields/{add_field(organizer, "Glebe", columns, rows)}?square=A1")
@@ -171,7 +178,7 @@ test "whichever key takes the focus to a square, it's in view at any zoom"
     ] {
       for _ in 0..presses { tab.press(arrow) }
       wait(1s)
-      expect is_focused_in_view(tab, corner)
+      expect is_focused_in_view(tab, corner) and fills_frame(tab)
     }
   })
 }

@@ -17,12 +17,30 @@ pub view FieldMap(layout: Grid, tiles: List<Tile>, selected: Spot? = none, on.pi
     next = Cell { line: @cursor.row, column: @cursor.column }.after(move, last, layout.rows)
     key.prevent_default()
     key.stop_propagation()
-    if layout.spot_at(next.line, next.column) is some(spot) { focus(spot) }
+    spot = layout.spot_at(next.line, next.column) else return
+    bring_into_view(spot)
+    focus(spot)
+  }
+
+  // Moves a square as near the middle as it can go while the map still fills its frame. The letters
+  // and numbers take up half a square each way.
+  fn bring_into_view(spot: Spot) {
+    across = F64(spot.column + 1) / (F64(layout.columns) + 0.5)
+    down = F64(spot.row + 1) / (F64(layout.rows) + 0.5)
+    edge = 0.5 / @zoom.scale
+    @zoom = Zoom(@zoom.scale, across.clamp(edge, 1.0 - edge), down.clamp(edge, 1.0 - edge))
   }
 
   <div class="map" style.--columns={layout.columns} style.--rows={layout.rows}>
     <Zoomable class="frame" label="Map of the field" most={4.0} zoom={edit @zoom}>
-      <div class="tiles" class.zoomed={@zoom.scale > 1.0} on.keydown={move_cursor(event)}>
+      // A key that brings the focus from outside is released in here. Following every focus would
+      // move a square out from under the pointer that's pressing it.
+      <div
+        class="tiles"
+        class.zoomed={@zoom.scale > 1.0}
+        on.keydown={move_cursor(event)}
+        on.keyup={if event.key is "Tab" | "Escape" | "Enter" { bring_into_view(@cursor) }}
+      >
         <span></span>
         for column in 0..layout.columns {
           <span class="axis" aria-hidden="true">{grid.column_letter(column)}</span>
