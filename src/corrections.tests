@@ -110,3 +110,15 @@ test "an organizer frees a forgotten square, but not from whoever took it next"
     expect tile_at(bo, acre, "A1").held?.walker == "Bo"
   })
 }
+
+test "a square whose only search is struck out doesn't say that nobody has searched it"
+    with scenarios, test_tabs {
+  play(() => {
+    Society { organizer, ann, acre, .. } = society()
+    walk(ann, acre, "A1", 40, :good)
+    strike_a1(organizer, acre, id_of(organizer, "Ann"), forty)
+    tab = ann.open_tab("/fields/{acre}?square=A1")
+    expect tab.is_visible("A1: Unwalked")
+      and not tab.is_visible("Nobody has searched this square yet.")
+  })
+}
