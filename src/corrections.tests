@@ -1,6 +1,7 @@
 import test_tabs { css }
 import server/scenarios { TestClient, wait }
 import ../share/grid { spot }
+import ../share/survey { Visibility }
 import ./main { play }
 import ./people { id_of }
 import ./walking { Society, claim_it, society, tile_at, walk }
@@ -120,5 +121,27 @@ test "a square whose only search is struck out doesn't say that nobody has searc
     tab = ann.open_tab("/fields/{acre}?square=A1")
     expect tab.is_visible("A1: Unwalked")
       and not tab.is_visible("Nobody has searched this square yet.")
+  })
+}
+
+test "a square's panel says when it's leaving a search aside" with scenarios, test_tabs {
+  set_time_limit(2m)
+  (anns_finds, is_struck_out) = (each(0, 40), each(false, true))
+  (other_walkers, visibility) = each((0, Visibility.good), (1, :poor), (1, :good), (2, :good))
+  play(() => {
+    Society { organizer, ann, bo, acre } = society()
+    walk(ann, acre, "A1", anns_finds, :good)
+    for other in [copy bo, copy organizer][..other_walkers] {
+      walk(other, acre, "A1", 0, visibility)
+    }
+
+    if is_struck_out {
+      strike_a1(organizer, acre, id_of(organizer, "Ann"), Report { ..forty, finds: anns_finds })
+    }
+
+    [explanation] = bo.open_tab("/fields/{acre}?square=A1").texts(css(".square-panel > .muted"))
+      else panic("there should be one explanation")
+    expect explanation.contains("struck out") == is_struck_out
+    expect not explanation.contains("Nobody has searched")
   })
 }
