@@ -29,9 +29,12 @@ pub fn summary(ground: Ground) -> Text {
   }
 }
 
-pub fn explanation(ground: Ground) -> Str {
+pub fn explanation(ground: Ground, has_struck_out: Bool) -> Text {
   if ground.is_left_out { return "This square isn't part of the survey." }
-  explain(ground.status, has_clear_look: ground.clear_looks > 0)
+  text = explain(ground.status, has_clear_look: ground.clear_looks > 0)
+  if not has_struck_out { return text }
+  if ground.status is :unwalked { return "Every search of this square has been struck out." }
+  "{text} That leaves aside what's struck out."
 }
 
 table explain(status: Status, has_clear_look: Bool) -> Str {

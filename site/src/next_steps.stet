@@ -30,7 +30,7 @@ pub view Offers(field: Board, offered: List<Offer>, on.pick: Spot) {
       <p class="muted">"This field is closed, so its squares can't be claimed."</p>
     } else if offered.is_empty() {
       <p class="muted">
-        "There's nothing for you here just now. What's left needs someone else's eyes, or is already held."
+        "There's nothing for you here just now. Anything that's left needs someone else's eyes, or is already held."
       </p>
     }
     <ul class="list offers" tabindex="-1">

@@ -28,7 +28,9 @@ pub view SquarePanel(field: Board, tile: Tile, on.close) {
         <Icon name={icons.x}/>
       </button>
     </div>
-    <p class="muted">{ground.explanation(tile.ground)}</p>
+    <p class="muted">
+      {ground.explanation(tile.ground, tile.entries.any(entry => entry.is_struck_out))}
+    </p>
     match tile.held {
       some(held) if held.is_mine => <MyClaim field_id={field.id} tile={tile} held={held}/>
       some(held) => <TheirClaim field={field} spot={tile.spot} held={held}/>
