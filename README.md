@@ -14,7 +14,7 @@ NOTES.md has the rules, and what was decided where the spec is silent. Start rea
 **No mutation can break these,** even one that's added later (src/rules.stet). They're checked at each save too, and say nothing of rows that an earlier release saved.
 - A square never passes to someone else while its claim lasts, and only its walker or an organizer ends a claim.
 - Every claim lasts 48 hours, and is made in an open field. Only an organizer hands a square over, and only to someone who has been let in, has accepted any invitation and isn't disabled.
-- Only a square's holder adds a search, in their own name and at that moment. No search is erased or redated. Only its walker corrects it, and not while it's struck out. Only an organizer strikes it out or restores it.
+- Only a square's holder adds a search, in their own name and at that moment. No search is removed or redated. Only its walker corrects it, and not while it's struck out. A correction may replace the whole report, and the old one isn't kept. Only an organizer strikes it out or restores it.
 - Only an organizer changes a field or leaves a square out, no grid ever changes, and nobody who is waiting to be let in changes a square.
 
 **Each change works exactly when NOTES.md allows it, and saves what was asked for** (src/square_changes.stet and src/field_changes.stet). That covers claiming, giving back, freeing, checking off, correcting, striking out, and all that organizers do to fields. None alters any other square or field. These proofs stop at the functions that the mutations call, and leave it to Stet's `Edit` to say whether a form is out of date. That each mutation passes its arguments on, and that a hand-over to a proper walker gets that far, are only tested.
@@ -35,7 +35,7 @@ NOTES.md has the rules, and what was decided where the spec is silent. Start rea
 `stet test --scripts` covers the rest. `--browser` adds a test that presses things at random, and two that a map which is zoomed in follows the keyboard. The gate doesn't run those.
 
 - Everything on the page, including how the map is drawn, its totals, the spreadsheets, and whom "Hand to" offers.
-- The holders and searches that the map shows, and the first screen's names, order and reminders.
+- The holders and searches that the map shows, a field's name and directions, who is shown an organizer's buttons, and the first screen's names, order and reminders.
 - That visitors can't tell that a field or a find exists, that newcomers can't by trying a change, and that only organizers can tell anyone's email address. The survey's tables are private to src/state.stet, and reading them takes a `Viewer`, which only someone who has been let in can get.
 - Joining, signing in, and what organizers do to accounts.
 - People who act at once, screens that are out of date, lost replies, crashes and restarts, and the largest field on the built server.
