@@ -35,6 +35,19 @@ test "a walker corrects their own search, and the square is no longer empty"
   })
 }
 
+test "a correction doesn't wipe out the finds that were first reported" with scenarios, test_tabs {
+  play(() => {
+    Society { ann, bo, acre, .. } = society()
+    walk(ann, acre, "A1", 40, :poor)
+    walk(bo, acre, "A1", 0, :good)
+    correct_a1(ann, acre, Report { ..forty, visibility: :poor }, Report { ..forty, finds: 0 })
+    tab = bo.open_tab("/fields/{acre}?square=A1")
+    expect tab.is_visible("A1: Empty") and tab.is_visible("Corrected")
+    tab.click("Earlier reports")
+    expect tab.is_visible("40 finds, in poor visibility")
+  })
+}
+
 test "an organizer strikes a search out, and restores it" with scenarios, test_tabs {
   play(() => {
     Society { organizer, ann, bo, acre } = society()
