@@ -17,6 +17,9 @@ pub type Visibility = good | poor
 // What a walker says when they check a square off.
 pub data Report { finds: Finds, visibility: Visibility, note: Note }
 
+// A report, and when it was saved.
+pub data SavedReport { report: Report, at: Moment }
+
 // What a square is called. It's poorly seen if it has been searched and nothing has been found, but
 // not well enough to call it empty.
 pub table Status | label: Str {

@@ -103,6 +103,14 @@ pub State is saved_state.Stored {
     )
     proved require kept_strikes
 
+    kept_reports = tx.keeps_rule(
+      "every report is kept as it was saved, with its time",
+      squares.all_changes(before.squares, (_, was, now) => {
+        keeps_reports(or_blank(was), or_blank(now), tx.now)
+      }),
+    )
+    proved require kept_reports
+
     kept_outline = tx.keeps_rule(
       "only an organizer leaves a square out, or brings it back",
       squares.all_changes(before.squares, (_, was, now) => {
@@ -168,5 +176,16 @@ fn respects_strikes(was: Square, now: Square) -> Bool {
   now.searches.all((walker_id, later) => match was.searches.get(walker_id) {
     some(earlier) => not earlier.is_struck_out or later.report == earlier.report
     none => not later.is_struck_out
+  })
+}
+
+// A search starts with one report, and all that can happen to its reports is that a different one
+// is added at the end.
+fn keeps_reports(was: Square, now: Square, time: Moment) -> Bool {
+  now.searches.all((walker_id, search) => {
+    added = SavedReport { report: search.report, at: time }
+    saved = was.searches.get(walker_id) else return search.reports() == [added]
+    if search.report == saved.report { return search.reports() == saved.reports() }
+    search.reports() == saved.reports() + [added]
   })
 }

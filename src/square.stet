@@ -1,6 +1,6 @@
 // One square of a field: who holds it, who has searched it, and so what it's called.
 import ../share/grid { Spot }
-import ../share/survey { Ground, Report, Status }
+import ../share/survey { Ground, Report, SavedReport, Status }
 
 pub const hold_time = 48h
 
@@ -8,7 +8,15 @@ pub const hold_time = 48h
 // still check the square off.
 pub data Hold { walker_id: Text, until: Moment }
 
-pub data Search { report: Report, at: Moment, is_struck_out: Bool = false }
+// `report` is the latest, which is the only one that counts, and `at` is when the square was checked
+// off. `earlier` has the reports that corrections have replaced, oldest first.
+pub data Search {
+  report: Report,
+  at: Moment,
+  is_struck_out: Bool = false,
+  earlier: List<SavedReport> = [],
+  corrected_at: Moment? = none,
+}
 
 // There's room for just one hold, and for one search by each walker, whose id is its key.
 pub data Square {
@@ -27,6 +35,11 @@ pub spec fn is_in_reading_order(plots: [Plot]) -> Bool {
   every later in 0..plots.size {
     every earlier in 0..later { plots[earlier].spot.is_read_before(plots[later].spot) }
   }
+}
+
+// Every report that its walker has saved, oldest first.
+pub fn Search.reports(self) -> List<SavedReport> {
+  @earlier + [SavedReport { report: @report, at: @corrected_at else @at }]
 }
 
 pub fn Search.finds(self) -> Int {

@@ -8,7 +8,7 @@ import server/members
 import server/saved_state { Tx }
 import server/store
 import ../share/grid { Column, Grid, Row, Spot }
-import ../share/survey { FieldDetails, Report }
+import ../share/survey { FieldDetails, Report, SavedReport }
 import ./roles { Role }
 import ./square { Hold, Plot, Search, Square }
 

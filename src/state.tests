@@ -2,6 +2,7 @@
 // rule were weakened or removed.
 import system
 import ../share/grid { spot }
+import ../share/survey { Finds }
 import ./square { search, struck_out }
 
 const long_acre = Field {
@@ -10,7 +11,7 @@ const long_acre = Field {
 }
 
 // Ann holds A1, Bo has searched B1, and Cy's claim on C1 has just run out. Bo's search of A2 is
-// struck out, and he searched B2 yesterday. Mill Piece is closed.
+// struck out. He searched B2 and C2 yesterday, and has corrected C2. Mill Piece is closed.
 fn sample_state() -> State {
   var sample = State {}
   sample.fields.insert("acre", long_acre)
@@ -20,10 +21,16 @@ fn sample_state() -> State {
   put(edit sample, "C1", held_by("cy", time_left: 0s))
   put(edit sample, "A2", searched_by("bo", struck_out(3, :good)))
   put(edit sample, "B2", searched_by("bo", yesterday(search(3, :good))))
+  put(edit sample, "C2", searched_by("bo", corrected_to(4, yesterday(search(40, :good)))))
   sample
 }
 
 fn yesterday(made: Search) -> Search { Search { ..made, at: Moment.epoch() - 24h } }
+
+fn corrected_to(finds: Finds, made: Search) -> Search {
+  report = Report { ..made.report, finds }
+  Search { ..made, report, earlier: made.reports(), corrected_at: Moment.epoch() }
+}
 
 fn put(edit db: State, name: Str, row: Square) { db.squares.put(key_of("acre", spot(name)), row) }
 
@@ -164,7 +171,7 @@ test "only its holder checks a square off, and in their own name" {
 
 test "a search is never erased, is corrected only by its walker, and is struck out only by an organizer" {
   (corrected, struck) =
-    (searched_by("bo", search(0, :good)), searched_by("bo", struck_out(3, :good)))
+    (searched_by("bo", corrected_to(0, search(3, :good))), searched_by("bo", struck_out(3, :good)))
   expect broken_rule("bo", db => put(edit db, "B1", corrected)) is none
   expect broken_rule("olive", db => put(edit db, "B1", struck)) is none
 
@@ -180,7 +187,7 @@ test "a search is never erased, is corrected only by its walker, and is struck o
 }
 
 test "a search keeps the time at which it was checked off" {
-  corrected = searched_by("bo", yesterday(search(0, :good)))
+  corrected = searched_by("bo", corrected_to(0, yesterday(search(3, :good))))
   expect broken_rule("bo", db => put(edit db, "B2", corrected)) is none
 
   rule = "a search keeps the time at which it was checked off"
@@ -199,6 +206,31 @@ test "a search counts when it's made, and isn't corrected while it's struck out"
     == rule
   expect broken_rule("ann", db => put(edit db, "A1", searched_by("ann", struck_out(0, :good))))
     == rule
+}
+
+test "every report is kept as it was saved, with its time" {
+  saved = corrected_to(4, yesterday(search(40, :good)))
+  proper = corrected_to(0, saved)
+  expect broken_rule("bo", db => put(edit db, "C2", searched_by("bo", proper))) is none
+
+  rule = "every report is kept as it was saved, with its time"
+  [first, second] = proper.earlier else panic("it has been corrected twice")
+  noted = SavedReport { ..first, report: Report { ..first.report, note: "Tile" } }
+  tampered = each(
+    Search { ..saved, report: proper.report },
+    Search { ..saved, earlier: [] },
+    Search { ..saved, corrected_at: none },
+    Search { ..proper, earlier: [copy second] },
+    Search { ..proper, earlier: [copy second, copy first] },
+    Search { ..proper, earlier: [noted, copy second] },
+    Search { ..proper, earlier: [SavedReport { ..first, at: second.at }, copy second] },
+    Search { ..proper, corrected_at: first.at },
+    corrected_to(4, saved),
+  )
+  expect broken_rule("bo", db => put(edit db, "C2", searched_by("bo", tampered))) == rule
+
+  made_up = searched_by("ann", corrected_to(0, search(40, :good)))
+  expect broken_rule("ann", db => put(edit db, "A1", made_up)) == rule
 }
 
 test "only an organizer leaves a square out, or brings it back" {
