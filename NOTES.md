@@ -2,9 +2,6 @@
 
 ## Open questions about the spec
 Each of these lets some harm through as the app stands, so they need the owner's answer first.
-- **Should a correction leave a trace?** A walker can replace their count and visibility at any time,
-  even in a closed field, and the old report is gone. So 40 finds seen poorly can become a clear look
-  that makes the square empty, under its first date. Or the log could keep each earlier report.
 - **May two people have the same name?** Yes, and a walker can take another's. Hand to, the log and
   the spreadsheets then can't tell them apart. Or a name that's in use could be refused.
 - **Should disabling an organizer end their invitations?** Those still work, even to be an organizer.
@@ -30,6 +27,7 @@ The survey:
 - Nobody is offered a second look at their own square. Nor can they claim it, or be handed it.
 - Only the walker who holds a square can check it off, and only in their own name.
 - Nobody changes someone else's count, and no search is ever erased, though its walker may correct it.
+- No report that's been saved is ever lost or altered, and only a search's latest report counts.
 - A search keeps the time at which it was checked off, even if it's corrected or struck out.
 - A field's grid never changes, so a square's name always means the same piece of ground.
 - Nobody gets a square in a closed field, or one that has been left out of the survey.
@@ -55,7 +53,11 @@ The survey:
   unwalked squares that have the most finds around them.
 - A report or a correction that hasn't been saved stays on that device, for that account, even
   through a sign-out. It's listed beside the map, and goes at Give it back, Cancel or Discard.
-- Closing a field stops new claims. Squares that are already held can still be checked off.
+- A search that has been corrected is marked "Corrected". Anyone who can see it can read its earlier
+  reports, oldest first, each with its note and the time that it was saved.
+- Saving a report unchanged adds nothing. After 20 corrections, another is refused.
+- Closing a field stops new claims. Squares that are already held can still be checked off, and
+  searches can still be corrected.
 - A search that's struck out stays in the log and counts for nothing, and an organizer can restore
   it. Its walker can't correct it meanwhile, and still can't search that square again.
 - Squares whose neighbors are equally productive are listed in reading order.

@@ -36,6 +36,13 @@ fn State.find_field(self, id: Str) -> Field {
   @fields.get(id) else fail calls.not_found("That field isn't here. It may have been deleted.")
 }
 
+// It's blank if there's no such square.
+pub fn State.square_at(self, _viewer: Viewer, field_id: Text, spot: Spot) -> Square {
+  claim identical(result, @saved_square(field_id, spot))
+
+  or_blank(@squares.get(key_of(field_id, spot)))
+}
+
 // Every square of a field, in reading order.
 pub fn State.squares_of(self, _viewer: Viewer, field_id: Text) -> List<Plot> {
   claim succeeds == (@saved_field(field_id) is not none)

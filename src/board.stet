@@ -1,7 +1,8 @@
 // A field as one person sees it, with all that's known about each square.
+import calls
 import server/backend { Now, User }
 import ../share/grid { Grid, Spot }
-import ../share/survey { FieldDetails, Ground, Report }
+import ../share/survey { FieldDetails, Ground, Report, SavedReport }
 import ./roles { Role }
 import ./square { Square }
 import ./state { State, Viewer }
@@ -13,6 +14,7 @@ pub data Entry {
   walker: Text,
   report: Report,
   at: Moment,
+  corrected_at: Moment?,
   is_struck_out: Bool,
   is_mine: Bool,
 }
@@ -103,7 +105,25 @@ fn entries(db: State, viewer: Viewer, saved: Square) -> List<Entry> {
     walker: db.name_of(walker_id),
     report: search.report,
     at: search.at,
+    corrected_at: search.corrected_at,
     is_struck_out: search.is_struck_out,
     is_mine: walker_id == viewer.id,
   })
+}
+
+// The reports that a search's corrections have replaced, oldest first. They're only sent when
+// someone asks, since they could make a board 21 times as large.
+export query earlier_reports(
+  user: User,
+  db: State,
+  field_id: Text,
+  spot: Spot,
+  walker_id: Text,
+) -> List<SavedReport> {
+  spec saved = db.saved_square(field_id, spot).searches.get(walker_id)
+  claim succeeds == (user.role >= Role.walker.rank() and saved is not none)
+  claim if succeeds { saved?.earlier == result }
+
+  db.square_at(state.viewer(user), field_id, spot).searches.get(walker_id)?.earlier
+    else fail calls.not_found("They haven't searched {spot.name()}.")
 }

@@ -1,7 +1,9 @@
+import tasks
 import test_tabs { css }
 import server/scenarios { TestClient, wait }
 import ../share/grid { spot }
-import ../share/survey { Visibility }
+import ../share/survey { SavedReport, Visibility }
+import ./board
 import ./main { play }
 import ./people { id_of }
 import ./walking { Society, claim_it, society, tile_at, walk }
@@ -45,6 +47,58 @@ test "a correction doesn't wipe out the finds that were first reported" with sce
     expect tab.is_visible("A1: Empty") and tab.is_visible("Corrected")
     tab.click("Earlier reports")
     expect tab.is_visible("40 finds, in poor visibility")
+  })
+}
+
+fn earlier_at_a1(viewer: TestClient, field_id: Str, walker_id: Str) -> List<SavedReport> {
+  viewer.send(Server.board.earlier_reports(field_id, spot("A1"), walker_id))
+}
+
+test "a search can be corrected 20 times, and saving it unchanged doesn't count"
+    with scenarios, test_tabs {
+  play(() => {
+    Society { organizer, ann, bo, acre } = society()
+    (bo_id, reports) =
+      (id_of(organizer, "Bo"), List.filled_by(21, finds => Report { ..four, finds }))
+    walk(bo, acre, "A1", 0, :good)
+    tab = bo.open_tab("/fields/{acre}?square=A1")
+    tab.click("Correct")
+    tab.click("Save")
+    expect tab.is_visible("Correct") and not tab.is_visible("Corrected")
+
+    for done in 0..20 { correct_a1(bo, acre, reports[done], reports[done + 1]) }
+    correct_a1(bo, acre, reports[20], reports[20])
+    tab.reload()
+    tab.click("Correct")
+    tab.type("Pieces of pottery found in A1", "21")
+    tab.click("Save")
+    expect tab.is_visible("This search has been corrected 20 times, which is the most allowed.")
+    expect tile_at(ann, acre, "A1").entries[0].report == reports[20]
+
+    for is_struck_out in [true, false] {
+      seen = Seen.of(reports[20])
+      organizer.send(
+        Server.corrections.set_struck_out(acre, spot("A1"), bo_id, seen, is_struck_out)
+      )
+      expect earlier_at_a1(ann, acre, bo_id).map(it => copy it.report) == reports[..20]
+    }
+  })
+}
+
+test "of two corrections at once, one is saved and the other is told" with scenarios {
+  play(() => {
+    Society { organizer, ann, acre, .. } = society()
+    ann_id = id_of(organizer, "Ann")
+    walk(ann, acre, "A1", 40, :good)
+    simulate(only: [], () => {
+      saved = tasks.map_index(2, finds => {
+        change = Edit.of(forty, Report { ..forty, finds })
+        ann.post_call(Server.corrections.correct(acre, spot("A1"), change)).status() == 200
+      })
+
+      expect saved[0] != saved[1] and saved[tile_at(ann, acre, "A1").ground.finds]
+      expect earlier_at_a1(ann, acre, ann_id).map(it => copy it.report) == [forty]
+    })
   })
 }
 

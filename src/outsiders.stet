@@ -2,13 +2,18 @@
 // even from how they're refused. Nothing calls this code. Add a case to Query for each new one.
 import calls { CallError }
 import server/backend { Now, User }
+import ../share/grid { Spot }
 import ./board
 import ./fields
 import ./offers
 import ./roles { Role }
 import ./state { State }
 
-pub type Query = list_fields | board_of(field_id: Text) | offers_in(field_id: Text)
+pub type Query =
+  | list_fields
+  | board_of(field_id: Text)
+  | offers_in(field_id: Text)
+  | earlier_reports(field_id: Text, spot: Spot, walker_id: Text)
 
 // Each query is refused, and in the same way whatever has been saved.
 pub fn tells_newcomer_nothing(user: User, now: Now, asked: Query, one: State, other: State) -> Bool
@@ -36,5 +41,7 @@ fn ask(user: User, db: State, now: Now, asked: Query) {
     :list_fields => _ = fields.list(user, db)
     :board_of(field_id) => _ = board.of_field(user, db, now, field_id)
     :offers_in(field_id) => _ = offers.list(user, db, now, field_id)
+    :earlier_reports(field_id, spot, walker_id) =>
+      _ = board.earlier_reports(user, db, field_id, spot, walker_id)
   }
 }

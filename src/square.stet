@@ -3,13 +3,14 @@ import ../share/grid { Spot }
 import ../share/survey { Ground, Report, SavedReport, Status }
 
 pub const hold_time = 48h
+pub const max_corrections = 20
 
 // A claim that has run out stays until something replaces it, so that a walker who is late can
 // still check the square off.
 pub data Hold { walker_id: Text, until: Moment }
 
-// `report` is the latest, which is the only one that counts, and `at` is when the square was checked
-// off. `earlier` has the reports that corrections have replaced, oldest first.
+// `report` is the latest, which is the only one that counts, and `at` is when the square was
+// checked off. `earlier` has the reports that corrections have replaced, oldest first.
 pub data Search {
   report: Report,
   at: Moment,

@@ -93,7 +93,7 @@ pub fn State.check_off(edit self, tx: Tx, field_id: Text, spot: Spot, report: Re
   @squares.put(key_of(field_id, spot), changed)
 }
 
-// Changes the caller's own report, and returns it as it's saved.
+// Replaces the caller's own report, keeping the old one, and returns it as it's saved.
 pub fn State.correct_search(
   edit self,
   tx: Tx,
@@ -107,7 +107,8 @@ pub fn State.correct_search(
       and old @has_square(field_id, spot)
       and was.searches.get(tx.user_id) is some(own)
       and not own.is_struck_out
-      and change.over(own.report) returns _)
+      and change.over(own.report) returns typed
+      and (typed == own.report or own.earlier.size < 20))
 
   claim if succeeds {
     was.searches.get(tx.user_id) is some(own)
@@ -118,20 +119,33 @@ pub fn State.correct_search(
         field_id,
         spot,
         tx.user_id,
-        Search { ..own, report: typed },
+        if typed == own.report {
+          own
+        } else {
+          Search { ..own, report: typed, earlier: own.reports(), corrected_at: tx.now }
+        },
         hold: was.hold,
       )
   }
 
   var changed = @square_to_change(tx, field_id, spot)
-  search = changed.searches.get(tx.user_id)
+  edit search = changed.searches.get(tx.user_id)
     else fail calls.not_found("You haven't searched {spot.name()}.")
   if search.is_struck_out {
     fail calls.invalid("Your search has been struck out. Ask an organizer to restore it first.")
   }
 
   report = change.over(search.report)
-  changed.searches[tx.user_id] = Search { ..search, report }
+  if report == search.report { return report }
+  if search.earlier.size >= square.max_corrections {
+    fail calls.invalid(
+      "This search has been corrected {square.max_corrections} times, which is the most allowed."
+    )
+  }
+
+  search.earlier = search.reports()
+  search.report = report
+  search.corrected_at = tx.now
   @squares.put(key_of(field_id, spot), changed)
   report
 }
@@ -165,10 +179,10 @@ pub fn State.set_struck_out(
 
   check_organizer(tx.role)
   var changed = @square_to_change(tx, field_id, spot)
-  search = changed.searches.get(walker_id)
+  edit search = changed.searches.get(walker_id)
     else fail calls.not_found("They haven't searched {spot.name()}.")
   seen.check_unchanged(search.report)
-  changed.searches[walker_id] = Search { ..search, is_struck_out }
+  search.is_struck_out = is_struck_out
   @squares.put(key_of(field_id, spot), changed)
 }
 

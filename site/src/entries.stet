@@ -2,6 +2,8 @@
 import avatar { Avatar }
 import calls
 import drafts
+import icons { Icon }
+import locale
 import widgets/relative_time { RelativeTime }
 import ../../share/grid { Spot }
 import ../../share/survey { Report }
@@ -35,6 +37,7 @@ pub view EntryRow(field_id: Text, spot: Spot, entry: Entry, may_organize: Bool) 
         }
         <small>"{entry.walker}, " <RelativeTime at={entry.at} is_past={true}/></small>
         <div class="row entry-actions">
+          if entry.corrected_at is not none { <span class="badge">"Corrected"</span> }
           if entry.is_struck_out { <span class="badge">"Struck out"</span> }
           if @may_correct {
             <button class="link" on.click={@is_correcting = true}>"Correct"</button>
@@ -43,9 +46,42 @@ pub view EntryRow(field_id: Text, spot: Spot, entry: Entry, may_organize: Bool) 
             <StrikeButton field_id={field_id} spot={spot} entry={entry}/>
           }
         </div>
+        if entry.corrected_at is some(at) {
+          <History field_id={field_id} spot={spot} walker_id={entry.walker_id} corrected_at={at}/>
+        }
       </div>
     }
   </li>
+}
+
+// What a corrected search used to say, which is fetched when it's opened.
+pub view History(field_id: Text, spot: Spot, walker_id: Text, corrected_at: Moment) {
+  var is_open = false
+
+  <div class="history">
+    <button class="link" aria-expanded={@is_open} on.click={@is_open = not @is_open}>
+      "Earlier reports"
+      <Icon name={if @is_open { icons.chevron_up } else { icons.chevron_down }}/>
+    </button>
+    if @is_open {
+      <EarlierReports field_id={field_id} spot={spot} walker_id={walker_id}/>
+      <small>"Last corrected {locale.date_time(corrected_at)}"</small>
+    }
+  </div>
+}
+
+view EarlierReports(field_id: Text, spot: Spot, walker_id: Text) {
+  live earlier = Server.board.earlier_reports(field_id, spot, walker_id)
+
+  <ol>
+    for index, saved in (@earlier else []) key index {
+      <li>
+        <p>{outcome(saved.report)}</p>
+        if not saved.report.note.is_blank() { <p class="typed">{saved.report.note}</p> }
+        <small>{locale.date_time(saved.at)}</small>
+      </li>
+    }
+  </ol>
 }
 
 // This doesn't ask first, since the same button undoes it.
