@@ -64,4 +64,6 @@ The survey:
 - A square can be left out, as for a pond, only if nobody has searched it or holds it. One press in
   the settings does it, even the first of a double click that zooms.
 - In the spreadsheet of squares, an unwalked one has a blank for its finds, and not a 0.
+- The spreadsheet of searches has one row for each. Its last columns are "Corrected", which is the
+  latest time, and "First report". Both are blank if it was never corrected.
 - A field can be deleted only if nobody has searched any of it.

@@ -4,17 +4,20 @@ import server/backend { Now, User }
 import ../share/grid { Grid, Spot }
 import ../share/survey { FieldDetails, Ground, Report, SavedReport }
 import ./roles { Role }
-import ./square { Square }
+import ./square { Search, Square }
 import ./state { State, Viewer }
 
 pub data Claim { walker_id: Text, walker: Text, until: Moment, is_mine: Bool, has_run_out: Bool }
+
+// `at` is when a search was last corrected.
+pub data Correction { at: Moment, first_report: Report }
 
 pub data Entry {
   key walker_id: Text,
   walker: Text,
   report: Report,
   at: Moment,
-  corrected_at: Moment?,
+  corrected: Correction?,
   is_struck_out: Bool,
   is_mine: Bool,
 }
@@ -105,10 +108,14 @@ fn entries(db: State, viewer: Viewer, saved: Square) -> List<Entry> {
     walker: db.name_of(walker_id),
     report: search.report,
     at: search.at,
-    corrected_at: search.corrected_at,
+    corrected: correction(search),
     is_struck_out: search.is_struck_out,
     is_mine: walker_id == viewer.id,
   })
+}
+
+fn correction(search: Search) -> Correction? {
+  Correction { at: try search.corrected_at, first_report: (try search.earlier.first()).report }
 }
 
 // The reports that a search's corrections have replaced, oldest first. They're only sent when

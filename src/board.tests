@@ -202,7 +202,7 @@ test "the log lists every search, newest first, and marks those that are struck 
     expect column(tab, 3) == ["0", "12", "2", "0", "0", "0", "0", "3", "4"]
     expect column(tab, 4)[..3] == ["Poor", "Good", "Poor"] and tab.texts(css("del")) == ["4"]
     rows = download(tab, "A row for each search")
-    expect rows.size == 10 and rows[1].ends_with("|yes") and rows[2].ends_with("|no")
+    expect rows.size == 10 and rows[1].ends_with("|yes||") and rows[2].ends_with("|no||")
 
     tab.click("C3")
     expect tab.is_visible("Square C3")
@@ -210,7 +210,7 @@ test "the log lists every search, newest first, and marks those that are struck 
 }
 
 // Each row's cells are joined by |.
-fn download(tab: BrowserTab, choice: Str) -> List<Text> {
+pub fn download(tab: BrowserTab, choice: Str) -> List<Text> {
   tab.click("Download")
   tab.click(choice)
   file = tab.downloads().last() else panic("nothing was downloaded")
@@ -246,7 +246,7 @@ test "the spreadsheet of searches can't run a note as a formula" with scenarios,
     tab.reload()
     [_, row] = download(tab, "A row for each search") else panic("there should be one search")
     expect row.starts_with("B2|Ann|2|poor|'=1+1, \"samian\"|2027-03-01T09:")
-      and row.ends_with("|no")
+      and row.ends_with("|no||")
   })
 }
 

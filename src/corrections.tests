@@ -1,12 +1,14 @@
 import tasks
 import test_tabs { css }
-import server/scenarios { TestClient, wait }
+import server/scenarios { TestClient, kill, start, wait }
 import ../share/grid { spot }
 import ../share/survey { SavedReport, Visibility }
-import ./board
+import ./board { download }
 import ./main { play }
 import ./people { id_of }
+import ./second_looks { column }
 import ./walking { Society, claim_it, society, tile_at, walk }
+import ./fields
 
 const forty = Report { finds: 40, visibility: :good, note: "" }
 const four = Report { finds: 4, visibility: :good, note: "" }
@@ -47,6 +49,47 @@ test "a correction doesn't wipe out the finds that were first reported" with sce
     expect tab.is_visible("A1: Empty") and tab.is_visible("Corrected")
     tab.click("Earlier reports")
     expect tab.is_visible("40 finds, in poor visibility")
+  })
+}
+
+test "the panel, the log and the spreadsheet show what corrections replaced"
+    with scenarios, test_tabs {
+  play(() => {
+    Society { organizer, ann, bo, acre } = society()
+    first = Report { finds: 40, visibility: :poor, note: "rims" }
+    second = Report { finds: 4, visibility: :poor, note: "" }
+    claim_it(ann, acre, "A1")
+    ann.send(Server.walking.check_off(acre, spot("A1"), first))
+    walk(bo, acre, "A1", 0, :good)
+    organizer.send(Server.fields.set_open(acre, false))
+    wait(24h)
+    correct_a1(ann, acre, first, second)
+    wait(1h)
+    correct_a1(ann, acre, second, Report { finds: 0, visibility: :good, note: "" })
+    if each(false, true) {
+      kill()
+      start([])
+    }
+
+    tab = bo.open_tab("/fields/{acre}?square=A1")
+    expect tab.is_visible("A1: Empty") and tab.texts(css(".entries .badge")) == ["Corrected"]
+    for screen in ["", "/log"] {
+      tab.visit("/fields/{acre}{screen}?square=A1")
+      tab.click("Earlier reports")
+      expect tab.texts(css(".history li p"))
+        == ["40 finds, in poor visibility", "rims", "4 finds, in poor visibility"]
+      expect tab.texts(css(".history small"))
+        == ["Mar 1, 2027, 9:00 AM", "Mar 2, 2027, 9:00 AM", "Last corrected Mar 2, 2027, 10:00 AM"]
+    }
+
+    expect column(tab, 1) == ["A1", "A1 Corrected"] and column(tab, 2) == ["Bo", "Ann"]
+    [heading, anns, bos] =
+      download(tab, "A row for each search") else panic("there should be two searches")
+    expect heading.ends_with("|Checked off|Struck out|Corrected|First report")
+    expect anns.starts_with("A1|Ann|0|good||2027-03-01T09:00:")
+      and anns.contains("|no|2027-03-02T10:00:")
+      and anns.ends_with("Z|40 finds, in poor visibility")
+    expect bos.starts_with("A1|Bo|0|good||2027-03-01T09:00:") and bos.ends_with("|no||")
   })
 }
 

@@ -37,7 +37,7 @@ pub view EntryRow(field_id: Text, spot: Spot, entry: Entry, may_organize: Bool) 
         }
         <small>"{entry.walker}, " <RelativeTime at={entry.at} is_past={true}/></small>
         <div class="row entry-actions">
-          if entry.corrected_at is not none { <span class="badge">"Corrected"</span> }
+          if entry.corrected is not none { <span class="badge">"Corrected"</span> }
           if entry.is_struck_out { <span class="badge">"Struck out"</span> }
           if @may_correct {
             <button class="link" on.click={@is_correcting = true}>"Correct"</button>
@@ -46,8 +46,8 @@ pub view EntryRow(field_id: Text, spot: Spot, entry: Entry, may_organize: Bool) 
             <StrikeButton field_id={field_id} spot={spot} entry={entry}/>
           }
         </div>
-        if entry.corrected_at is some(at) {
-          <History field_id={field_id} spot={spot} walker_id={entry.walker_id} corrected_at={at}/>
+        if entry.corrected is some(corrected) {
+          <History field_id={field_id} spot={spot} walker_id={entry.walker_id} corrected_at={corrected.at}/>
         }
       </div>
     }

@@ -5,19 +5,24 @@ import icons { Icon }
 import locale
 import extra/data_table { DataTable }
 import widgets/menus
+import ../../share/grid { Spot }
 import ../../share/survey { Visibility }
 import ../../src/board { Board }
+import ./entries { History }
 import ./field_layout { FieldLayout }
 import ./spreadsheets
 
 data Line {
   id: Text,
+  spot: Spot,
   square: Text,
+  walker_id: Text,
   walker: Text,
   finds: Int,
   visibility: Visibility,
   note: Text,
   at: Moment,
+  corrected_at: Moment?,
   is_struck_out: Bool,
 }
 
@@ -27,12 +32,15 @@ fn lines_of(field: Board) -> List<Line> {
   field.tiles.flat_map(tile => {
     tile.entries.map(entry => Line {
       id: "{tile.spot.name()} {entry.walker_id}",
+      spot: tile.spot,
       square: tile.spot.name(),
+      walker_id: entry.walker_id,
       walker: entry.walker,
       finds: entry.report.finds,
       visibility: entry.report.visibility,
       note: entry.report.note,
       at: entry.at,
+      corrected_at: entry.corrected?.at,
       is_struck_out: entry.is_struck_out,
     })
   })
@@ -57,10 +65,17 @@ view LogScreen(id: Text) at "/fields/{id}/log" in FieldLayout {
       match column {
         "square" => {
           <a href="/fields/{id}?square={line.square}">{line.square}</a>
+          if line.corrected_at is not none { " " <span class="badge">"Corrected"</span> }
           if line.is_struck_out { " " <span class="badge">"Struck out"</span> }
         }
         "finds" if line.is_struck_out => <del>"{line.finds}"</del>
         "at" => "{locale.date_time(line.at)}"
+        "note" => {
+          {line.note}
+          if line.corrected_at is some(at) {
+            <History field_id={id} spot={line.spot} walker_id={line.walker_id} corrected_at={at}/>
+          }
+        }
         else => "{@table.cell_text(line, column)}"
       }
     }

@@ -1,6 +1,7 @@
 // A field's results as CSV, for the society's report or the county's records.
 import csv
 import ../../src/board { Board }
+import ./entries { outcome }
 
 pub fn squares(field: Board) -> Text {
   var sheet = csv.Writer.for_people(',')
@@ -32,7 +33,7 @@ pub fn squares(field: Board) -> Text {
 
 pub fn searches(field: Board) -> Text {
   var sheet = csv.Writer.for_people(',', [:general, :words, :general, :general, :words])
-  sheet.write_row(["Square", "Walker", "Finds", "Visibility", "Note", "Checked off", "Struck out"])
+  sheet.write_row(["Square", "Walker", "Finds", "Visibility", "Note", "Checked off", "Struck out", "Corrected", "First report"])
   for tile in field.tiles {
     for entry in tile.entries {
       sheet.write_row([
@@ -43,6 +44,8 @@ pub fn searches(field: Board) -> Text {
         entry.report.note,
         "{entry.at}",
         if entry.is_struck_out { "yes" } else { "no" },
+        entry.corrected.map(it => "{it.at}") else "",
+        entry.corrected.map(it => outcome(it.first_report)) else "",
       ])
     }
   }
