@@ -83,6 +83,7 @@ fn draw_turn(edit rng: Rng, plain: Model) -> Turn {
 
 // Most blind steps would be refused, so this looks for one that's allowed. It then sometimes
 // changes who takes it or where, since a near miss is the likeliest to be let through by mistake.
+// Some corrections change nothing.
 fn draw_change(edit rng: Rng, plain: Model) -> Step {
   action =
     Action.all[rng.weighted(Action.all.map(it => it.weight)) else panic("there are no weights")]
@@ -96,6 +97,10 @@ fn draw_change(edit rng: Rng, plain: Model) -> Step {
   match rng.below(8) {
     0 => Step { ..step, who: other.who }
     1 => Step { ..step, place: other.place }
+    2 | 3 if action is :correct => Step {
+      ..step,
+      report: plain.search_by(step.who, step.place)?.report() else step.report,
+    }
     else => step
   }
 }
@@ -159,12 +164,12 @@ fn Real.send(edit self, step: Step, plain: Model) {
     :free_square => client.send(Server.corrections.free_square(id, spot, walker_id))
     :check_off => client.send(Server.walking.check_off(id, spot, report))
     :correct => {
-      change = Edit.of(plain.search_by(who, place)?.report else report, report)
+      change = Edit.of(plain.search_by(who, place)?.report() else report, report)
       saved = client.send(Server.corrections.correct(id, spot, change))
       expect saved == report
     }
     :set_struck_out => {
-      seen = Seen.of(plain.search_by(walker, place)?.report else report)
+      seen = Seen.of(plain.search_by(walker, place)?.report() else report)
       client.send(Server.corrections.set_struck_out(id, spot, walker_id, seen, is_on))
     }
     :set_left_out => client.send(Server.fields.set_left_out(id, spot, is_on))
@@ -230,7 +235,14 @@ fn Real.expect_tile(self, tile: Tile, plain: Model, viewer: Person, place: Place
     expect @is_named(made.walker, entry.walker_id, entry.walker)
       and entry.is_mine == (made.walker == viewer)
     expect (entry.report, @hour_of(entry.at), entry.is_struck_out)
-      == (made.report, made.hour, made.is_struck_out)
+      == (made.report(), made.saves[0].1, made.is_struck_out)
+
+    expect entry.corrected?.first_report
+      == if made.saves.size > 1 { some(made.saves[0].0) } else { none }
+    corrected = entry.corrected else continue
+    asking = Server.board.earlier_reports(@field_ids[Int(place.site)], place.spot, entry.walker_id)
+    earlier = @clients[Int(viewer)].send(asking).map(it => (it.report, @hour_of(it.at)))
+    expect earlier + [(entry.report, @hour_of(corrected.at))] == made.saves
   }
 }
 

@@ -53,7 +53,11 @@ pub data Step {
 }
 
 pub data Claim { place: Place, walker: Person, hour: Int }
-pub data Search { place: Place, walker: Person, hour: Int, report: Report, is_struck_out: Bool }
+
+// `saves` has every report that its walker has made, each with its hour. Only the last counts.
+pub data Search { place: Place, walker: Person, saves: List<(Report, Int)>, is_struck_out: Bool }
+
+pub fn Search.report(self) -> Report { @saves[@saves.size - 1].0 }
 
 pub data Model {
   hour: Int = 0,
@@ -85,14 +89,16 @@ pub fn Model.may_have(self, walker: Person, place: Place) -> Bool {
 // ## Changes
 
 pub fn Model.allows(self, step: Step) -> Bool {
-  Step { who, action, place, walker, is_on, .. } = step
+  Step { who, action, place, walker, report, is_on } = step
   (is_organizer, holder) = (who is :organizer, @claim_on(place)?.walker)
   @is_let_in(who) and match action {
     :claim_square => @may_have(who, place)
     :hand_over => is_organizer and @may_have(walker, place)
     :give_back | :check_off => holder == who
     :free_square => is_organizer and holder == walker
-    :correct => @search_by(who, place)?.is_struck_out == false
+    :correct => @search_by(who, place) is some(own)
+      and not own.is_struck_out
+      and (report == own.report() or own.saves.size <= 20)
     :set_struck_out => is_organizer and @search_by(walker, place) is not none
     :set_left_out if is_on =>
       is_organizer and not @is_held(place) and not @searches.any(it => it.place == place)
@@ -110,10 +116,10 @@ pub fn Model.apply(edit self, step: Step) {
     :give_back | :free_square => @set_holder(place, none)
     :check_off => {
       @set_holder(place, none)
-      @searches.push(Search { place, walker: who, hour: @hour, report, is_struck_out: false })
+      @searches.push(Search { place, walker: who, saves: [(report, @hour)], is_struck_out: false })
     }
     :correct => for edit it in @searches {
-      if it.place == place and it.walker == who { it.report = report }
+      if it.place == place and it.walker == who and it.report() != report { it.saves.push((report, @hour)) }
     }
     :set_struck_out => for edit it in @searches {
       if it.place == place and it.walker == walker { it.is_struck_out = is_on }
@@ -143,9 +149,9 @@ fn Model.set_holder(edit self, place: Place, holder: Person?) {
 
 pub fn Model.ground(self, place: Place) -> Ground {
   counted = @searches.filter(it => it.place == place and not it.is_struck_out)
-  finds = counted.sum(it => it.report.finds)
+  finds = counted.sum(it => it.report().finds)
   clear_looks =
-    Set.of(counted.filter(it => it.report.visibility is :good).map(it => it.walker)).size
+    Set.of(counted.filter(it => it.report().visibility is :good).map(it => it.walker)).size
   status: Status = if counted.is_empty() {
     :unwalked
   } else if finds > 0 {
