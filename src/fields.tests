@@ -4,8 +4,9 @@ import ../share/grid { Columns, Rows, spot }
 import ../share/survey { FieldName }
 import ./account { joined, signed_in }
 import ./board { half_walked, on_map }
+import ./corrections
 import ./main { play }
-import ./people { invited }
+import ./people { id_of, invited }
 import ./offers { offered_to }
 import ./walking { Society, check_it, claim_it, society, tile_at, walk }
 
@@ -153,6 +154,30 @@ test "a field can be deleted, but only until someone has searched it" with scena
     wait(5s)
     expect onlooker.is_visible("That field isn't here. It may have been deleted.")
     expect tile_at(ann, acre, "A1").held is not none
+  })
+}
+
+test "a field isn't deleted under a claim, even one that's made while the question is open"
+    with scenarios, test_tabs {
+  play(() => {
+    Society { organizer, ann, .. } = society()
+    glebe = add_field(organizer, "Glebe")
+    tab = organizer.open_tab("/fields/{glebe}/settings")
+    tab.click("Delete the field")
+    claim_it(ann, glebe, "B1")
+    tab.click("Delete")
+    expect tab.is_visible("Ann has B1, so this field can't be deleted.")
+    expect tile_at(ann, glebe, "B1").held is not none
+
+    match each("given back", "freed", "run out") {
+      "given back" => ann.send(Server.walking.give_back(glebe, spot("B1")))
+      "freed" =>
+        organizer.send(Server.corrections.free_square(glebe, spot("B1"), id_of(organizer, "Ann")))
+      else => wait(48h)
+    }
+
+    organizer.send(Server.fields.delete(glebe))
+    expect ann.send(Server.fields.list()).map(it => copy it.name) == ["Long Acre"]
   })
 }
 
