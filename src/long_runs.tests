@@ -77,6 +77,10 @@ fn draw_turn(edit rng: Rng, plain: Model) -> Turn {
   match rng.below(100) {
     0 => :restart
     1..=7 => :wait(draw(edit rng, [1, 24, 47]))
+
+    // A field soon has a search, so chance alone would seldom try to delete one before that.
+    8..=30 if plain.claims.last() is some(made) and not plain.is_searched(made.place.site) =>
+      :change(Step { ..draw_step(edit rng, :replace_field), who: :organizer, place: made.place })
     else => :change(draw_change(edit rng, plain))
   }
 }

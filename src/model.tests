@@ -76,6 +76,8 @@ pub fn Model.search_by(self, walker: Person, place: Place) -> Search? {
   @searches.first_where(it => it.place == place and it.walker == walker)
 }
 
+pub fn Model.is_searched(self, site: Site) -> Bool { @searches.any(it => it.place.site == site) }
+
 pub fn Model.is_held(self, place: Place) -> Bool {
   @claims.any(it => it.place == place and @hour - it.hour < 48)
 }
@@ -102,7 +104,9 @@ pub fn Model.allows(self, step: Step) -> Bool {
     :set_struck_out => is_organizer and @search_by(walker, place) is not none
     :set_left_out if is_on =>
       is_organizer and not @is_held(place) and not @searches.any(it => it.place == place)
-    :replace_field => is_organizer and not @searches.any(it => it.place.site == place.site)
+    :replace_field => is_organizer
+      and not @is_searched(place.site)
+      and not place.site.places().any(it => @is_held(it))
     :set_left_out | :set_open | :let_cy_in => is_organizer
   }
 }

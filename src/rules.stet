@@ -42,6 +42,15 @@ pub State is saved_state.Stored {
     )
     proved require kept_holds
 
+    kept_ground = tx.keeps_rule(
+      "a square isn't taken out of the survey while someone holds it",
+      squares.all_changes(before.squares, (key, was, now) => {
+        hold = or_blank(was).hold else return true
+        tx.now >= hold.until or (fields.has(key.0) and not or_blank(now).is_left_out)
+      }),
+    )
+    proved require kept_ground
+
     kept_claims = tx.keeps_rule(
       "a square is claimed in an open field, by its walker or an organizer",
       squares.all_changes(before.squares, (key, was, now) => {

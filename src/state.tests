@@ -134,6 +134,19 @@ test "nobody takes over a square that someone holds" {
   expect broken_rule("bo", db => put(edit db, "C1", Square {})) == rule
 }
 
+fn delete_acre(edit db: State) {
+  for key in db.squares.all().keys() { db.squares.remove(key) }
+  db.fields.remove("acre")
+}
+
+test "a square isn't taken out of the survey while someone holds it" {
+  rule = "a square isn't taken out of the survey while someone holds it"
+  pond = Square { is_left_out: true }
+  expect broken_rule("olive", db => put(edit db, "C1", pond)) is none
+  expect broken_rule("olive", db => put(edit db, "A1", pond)) == rule
+  expect broken_rule("olive", db => delete_acre(edit db)) == rule
+}
+
 test "a square is claimed in an open field, by its walker or an organizer" {
   rule = "a square is claimed in an open field, by its walker or an organizer"
   expect rule_broken_by_handing(:can_walk) is none
