@@ -5,8 +5,6 @@ Each of these lets some harm through as the app stands, so they need the owner's
 - **May two people have the same name?** Yes, and a walker can take another's. Hand to, the log and
   the spreadsheets then can't tell them apart. Or a name that's in use could be refused.
 - **Should disabling an organizer end their invitations?** Those still work, even to be an organizer.
-- **May a field be deleted while someone holds a square?** Yes, even one claimed after the organizer
-  was asked to confirm, and that walker then can't report. Or it could be refused until they have.
 
 ## Rules that must always hold
 Who may see and do what:
@@ -22,6 +20,7 @@ The survey:
   nobody has found anything in it.
 - Only one walker holds a square at a time. Nobody's claim passes to someone else until it has been
   given back, freed by an organizer or has run out.
+- No square is left out, or deleted with its field, while a claim on it is still running.
 - A claim lasts 48 hours, whether it's made, renewed or handed over.
 - An organizer can only hand a square to someone who has been let in and can sign in.
 - Nobody is offered a second look at their own square. Nor can they claim it, or be handed it.
@@ -66,4 +65,5 @@ The survey:
 - In the spreadsheet of squares, an unwalked one has a blank for its finds, and not a 0.
 - The spreadsheet of searches has one row for each. Its last columns are "Corrected", which is the
   latest time, and "First report". Both are blank if it was never corrected.
-- A field can be deleted only if nobody has searched any of it.
+- A field can be deleted only if nobody has searched any of it, and no claim on it is still running.
+  A refusal names one such square and its holder.

@@ -81,7 +81,11 @@ pub fn State.set_left_out(edit self, tx: Tx, field_id: Text, spot: Spot, is_left
 
 pub fn State.delete_field(edit self, tx: Tx, id: Text) {
   spec is_unsearched = every spot: Spot { old @saved_square(id, spot).searches.is_empty() }
-  claim succeeds == (tx.role >= Role.organizer.rank() and is_unsearched)
+  spec is_unheld = every spot: Spot {
+    old @saved_square(id, spot).hold is not some(hold) or tx.now >= hold.until
+  }
+
+  claim succeeds == (tx.role >= Role.organizer.rank() and is_unsearched and is_unheld)
   claim if succeeds {
     @saved_field(id) is none and @fields.differs_only_at(old @fields, id)
   }
@@ -92,26 +96,21 @@ pub fn State.delete_field(edit self, tx: Tx, id: Text) {
   }
 
   check_organizer(tx.role)
-  keys = @squares.keys_in(:under(id))
-  for done, key in keys {
-    invariant @squares.count_in(:under(id)) == keys.size - done
-    invariant every later in done..keys.size { @squares.row(keys[later]) is not none }
-    invariant every earlier in keys[..done] {
-      or_blank(old @squares.row(earlier)).searches.is_empty()
-    }
-
-    if not or_blank(@squares.get(key)).searches.is_empty() {
-      prove not (old self).saved_square(id, spot_of(key)).searches.is_empty()
-      fail calls.invalid("This field has been searched, so it can't be deleted. Close it instead.")
-    }
-
-    @squares.remove(key)
+  rows = @squares.all().under(id).to_list()
+  if rows.first_where(((_, saved)) => not saved.searches.is_empty()) is some((key, _)) {
+    prove not @saved_square(id, spot_of(key)).searches.is_empty()
+    fail calls.invalid("This field has been searched, so it can't be deleted. Close it instead.")
   }
 
-  prove every spot: Spot {
-    old @squares.row(key_of(id, spot)) is none or keys.has(key_of(id, spot))
+  for (key, saved) in rows {
+    hold = saved.hold_at(tx.now) else continue
+    prove @saved_square(id, spot_of(key)).hold == hold
+    fail calls.invalid(
+      "{@name_of(hold.walker_id)} has {spot_of(key).name()}, so this field can't be deleted."
+    )
   }
 
+  _ = @squares.remove_range(:under(id))
   @fields.remove(id)
 }
 

@@ -1,3 +1,4 @@
+import tasks
 import test_tabs { css }
 import server/scenarios { TestClient, anonymous, wait }
 import ../share/grid { Columns, Rows, spot }
@@ -139,9 +140,10 @@ test "a field can be deleted, but only until someone has searched it" with scena
   play(() => {
     Society { organizer, ann, acre, .. } = society()
     mill = add_field(organizer, "Mill Piece")
+    claim_it(ann, mill, "A1")
+    wait(48h)
     claim_it(ann, acre, "A1")
     walk(ann, acre, "B1", 0, :poor)
-    claim_it(ann, mill, "A1")
     expect not organizer.open_tab("/fields/{acre}/settings").is_visible("Delete the field")
     expect organizer.send(Server.fields.delete(acre)) fails e
       and e.message.contains("Close it instead")
@@ -178,6 +180,20 @@ test "a field isn't deleted under a claim, even one that's made while the questi
 
     organizer.send(Server.fields.delete(glebe))
     expect ann.send(Server.fields.list()).map(it => copy it.name) == ["Long Acre"]
+  })
+}
+
+test "of a claim and a deletion at once, only one works" with scenarios {
+  play(() => {
+    Society { organizer, ann, acre, .. } = society()
+    simulate(only: [], () => {
+      statuses = tasks.map_index(2, racer => match racer {
+        0 => ann.post_call(Server.walking.claim_square(acre, spot("B1"))).status()
+        else => organizer.post_call(Server.fields.delete(acre)).status()
+      })
+
+      expect statuses == [200, 400] or statuses == [404, 200]
+    })
   })
 }
 

@@ -123,7 +123,9 @@ pub fn Model.apply(edit self, step: Step) {
       @searches.push(Search { place, walker: who, saves: [(report, @hour)], is_struck_out: false })
     }
     :correct => for edit it in @searches {
-      if it.place == place and it.walker == who and it.report() != report { it.saves.push((report, @hour)) }
+      if it.place == place and it.walker == who and it.report() != report {
+        it.saves.push((report, @hour))
+      }
     }
     :set_struck_out => for edit it in @searches {
       if it.place == place and it.walker == walker { it.is_struck_out = is_on }

@@ -47,7 +47,12 @@ pub view EntryRow(field_id: Text, spot: Spot, entry: Entry, may_organize: Bool) 
           }
         </div>
         if entry.corrected is some(corrected) {
-          <History field_id={field_id} spot={spot} walker_id={entry.walker_id} corrected_at={corrected.at}/>
+          <History
+            field_id={field_id}
+            spot={spot}
+            walker_id={entry.walker_id}
+            corrected_at={corrected.at}
+          />
         }
       </div>
     }

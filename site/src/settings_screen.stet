@@ -59,7 +59,7 @@ view Season(field: Board) {
   fn delete() {
     is_sure = await dialog.confirm(
       "Delete {field.details.name}?",
-      detail: "Any claims on its squares go with it.",
+      detail: "Anyone whose claim has run out will no longer be able to check it off.",
       accept: "Delete",
       is_destructive: true,
     )

@@ -33,7 +33,10 @@ pub fn squares(field: Board) -> Text {
 
 pub fn searches(field: Board) -> Text {
   var sheet = csv.Writer.for_people(',', [:general, :words, :general, :general, :words])
-  sheet.write_row(["Square", "Walker", "Finds", "Visibility", "Note", "Checked off", "Struck out", "Corrected", "First report"])
+  sheet.write_row([
+    "Square", "Walker", "Finds", "Visibility", "Note", "Checked off", "Struck out", "Corrected",
+    "First report",
+  ])
   for tile in field.tiles {
     for entry in tile.entries {
       sheet.write_row([
