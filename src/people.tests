@@ -9,9 +9,8 @@ import ./fields
 
 // Returns someone whom the organizer has invited, and their account's id.
 pub fn invited(name: Str, role: Role = :walker) -> (TestClient, Text) {
-  (organizer, since) = (signed_in("organizer"), checkpoint())
-  organizer.send(Server.people.invite(name, "{name.lower_ascii()}@example.com", role))
-  anonymous().send(Server.reset.set_password(mailed_code(name, since), "a-password"))
+  organizer = signed_in("organizer")
+  accept(send_invitation(organizer, name, role))
   (signed_in(name.lower_ascii()), id_of(organizer, name))
 }
 
@@ -114,5 +113,32 @@ test "an answer at the gate counts only if no other organizer has answered first
     mal = eve.send(Server.people.list()).first_where(it => it.id == id) else panic("not listed")
     expect (mal.role, mal.is_disabled) == if is_answered { earlier } else { asked_for }
     expect office.is_visible("mal has already been let in or turned away.") == is_answered
+  })
+}
+
+// ## Invitations
+
+// Returns the code in the link that they're mailed.
+pub fn send_invitation(sender: TestClient, name: Str, role: Role = :walker) -> Text {
+  since = checkpoint()
+  sender.send(Server.people.invite(name, "{name.lower_ascii()}@example.com", role))
+  mailed_code(name, since)
+}
+
+pub fn accept(code: Str) {
+  anonymous().send(Server.reset.set_password(code, "a-password"))
+}
+
+test "someone who hasn't accepted can be withdrawn, but not disabled" with scenarios, test_tabs {
+  play(() => {
+    organizer = signed_in("organizer")
+    code = send_invitation(organizer, "Di")
+    office = organizer.open_tab("/people")
+    office.click("Change di@example.com")
+    expect office.is_visible("Withdraw the invitation") and not office.is_visible("Disable")
+    expect organizer.send(Server.people.set_disabled(id_of(organizer, "Di"), true)) fails e
+      and e.message == "Di hasn't accepted yet, so withdraw the invitation instead."
+    accept(code)
+    expect signed_in("di").send(Server.fields.list()).is_empty()
   })
 }
