@@ -142,3 +142,28 @@ test "someone who hasn't accepted can be withdrawn, but not disabled" with scena
     expect signed_in("di").send(Server.fields.list()).is_empty()
   })
 }
+
+test "whatever is done to an invitee, their link works for as long as they're listed"
+    with scenarios {
+  set_time_limit(2m)
+  (role, action) = (Role.all[each(0..Role.all.size)], each(0..8))
+  play(() => {
+    organizer = signed_in("organizer")
+    code = send_invitation(organizer, "Di", role)
+    id = id_of(organizer, "Di")
+    reply = match action {
+      0 | 1 => organizer.post_call(
+        Server.people.answer_at_gate(id, if action == 0 { :turn_away } else { :let_in })
+      )
+      2 | 3 => organizer.post_call(Server.people.set_disabled(id, action == 2))
+      4 => organizer.post_call(Server.people.withdraw(id))
+      else => organizer.post_call(Server.people.set_role(id, Role.all[action - 5]))
+    }
+
+    expect reply.status() is 200 | 400
+    is_listed = organizer.send(Server.people.list()).any(it => it.id == id and it.is_invited)
+    expect is_listed == (action != 4)
+    expect (anonymous().post_call(Server.reset.set_password(code, "a-password")).status() == 200)
+      == is_listed
+  })
+}
