@@ -35,6 +35,7 @@ The survey:
 - Anyone can make an account, but an organizer has to let them in.
 - Two accounts count as two people.
 - If two organizers answer the same newcomer, the first answer stands, and the second is told so.
+- Someone who hasn't accepted their invitation can be withdrawn, but not disabled.
 - Columns are lettered from A and rows are numbered from 1. A field has up to 26 columns and 30 rows.
 - One find makes a square productive, whatever the visibility and whatever others found.
 - A square that one person has searched in good visibility, finding nothing, counts as poorly seen.

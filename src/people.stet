@@ -55,7 +55,7 @@ export query count_at_gate(_: Staff) -> Int { database.members().list().items.co
 
 // Whether they've joined, and have been neither let in nor turned away.
 fn is_at_gate(member: members.Member) -> Bool {
-  roles.with_rank(member.role) is :waiting and not member.disabled
+  roles.with_rank(member.role) is :waiting and not (member.disabled or member.invited)
 }
 
 pub type Answer = let_in | turn_away
@@ -76,7 +76,7 @@ export mutation answer_at_gate(
 
   match answer {
     :let_in => members.set_role(edit tx, id, Role.walker.rank(), members.as_staff(staff), database)
-    :turn_away => members.disable(edit tx, id, members.as_staff(staff), database)
+    :turn_away => disable(staff, db, edit tx, id)
   }
 }
 
@@ -125,14 +125,23 @@ export mutation set_role(staff: Staff, edit _db: State, edit tx: Tx, id: Text, r
 // For someone who has left. They're signed out and can't sign in, and their rows stay.
 export mutation set_disabled(
   staff: Staff,
-  edit _db: State,
+  edit db: State,
   edit tx: Tx,
   id: Text,
   is_disabled: Bool,
 ) {
   if is_disabled {
-    members.disable(edit tx, id, members.as_staff(staff), database)
+    disable(staff, db, edit tx, id)
   } else {
     members.enable(edit tx, id, members.as_staff(staff), database)
   }
+}
+
+// Disabling an invitee would end their link for good, while they were still listed as invited.
+fn disable(staff: Staff, db: State, edit tx: Tx, id: Text) {
+  if tx.members.get(id)?.invited == true {
+    fail calls.invalid("{db.name_of(id)} hasn't accepted yet, so withdraw the invitation instead.")
+  }
+
+  members.disable(edit tx, id, members.as_staff(staff), database)
 }
