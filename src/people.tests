@@ -167,3 +167,26 @@ test "whatever is done to an invitee, their link works for as long as they're li
       == is_listed
   })
 }
+
+test "an organizer's invitations go when they're disabled or made a walker"
+    with scenarios, test_tabs {
+  play(() => {
+    (organizer, (olga, olga_id)) = (signed_in("organizer"), invited("Olga", :organizer))
+    dis_code = send_invitation(olga, "Di", :organizer)
+    accept(send_invitation(olga, "Ed"))
+    _ = send_invitation(olga, "Flo")
+    flos_code = send_invitation(organizer, "Flo")
+
+    office = organizer.open_tab("/people")
+    office.click("Change olga@example.com")
+    office.click(each("Disable", "Make walker"))
+    expect accept(dis_code) fails e and e.code == "bad-link"
+    expect office.is_visible("Olga's invitation to Di (di@example.com) was withdrawn.")
+
+    organizer.send(Server.people.set_disabled(olga_id, false))
+    organizer.send(Server.people.set_role(olga_id, :organizer))
+    expect accept(dis_code) fails e and e.code == "bad-link"
+    accept(flos_code)
+    for name in ["ed", "flo"] { expect signed_in(name).send(Server.fields.list()).is_empty() }
+  })
+}
