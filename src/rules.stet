@@ -8,11 +8,36 @@ pub State is saved_state.Stored {
   staff_role = Role.organizer.rank()
 
   fn rules(before: State, after: State, edit tx: Tx) {
-    State { names, fields, squares } = after
+    State { names, invited_by, fields, squares } = after
     is_organizer = tx.role >= Role.organizer.rank()
 
     only_own_name = names.all_changes(before.names, (member_id, _, _) => member_id == tx.user_id)
     tx.guard_rule("only an organizer can set someone else's name", only_own_name or is_organizer)
+
+    has_true_senders = invited_by.all_changes(before.invited_by, (invitee_id, _, now) => {
+      if now is some(sender_id) {
+        sender_id == tx.user_id
+      } else {
+        tx.members.get(invitee_id)?.invited != true
+      }
+    })
+
+    tx.guard_rule(
+      "an invitation is its sender's until it's accepted or withdrawn",
+      has_true_senders,
+    )
+
+    // This reads every row, since disabling or demoting a sender changes none.
+    has_organizers = invited_by.all().values().all(sender_id => {
+      tx.members.get(sender_id) is some(sender)
+        and sender.role >= Role.organizer.rank()
+        and not sender.disabled
+    })
+
+    tx.guard_rule(
+      "an invitation lasts only while its sender is an organizer who isn't disabled",
+      has_organizers,
+    )
 
     kept_fields = tx.keeps_rule(
       "only an organizer can add, change or delete a field",

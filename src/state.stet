@@ -32,6 +32,10 @@ fn spot_of(key: SquareKey) -> Spot { Spot { row: key.1, column: key.2 } }
 pub type State {
   // By user id. Show these to others, and not email addresses.
   pub names: store.Table<Text, UserName> = store.Table(),
+
+  // The id of whoever sent an invitee's latest link, by the invitee's id, until they accept. An
+  // invitation from before senders were kept has no row.
+  pub invited_by: store.Table<Text, Text> = store.Table(),
   fields: store.Table<Text, Field> = store.Table(),  // by id
 
   // A square that nobody has touched has no row.

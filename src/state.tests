@@ -67,7 +67,7 @@ fn rule_broken_in(edit tx: Tx, make_edit: fn(edit State)) -> Text? {
   tx.broken_rule.map(rule => "{rule.text()}")
 }
 
-// How things stand with the account of someone who is handed a square.
+// How things stand with someone's account.
 type Standing = can_walk | waiting | invited | disabled | unknown
 
 // Hashing needs an open store.
@@ -79,12 +79,11 @@ fn hashed_password() -> members.PasswordHash {
   }
 }
 
-// Has Olive hand D1 to such a person.
-fn rule_broken_by_handing(standing: Standing, time_left: Duration = 48h) -> Text? {
-  var tx = tx_of("olive")
+// Returns the new account's id.
+fn add_member(edit tx: Tx, email: Str, standing: Standing) -> Text {
   password = if standing is :invited { members.no_password() } else { hashed_password() }
 
-  id = members.add_account(edit tx, "di@example.com", password, database).id
+  id = members.add_account(edit tx, email, password, database).id
   if standing is not :waiting {
     members.set_role(edit tx, id, Role.walker.rank(), members.allowed_by_app(), database)
   }
@@ -93,7 +92,13 @@ fn rule_broken_by_handing(standing: Standing, time_left: Duration = 48h) -> Text
     members.disable(edit tx, id, members.allowed_by_app(), database)
   }
 
-  handed = held_by(if standing is :unknown { "nobody" } else { id }, time_left)
+  if standing is :unknown { "nobody" } else { id }
+}
+
+// Has Olive hand D1 to such a person.
+fn rule_broken_by_handing(standing: Standing, time_left: Duration = 48h) -> Text? {
+  var tx = tx_of("olive")
+  handed = held_by(add_member(edit tx, "di@example.com", standing), time_left)
   rule_broken_in(edit tx, db => put(edit db, "D1", handed))
 }
 
@@ -101,6 +106,47 @@ test "only an organizer can set someone else's name" {
   expect broken_rule(each("ann", "olive"), db => db.names.put("ann", "Ann")) is none
   expect broken_rule("bo", db => db.names.put("ann", "Ann"))
     == "only an organizer can set someone else's name"
+}
+
+// Returns the rule that's broken if an invitation goes from one sender to another.
+fn rule_broken_by_sender(edit tx: Tx, invitee_id: Text, was: Text?, now: Text?) -> Text? {
+  var before = State {}, after = State {}
+  if was is some(sender_id) { before.invited_by.put(invitee_id, sender_id) }
+  if now is some(sender_id) { after.invited_by.put(invitee_id, sender_id) }
+  saved_state.run_rules(before, after, edit tx)
+  tx.broken_rule.map(rule => "{rule.text()}")
+}
+
+test "an invitation is its sender's until it's accepted or withdrawn" {
+  (standing, now) = each<(Standing, Text?)>(
+    (:can_walk, none),
+    (:unknown, none),
+    (:invited, none),
+    (:invited, "olga"),
+  )
+  var tx = tx_of("olive")
+  di = add_member(edit tx, "di@example.com", standing)
+  broken = rule_broken_by_sender(edit tx, di, "olive", now)
+  expect broken
+    == if standing is :invited {
+      some("an invitation is its sender's until it's accepted or withdrawn")
+    } else {
+      none
+    }
+}
+
+test "an invitation lasts only while its sender is an organizer who isn't disabled" {
+  (standing, role) = (each(Standing.can_walk, :disabled), each(Role.walker, :organizer))
+  var tx = tx_of("olive")
+  olga = add_member(edit tx, "olga@example.com", standing)
+  members.set_role(edit tx, olga, role.rank(), members.allowed_by_app(), database)
+  broken = rule_broken_by_sender(edit tx, "di", olga, olga)
+  expect broken
+    == if standing is :can_walk and role is :organizer {
+      none
+    } else {
+      some("an invitation lasts only while its sender is an organizer who isn't disabled")
+    }
 }
 
 test "only an organizer can add, change or delete a field" {

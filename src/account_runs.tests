@@ -1,0 +1,117 @@
+// People make a long run of random changes to accounts, on the real server and on a plain model
+// that's written from NOTES.md. After each, People has to list just what the model has.
+import random { Rng }
+import server/scenarios { TestClient, checkpoint, kill, start }
+import ./account { mailed_code, signed_in }
+import ./main { play }
+import ./people { accept }
+import ./roles { Role }
+
+const runs = 8
+const steps_in_a_run = 120
+
+test "the server's accounts agree with a plain model through a long run of changes" with scenarios {
+  set_time_limit(5m)
+  seed = each(0..runs)
+  play(() => {
+    var rng = random.new(seed), roll = Roll { overseer: signed_in("organizer") }
+    roll.accounts["organizer"] = Account { name: "Organizer", role: :organizer }
+    for step in 0..steps_in_a_run {
+      roll.take_step(edit rng, new_login: "p{step}")
+      listed = roll.overseer.send(Server.people.list())
+      expect listed.map(it => (it.email, it.name, it.role, it.is_invited, it.is_disabled))
+        == roll.accounts.map(
+          (login, it) => (email(login), it.name, it.role, it.link is not none, it.is_disabled)
+        )
+    }
+
+    kill()
+    start([])
+    for code in roll.ended_codes { expect accept(code) fails e and e.code == "bad-link" }
+    for _, account in roll.accounts {
+      if account.link is some(link) { accept(link.code) }
+    }
+  })
+}
+
+// `link` is their latest invitation, until they accept it.
+data Account { name: Text, role: Role, link: Link? = none, is_disabled: Bool = false }
+data Link { sender: Text, code: Text }
+
+fn Account.can_organize(self) -> Bool { @role is :organizer and @link is none and not @is_disabled }
+
+// Accounts go by their login, which is their address up to the @. The overseer is the first
+// organizer, whose account is never changed.
+data Roll {
+  overseer: TestClient,
+  accounts: Map<Text, Account> = Map(),
+  ended_codes: List<Text> = [],
+}
+
+fn email(login: Str) -> Text { "{login}@example.com" }
+
+fn draw<T: Copy>(edit rng: Rng, choices: [T]) -> T { copy choices[rng.below(choices.size)] }
+
+fn Roll.take_step(edit self, edit rng: Rng, new_login: Text) {
+  by = draw(edit rng, @accounts.keys().filter(it => @account(it).can_organize()))
+  others = @accounts.keys().filter(it => it != by and it != "organizer")
+  (name, role) = (copy new_login, draw(edit rng, [Role.waiting, :walker, :organizer, :organizer]))
+  if others.is_empty() or rng.chance(0.25) { return @invite(by, new_login, name, role) }
+
+  whom = draw(edit rng, others)
+  was = @account(whom)
+  match (was.link, rng.below(6)) {
+    (some(link), 0..=2) => {
+      accept(link.code)
+      @accounts[whom] = Account { ..was, link: none }
+    }
+    (some(_), 3) => @invite(by, whom, name, role)
+    (some(_), 4) => {
+      signed_in(by).send(Server.people.withdraw(@id_of(whom)))
+      @remove(whom)
+    }
+    (none, 0..=2) => {
+      signed_in(by).send(Server.people.set_disabled(@id_of(whom), not was.is_disabled))
+      @change(whom, Account { ..was, is_disabled: not was.is_disabled })
+    }
+    else => {
+      signed_in(by).send(Server.people.set_role(@id_of(whom), role))
+      @change(whom, Account { ..was, role })
+    }
+  }
+}
+
+fn Roll.account(self, login: Str) -> Account { @accounts.get(login) else panic("no such account") }
+
+fn Roll.id_of(self, login: Str) -> Text {
+  listed = @overseer.send(Server.people.list())
+  listed.first_where(it => it.email == email(login))?.id else panic("not listed")
+}
+
+fn Roll.invite(edit self, by: Text, login: Text, name: Text, role: Role) {
+  since = checkpoint()
+  signed_in(by).send(Server.people.invite(name, email(login), role))
+  @end_link(login)
+  @accounts[login] = Account {
+    name,
+    role,
+    link: Link { sender: by, code: mailed_code(login, since) },
+  }
+}
+
+fn Roll.change(edit self, login: Text, now: Account) {
+  @accounts[login] = now
+  if now.can_organize() { return }
+  for invitee in @accounts.keys().filter(it => @account(it).link?.sender == login) {
+    @remove(invitee)
+  }
+}
+
+fn Roll.remove(edit self, login: Str) {
+  @end_link(login)
+  @accounts.retain((other, _) => other != login)
+}
+
+fn Roll.end_link(edit self, login: Str) {
+  if @accounts.get(login)?.link is some(link) { @ended_codes.push(link.code) }
+}
