@@ -4,7 +4,6 @@
 Each of these lets some harm through as the app stands, so they need the owner's answer first.
 - **May two people have the same name?** Yes, and a walker can take another's. Hand to, the log and
   the spreadsheets then can't tell them apart. Or a name that's in use could be refused.
-- **Should disabling an organizer end their invitations?** Those still work, even to be an organizer.
 
 ## Rules that must always hold
 Who may see and do what:
@@ -14,6 +13,7 @@ Who may see and do what:
 - An organizer is a walker too. Only organizers lay out, change, close and delete fields, see the
   whole list of second looks, hand a square to someone, free someone else's square, strike out a
   search, see email addresses, and let people in.
+- A new invitation works only while its sender is an organizer who isn't disabled.
 
 The survey:
 - A square is called empty only after two different people have searched it in good visibility, and
@@ -36,6 +36,9 @@ The survey:
 - Two accounts count as two people.
 - If two organizers answer the same newcomer, the first answer stands, and the second is told so.
 - Someone who hasn't accepted their invitation can be withdrawn, but not disabled.
+- When an organizer is disabled or stops being one, every unaccepted invitation whose latest link
+  they sent is withdrawn for good, and whoever did it is told whose. One that was sent before the app
+  kept senders is left alone, unless it's sent again.
 - Columns are lettered from A and rows are numbered from 1. A field has up to 26 columns and 30 rows.
 - One find makes a square productive, whatever the visibility and whatever others found.
 - A square that one person has searched in good visibility, finding nothing, counts as poorly seen.

@@ -4,7 +4,7 @@ import random { Rng }
 import server/scenarios { TestClient, checkpoint, kill, start }
 import ./account { mailed_code, signed_in }
 import ./main { play }
-import ./people { accept }
+import ./people { Invitee, Outcome, accept }
 import ./roles { Role }
 
 const runs = 8
@@ -71,12 +71,12 @@ fn Roll.take_step(edit self, edit rng: Rng, new_login: Text) {
       @remove(whom)
     }
     (none, 0..=2) => {
-      signed_in(by).send(Server.people.set_disabled(@id_of(whom), not was.is_disabled))
-      @change(whom, Account { ..was, is_disabled: not was.is_disabled })
+      told = signed_in(by).send(Server.people.set_disabled(@id_of(whom), not was.is_disabled))
+      expect told == @change(whom, Account { ..was, is_disabled: not was.is_disabled })
     }
     else => {
-      signed_in(by).send(Server.people.set_role(@id_of(whom), role))
-      @change(whom, Account { ..was, role })
+      told = signed_in(by).send(Server.people.set_role(@id_of(whom), role))
+      expect told == @change(whom, Account { ..was, role })
     }
   }
 }
@@ -99,12 +99,14 @@ fn Roll.invite(edit self, by: Text, login: Text, name: Text, role: Role) {
   }
 }
 
-fn Roll.change(edit self, login: Text, now: Account) {
+// Returns what the organizer should be told.
+fn Roll.change(edit self, login: Text, now: Account) -> Outcome {
   @accounts[login] = now
-  if now.can_organize() { return }
-  for invitee in @accounts.keys().filter(it => @account(it).link?.sender == login) {
-    @remove(invitee)
-  }
+  gone =
+    @accounts.keys().filter(it => @account(it).link?.sender == login and not now.can_organize())
+  withdrawn = gone.map(it => Invitee { name: @account(it).name, email: email(it) })
+  for invitee in gone { @remove(invitee) }
+  Outcome { withdrawn }
 }
 
 fn Roll.remove(edit self, login: Str) {

@@ -182,7 +182,7 @@ fn Real.send(edit self, step: Step, plain: Model) {
       client.send(Server.fields.delete(id))
       @field_ids[Int(place.site)] = lay_out(client, place.site)
     }
-    :let_cy_in => client.send(
+    :let_cy_in => _ = client.send(
       Server.people.set_role(@user_ids[Int(Person.cy)], if is_on { :walker } else { :waiting })
     )
   }

@@ -76,7 +76,7 @@ export mutation answer_at_gate(
 
   match answer {
     :let_in => members.set_role(edit tx, id, Role.walker.rank(), members.as_staff(staff), database)
-    :turn_away => disable(staff, db, edit tx, id)
+    :turn_away => _ = disable(staff, edit db, edit tx, id)
   }
 }
 
@@ -113,15 +113,20 @@ Invitation is backend.Change {
   }
 }
 
-// Removes someone who hasn't accepted, which ends their link and frees their address.
 export mutation withdraw(staff: Staff, edit db: State, edit tx: Tx, id: Text) {
-  members.withdraw_invitation(edit tx, id, members.as_staff(staff), database)
-  db.names.remove(id)
-  db.invited_by.remove(id)
+  remove_invitee(staff, edit db, edit tx, id)
 }
 
-export mutation set_role(staff: Staff, edit _db: State, edit tx: Tx, id: Text, role: Role) {
+export mutation set_role(
+  staff: Staff,
+  edit db: State,
+  edit tx: Tx,
+  id: Text,
+  role: Role,
+) -> Outcome {
   members.set_role(edit tx, id, role.rank(), members.as_staff(staff), database)
+  if role is :organizer { return Outcome {} }
+  Outcome { withdrawn: withdraw_sent_by(staff, edit db, edit tx, id) }
 }
 
 // For someone who has left. They're signed out and can't sign in, and their rows stay.
@@ -131,19 +136,43 @@ export mutation set_disabled(
   edit tx: Tx,
   id: Text,
   is_disabled: Bool,
-) {
-  if is_disabled {
-    disable(staff, db, edit tx, id)
-  } else {
-    members.enable(edit tx, id, members.as_staff(staff), database)
-  }
+) -> Outcome {
+  if is_disabled { return disable(staff, edit db, edit tx, id) }
+  members.enable(edit tx, id, members.as_staff(staff), database)
+  Outcome {}
 }
 
-// Disabling an invitee would end their link for good, while they were still listed as invited.
-fn disable(staff: Staff, db: State, edit tx: Tx, id: Text) {
+// What else a change to an account led to, which its organizer has to be told.
+pub data Outcome { withdrawn: List<Invitee> = [] }
+
+pub data Invitee { name: Text, email: Text }
+
+fn disable(staff: Staff, edit db: State, edit tx: Tx, id: Text) -> Outcome {
+  // Their link would end for good, while they were still listed as invited.
   if tx.members.get(id)?.invited == true {
     fail calls.invalid("{db.name_of(id)} hasn't accepted yet, so withdraw the invitation instead.")
   }
 
   members.disable(edit tx, id, members.as_staff(staff), database)
+  Outcome { withdrawn: withdraw_sent_by(staff, edit db, edit tx, id) }
+}
+
+// Someone who is no longer an organizer could otherwise come back by a link that they had sent to
+// themselves.
+fn withdraw_sent_by(staff: Staff, edit db: State, edit tx: Tx, sender_id: Text) -> List<Invitee> {
+  var withdrawn = List<Invitee>()
+  for member in tx.members.list().items {
+    if db.invited_by.get(member.id) != sender_id { continue }
+    withdrawn.push(Invitee { name: db.name_of(member.id), email: member.name })
+    remove_invitee(staff, edit db, edit tx, member.id)
+  }
+
+  withdrawn
+}
+
+// Removes someone who hasn't accepted, which ends their link and frees their address.
+fn remove_invitee(staff: Staff, edit db: State, edit tx: Tx, id: Text) {
+  members.withdraw_invitation(edit tx, id, members.as_staff(staff), database)
+  db.names.remove(id)
+  db.invited_by.remove(id)
 }

@@ -1,3 +1,4 @@
+import tasks
 import test_tabs { css, open_tab }
 import server/scenarios { TestClient, anonymous, becomes_true, checkpoint, wait }
 import ./account { join_by_form, joined, mailed_code, signed_in }
@@ -54,7 +55,7 @@ test "a walker can't invite anyone, give a role or disable anyone" with scenario
 test "an organizer can disable another, even the first, but not themselves" with scenarios {
   play(() => {
     ((ann, ann_id), first) = (invited("ann", :organizer), signed_in("organizer"))
-    ann.send(Server.people.set_disabled(id_of(ann, "Organizer"), true))
+    _ = ann.send(Server.people.set_disabled(id_of(ann, "Organizer"), true))
     expect first.send(Server.people.list()) fails e and e.kind is :signed_out
     expect ann.send(Server.people.set_disabled(ann_id, true)) fails e and e.kind is :forbidden
   })
@@ -84,7 +85,7 @@ test "a Turn away that arrives late doesn't lock out someone who has been let in
     office = signed_in("organizer").open_tab("/people")
     office.set_network(:late_request(5s))
     office.click("Turn mal@example.com away")
-    eve.send(Server.people.set_role(id_of(eve, "mal"), :walker))
+    _ = eve.send(Server.people.set_role(id_of(eve, "mal"), :walker))
     wait(20s)
     expect mal.send(Server.fields.list()).is_empty()
   })
@@ -106,8 +107,8 @@ test "an answer at the gate counts only if no other organizer has answered first
     (office, id) = (signed_in("organizer").open_tab("/people"), id_of(eve, "mal"))
     office.set_network(:late_request(5s))
     office.click(button)
-    eve.send(Server.people.set_role(id, earlier.0))
-    eve.send(Server.people.set_disabled(id, earlier.1))
+    _ = eve.send(Server.people.set_role(id, earlier.0))
+    _ = eve.send(Server.people.set_disabled(id, earlier.1))
     wait(12s)
 
     mal = eve.send(Server.people.list()).first_where(it => it.id == id) else panic("not listed")
@@ -183,10 +184,25 @@ test "an organizer's invitations go when they're disabled or made a walker"
     expect accept(dis_code) fails e and e.code == "bad-link"
     expect office.is_visible("Olga's invitation to Di (di@example.com) was withdrawn.")
 
-    organizer.send(Server.people.set_disabled(olga_id, false))
-    organizer.send(Server.people.set_role(olga_id, :organizer))
+    _ = organizer.send(Server.people.set_disabled(olga_id, false))
+    _ = organizer.send(Server.people.set_role(olga_id, :organizer))
     expect accept(dis_code) fails e and e.code == "bad-link"
     accept(flos_code)
     for name in ["ed", "flo"] { expect signed_in(name).send(Server.fields.list()).is_empty() }
+  })
+}
+
+test "an invitation that races its sender's being disabled doesn't outlast them" with scenarios {
+  play(() => {
+    (organizer, (olga, olga_id)) = (signed_in("organizer"), invited("Olga", :organizer))
+    simulate(only: [], () => {
+      replies = tasks.map_index(2, racer => match racer {
+        0 => olga.post_call(Server.people.invite("Di", "di@example.com", :organizer))
+        else => organizer.post_call(Server.people.set_disabled(olga_id, true))
+      })
+
+      expect (replies[0].status(), replies[1].int_at("withdrawn.size")) is (200, 1) | (401, 0)
+      expect organizer.send(Server.people.list()).map(it => copy it.name) == ["Organizer", "Olga"]
+    })
   })
 }

@@ -83,7 +83,7 @@ test "a square can't be handed to its own searcher, to an outsider, or while it'
   play(() => {
     Society { organizer, ann, bo, acre } = half_walked()
     (ann_id, (_, gone_id), _) = (id_of(organizer, "Ann"), invited("Cy"), joined("mal"))
-    organizer.send(Server.people.set_disabled(gone_id, true))
+    _ = organizer.send(Server.people.set_disabled(gone_id, true))
     expect hand(organizer, acre, "B1", ann_id) fails e and e.message.starts_with("A second look")
     expect hand(organizer, acre, "D1", ann_id) fails e and e.message == "Bo already has D1."
     for outsider in [gone_id, id_of(organizer, "mal"), "nobody"] {

@@ -3,7 +3,7 @@ import avatar { Avatar }
 import icons { Icon }
 import widgets/menus
 import widgets/toasts
-import ../../src/people { Person }
+import ../../src/people { Outcome, Person }
 import ../../src/roles { Role }
 import ./layout { Field, Shell }
 
@@ -70,17 +70,15 @@ view MemberMenu(person: Person) {
   <menus.Menu class="ghost icon" aria-label="Change {person.email}">
     view label() { <Icon name={icons.ellipsis}/> }
     for role in [Role.walker, Role.organizer] if role != person.role key role {
-      <menus.MenuItem on.click={await Server.people.set_role(person.id, role)}>
+      <menus.MenuItem on.click={tell(person, await Server.people.set_role(person.id, role))}>
         "Make {role.name}"
       </menus.MenuItem>
     }
-    if person.is_disabled {
-      <menus.MenuItem on.click={await Server.people.set_disabled(person.id, false)}>
-        "Enable"
-      </menus.MenuItem>
-    } else if not person.is_invited {
-      <menus.MenuItem on.click={await Server.people.set_disabled(person.id, true)}>
-        "Disable"
+    if person.is_disabled or not person.is_invited {
+      <menus.MenuItem
+        on.click={tell(person, await Server.people.set_disabled(person.id, not person.is_disabled))}
+      >
+        if person.is_disabled { "Enable" } else { "Disable" }
       </menus.MenuItem>
     }
     if person.is_invited {
@@ -89,6 +87,20 @@ view MemberMenu(person: Person) {
       </menus.MenuItem>
     }
   </menus.Menu>
+}
+
+// The toast stays until it's dismissed, since nothing else on the screen says what went.
+fn tell(person: Person, outcome: Outcome) {
+  if not outcome.withdrawn.is_empty() {
+    whom = outcome.withdrawn.map(it => "{it.name} ({it.email})").join(", ")
+    (noun, verb) = if outcome.withdrawn.size == 1 {
+      ("invitation", "was")
+    } else {
+      ("invitations", "were")
+    }
+
+    toasts.show("{person.name}'s {noun} to {whom} {verb} withdrawn.", duration: 0s)
+  }
 }
 
 view InvitationForm() {
