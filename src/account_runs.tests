@@ -2,13 +2,15 @@
 // that's written from NOTES.md. After each, People has to list just what the model has.
 import random { Rng }
 import server/scenarios { TestClient, checkpoint, kill, start }
-import ./account { mailed_code, signed_in }
+import ./account { joined_as, mailed_code, signed_in }
 import ./main { play }
-import ./people { Invitee, Outcome, accept }
+import ./names { rename }
+import ./people { Answer, Invitee, Outcome, accept }
 import ./roles { Role }
 
 const runs = 8
 const steps_in_a_run = 120
+const popular_names: List<Text> = ["Ann", " ann ", "ANN", "Ann 2", "ann 3", "Bo", "organizer"]
 
 test "the server's accounts agree with a plain model through a long run of changes" with scenarios {
   set_time_limit(5m)
@@ -40,6 +42,8 @@ data Link { sender: Text, code: Text }
 
 fn Account.can_organize(self) -> Bool { @role is :organizer and @link is none and not @is_disabled }
 
+fn Account.is_newcomer(self) -> Bool { @role is :waiting and @link is none }
+
 // Accounts go by their login, which is their address up to the @. The overseer is the first
 // organizer, whose account is never changed.
 data Roll {
@@ -55,8 +59,14 @@ fn draw<T: Copy>(edit rng: Rng, choices: [T]) -> T { copy choices[rng.below(choi
 fn Roll.take_step(edit self, edit rng: Rng, new_login: Text) {
   by = draw(edit rng, @accounts.keys().filter(it => @account(it).can_organize()))
   others = @accounts.keys().filter(it => it != by and it != "organizer")
-  (name, role) = (copy new_login, draw(edit rng, [Role.waiting, :walker, :organizer, :organizer]))
-  if others.is_empty() or rng.chance(0.25) { return @invite(by, new_login, name, role) }
+  role = draw(edit rng, [Role.waiting, :walker, :organizer, :organizer])
+  name: Text = if rng.chance(0.4) { copy new_login } else { draw(edit rng, popular_names) }
+  if others.is_empty() or rng.chance(0.2) { return @invite(by, new_login, name, role) }
+  if rng.chance(0.1) {
+    _ = joined_as(new_login, name)
+    @accounts[new_login] = Account { name, role: :waiting }
+    return
+  }
 
   whom = draw(edit rng, others)
   was = @account(whom)
@@ -69,6 +79,26 @@ fn Roll.take_step(edit self, edit rng: Rng, new_login: Text) {
     (some(_), 4) => {
       signed_in(by).send(Server.people.withdraw(@id_of(whom)))
       @remove(whom)
+    }
+    (none, 0..=2) if was.is_newcomer() and not was.is_disabled => {
+      answer = draw(edit rng, [Answer.let_in, :let_in, :turn_away])
+      signed_in(by).send(Server.people.answer_at_gate(@id_of(whom), answer))
+      _ = @change(
+        whom,
+        if answer is :let_in {
+          Account { ..was, role: :walker }
+        } else {
+          Account { ..was, is_disabled: true }
+        },
+      )
+    }
+    (none, 2 | 3) if not was.is_disabled => {
+      if not was.is_newcomer() and @is_taken(name, whom) {
+        expect rename(signed_in(whom), name) fails e and e.kind is :invalid
+      } else {
+        rename(signed_in(whom), name)
+        @accounts[whom] = Account { ..was, name }
+      }
     }
     (none, 0..=2) => {
       told = signed_in(by).send(Server.people.set_disabled(@id_of(whom), not was.is_disabled))
@@ -83,14 +113,25 @@ fn Roll.take_step(edit self, edit rng: Rng, new_login: Text) {
 
 fn Roll.account(self, login: Str) -> Account { @accounts.get(login) else panic("no such account") }
 
+fn Roll.is_taken(self, name: Str, asker: Str) -> Bool {
+  @accounts.any((login, it) => {
+    login != asker and not it.is_newcomer() and it.name.trim().equals_no_case_ascii(name.trim())
+  })
+}
+
 fn Roll.id_of(self, login: Str) -> Text {
   listed = @overseer.send(Server.people.list())
   listed.first_where(it => it.email == email(login))?.id else panic("not listed")
 }
 
 fn Roll.invite(edit self, by: Text, login: Text, name: Text, role: Role) {
-  since = checkpoint()
-  signed_in(by).send(Server.people.invite(name, email(login), role))
+  (since, inviting) = (checkpoint(), Server.people.invite(name, email(login), role))
+  if @is_taken(name, login) {
+    expect signed_in(by).send(inviting) fails e and e.kind is :invalid
+    return
+  }
+
+  signed_in(by).send(inviting)
   @end_link(login)
   @accounts[login] = Account {
     name,
@@ -101,7 +142,16 @@ fn Roll.invite(edit self, by: Text, login: Text, name: Text, role: Role) {
 
 // Returns what the organizer should be told.
 fn Roll.change(edit self, login: Text, now: Account) -> Outcome {
-  @accounts[login] = now
+  var name = copy now.name
+  if @account(login).is_newcomer() and not now.is_newcomer() {
+    var number = 2
+    while @is_taken(name, login) {
+      name = "{now.name.trim()} {number}"
+      number += 1
+    }
+  }
+
+  @accounts[login] = Account { ..now, name }
   gone =
     @accounts.keys().filter(it => @account(it).link?.sender == login and not now.can_organize())
   withdrawn = gone.map(it => Invitee { name: @account(it).name, email: email(it) })

@@ -6,7 +6,7 @@ import ./main { play }
 import ./people { id_of }
 import ./walking { Society, society }
 
-fn rename(client: TestClient, name: Str) {
+pub fn rename(client: TestClient, name: Str) {
   was = client.send(Server.account.me()).name
   expect client.send(Server.account.rename(Edit.of(was, name))) == name
 }

@@ -1,5 +1,6 @@
 // Each account has one role, which is saved as its rank (`user.role`). Whoever joins is waiting
 // until an organizer lets them in. An export that takes `Staff` refuses all but the organizers.
+import server/members
 
 pub type Role = waiting | walker | organizer
 
@@ -15,4 +16,9 @@ claim 0 == Role.waiting.rank() < Role.walker.rank() < Role.organizer.rank()
 
 pub fn with_rank(rank: Int) -> Role {
   Role.all.filter(role => role.rank() <= rank).max_by(role => role.rank()) else :waiting
+}
+
+// Whether they've been let in or invited, even if they're now disabled.
+pub fn is_in_society(member: members.Member) -> Bool {
+  member.invited or member.role >= Role.walker.rank()
 }

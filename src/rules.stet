@@ -14,6 +14,14 @@ pub State is saved_state.Stored {
     only_own_name = names.all_changes(before.names, (member_id, _, _) => member_id == tx.user_id)
     tx.guard_rule("only an organizer can set someone else's name", only_own_name or is_organizer)
 
+    // Rules can't see an account's old role, so this misses a newcomer who is let in under the name
+    // that they had.
+    has_own_names = names.all_changes(before.names, (member_id, _, now) => {
+      now is not some(name) or not after.shares_name(tx.members, member_id, name)
+    })
+
+    tx.guard_rule("nobody in the society is given another's name", has_own_names)
+
     has_true_senders = invited_by.all_changes(before.invited_by, (invitee_id, _, now) => {
       if now is some(sender_id) {
         sender_id == tx.user_id
@@ -174,6 +182,17 @@ pub State is saved_state.Stored {
     )
     proved require kept_tidy
   }
+}
+
+fn State.shares_name(self, everyone: members.Members, member_id: Str, name: Str) -> Bool {
+  wanted = unicode.name_key(name)
+  everyone.get(member_id) is some(member)
+    and roles.is_in_society(member)
+    and everyone.list().items.any(other => {
+      other.id != member_id
+        and roles.is_in_society(other)
+        and unicode.name_key(@name_of(other.id)) == wanted
+    })
 }
 
 // The hold that a change has made or renewed, if it has.

@@ -3,6 +3,7 @@
 part access, field_changes, rules, square_changes
 
 import calls { Edit, Seen }
+import unicode
 import server/backend { User }
 import server/members
 import server/saved_state { Tx }

@@ -108,6 +108,23 @@ test "only an organizer can set someone else's name" {
     == "only an organizer can set someone else's name"
 }
 
+test "nobody in the society is given another's name" {
+  standings = [Standing.can_walk, :invited, :disabled, :waiting]
+  (eves, bos) = (standings[each(0..4)], standings[each(0..4)])
+  (name, is_eves) = each((" ÉVE ", true), ("Eve", false))
+  var tx = tx_of("olive")
+  (eve, bo) =
+    (add_member(edit tx, "eve@example.com", eves), add_member(edit tx, "bo@example.com", bos))
+  broken = rule_broken_in(edit tx, db => {
+    db.names.put(eve, "Éve")
+    db.names.put(bo, name)
+  })
+
+  is_clash = is_eves and eves is not :waiting and bos is not :waiting
+  expect broken
+    == if is_clash { some("nobody in the society is given another's name") } else { none }
+}
+
 // Returns the rule that's broken if an invitation goes from one sender to another.
 fn rule_broken_by_sender(edit tx: Tx, invitee_id: Text, was: Text?, now: Text?) -> Text? {
   var before = State {}, after = State {}
