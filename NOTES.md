@@ -2,8 +2,9 @@
 
 ## Open questions about the spec
 Each of these lets some harm through as the app stands, so they need the owner's answer first.
-- **May two people have the same name?** Yes, and a walker can take another's. Hand to, the log and
-  the spreadsheets then can't tell them apart. Or a name that's in use could be refused.
+- **Does someone who is sent back to the gate keep their name?** No screen does that, but a direct
+  request can. They're then a newcomer again, so another may take their name, or they another's,
+  though their searches still show it. Or sending someone back could be refused.
 
 ## Rules that must always hold
 Who may see and do what:
@@ -13,6 +14,7 @@ Who may see and do what:
 - An organizer is a walker too. Only organizers lay out, change, close and delete fields, see the
   whole list of second looks, hand a square to someone, free someone else's square, strike out a
   search, see email addresses, and let people in.
+- No change gives two people who have been let in or invited the same name.
 - A new invitation works only while its sender is an organizer who isn't disabled.
 
 The survey:
@@ -35,6 +37,12 @@ The survey:
 - Anyone can make an account, but an organizer has to let them in.
 - Two accounts count as two people.
 - If two organizers answer the same newcomer, the first answer stands, and the second is told so.
+- Among those who have been let in or invited, disabled or not, a renaming or an invitation that takes
+  another's name is refused. Capitals and spaces at the ends are ignored.
+- A newcomer may use any name, and can't learn who's in the society by it. If it's taken when they're
+  let in, it gets the first free number from 2, as in "Ann 2", shortened first if need be, and the
+  organizer is told. An organizer whom ADMIN_EMAIL adds is numbered in the same way.
+- Names that already clash stay until someone renames. Any new spelling then has to be free.
 - Someone who hasn't accepted their invitation can be withdrawn, but not disabled.
 - When an organizer is disabled or stops being one, every unaccepted invitation whose latest link
   they sent is withdrawn for good, and whoever did it is told whose. One that was sent before the app

@@ -82,8 +82,8 @@ fn Roll.take_step(edit self, edit rng: Rng, new_login: Text) {
     }
     (none, 0..=2) if was.is_newcomer() and not was.is_disabled => {
       answer = draw(edit rng, [Answer.let_in, :let_in, :turn_away])
-      signed_in(by).send(Server.people.answer_at_gate(@id_of(whom), answer))
-      _ = @change(
+      told = signed_in(by).send(Server.people.answer_at_gate(@id_of(whom), answer))
+      expect told == @change(
         whom,
         if answer is :let_in {
           Account { ..was, role: :walker }
@@ -156,7 +156,7 @@ fn Roll.change(edit self, login: Text, now: Account) -> Outcome {
     @accounts.keys().filter(it => @account(it).link?.sender == login and not now.can_organize())
   withdrawn = gone.map(it => Invitee { name: @account(it).name, email: email(it) })
   for invitee in gone { @remove(invitee) }
-  Outcome { withdrawn }
+  Outcome { new_name: if name == now.name { none } else { name }, withdrawn }
 }
 
 fn Roll.remove(edit self, login: Str) {

@@ -10,11 +10,16 @@ import server/compression
 import server/config
 import server/earlier_pages
 import server/http
+import server/members
 import server/saved_state
 import ./outsiders  // so that it's proved
 import ./people
 import ./routes
 import ./state { database }
+
+// These two see to names and invitations, which a direct call would skip.
+claim never uses members.set_role except [people.give_role]
+claim never uses members.disable except [people.disable]
 
 fn main() {
   system.private_file_modes()  // so that this machine's other users can't read what it saves

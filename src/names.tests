@@ -1,14 +1,16 @@
 import calls { Edit }
-import test_tabs
-import server/scenarios { TestClient }
-import ./account
+import tasks
+import test_tabs { role }
+import server/scenarios { TestClient, kill, start, wait }
+import ./account { Me, joined_as, signed_in }
 import ./main { play }
 import ./people { id_of }
 import ./walking { Society, society }
 
 pub fn rename(client: TestClient, name: Str) {
   was = client.send(Server.account.me()).name
-  expect client.send(Server.account.rename(Edit.of(was, name))) == name
+  saved = client.send(Server.account.rename(Edit.of(was, name)))
+  expect saved == name
 }
 
 test "nobody is renamed or invited under another's name" with scenarios, test_tabs {
@@ -29,5 +31,81 @@ test "nobody is renamed or invited under another's name" with scenarios, test_ta
     rename(bo, "BO")
     expect organizer.send(Server.people.list()).map(it => copy it.name)
       == ["Organizer", "Ann", "BO"]
+  })
+}
+
+test "newcomers whose name is taken get a number as they're let in" with scenarios, test_tabs {
+  play(() => {
+    Society { organizer, acre, .. } = society()
+    for login in ["first", "second", "third"] { _ = joined_as(login, "Ann") }
+    office = organizer.open_tab("/people")
+    for (login, name) in [("first", "Ann 2"), ("second", "Ann 3")] {
+      office.click("Let {login}@example.com in")
+      expect office.is_visible(
+        "{login}@example.com is now called {name}, since their name was taken."
+      )
+      wait(1s)
+    }
+
+    // Someone who has been turned away is let in from their menu.
+    office.click("Turn third@example.com away")
+    wait(1s)
+    office.click("Change third@example.com")
+    office.click("Make walker")
+    expect office.is_visible("third@example.com is now called Ann 4, since their name was taken.")
+
+    office.visit("/fields/{acre}?square=A1")
+    office.click("Hand A1 to someone")
+    expect office.texts(role(:menuitem)) == ["Ann", "Ann 2", "Ann 3", "Bo", "Organizer"]
+  })
+}
+
+test "a newcomer is told the same whether or not their name is taken" with scenarios {
+  play(() => {
+    _ = society()
+    name = each("Ann", "Zed")
+    newcomer = joined_as("mal", name)
+    expect newcomer.send(Server.account.me()) == Me { name, role: :waiting }
+    for other in ["Bo", "Yan"] { rename(newcomer, other) }
+  })
+}
+
+test "a name is shortened to make room for the first free number" {
+  long = "é".repeat(100)
+  expect first_free(" Ann ", Set.of<Text>(["ann", "ann 2", "ann 4"])) == "Ann 3"
+  expect first_free(long, Set()) == "{"é".repeat(98)} 2"
+  expect first_free("{"é".repeat(97)} xy", Set()) == "{"é".repeat(97)} 2"
+  taken = Set.of(List.filled_by(8, at => "{"é".repeat(98)} {at + 2}"))
+  expect first_free(long, taken) == "{"é".repeat(97)} 10"
+}
+
+test "any name can be numbered" (name: UserName, number: u16) {
+  expect numbered(name, number).ends_with(" {number}")
+}
+
+test "an organizer who is added by the settings doesn't take another's name" with scenarios {
+  play(() => {
+    kill()
+    start(["ADMIN_EMAIL=rescuer@example.com"])
+    expect signed_in("rescuer").send(Server.people.list()).map(it => copy it.name)
+      == ["Organizer", "Organizer 2"]
+  })
+}
+
+test "of three people who take a name at once, only one gets it" with scenarios {
+  play(() => {
+    Society { organizer, bo, .. } = society()
+    _ = joined_as("cy", "Cy")
+    cy_id = id_of(organizer, "Cy")
+    simulate(only: [], () => {
+      _ = tasks.map_index(3, racer => match racer {
+        0 => bo.post_call(Server.account.rename(Edit.of<UserName>("Bo", "Cy")))
+        1 => organizer.post_call(Server.people.invite("Cy", "cyril@example.com", :walker))
+        else => organizer.post_call(Server.people.answer_at_gate(cy_id, :let_in))
+      })
+
+      everyone = organizer.send(Server.people.list())
+      expect everyone.count(it => it.name == "Cy") == 1 and not everyone.any(it => it.is_at_gate)
+    })
   })
 }

@@ -11,6 +11,7 @@ import server/password_reset
 import ./account
 import ./account { UserName }
 import ./account_mail
+import ./names
 import ./roles
 import ./roles { Role }
 import ./state { database, State }
@@ -23,7 +24,10 @@ pub fn add_first_organizer() {
     "ADMIN_PASSWORD",
     database,
     Role.organizer.rank(),
-    (draft, organizer) => { draft.state.names.insert(organizer.id, "Organizer") },
+    (draft, organizer) => {
+      draft.state.names.insert(organizer.id, "Organizer")
+      _ = names.make_unique(edit draft.state, draft.tx, organizer.id)
+    },
   )
 }
 
@@ -68,15 +72,15 @@ export mutation answer_at_gate(
   edit tx: Tx,
   id: Text,
   answer: Answer,
-) {
+) -> Outcome {
   member = tx.members.get(id) else fail calls.not_found()
   if not is_at_gate(member) {
     fail calls.invalid("{db.name_of(id)} has already been let in or turned away.")
   }
 
   match answer {
-    :let_in => members.set_role(edit tx, id, Role.walker.rank(), members.as_staff(staff), database)
-    :turn_away => _ = disable(staff, edit db, edit tx, id)
+    :let_in => give_role(staff, edit db, edit tx, id, :walker)
+    :turn_away => disable(staff, edit db, edit tx, id)
   }
 }
 
@@ -107,8 +111,8 @@ data Invitation { name: UserName, email: Text, role: Role }
 Invitation is backend.Change {
   fn save(self, staff: Staff, edit db: State, edit tx: Tx) {
     member = password_reset.invite(edit tx, @email, members.as_staff(staff), database)
-    members.set_role(edit tx, member.id, @role.rank(), members.as_staff(staff), database)
-    db.names.put(member.id, @name)
+    _ = give_role(staff, edit db, edit tx, member.id, @role)
+    names.set(edit db, tx, member.id, @name)
     db.invited_by.put(member.id, staff.id)
   }
 }
@@ -124,9 +128,7 @@ export mutation set_role(
   id: Text,
   role: Role,
 ) -> Outcome {
-  members.set_role(edit tx, id, role.rank(), members.as_staff(staff), database)
-  if role is :organizer { return Outcome {} }
-  Outcome { withdrawn: withdraw_sent_by(staff, edit db, edit tx, id) }
+  give_role(staff, edit db, edit tx, id, role)
 }
 
 // For someone who has left. They're signed out and can't sign in, and their rows stay.
@@ -143,11 +145,26 @@ export mutation set_disabled(
 }
 
 // What else a change to an account led to, which its organizer has to be told.
-pub data Outcome { withdrawn: List<Invitee> = [] }
+pub data Outcome { new_name: UserName? = none, withdrawn: List<Invitee> = [] }
 
 pub data Invitee { name: Text, email: Text }
 
-fn disable(staff: Staff, edit db: State, edit tx: Tx, id: Text) -> Outcome {
+pub fn give_role(staff: Staff, edit db: State, edit tx: Tx, id: Text, role: Role) -> Outcome {
+  was_in_society = tx.members.get(id) is some(member) and roles.is_in_society(member)
+  members.set_role(edit tx, id, role.rank(), members.as_staff(staff), database)
+  var outcome = Outcome {}
+  if not was_in_society and role is not :waiting {
+    outcome.new_name = names.make_unique(edit db, tx, id)
+  }
+
+  if role is not :organizer {
+    outcome.withdrawn = withdraw_sent_by(staff, edit db, edit tx, id)
+  }
+
+  outcome
+}
+
+pub fn disable(staff: Staff, edit db: State, edit tx: Tx, id: Text) -> Outcome {
   // Their link would end for good, while they were still listed as invited.
   if tx.members.get(id)?.invited == true {
     fail calls.invalid("{db.name_of(id)} hasn't accepted yet, so withdraw the invitation instead.")

@@ -39,13 +39,13 @@ view NewcomerRow(person: Person) {
     <button
       class="ghost"
       aria-label="Turn {person.email} away"
-      on.click={await Server.people.answer_at_gate(person.id, :turn_away)}
+      on.click={tell(person, await Server.people.answer_at_gate(person.id, :turn_away))}
     >
       "Turn away"
     </button>
     <button
       aria-label="Let {person.email} in"
-      on.click={await Server.people.answer_at_gate(person.id, :let_in)}
+      on.click={tell(person, await Server.people.answer_at_gate(person.id, :let_in))}
     >
       "Let in"
     </button>
@@ -89,8 +89,12 @@ view MemberMenu(person: Person) {
   </menus.Menu>
 }
 
-// The toast stays until it's dismissed, since nothing else on the screen says what went.
+// These stay until they're dismissed, since the organizer didn't ask for what they report.
 fn tell(person: Person, outcome: Outcome) {
+  if outcome.new_name is some(name) {
+    toasts.show("{person.email} is now called {name}, since their name was taken.", duration: 0s)
+  }
+
   if not outcome.withdrawn.is_empty() {
     whom = outcome.withdrawn.map(it => "{it.name} ({it.email})").join(", ")
     (noun, verb) = if outcome.withdrawn.size == 1 {
