@@ -100,6 +100,25 @@ test "a square that's left out isn't counted, offered or claimed" with scenarios
   })
 }
 
+// The names of the squares that are left out.
+fn left_out(viewer: TestClient, field_id: Str) -> List<Text> {
+  tiles = viewer.send(Server.board.of_field(field_id)).tiles
+  tiles.filter(tile => tile.ground.is_left_out).map(tile => tile.spot.name())
+}
+
+test "a double click in the settings leaves a square as it was" with scenarios, test_tabs {
+  play(() => {
+    Society { organizer, acre, .. } = society()
+    organizer.send(Server.fields.set_left_out(acre, spot("C2"), true))
+    tab = organizer.open_tab("/fields/{acre}/settings")
+    for name in ["B2", "C2"] {
+      tab.double_click(on_map(name))
+      wait(2s)
+      expect left_out(organizer, acre) == ["C2"]
+    }
+  })
+}
+
 test "a square that's searched or held can't be left out" with scenarios {
   play(() => {
     Society { organizer, ann, acre, .. } = society()
