@@ -1,5 +1,5 @@
 import tasks
-import test_tabs { css }
+import test_tabs { BrowserTab, css }
 import server/scenarios { TestClient, anonymous, wait }
 import ../share/grid { Columns, Rows, spot }
 import ../share/survey { FieldName }
@@ -115,6 +115,78 @@ test "a double click in the settings leaves a square as it was" with scenarios, 
       tab.double_click(on_map(name))
       wait(2s)
       expect left_out(organizer, acre) == ["C2"]
+    }
+  })
+}
+
+// Presses a point of a square, `across` of the way from its left side to its right.
+fn press_at(tab: BrowserTab, is_finger: Bool, name: Str, across: F64) {
+  box = tab.bounding_box(on_map(name))
+  (x, y) = (box.width * across, box.height / 2.0)
+  if is_finger {
+    tab.finger_down(on_map(name), x, y)
+    tab.finger_up()
+  } else {
+    tab.point_at(on_map(name), x, y)
+    tab.pointer_down()
+    tab.pointer_up()
+  }
+}
+
+test "no double click or double tap changes a square, wherever it lands" with scenarios, test_tabs {
+  set_time_limit(5m)
+  is_finger = each(false, true)
+  play(() => {
+    Society { organizer, ann, acre, .. } = society()
+    organizer.send(Server.fields.set_left_out(acre, spot("C2"), true))
+
+    // Leaving B2 out and bringing it back would end this claim, which Ann can still check off.
+    claim_it(ann, acre, "B2")
+    wait(49h)
+    was = ann.send(Server.board.of_field(acre)).tiles
+    tab = organizer.open_tab("/fields/{acre}/settings")
+
+    // These are quick and slow ones on a square, and ones that slip to the next or into the gap.
+    // Each is made twice, and so both zoomed out and zoomed in.
+    for (first, second, pause) in [
+      (("B2", 0.5), ("B2", 0.5), 100ms),
+      (("C2", 0.5), ("C2", 0.5), 100ms),
+      (("B2", 0.5), ("B2", 0.5), 400ms),
+      (("B2", 0.98), ("C2", 0.02), 100ms),
+      (("B2", 0.98), ("B2", 1.015), 100ms),
+      (("B2", 1.015), ("B2", 0.98), 100ms),
+    ] {
+      for _ in 0..2 {
+        press_at(tab, is_finger, first.0, first.1)
+        wait(pause)
+        press_at(tab, is_finger, second.0, second.1)
+        wait(2s)
+        expect ann.send(Server.board.of_field(acre)).tiles == was
+      }
+    }
+  })
+}
+
+test "a mouse, a finger and the keyboard each leave out every square that they press"
+    with scenarios, test_tabs {
+  set_time_limit(5m)
+  way = each("mouse", "finger", "keyboard")
+  play(() => {
+    Society { organizer, acre, .. } = society()
+    tab = organizer.open_tab("/fields/{acre}/settings")
+    for (names, expected) in [(["A1", "B2"], "A1 B2"), (["A1", "C3"], "B2 C3")] {
+      for name in names {
+        match way {
+          "mouse" => tab.click(on_map(name))
+          "finger" => tab.tap(on_map(name))
+          else => tab.press_in(on_map(name), "enter")
+        }
+      }
+
+      // The last presses count even though the screen is left at once.
+      if names.has("C3") { tab.click("Map") }
+      wait(2s)
+      expect left_out(organizer, acre).join(" ") == expected
     }
   })
 }
