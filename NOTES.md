@@ -73,7 +73,8 @@ The survey:
   it. Its walker can't correct it meanwhile, and still can't search that square again.
 - Squares whose neighbors are equally productive are listed in reading order.
 - A square can be left out, as for a pond, only if nobody has searched it or holds it. One press in
-  the settings does it, even the first of a double click that zooms.
+  the settings does it: a key at once, and a click or a tap after half a second. A double click or a
+  double tap leaves every square as it was.
 - In the spreadsheet of squares, an unwalked one has a blank for its finds, and not a 0.
 - The spreadsheet of searches has one row for each. Its last columns are "Corrected", which is the
   latest time, and "First report". Both are blank if it was never corrected.

@@ -89,13 +89,14 @@ test "a square that's left out isn't counted, offered or claimed" with scenarios
     Society { organizer, ann, acre, .. } = society()
     tab = organizer.open_tab("/fields/{acre}/settings")
     tab.click(on_map("A1"))
+    wait(1s)  // Until then, it might be half of a double click.
     expect tab.is_visible("A1: Left out") and tab.is_visible("0 of 11 squares walked · 0 finds")
     expect ann.open_tab("/fields/{acre}").texts(css(".tally")) == ["0", "0", "0", "11"]
     expect offered_to(ann, acre) == ["B1", "C1"]
     expect claim_it(ann, acre, "A1") fails e and e.message == "A1 has been left out of the survey."
 
-    wait(1s)  // Any sooner would be a double click, which zooms.
     tab.click(on_map("A1"))
+    wait(1s)
     claim_it(ann, acre, "A1")
   })
 }
@@ -119,15 +120,24 @@ test "a double click in the settings leaves a square as it was" with scenarios, 
   })
 }
 
-// Presses a point of a square, `across` of the way from its left side to its right.
-fn press_at(tab: BrowserTab, is_finger: Bool, name: Str, across: F64) {
-  box = tab.bounding_box(on_map(name))
-  (x, y) = (box.width * across, box.height / 2.0)
+// Where a press lands on a square. The gap is the one on its right.
+type Aim = middle | left_edge | right_edge | gap
+
+fn press_at(tab: BrowserTab, is_finger: Bool, name: Str, aim: Aim) {
+  (map, box) = (tab.bounding_box(css(".tiles")), tab.bounding_box(on_map(name)))
+  y = box.y - map.y + box.height / 2.0
+  x = box.x - map.x + match aim {
+    :middle => box.width / 2.0
+    :left_edge => 2.0
+    :right_edge => box.width - 2.0
+    :gap => box.width + 1.5
+  }
+
   if is_finger {
-    tab.finger_down(on_map(name), x, y)
+    tab.finger_down(css(".tiles"), x, y)
     tab.finger_up()
   } else {
-    tab.point_at(on_map(name), x, y)
+    tab.point_at(css(".tiles"), x, y)
     tab.pointer_down()
     tab.pointer_up()
   }
@@ -147,16 +157,17 @@ test "no double click or double tap changes a square, wherever it lands" with sc
     tab = organizer.open_tab("/fields/{acre}/settings")
 
     // These are quick and slow ones on a square, and ones that slip to the next or into the gap.
-    // Each is made twice, and so both zoomed out and zoomed in.
+    // Each is made three times, and so at every zoom.
     for (first, second, pause) in [
-      (("B2", 0.5), ("B2", 0.5), 100ms),
-      (("C2", 0.5), ("C2", 0.5), 100ms),
-      (("B2", 0.5), ("B2", 0.5), 400ms),
-      (("B2", 0.98), ("C2", 0.02), 100ms),
-      (("B2", 0.98), ("B2", 1.015), 100ms),
-      (("B2", 1.015), ("B2", 0.98), 100ms),
+      (("B2", Aim.middle), ("B2", Aim.middle), 100ms),
+      (("C2", Aim.middle), ("C2", Aim.middle), 100ms),
+      (("B2", Aim.middle), ("B2", Aim.middle), 400ms),
+      (("B2", Aim.right_edge), ("C2", Aim.left_edge), 100ms),
+      (("B2", Aim.right_edge), ("B2", Aim.gap), 100ms),
+      (("B2", Aim.gap), ("B2", Aim.right_edge), 100ms),
     ] {
-      for _ in 0..2 {
+      tab.reload()
+      for _ in 0..3 {
         press_at(tab, is_finger, first.0, first.1)
         wait(pause)
         press_at(tab, is_finger, second.0, second.1)
@@ -164,6 +175,22 @@ test "no double click or double tap changes a square, wherever it lands" with sc
         expect ann.send(Server.board.of_field(acre)).tiles == was
       }
     }
+  })
+}
+
+test "a second press undoes the first, even if that hasn't been saved yet"
+    with scenarios, test_tabs {
+  play(() => {
+    Society { organizer, acre, .. } = society()
+    tab = organizer.open_tab("/fields/{acre}/settings")
+    tab.set_network(:late_request(3s))
+    for _ in 0..2 {
+      tab.click(on_map("B2"))
+      wait(700ms)
+    }
+
+    wait(20s)
+    expect left_out(organizer, acre).is_empty()
   })
 }
 

@@ -38,6 +38,7 @@
 }
 @media print { .frame :global(button:not(.tile)) { display: none } }
 .tile:hover { filter: brightness(1.06) }
+.tile[data-pressed] { opacity: 0.5 }
 .tile[aria-current] { outline: 3px solid var(--foreground); outline-offset: 0; z-index: 1 }
 .tile:focus-visible { outline: 3px solid var(--ring); outline-offset: 0; z-index: 2 }
 .tile.mine { box-shadow: inset 0 0 0 calc(var(--side) * 0.07) var(--mine) }

@@ -1,15 +1,46 @@
 // The field from above, with a button for each square.
 import avatar { Avatar }
 import extra/data_table/cells { Cell }
+import extra/gestures
 import extra/zoomable { Zoom, Zoomable }
 import ../../share/grid { Grid, Spot }
 import ../../src/board { Tile }
 import ./ground
 
+const double_click_time = 500ms
+
 // `tiles` is in reading order. The map is one stop for the Tab key, and the arrows move within it.
-pub view FieldMap(layout: Grid, tiles: List<Tile>, selected: Spot? = none, on.pick: Spot) {
+// If picking a square changes it, pass `ignores_double_clicks`, since a double click is how people
+// zoom.
+pub view FieldMap(
+  layout: Grid,
+  tiles: List<Tile>,
+  selected: Spot? = none,
+  ignores_double_clicks: Bool = false,
+  on.pick: Spot,
+) {
   var cursor = selected else Spot { row: 0, column: 0 }
   var zoom = Zoom()
+  var taps = gestures.Taps.new()
+  var pressed = Set<Spot>()  // These are waiting to see whether a second press follows.
+
+  action pick_unless_doubled(spot: Spot) {
+    overlap if running
+
+    if ignore_presses.running or @pressed.swap_remove(spot) { return }
+    @pressed.add(spot)
+    await sleep(double_click_time)
+    if @pressed.swap_remove(spot) { await on.pick(spot) }
+  }
+
+  // The whole map listens for a double click, since its halves can land on different squares or
+  // between them.
+  action ignore_presses() {
+    restart if running
+
+    @pressed.clear()
+    await sleep(double_click_time)
+  }
 
   fn move_cursor(key: KeyEvent) {
     move = cells.move_for(key.key, false, false) else return
@@ -31,7 +62,7 @@ pub view FieldMap(layout: Grid, tiles: List<Tile>, selected: Spot? = none, on.pi
     @zoom = Zoom(@zoom.scale, across.clamp(edge, 1.0 - edge), down.clamp(edge, 1.0 - edge))
   }
 
-  <div class="map" style.--columns={layout.columns} style.--rows={layout.rows}>
+  <div class="map" style.--columns={layout.columns} style.--rows={layout.rows} on.pointerup={if @taps.is_double(event) { ignore_presses() }}>
     <Zoomable class="frame" label="Map of the field" most={4.0} zoom={edit @zoom}>
       // A key that brings the focus from outside is released in here. Following every focus would
       // move a square out from under the pointer that's pressing it.
@@ -54,7 +85,15 @@ pub view FieldMap(layout: Grid, tiles: List<Tile>, selected: Spot? = none, on.pi
             tabindex={if tile.spot == @cursor { 0 } else { -1 }}
             aria-current={if selected == tile.spot { "true" }}
             on.focus={@cursor = tile.spot}
-            on.click={on.pick(tile.spot)}
+            data-pressed={if @pressed.has(tile.spot) { "" }}
+            on.click={
+              // A key's click has no count.
+              if ignores_double_clicks and event.click_count > 0 {
+                pick_unless_doubled(tile.spot)
+              } else {
+                on.pick(tile.spot)
+              }
+            }
           />
         }
       </div>

@@ -13,9 +13,12 @@ import ./field_map { FieldMap }
 view SettingsScreen(id: Text) at "/fields/{id}/settings" in FieldLayout {
   live field = await Server.board.of_field(id)
 
-  fn toggle_left_out(spot: Spot) {
+  // Each waits for the one before, so that a second press undoes the first on a slow network too.
+  action toggle_left_out(spot: Spot) {
+    queue if running
+
     tile = @field.tiles.get(@field.grid.position(spot)) else return
-    Server.fields.set_left_out(id, spot, not tile.ground.is_left_out)
+    await Server.fields.set_left_out(id, spot, not tile.ground.is_left_out)
   }
 
   if not @field.may_organize {
@@ -29,7 +32,12 @@ view SettingsScreen(id: Text) at "/fields/{id}/settings" in FieldLayout {
       <p class="muted">
         "Press a square to leave it out of the survey, as for a pond or the far side of a hedge. Press it again to bring it back."
       </p>
-      <FieldMap layout={@field.grid} tiles={@field.tiles} on.pick={toggle_left_out(value)}/>
+      <FieldMap
+        layout={@field.grid}
+        tiles={@field.tiles}
+        ignores_double_clicks={true}
+        on.pick={toggle_left_out(value)}
+      />
     </div>
     <aside class="stack">
       <DetailsForm field={@field}/>
