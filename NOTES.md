@@ -43,7 +43,8 @@ The survey:
   let in, it gets the first free number from 2, as in "Ann 2", shortened first if need be, and the
   organizer is told. An organizer whom ADMIN_EMAIL adds is numbered in the same way.
 - Names that already clash stay until someone renames. Any new spelling then has to be free.
-- Someone who hasn't accepted their invitation can be withdrawn, but not disabled.
+- Someone who hasn't accepted their invitation can be withdrawn, but not disabled. If an earlier
+  release disabled one, whoever enables them is told to invite them again.
 - When an organizer is disabled or stops being one, every unaccepted invitation whose latest link
   they sent is withdrawn for good, and whoever did it is told whose. One that was sent before the app
   kept senders is left alone, unless it's sent again.

@@ -4,6 +4,11 @@ import ./account { joined }  // so that stet eval has it
 
 // Starts the server and runs a scene.
 pub fn play(scene: fn()) {
+  play_after(() => {}, scene)
+}
+
+// The same, but each start runs `prepare` before main.
+pub fn play_after(prepare: concurrent fn(), scene: fn()) {
   settings: [Str] = [
     "ADMIN_EMAIL=organizer@example.com",
     "ADMIN_PASSWORD=a-password",
@@ -12,5 +17,8 @@ pub fn play(scene: fn()) {
     "SITE_URL=https://app.example",
   ]
 
-  scenarios.run(main, settings: settings, scene)
+  scenarios.run(() => {
+    prepare()
+    main()
+  }, settings: settings, scene)
 }

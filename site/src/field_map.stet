@@ -62,7 +62,12 @@ pub view FieldMap(
     @zoom = Zoom(@zoom.scale, across.clamp(edge, 1.0 - edge), down.clamp(edge, 1.0 - edge))
   }
 
-  <div class="map" style.--columns={layout.columns} style.--rows={layout.rows} on.pointerup={if @taps.is_double(event) { ignore_presses() }}>
+  <div
+    class="map"
+    style.--columns={layout.columns}
+    style.--rows={layout.rows}
+    on.pointerup={if @taps.is_double(event) { ignore_presses() }}
+  >
     <Zoomable class="frame" label="Map of the field" most={4.0} zoom={edit @zoom}>
       // A key that brings the focus from outside is released in here. Following every focus would
       // move a square out from under the pointer that's pressing it.

@@ -67,6 +67,18 @@ view MemberRow(person: Person) {
 }
 
 view MemberMenu(person: Person) {
+  fn enable() {
+    _ = await Server.people.set_disabled(person.id, false)
+
+    // Only an earlier release could have disabled an invitee.
+    if person.is_invited {
+      toasts.show(
+        "{person.name}'s link ended when they were disabled, so invite them again.",
+        duration: 0s,
+      )
+    }
+  }
+
   <menus.Menu class="ghost icon" aria-label="Change {person.email}">
     view label() { <Icon name={icons.ellipsis}/> }
     for role in [Role.walker, Role.organizer] if role != person.role key role {
@@ -74,11 +86,11 @@ view MemberMenu(person: Person) {
         "Make {role.name}"
       </menus.MenuItem>
     }
-    if person.is_disabled or not person.is_invited {
-      <menus.MenuItem
-        on.click={tell(person, await Server.people.set_disabled(person.id, not person.is_disabled))}
-      >
-        if person.is_disabled { "Enable" } else { "Disable" }
+    if person.is_disabled {
+      <menus.MenuItem on.click={await enable()}>"Enable"</menus.MenuItem>
+    } else if not person.is_invited {
+      <menus.MenuItem on.click={tell(person, await Server.people.set_disabled(person.id, true))}>
+        "Disable"
       </menus.MenuItem>
     }
     if person.is_invited {
