@@ -1,6 +1,7 @@
 #!/usr/bin/env node
-// Walks every square of the largest field on the built server, with the longest notes, and checks
-// the map and the second looks against answers that are worked out here.
+// Walks every square of the largest field on the built server, with the longest notes and as many
+// corrections as are allowed, and checks the map, the earlier reports and the second looks against
+// answers that are worked out here.
 import assert from "node:assert/strict";
 import { spawn } from "node:child_process";
 import { randomUUID } from "node:crypto";
@@ -48,6 +49,15 @@ function findsAround({ row, column }) {
   return block.reduce((sum, finds) => sum + finds) - findsAt({ row, column });
 }
 
+// A square's first report and its 20 corrections. Only the last has the true count.
+function reportsAt(spot) {
+  return Array.from({ length: 21 }, (_, at) => ({
+    finds: findsAt(spot) + 20 - at,
+    visibility: "good",
+    note: "n".repeat(500),
+  }));
+}
+
 async function survey() {
   await call("account/sign_in", login);
   const details = { name: "Hundred Acre", directions: "" };
@@ -55,9 +65,13 @@ async function survey() {
   await Promise.all(
     Array.from({ length: 10 }, async (_, lane) => {
       for (const spot of spots.filter((_, at) => at % 10 === lane)) {
-        const report = { finds: findsAt(spot), visibility: "good", note: "n".repeat(500) };
+        const reports = reportsAt(spot);
         await call("walking/claim_square", { field_id, spot });
-        await call("walking/check_off", { field_id, spot, report });
+        await call("walking/check_off", { field_id, spot, report: reports[0] });
+        for (let at = 1; at < reports.length; at++) {
+          const change = { was: reports[at - 1], now: reports[at] };
+          await call("corrections/correct", { field_id, spot, change });
+        }
       }
     }),
   );
@@ -67,6 +81,10 @@ async function survey() {
     board.tiles.map((tile) => [tile.spot, tile.ground.status, tile.ground.finds]),
     spots.map((spot) => [spot, findsAt(spot) > 0 ? "productive" : "poorly_seen", findsAt(spot)]),
   );
+
+  const { spot, entries } = board.tiles.at(-1);
+  const earlier = await call("board/earlier_reports", { field_id, spot, walker_id: entries[0].walker_id });
+  assert.deepEqual(earlier.map((saved) => saved.report), reportsAt(spot).slice(0, 20));
 
   const doubtful = spots
     .filter((spot) => findsAt(spot) === 0)
