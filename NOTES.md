@@ -1,7 +1,6 @@
 # Notes
 
 ## Open questions about the spec
-Each of these lets some harm through as the app stands, so they need the owner's answer first.
 - **Does someone who is sent back to the gate keep their name?** No screen does that, but a direct
   request can. They're then a newcomer again, so another may take their name, or they another's,
   though their searches still show it. Or sending someone back could be refused.
@@ -66,7 +65,8 @@ The survey:
 - A report or a correction that hasn't been saved stays on that device, for that account, even
   through a sign-out. It's listed beside the map, and goes at Give it back, Cancel or Discard.
 - A search that has been corrected is marked "Corrected". Anyone who can see it can read its earlier
-  reports, oldest first, each with its note and the time that it was saved.
+  reports, oldest first, each with its note and the time that it was saved. A correction from before
+  the app kept these isn't marked, and what it left counts as the first report.
 - Saving a report unchanged adds nothing. After 20 corrections, another is refused.
 - Closing a field stops new claims. Squares that are already held can still be checked off, and
   searches can still be corrected.
@@ -75,7 +75,7 @@ The survey:
 - Squares whose neighbors are equally productive are listed in reading order.
 - A square can be left out, as for a pond, only if nobody has searched it or holds it. One press in
   the settings does it: a key at once, and a click or a tap after half a second. A double click or a
-  double tap leaves every square as it was.
+  double tap leaves every square as it was. Presses more than half a second apart count as two.
 - In the spreadsheet of squares, an unwalked one has a blank for its finds, and not a 0.
 - The spreadsheet of searches has one row for each. Its last columns are "Corrected", which is the
   latest time, and "First report". Both are blank if it was never corrected.

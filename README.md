@@ -12,40 +12,46 @@ NOTES.md has the rules, and what was decided where the spec is silent. Start rea
 `stet prove` shows these for every input, in calls that end without a panic. It takes Stet's store and its sign-in on trust.
 
 **No mutation can break these,** even one that's added later (src/rules.stet). They're checked at each save too, and say nothing of rows that an earlier release saved.
-- A square never passes to someone else while its claim lasts, and only its walker or an organizer ends a claim.
+- A square never passes to someone else while its claim lasts, and only its walker or an organizer ends a claim. Meanwhile the square isn't left out, and its field isn't deleted.
 - Every claim lasts 48 hours, and is made in an open field. Only an organizer hands a square over, and only to someone who has been let in, has accepted any invitation and isn't disabled.
-- Only a square's holder adds a search, in their own name and at that moment. No search is removed or redated. Only its walker corrects it, and not while it's struck out. A correction may replace the whole report, and the old one isn't kept. Only an organizer strikes it out or restores it.
+- Only a square's holder adds a search, in their own name and at that moment. No search is removed or redated. Only its walker corrects it, and not while it's struck out. Only an organizer strikes it out or restores it.
+- No report is lost or altered. A correction adds a different one after the others, and each keeps the time at which it was saved.
 - Only an organizer changes a field or leaves a square out, no grid ever changes, and nobody who is waiting to be let in changes a square.
 
-**Each change works exactly when NOTES.md allows it, and saves what was asked for** (src/square_changes.stet and src/field_changes.stet). That covers claiming, giving back, freeing, checking off, correcting, striking out, and all that organizers do to fields. None alters any other square or field. These proofs stop at the functions that the mutations call, and leave it to Stet's `Edit` to say whether a form is out of date. That each mutation passes its arguments on, and that a hand-over to a proper walker gets that far, are only tested.
+**Each change works exactly when NOTES.md allows it, and saves what was asked for** (src/square_changes.stet and src/field_changes.stet). That covers claiming, giving back, freeing, checking off, correcting up to 20 times, striking out, and all that organizers do to fields. None alters any other square or field. These proofs stop at the functions that the mutations call, and leave it to Stet's `Edit` to say whether a form is out of date. That each mutation passes its arguments on, and that a hand-over to a proper walker gets that far, are only tested.
+
+**A name is refused or numbered exactly when someone else in the society has it** (src/names.stet), and a numbered one is free. Names are compared by Stet's `unicode.name_key`. Who counts as in the society, that each way of coming into it calls this code, and that the number is the first free one, are only tested.
 
 **What the server sends** is proved from the saved rows to the query's result.
-- **What a square is called.** It's empty exactly when two different accounts have searched it in good visibility and nobody has found anything, leaving aside searches that are struck out. Productive and unwalked are as exact, and so are its counts of finds and of clear looks.
+- **What a square is called.** It's empty exactly when two different accounts have searched it in good visibility and nobody has found anything, leaving aside searches that are struck out and reports that have been replaced. Productive and unwalked are as exact, and so are its counts of finds and of clear looks.
 - **The map** has each of the field's squares once, in its place, with what it's called and those counts. It says that someone may claim a square exactly when the field is open and the square is free for them. **The first screen** has every field, and calls each square what the map does.
+- **A search's earlier reports** are sent as they're saved, to anyone who has been let in.
 - **The second looks** are all the poorly seen squares, and then all the productive ones that nobody has seen clearly, each once. Both kinds go by the finds around them, and then by reading order.
 - **A walker's offers** are the first three of those that are free for them now, and then the best two unwalked squares that are. So none is one that they've searched, that someone holds or that's left out. A closed field has none.
-- **A newcomer** who asks for the fields, a map or offers is refused, in the same way whatever has been saved (src/outsiders.stet).
+- **A newcomer** who asks for the fields, a map, offers or earlier reports is refused, in the same way whatever has been saved (src/outsiders.stet).
 
 ## What's checked as it runs
-- Only an organizer sets someone else's name. A change that breaks this isn't saved.
+- Only an organizer sets someone else's name. A change that breaks this or either of the next two isn't saved.
+- No renaming or invitation gives someone in the society another's name.
+- An invitation whose sender is known lasts only while they're an organizer who isn't disabled.
 - No square has a holder who has searched it, and one that's left out has no holder and no search. The type `Square` demands this wherever one is made.
 - Stet's `Staff` keeps everyone but organizers from the second looks and from People.
 
 ## What's only tested
-`stet test --scripts` covers the rest. `--browser` adds a test that presses things at random, and two that a map which is zoomed in follows the keyboard. The gate doesn't run those.
+`stet test --scripts` covers the rest. `--browser` adds a test that presses things at random, and two that a map which is zoomed in follows the keyboard. The gate doesn't run those. The tests of double clicks and taps use Chromium even without it.
 
-- Everything on the page, including how the map is drawn, its totals, the spreadsheets, and whom "Hand to" offers.
-- The holders and searches that the map shows, a field's name and directions, who is shown an organizer's buttons, and the first screen's names, order and reminders.
+- Everything on the page, including how the map is drawn, its totals, the spreadsheets, whom "Hand to" offers, and that a double click changes no square.
+- The holders and searches that the map shows, which searches are marked as corrected, a field's name and directions, who is shown an organizer's buttons, and the first screen's names, order and reminders.
 - That visitors can't tell that a field or a find exists, that newcomers can't by trying a change, and that only organizers can tell anyone's email address. The survey's tables are private to src/state.stet, and reading them takes a `Viewer`, which only someone who has been let in can get.
-- Joining, signing in, and what organizers do to accounts.
+- Joining, signing in, and what organizers do to accounts, including that each new invitation's sender is saved, and accounts that an earlier release left.
 - People who act at once, screens that are out of date, lost replies, crashes and restarts, and the largest field on the built server.
 
-src/long_runs.tests also has four people make 12 runs of 200 random turns in two fields, with waits and restarts. After each turn it compares the server with the plain model in src/model.tests: whether the change was allowed, and the maps, the first screen, the offers and the second looks.
+src/long_runs.tests also has four people make 12 runs of 200 random turns in two fields, with waits and restarts. After each turn it compares the server with the plain model in src/model.tests: whether the change was allowed, and the maps, the earlier reports, the first screen, the offers and the second looks. src/account_runs.tests does the same for accounts, names and invitations, in 8 runs of 120 steps.
 
 Nothing shows that two accounts are two people, so organizers should know whom they let in. Saving needs a signal: a report that can't be sent stays on the walker's device, and is back in its form when they next open that square, to be sent again.
 
 ## Stet's parts
-The page uses the look, data_table, zoomable, dialog, toasts, menus, tooltips, avatar, relative_time and icons. It leaves these:
+The page uses the look, data_table, zoomable, gestures, dialog, toasts, menus, tooltips, avatar, relative_time and icons. It leaves these:
 - dialog's Sheet, for a square's panel on a phone, because it's modal and the map has to stay in reach.
 - tabs, because a field's screens are links with addresses of their own.
 - combobox, because a village society's walkers fit in a menu, which also finds a name as it's typed.

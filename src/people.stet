@@ -149,6 +149,8 @@ pub data Outcome { new_name: UserName? = none, withdrawn: List<Invitee> = [] }
 
 pub data Invitee { name: Text, email: Text }
 
+// Coming into the society may change someone's name, and ceasing to organize ends their
+// invitations.
 pub fn give_role(staff: Staff, edit db: State, edit tx: Tx, id: Text, role: Role) -> Outcome {
   was_in_society = tx.members.get(id) is some(member) and roles.is_in_society(member)
   members.set_role(edit tx, id, role.rank(), members.as_staff(staff), database)
