@@ -1,9 +1,7 @@
 # Notes
 
 ## Open questions about the spec
-- **Does someone who is sent back to the gate keep their name?** No screen does that, but a direct
-  request can. They're then a newcomer again, so another may take their name, or they another's,
-  though their searches still show it. Or sending someone back could be refused.
+None.
 
 ## Rules that must always hold
 Who may see and do what:
@@ -12,13 +10,19 @@ Who may see and do what:
   and correct their own searches.
 - An organizer is a walker too. Only organizers lay out, change, close and delete fields, see the
   whole list of second looks, hand a square to someone, free someone else's square, strike out a
-  search, see email addresses, and let people in.
+  search, sort finds, choose what a field is looking for, see email addresses, and let people in.
+- Nobody who has been let in is sent back to the gate. Disabling them does that job.
 - No change gives two people who have been let in or invited the same name.
 - A new invitation works only while its sender is an organizer who isn't disabled.
 
 The survey:
 - A square is called empty only after two different people have searched it in good visibility, and
   nobody has found anything in it.
+- A square is never shown as having no finds of a period until two different people have searched it
+  in good visibility and every find that counts there has been sorted.
+- A search's sorted finds never add up to more than its latest count, and only an organizer changes
+  them.
+- Sorting never changes a report, nor what a square is called or how it ranks under "All finds".
 - Only one walker holds a square at a time. Nobody's claim passes to someone else until it has been
   given back, freed by an organizer or has run out.
 - No square is left out, or deleted with its field, while a claim on it is still running.
@@ -44,6 +48,7 @@ The survey:
 - Names that already clash stay until someone renames. Any new spelling then has to be free.
 - Someone who hasn't accepted their invitation can be withdrawn, but not disabled. If an earlier
   release disabled one, whoever enables them is told to invite them again.
+- An invitee counts as let in once they've accepted. Until then their role can be changed freely.
 - When an organizer is disabled or stops being one, every unaccepted invitation whose latest link
   they sent is withdrawn for good, and whoever did it is told whose. One that was sent before the app
   kept senders is left alone, unless it's sent again.
@@ -77,7 +82,38 @@ The survey:
   the settings does it: a key at once, and a click or a tap after half a second. A double click or a
   double tap leaves every square as it was. Presses more than half a second apart count as two.
 - In the spreadsheet of squares, an unwalked one has a blank for its finds, and not a 0.
-- The spreadsheet of searches has one row for each. Its last columns are "Corrected", which is the
-  latest time, and "First report". Both are blank if it was never corrected.
+- The spreadsheet of searches has one row for each. Its column "Corrected" has the latest time. That
+  and "First report" are blank if it was never corrected.
 - A field can be deleted only if nobody has searched any of it, and no claim on it is still running.
   A refusal names one such square and its holder.
+
+Sorting:
+- An organizer sorts a search's finds, from its square's panel or the log, into Prehistoric, Roman,
+  Medieval, Later and Undatable. The first four are periods. A blank means 0, and whatever is left
+  over is unsorted. It works in a closed field, replaces the last sorting, and isn't a correction.
+- A sorting is refused if its total is above the count, if the search is struck out, or if the count
+  or the sorting has changed since the form was opened. Any save of a sorting counts as a change,
+  and a new note or visibility doesn't. The form stays refused until "Update the form" is pressed.
+- Everyone who sees a search sees its sorting, and who last sorted it and when. The log can be
+  narrowed to searches with unsorted finds that aren't struck out.
+- A correction keeps the sorting. One that would take the count below what's sorted is refused,
+  saying how many that is and to ask an organizer.
+- A struck-out search's sorting counts for nothing until it's restored. Like its count, it's still
+  shown with that search, and in its row of the spreadsheet of searches.
+- Whatever the view, both spreadsheets end with Prehistoric, Roman, Medieval, Later, Undatable and
+  Unsorted. All six are blank for an unwalked square. In a row with unsorted finds, a 0 among the
+  first five is blank.
+
+Looking at one period:
+- Anyone can switch their own view of the map between "All finds" and one period, and an organizer
+  their list of second looks. The choice is in the address, and is kept between those two screens.
+  The first screen, the log and the settings show all finds.
+- For Roman, say, a square is the first of these that fits: productive, if it has a Roman find; "Not
+  sorted yet", if it has an unsorted find; "No Roman finds", if two different people have searched
+  it in good visibility; poorly seen, if it's been searched; and unwalked. Its number and shade
+  count only Roman finds. The key, the totals and the panel follow the view, and name the period.
+- A period's second looks are its poorly seen squares, and then the productive or not yet sorted
+  ones that nobody has seen clearly. Both groups go by that period's finds in the squares around.
+- An organizer chooses what a field is looking for: all finds, as it begins, or one period. The map
+  and the list show that until someone chooses a view. Walkers' offers, unwalked squares included,
+  always follow it and name it. It has no bearing on who may claim what.
