@@ -104,6 +104,10 @@ fn Roll.take_step(edit self, edit rng: Rng, new_login: Text) {
       told = signed_in(by).send(Server.people.set_disabled(@id_of(whom), not was.is_disabled))
       expect told == @change(whom, Account { ..was, is_disabled: not was.is_disabled })
     }
+    (none, _) if role is :waiting and not was.is_newcomer() => {
+      expect signed_in(by).send(Server.people.set_role(@id_of(whom), role)) fails e
+        and e.kind is :invalid
+    }
     else => {
       told = signed_in(by).send(Server.people.set_role(@id_of(whom), role))
       expect told == @change(whom, Account { ..was, role })

@@ -5,7 +5,7 @@ import calls { Edit, Seen }
 import random { Rng }
 import server/scenarios { TestClient, kill, start, wait }
 import ../share/survey { Report, Status }
-import ./account { signed_in }
+import ./account { joined_as, signed_in }
 import ./board { Tile }
 import ./corrections
 import ./fields { add_field }
@@ -133,8 +133,12 @@ data Real { clients: List<TestClient>, user_ids: List<Text>, field_ids: List<Tex
 
 fn set_up() -> Real {
   organizer = signed_in("organizer")
-  clients =
-    Person.all.map(it => if it is :organizer { copy organizer } else { invited(it.shown_as).0 })
+  clients = Person.all.map(it => match it {
+    :organizer => copy organizer
+    :cy => joined_as("cy", it.shown_as)
+    :ann | :bo => invited(it.shown_as).0
+  })
+
   Real {
     clients,
     user_ids: Person.all.map(it => id_of(organizer, it.shown_as)),

@@ -3,7 +3,7 @@
 import ../share/grid { Grid, Spot }
 import ../share/survey { Ground, Report, Status }
 
-// Cy is sometimes sent back to the gate.
+// Cy begins at the gate.
 pub table Person | shown_as: Str {
   organizer      | "Organizer"
   ann            | "Ann"
@@ -61,7 +61,7 @@ pub fn Search.report(self) -> Report { @saves[@saves.size - 1].0 }
 
 pub data Model {
   hour: Int = 0,
-  is_cy_in: Bool = true,
+  is_cy_in: Bool = false,
   closed: List<Site> = [],
   left_out: List<Place> = [],
   claims: List<Claim> = [],
@@ -107,7 +107,8 @@ pub fn Model.allows(self, step: Step) -> Bool {
     :replace_field => is_organizer
       and not @is_searched(place.site)
       and not place.site.places().any(it => @is_held(it))
-    :set_left_out | :set_open | :let_cy_in => is_organizer
+    :let_cy_in => is_organizer and (is_on or not @is_cy_in)
+    :set_left_out | :set_open => is_organizer
   }
 }
 

@@ -94,9 +94,11 @@ export query walkers(_: Staff) -> List<Walker> {
   named.sorted_by(walker => unicode.lower(walker.name))
 }
 
-pub fn can_walk(member: members.Member) -> Bool {
-  member.role >= Role.walker.rank() and not member.disabled and not member.invited
+fn is_let_in(member: members.Member) -> Bool {
+  member.role >= Role.walker.rank() and not member.invited
 }
+
+pub fn can_walk(member: members.Member) -> Bool { is_let_in(member) and not member.disabled }
 
 // Adds a member, and mails them a link. Until they've used it, inviting them again sends a new one.
 // Checking the mail settings needs a port, which a transaction can't use. So this returns `After`,
@@ -152,6 +154,17 @@ pub data Invitee { name: Text, email: Text }
 // Coming into the society may change someone's name, and ceasing to organize ends their
 // invitations.
 pub fn give_role(staff: Staff, edit db: State, edit tx: Tx, id: Text, role: Role) -> Outcome {
+  spec was_let_in =
+    old tx.members.get(id) is some(was) and was.role >= Role.walker.rank() and not was.invited
+  claim if was_let_in and role is :waiting { fails }
+
+  // Their name would be free for someone else, while their searches still showed it.
+  if role is :waiting and tx.members.get(id) is some(member) and is_let_in(member) {
+    fail calls.invalid(
+      "{db.name_of(id)} has been let in, and can't be sent back to the gate. Disable them instead."
+    )
+  }
+
   was_in_society = tx.members.get(id) is some(member) and roles.is_in_society(member)
   members.set_role(edit tx, id, role.rank(), members.as_staff(staff), database)
   var outcome = Outcome {}

@@ -3,6 +3,7 @@ import test_tabs { css, open_tab }
 import server/scenarios { TestClient, anonymous, becomes_true, checkpoint, wait }
 import ./account { join_by_form, joined, mailed_code, signed_in }
 import ./main { play }
+import ./names { rename }
 import ./people
 import ./reset
 import ./roles { Role }
@@ -114,6 +115,23 @@ test "an answer at the gate counts only if no other organizer has answered first
     mal = eve.send(Server.people.list()).first_where(it => it.id == id) else panic("not listed")
     expect (mal.role, mal.is_disabled) == if is_answered { earlier } else { asked_for }
     expect office.is_visible("mal has already been let in or turned away.") == is_answered
+  })
+}
+
+test "nobody who has been let in is sent back to the gate, or loses their name" with scenarios {
+  (role, is_disabled) = (each(Role.walker, :organizer), each(false, true))
+  play(() => {
+    (organizer, (_, ann_id), (bo, _)) =
+      (signed_in("organizer"), invited("Ann", role), invited("Bo"))
+    _ = organizer.send(Server.people.set_disabled(ann_id, is_disabled))
+    expect organizer.send(Server.people.set_role(ann_id, :waiting)) fails e
+      and e.message
+        == "Ann has been let in, and can't be sent back to the gate. Disable them instead."
+    expect organizer.send(Server.people.invite("Ann", "ann@example.com", :waiting)) fails _
+
+    expect organizer.send(Server.people.list()).first_where(it => it.id == ann_id)?.role == role
+    expect rename(bo, "Ann") fails e
+      and e.message == "Someone in the society already has that name."
   })
 }
 
