@@ -2,10 +2,12 @@ import server/access_test { Customer }
 import server/scenarios { anonymous }
 import server/two_worlds
 import ../share/grid { spot }
+import ../share/periods { Counts }
 import ./account { joined, signed_in }
 import ./fields { add_field }
 import ./main { play }
 import ./people { invited }
+import ./sorting { sort_as }
 import ./walking { claim_it, walk }
 import ./corrections
 
@@ -57,7 +59,7 @@ const not_for_newcomers = """
   """
 
 const only_for_organizers = """
-  /_calls/people/* /_calls/fields/* /_calls/corrections/* /_calls/second_looks/*
+  /_calls/people/* /_calls/fields/* /_calls/corrections/* /_calls/second_looks/* /_calls/sorting/*
   except /_calls/fields/list /_calls/corrections/correct
   """
 
@@ -76,6 +78,7 @@ fn set_up_users(name: Str) -> Customer {
     )
   }
 
+  sort_as(organizer, field_id, "A1", name, Counts { roman: 1 })
   claim_it(walker, field_id, "B1")
   claim_it(leaver, field_id, "C1")
   Customer {

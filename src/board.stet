@@ -2,6 +2,7 @@
 import calls
 import server/backend { Now, User }
 import ../share/grid { Grid, Spot }
+import ../share/periods { Sorting }
 import ../share/survey { FieldDetails, Ground, Report, SavedReport }
 import ./roles { Role }
 import ./square { Search, Square }
@@ -12,12 +13,15 @@ pub data Claim { walker_id: Text, walker: Text, until: Moment, is_mine: Bool, ha
 // `at` is when a search was last corrected.
 pub data Correction { at: Moment, first_report: Report }
 
+// `sorter` is the name of whoever made the sorting.
 pub data Entry {
   key walker_id: Text,
   walker: Text,
   report: Report,
   at: Moment,
   corrected: Correction?,
+  sorting: Sorting?,
+  sorter: Text?,
   is_struck_out: Bool,
   is_mine: Bool,
 }
@@ -109,6 +113,8 @@ fn entries(db: State, viewer: Viewer, saved: Square) -> List<Entry> {
     report: search.report,
     at: search.at,
     corrected: correction(search),
+    sorting: search.sorting,
+    sorter: search.sorting.map(it => db.name_of(it.sorter_id)),
     is_struck_out: search.is_struck_out,
     is_mine: walker_id == viewer.id,
   })

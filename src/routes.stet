@@ -10,6 +10,7 @@ import ./offers
 import ./people
 import ./reset
 import ./second_looks
+import ./sorting
 import ./state { database }
 import ./walking
 
@@ -30,6 +31,7 @@ pub fn add(edit router: backend.Router) {
   people.add_routes(edit router)
   reset.add_routes(edit router)
   second_looks.add_routes(edit router)
+  sorting.add_routes(edit router)
   walking.add_routes(edit router)
   backend.add_sign_out(edit router, database)
   router.background(() => account_mail.send_codes(database))

@@ -153,6 +153,14 @@ pub State is saved_state.Stored {
     )
     proved require kept_reports
 
+    kept_sortings = tx.keeps_rule(
+      "only an organizer sorts a search that counts, in their own name, and that changes nothing else",
+      squares.all_changes(before.squares, (_, was, now) => {
+        respects_sortings(or_blank(was), or_blank(now), tx.user_id, is_organizer, tx.now)
+      }),
+    )
+    proved require kept_sortings
+
     kept_outline = tx.keeps_rule(
       "only an organizer leaves a square out, or brings it back",
       squares.all_changes(before.squares, (_, was, now) => {
@@ -240,5 +248,25 @@ fn keeps_reports(was: Square, now: Square, time: Moment) -> Bool {
     saved = was.searches.get(walker_id) else return search.reports() == [added]
     if search.report == saved.report { return search.reports() == saved.reports() }
     search.reports() == saved.reports() + [added]
+  })
+}
+
+// A search starts unsorted. That no more is sorted than was found is part of the type Search.
+fn respects_sortings(
+  was: Square,
+  now: Square,
+  user_id: Str,
+  is_organizer: Bool,
+  time: Moment,
+) -> Bool {
+  now.searches.all((walker_id, search) => {
+    saved = was.searches.get(walker_id) else return search.sorting is none
+    if search.sorting == saved.sorting { return true }
+    is_organizer
+      and search.sorting is some(sorting)
+      and sorting.sorter_id == user_id
+      and sorting.at == time
+      and not (saved.is_struck_out or search.is_struck_out)
+      and search.report == saved.report
   })
 }

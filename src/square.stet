@@ -1,5 +1,6 @@
 // One square of a field: who holds it, who has searched it, and so what it's called.
 import ../share/grid { Spot }
+import ../share/periods { Counts, Sorting }
 import ../share/survey { Ground, Report, SavedReport, Status }
 
 pub const hold_time = 48h
@@ -17,7 +18,8 @@ pub data Search {
   is_struck_out: Bool = false,
   earlier: List<SavedReport> = [],
   corrected_at: Moment? = none,
-}
+  sorting: Sorting? = none,
+} where sorting is not some(sorted) or sorted.counts.total() <= report.finds
 
 // There's room for just one hold, and for one search by each walker, whose id is its key.
 pub data Square {
@@ -42,6 +44,8 @@ pub spec fn is_in_reading_order(plots: [Plot]) -> Bool {
 pub fn Search.reports(self) -> List<SavedReport> {
   @earlier + [SavedReport { report: @report, at: @corrected_at else @at }]
 }
+
+pub fn Search.sorted(self) -> Counts { @sorting?.counts else Counts {} }
 
 pub fn Search.finds(self) -> Int {
   if @is_struck_out { 0 } else { @report.finds }

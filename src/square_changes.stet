@@ -108,6 +108,7 @@ pub fn State.correct_search(
       and was.searches.get(tx.user_id) is some(own)
       and not own.is_struck_out
       and change.over(own.report) returns typed
+      and typed.finds >= own.sorted().total()
       and (typed == own.report or own.earlier.size < 20))
 
   claim if succeeds {
@@ -140,6 +141,13 @@ pub fn State.correct_search(
   if search.earlier.size >= square.max_corrections {
     fail calls.invalid(
       "This search has been corrected {square.max_corrections} times, which is the most allowed."
+    )
+  }
+
+  sorted = search.sorted().total()
+  if report.finds < sorted {
+    fail calls.invalid(
+      "{sorted.with_noun("find has", "finds have")} been sorted, so the count can't be lower. Ask an organizer to change the sorting."
     )
   }
 
@@ -183,6 +191,59 @@ pub fn State.set_struck_out(
     else fail calls.not_found("They haven't searched {spot.name()}.")
   seen.check_unchanged(search.report)
   search.is_struck_out = is_struck_out
+  @squares.put(key_of(field_id, spot), changed)
+}
+
+// Replaces the sorting of a search's finds. It doesn't matter if the field has been closed.
+pub fn State.sort_search(
+  edit self,
+  tx: Tx,
+  field_id: Text,
+  spot: Spot,
+  walker_id: Text,
+  seen: Seen<Tray>,
+  counts: Counts,
+) {
+  spec was = old @saved_square(field_id, spot)
+  claim succeeds
+    == (tx.role >= Role.organizer.rank()
+      and old @has_square(field_id, spot)
+      and was.searches.get(walker_id) is some(theirs)
+      and not theirs.is_struck_out
+      and seen.value == Tray { finds: theirs.report.finds, sorting: theirs.sorting }
+      and counts.prehistoric + counts.roman + counts.medieval + counts.later + counts.undatable
+        <= theirs.report.finds)
+
+  claim if succeeds {
+    was.searches.get(walker_id) is some(theirs)
+      and @saves_search(
+        old self,
+        field_id,
+        spot,
+        walker_id,
+        Search { ..theirs, sorting: Sorting { counts, sorter_id: tx.user_id, at: tx.now } },
+        hold: was.hold,
+      )
+  }
+
+  check_organizer(tx.role)
+  var changed = @square_to_change(tx, field_id, spot)
+  edit search = changed.searches.get(walker_id)
+    else fail calls.not_found("They haven't searched {spot.name()}.")
+  if search.is_struck_out {
+    fail calls.invalid("This search has been struck out. Restore it before you sort it.")
+  }
+
+  finds = search.report.finds.with_noun("find", "finds")
+  seen.check_unchanged(
+    Tray { finds: search.report.finds, sorting: search.sorting },
+    "Not saved, since this search was corrected or sorted after you opened the form. It has {finds}.",
+  )
+  if counts.total() > search.report.finds {
+    fail calls.invalid("That adds up to {counts.total()}, but this search has {finds}.")
+  }
+
+  search.sorting = Sorting { counts, sorter_id: tx.user_id, at: tx.now }
   @squares.put(key_of(field_id, spot), changed)
 }
 

@@ -9,6 +9,7 @@ import server/members
 import server/saved_state { Tx }
 import server/store
 import ../share/grid { Column, Grid, Row, Spot }
+import ../share/periods { Counts, Sorting, Tray }
 import ../share/survey { FieldDetails, Report, SavedReport }
 import ./roles { Role }
 import ./square { Hold, Plot, Search, Square }

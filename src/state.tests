@@ -11,7 +11,8 @@ const long_acre = Field {
 }
 
 // Ann holds A1, Bo has searched B1, and Cy's claim on C1 has just run out. Bo's search of A2 is
-// struck out. He searched B2 and C2 yesterday, and has corrected C2. Mill Piece is closed.
+// struck out. He searched B2 and C2 yesterday, and has corrected C2. Olive has sorted his finds in
+// D2. Mill Piece is closed.
 fn sample_state() -> State {
   var sample = State {}
   sample.fields.insert("acre", long_acre)
@@ -22,7 +23,16 @@ fn sample_state() -> State {
   put(edit sample, "A2", searched_by("bo", struck_out(3, :good)))
   put(edit sample, "B2", searched_by("bo", yesterday(search(3, :good))))
   put(edit sample, "C2", searched_by("bo", corrected_to(4, yesterday(search(40, :good)))))
+  put(
+    edit sample,
+    "D2",
+    searched_by("bo", sorted_by("olive", Counts { roman: 2 }, search(3, :good))),
+  )
   sample
+}
+
+fn sorted_by(sorter_id: Text, counts: Counts, made: Search, at: Moment = Moment.epoch()) -> Search {
+  Search { ..made, sorting: Sorting { counts, sorter_id, at } }
 }
 
 fn yesterday(made: Search) -> Search { Search { ..made, at: Moment.epoch() - 24h } }
@@ -307,6 +317,28 @@ test "every report is kept as it was saved, with its time" {
 
   made_up = searched_by("ann", corrected_to(0, search(40, :good)))
   expect broken_rule("ann", db => put(edit db, "A1", made_up)) == rule
+}
+
+test "only an organizer sorts a search that counts, in their own name, and that changes nothing else" {
+  (three, later) = (search(3, :good), Counts { later: 1 })
+  resorted = searched_by("bo", sorted_by("olive", later, three))
+  expect broken_rule("olive", db => put(edit db, each("B1", "D2"), resorted)) is none
+  corrected = searched_by("bo", corrected_to(2, sorted_by("olive", Counts { roman: 2 }, three)))
+  expect broken_rule("bo", db => put(edit db, "D2", corrected)) is none
+
+  (user_id, name, walker_id, made) = each(
+    ("bo", "B1", "bo", sorted_by("bo", later, three)),
+    ("bo", "D2", "bo", corrected_to(1, three)),
+    ("olive", "D2", "bo", three),
+    ("olive", "B1", "bo", sorted_by("olga", later, three)),
+    ("olive", "B1", "bo", sorted_by("olive", later, three, at: Moment.epoch() - 1ms)),
+    ("olive", "A2", "bo", sorted_by("olive", later, struck_out(3, :good))),
+    ("olive", "A2", "bo", sorted_by("olive", later, three)),
+    ("olive", "B1", "bo", sorted_by("olive", later, struck_out(3, :good))),
+    ("ann", "A1", "ann", sorted_by("ann", later, three)),
+  )
+  expect broken_rule(user_id, db => put(edit db, name, searched_by(walker_id, made))) is some(rule)
+    and rule.starts_with("only an organizer sorts")
 }
 
 test "only an organizer leaves a square out, or brings it back" {

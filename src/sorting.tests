@@ -1,0 +1,167 @@
+import calls { Edit }
+import tasks
+import server/scenarios { TestClient }
+import ../share/grid { spot }
+import ../share/survey { Finds, Report, Visibility }
+import ./board { Entry }
+import ./corrections
+import ./main { play }
+import ./people { invited }
+import ./walking { Society, society, tile_at, walk }
+
+// Walks the society's field, and sorts the finds in brackets:
+//
+//        A                           B            C          D
+//     1  Ann 6 (4 Roman, 2 Later),   Ann 0, poor  Bo 0, poor Ann 20 (20 Later)
+//        Bo 2 (1 Roman)
+//     2  Ann 3 (2 Later,             Bo 2, poor   -          Ann 0, Bo 0
+//        1 Undatable), Bo 0
+//     3  Bo 1, poor (1 Roman)        -            -          -
+pub fn part_sorted() -> Society {
+  everyone = society()
+  Society { organizer, ann, bo, acre } = everyone
+  walk(ann, acre, "A1", 6, :good)
+  walk(bo, acre, "A1", 2, :good)
+  walk(ann, acre, "B1", 0, :poor)
+  walk(bo, acre, "C1", 0, :poor)
+  walk(ann, acre, "D1", 20, :good)
+  walk(ann, acre, "A2", 3, :good)
+  walk(bo, acre, "A2", 0, :good)
+  walk(bo, acre, "B2", 2, :poor)
+  walk(ann, acre, "D2", 0, :good)
+  walk(bo, acre, "D2", 0, :good)
+  walk(bo, acre, "A3", 1, :poor)
+  sort_as(organizer, acre, "A1", "Ann", Counts { roman: 4, later: 2 })
+  sort_as(organizer, acre, "A1", "Bo", Counts { roman: 1 })
+  sort_as(organizer, acre, "D1", "Ann", Counts { later: 20 })
+  sort_as(organizer, acre, "A2", "Ann", Counts { later: 2, undatable: 1 })
+  sort_as(organizer, acre, "A3", "Bo", Counts { roman: 1 })
+  everyone
+}
+
+fn entry_at(viewer: TestClient, field_id: Str, name: Str, walker: Str) -> Entry {
+  entries = tile_at(viewer, field_id, name).entries
+  copy (entries.first_where(it => it.walker == walker) else panic("there's no such search"))
+}
+
+fn seen_in(entry: Entry) -> Seen<Tray> {
+  Seen.of(Tray { finds: entry.report.finds, sorting: entry.sorting })
+}
+
+fn sort_from(sorter: TestClient, field_id: Str, name: Str, opened: Entry, counts: Counts) {
+  sorter.send(Server.sorting.sort(field_id, spot(name), opened.walker_id, seen_in(opened), counts))
+}
+
+pub fn sort_as(sorter: TestClient, field_id: Str, name: Str, walker: Str, counts: Counts) {
+  sort_from(sorter, field_id, name, entry_at(sorter, field_id, name, walker), counts)
+}
+
+pub fn correct(walker: TestClient, field_id: Str, name: Str, finds: Finds, visibility: Visibility) {
+  was = tile_at(walker, field_id, name).entries.first_where(it => it.is_mine)?.report
+    else panic("they haven't searched it")
+  change = Edit.of(was, Report { ..was, finds, visibility })
+  _ = walker.send(Server.corrections.correct(field_id, spot(name), change))
+}
+
+pub fn strike(organizer: TestClient, field_id: Str, name: Str, walker: Str, is_struck_out: Bool) {
+  entry = entry_at(organizer, field_id, name, walker)
+  organizer.send(
+    Server.corrections.set_struck_out(
+      field_id,
+      spot(name),
+      entry.walker_id,
+      Seen.of(entry.report),
+      is_struck_out,
+    )
+  )
+}
+
+test "only an organizer sorts, and no more finds than there are" with scenarios {
+  play(() => {
+    Society { organizer, bo, acre, .. } = part_sorted()
+    before = entry_at(bo, acre, "B2", "Bo")
+    expect sort_as(bo, acre, "B2", "Bo", Counts { roman: 2 }) fails e and e.kind is :forbidden
+    expect sort_as(organizer, acre, "B2", "Bo", Counts { roman: 2, later: 1 }) fails e
+      and e.message == "That adds up to 3, but this search has 2 finds."
+    expect entry_at(bo, acre, "B2", "Bo") == before
+
+    sort_as(organizer, acre, "B2", "Bo", Counts { roman: 2 })
+    after = entry_at(bo, acre, "B2", "Bo")
+    expect after.sorting?.counts == Counts { roman: 2 } and after.sorter == "Organizer"
+    expect Entry { ..after, sorting: none, sorter: none } == before
+  })
+}
+
+test "a search that's struck out can't be sorted, and has its sorting when it's restored"
+    with scenarios {
+  play(() => {
+    Society { organizer, acre, .. } = part_sorted()
+    before = entry_at(organizer, acre, "A1", "Ann")
+    strike(organizer, acre, "A1", "Ann", true)
+    expect sort_as(organizer, acre, "A1", "Ann", Counts {}) fails e
+      and e.message == "This search has been struck out. Restore it before you sort it."
+    strike(organizer, acre, "A1", "Ann", false)
+    expect entry_at(organizer, acre, "A1", "Ann") == before
+  })
+}
+
+test "a correction keeps the sorting, and can't go below it" with scenarios {
+  play(() => {
+    Society { bo, acre, .. } = part_sorted()
+    before = entry_at(bo, acre, "A1", "Bo")
+    expect correct(bo, acre, "A1", 0, :good) fails e
+      and e.message
+        == "1 find has been sorted, so the count can't be lower. Ask an organizer to change the sorting."
+    expect entry_at(bo, acre, "A1", "Bo") == before
+
+    correct(bo, acre, "A1", each(1, 9), :poor)
+    expect entry_at(bo, acre, "A1", "Bo").sorting == before.sorting
+  })
+}
+
+test "a sorting is out of date after a new count or sorting, but not a new visibility"
+    with scenarios {
+  play(() => {
+    Society { organizer, bo, acre, .. } = part_sorted()
+    (olga, _) = invited("Olga", :organizer)
+    opened = entry_at(organizer, acre, "A1", "Bo")
+    match each(0..4) {
+      0 => correct(bo, acre, "A1", 5, :good)
+      1 => sort_as(olga, acre, "A1", "Bo", Counts { later: 1 })
+      2 => sort_as(olga, acre, "A1", "Bo", Counts { roman: 1 })
+      else => {
+        correct(bo, acre, "A1", 2, :poor)
+        sort_from(organizer, acre, "A1", opened, Counts { roman: 2 })
+        return
+      }
+    }
+
+    theirs = entry_at(organizer, acre, "A1", "Bo")
+    expect sort_from(organizer, acre, "A1", opened, Counts { roman: 2 }) fails e
+      and e.code == "changed_elsewhere"
+    expect entry_at(organizer, acre, "A1", "Bo") == theirs
+  })
+}
+
+test "of a sorting and a lower count at once, exactly one is saved" with scenarios {
+  play(() => {
+    Society { organizer, bo, acre, .. } = society()
+    walk(bo, acre, "B2", 2, :poor)
+    opened = entry_at(bo, acre, "B2", "Bo")
+    change = Edit.of(opened.report, Report { ..opened.report, finds: 1 })
+    simulate(only: [], () => {
+      statuses = tasks.map_index(2, racer => match racer {
+        0 => organizer.post_call(
+          Server.sorting.sort(acre, spot("B2"), opened.walker_id, seen_in(opened), Counts {
+            roman: 2,
+          })
+        ).status()
+        else => bo.post_call(Server.corrections.correct(acre, spot("B2"), change)).status()
+      })
+
+      saved = entry_at(bo, acre, "B2", "Bo")
+      outcome = (statuses[0], statuses[1], saved.report.finds, saved.sorting?.counts.roman)
+      expect outcome is (200, 400, 2, some(2)) | (400, 200, 1, none)
+    })
+  })
+}
