@@ -4,6 +4,7 @@
 import calls { Edit, Seen }
 import random { Rng }
 import server/scenarios { TestClient, kill, start, wait }
+import ../share/periods { Counts, Tray }
 import ../share/survey { Report, Status }
 import ./account { joined_as, signed_in }
 import ./board { Tile }
@@ -14,6 +15,7 @@ import ./model { Action, Model, Person, Place, Site, Step }
 import ./offers
 import ./people { id_of, invited }
 import ./second_looks
+import ./sorting
 import ./walking
 
 // A run takes about two seconds. To search further, raise `runs`.
@@ -105,6 +107,7 @@ fn draw_change(edit rng: Rng, plain: Model) -> Step {
       ..step,
       report: plain.search_by(step.who, step.place)?.report() else step.report,
     }
+    2 if action is :sort => Step { ..step, counts: other.counts }
     else => step
   }
 }
@@ -119,6 +122,13 @@ fn draw_step(edit rng: Rng, action: Action) -> Step {
       finds: draw(edit rng, [0, 0, 0, 0, 0, 1, 2, 3]),
       visibility: if rng.chance(0.55) { :good } else { :poor },
       note: "Note {rng.below(100)}",
+    },
+    counts: Counts {
+      prehistoric: draw(edit rng, [0, 0, 0, 1]),
+      roman: draw(edit rng, [0, 0, 1, 2]),
+      medieval: draw(edit rng, [0, 0, 0, 1]),
+      later: draw(edit rng, [0, 0, 1, 2]),
+      undatable: draw(edit rng, [0, 0, 0, 1]),
     },
     is_on: rng.chance(if action is :set_left_out { 0.3 } else { 0.65 }),
   }
@@ -162,7 +172,7 @@ fn Real.accepts(edit self, step: Step, plain: Model) -> Bool {
 }
 
 fn Real.send(edit self, step: Step, plain: Model) {
-  Step { who, action, place, walker, report, is_on } = step
+  Step { who, action, place, walker, report, counts, is_on } = step
   (client, walker_id) = (@clients[Int(who)], @user_ids[Int(walker)])
   (id, spot) = (copy @field_ids[Int(place.site)], place.spot)
   match action {
@@ -179,6 +189,13 @@ fn Real.send(edit self, step: Step, plain: Model) {
     :set_struck_out => {
       seen = Seen.of(plain.search_by(walker, place)?.report() else report)
       client.send(Server.corrections.set_struck_out(id, spot, walker_id, seen, is_on))
+    }
+    :sort => {
+      tiles = @clients[Int(Person.organizer)].send(Server.board.of_field(id)).tiles
+      shown = tiles.first_where(it => it.spot == spot)?.entries else []
+      entry = shown.first_where(it => it.walker_id == walker_id)
+      seen = Seen.of(Tray { finds: entry?.report.finds else 0, sorting: entry?.sorting })
+      client.send(Server.sorting.sort(id, spot, walker_id, seen, counts))
     }
     :set_left_out => client.send(Server.fields.set_left_out(id, spot, is_on))
     :set_open => client.send(Server.fields.set_open(id, is_on))
@@ -244,6 +261,9 @@ fn Real.expect_tile(self, tile: Tile, plain: Model, viewer: Person, place: Place
       and entry.is_mine == (made.walker == viewer)
     expect (entry.report, @hour_of(entry.at), entry.is_struck_out)
       == (made.report(), made.saves[0].1, made.is_struck_out)
+
+    expect entry.sorting.map(it => (it.counts, @hour_of(it.at))) == made.sorted
+    expect entry.sorter == made.sorted.map(_ => Text(Person.organizer.shown_as))
 
     expect entry.corrected?.first_report
       == if made.saves.size > 1 { some(made.saves[0].0) } else { none }

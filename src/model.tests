@@ -1,6 +1,7 @@
 // A plain model of the survey, written from SPEC.md and NOTES.md. It calls none of the server's
 // code, so that a slip there can't be in both. long_runs.tests compares the two.
 import ../share/grid { Grid, Spot }
+import ../share/periods { Counts }
 import ../share/survey { Ground, Report, Status }
 
 // Cy begins at the gate.
@@ -36,6 +37,7 @@ pub table Action | weight: F64 {
   check_off      | 24.0
   correct        | 7.0
   set_struck_out | 7.0
+  sort           | 14.0
   set_left_out   | 4.0
   set_open       | 3.0
   replace_field  | 3.0
@@ -49,15 +51,24 @@ pub data Step {
   place: Place,
   walker: Person,
   report: Report,
+  counts: Counts,
   is_on: Bool,
 }
 
 pub data Claim { place: Place, walker: Person, hour: Int }
 
 // `saves` has every report that its walker has made, each with its hour. Only the last counts.
-pub data Search { place: Place, walker: Person, saves: List<(Report, Int)>, is_struck_out: Bool }
+// `sorted` is the last sorting, with its hour.
+pub data Search { place: Place, walker: Person, saves: List<(Report, Int)>, is_struck_out: Bool, sorted: (Counts, Int)? = none }
 
 pub fn Search.report(self) -> Report { @saves[@saves.size - 1].0 }
+
+fn added_up(counts: Counts) -> Int {
+  Counts { prehistoric, roman, medieval, later, undatable } = counts
+  prehistoric + roman + medieval + later + undatable
+}
+
+fn Search.counts(self) -> Counts { @sorted?.0 else Counts {} }
 
 pub data Model {
   hour: Int = 0,
@@ -91,7 +102,7 @@ pub fn Model.may_have(self, walker: Person, place: Place) -> Bool {
 // ## Changes
 
 pub fn Model.allows(self, step: Step) -> Bool {
-  Step { who, action, place, walker, report, is_on } = step
+  Step { who, action, place, walker, report, counts, is_on } = step
   (is_organizer, holder) = (who is :organizer, @claim_on(place)?.walker)
   @is_let_in(who) and match action {
     :claim_square => @may_have(who, place)
@@ -100,8 +111,13 @@ pub fn Model.allows(self, step: Step) -> Bool {
     :free_square => is_organizer and holder == walker
     :correct => @search_by(who, place) is some(own)
       and not own.is_struck_out
+      and report.finds >= added_up(own.counts())
       and (report == own.report() or own.saves.size <= 20)
     :set_struck_out => is_organizer and @search_by(walker, place) is not none
+    :sort => is_organizer
+      and @search_by(walker, place) is some(theirs)
+      and not theirs.is_struck_out
+      and added_up(counts) <= theirs.report().finds
     :set_left_out if is_on =>
       is_organizer and not @is_held(place) and not @searches.any(it => it.place == place)
     :replace_field => is_organizer
@@ -114,7 +130,7 @@ pub fn Model.allows(self, step: Step) -> Bool {
 
 // Makes a change that's allowed.
 pub fn Model.apply(edit self, step: Step) {
-  Step { who, action, place, walker, report, is_on } = step
+  Step { who, action, place, walker, report, counts, is_on } = step
   match action {
     :claim_square => @set_holder(place, who)
     :hand_over => @set_holder(place, walker)
@@ -130,6 +146,9 @@ pub fn Model.apply(edit self, step: Step) {
     }
     :set_struck_out => for edit it in @searches {
       if it.place == place and it.walker == walker { it.is_struck_out = is_on }
+    }
+    :sort => for edit it in @searches {
+      if it.place == place and it.walker == walker { it.sorted = (counts, @hour) }
     }
     :set_left_out if is_on => {
       @set_holder(place, none)
