@@ -17,3 +17,7 @@ pub data Sorting { counts: Counts, sorter_id: Text, at: Moment }
 
 // What a search had when the form for sorting it was opened.
 pub data Tray { finds: Finds, sorting: Sorting? }
+
+pub fn Tray.counts(self) -> Counts { @sorting?.counts else Counts {} }
+
+pub fn Tray.unsorted(self) -> Int { @finds - @counts().total() }

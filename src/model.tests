@@ -59,7 +59,13 @@ pub data Claim { place: Place, walker: Person, hour: Int }
 
 // `saves` has every report that its walker has made, each with its hour. Only the last counts.
 // `sorted` is the last sorting, with its hour.
-pub data Search { place: Place, walker: Person, saves: List<(Report, Int)>, is_struck_out: Bool, sorted: (Counts, Int)? = none }
+pub data Search {
+  place: Place,
+  walker: Person,
+  saves: List<(Report, Int)>,
+  is_struck_out: Bool,
+  sorted: (Counts, Int)? = none,
+}
 
 pub fn Search.report(self) -> Report { @saves[@saves.size - 1].0 }
 

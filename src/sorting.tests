@@ -1,12 +1,15 @@
 import calls { Edit }
 import tasks
-import server/scenarios { TestClient }
+import test_tabs { BrowserTab, css }
+import server/scenarios { TestClient, wait }
 import ../share/grid { spot }
 import ../share/survey { Finds, Report, Visibility }
 import ./board { Entry }
 import ./corrections
+import ./fields
 import ./main { play }
 import ./people { invited }
+import ./second_looks { column }
 import ./walking { Society, society, tile_at, walk }
 
 // Walks the society's field, and sorts the finds in brackets:
@@ -163,5 +166,166 @@ test "of a sorting and a lower count at once, exactly one is saved" with scenari
       outcome = (statuses[0], statuses[1], saved.report.finds, saved.sorting?.counts.roman)
       expect outcome is (200, 400, 2, some(2)) | (400, 200, 1, none)
     })
+  })
+}
+
+// ## On the page
+
+// Fills in the whole form, from Prehistoric to Undatable, and saves it.
+fn save_sorting(tab: BrowserTab, typed: [Str]) {
+  for index, kind in ["prehistoric", "roman", "medieval", "later", "undatable"] {
+    tab.type(css("dialog [name={kind}]"), typed[index])
+  }
+
+  tab.click("Save the sorting")
+}
+
+test "an organizer sorts from the log of a closed field, narrowed to unsorted finds"
+    with scenarios, test_tabs {
+  play(() => {
+    Society { organizer, bo, acre, .. } = part_sorted()
+    organizer.send(Server.fields.set_open(acre, false))
+    wait(1h)
+    office = organizer.open_tab("/fields/{acre}/log")
+    office.click("With unsorted finds")
+    expect column(office, 1) == ["B2", "A1"] and column(office, 2) == ["Bo", "Bo"]
+    expect office.texts(css(".breakdown")) == ["2 unsorted", "1 Roman, 1 unsorted"]
+
+    office.click("Sort Bo's finds in B2")
+    save_sorting(office, ["", "2", "", "1", ""])
+    expect office.is_visible("That adds up to 3, but this search has 2 finds.")
+    save_sorting(office, ["", "-1", "", "", ""])
+    expect office.is_visible("Enter a count from 0 to 9,999.")
+    save_sorting(office, ["", "2", "", "", ""])
+    expect column(office, 1) == ["A1"] and not office.is_visible("Save the sorting")
+
+    for screen in ["?square=B2", "/log"] {
+      tab = bo.open_tab("/fields/{acre}{screen}")
+      expect tab.is_visible("2 Roman")
+        and tab.is_visible("Sorted by Organizer, Mar 1, 2027, 10:00 AM")
+      expect not tab.is_visible("Corrected") and not tab.is_visible("Sort")
+    }
+
+    office.click("With unsorted finds")
+    office.click("Sort Bo's finds in B2")
+    expect office.value(css("dialog [name=roman]")) == "2"
+    save_sorting(office, ["", "", "", "", ""])
+    expect office.is_visible("2 unsorted") and not office.is_visible("2 Roman")
+  })
+}
+
+test "a search that's struck out isn't in the narrowed log, and has no button to sort it"
+    with scenarios, test_tabs {
+  play(() => {
+    Society { organizer, acre, .. } = part_sorted()
+    strike(organizer, acre, "B2", "Bo", true)
+    office = organizer.open_tab("/fields/{acre}/log")
+    expect not office.is_visible("Sort Bo's finds in B2")
+    office.click("With unsorted finds")
+    expect column(office, 1) == ["A1"]
+    sort_as(organizer, acre, "A1", "Bo", Counts { undatable: 2 })
+    wait(3s)
+    expect office.count(css(".breakdown")) == 0
+      and not office.is_visible("Nobody has searched this field yet.")
+  })
+}
+
+test "an organizer sorts from a square's panel, and each number goes to its own kind"
+    with scenarios, test_tabs {
+  play(() => {
+    Society { organizer, acre, .. } = part_sorted()
+    office = organizer.open_tab("/fields/{acre}?square=D1")
+    office.click("Sort Ann's finds in D1")
+    office.press("escape")
+    expect office.is_visible("Square D1") and not office.is_visible("Save the sorting")
+
+    wait(1s)
+    office.click("Sort Ann's finds in D1")
+    save_sorting(office, ["1", "2", "3", "4", "6"])
+    expect office.texts(css(".breakdown"))
+      == ["1 Prehistoric, 2 Roman, 3 Medieval, 4 Later, 6 Undatable, 4 unsorted"]
+
+    wait(1s)
+    office.click("Sort Ann's finds in D1")
+    office.click("Save the sorting")
+    expect entry_at(organizer, acre, "D1", "Ann").sorting?.counts
+      == Counts { prehistoric: 1, roman: 2, medieval: 3, later: 4, undatable: 6 }
+  })
+}
+
+test "a form that was opened before a correction is refused until it's updated"
+    with scenarios, test_tabs {
+  (screen, time_to_hear) = (each("?square=B2", "/log"), each(0s, 5s))
+  play(() => {
+    Society { organizer, bo, acre, .. } = part_sorted()
+    office = organizer.open_tab("/fields/{acre}{screen}")
+    office.click("Sort Bo's finds in B2")
+    correct(bo, acre, "B2", 5, :poor)
+    wait(time_to_hear)
+    for _ in 0..2 {
+      save_sorting(office, ["", "2", "", "", ""])
+      expect office.has_text(css(".form-error"), "after you opened the form. It has 5 finds.")
+      expect entry_at(bo, acre, "B2", "Bo").sorting is none
+      wait(3s)
+    }
+
+    expect office.is_visible("Sorting Bo's 5 finds in B2")
+    office.click("Update the form")
+    office.click("Save the sorting")
+    expect office.is_visible("2 Roman, 3 unsorted")
+  })
+}
+
+test "of two organizers with the form open, the first to save stands" with scenarios, test_tabs {
+  play(() => {
+    Society { organizer, acre, .. } = part_sorted()
+    tabs = [organizer, invited("Olga", :organizer).0].map(it => it.open_tab("/fields/{acre}/log"))
+    for tab in tabs {
+      tab.click("With unsorted finds")
+      tab.click("Sort Bo's finds in B2")
+    }
+
+    save_sorting(tabs[1], ["", "", "", "2", ""])
+    wait(each(0s, 5s))
+    save_sorting(tabs[0], ["", "2", "", "", ""])
+    expect tabs[0].has_text(css(".form-error"), "corrected or sorted after you opened the form")
+    wait(3s)
+    expect tabs[0].texts(css("dialog .breakdown")) == ["2 Later"]
+    saved = entry_at(organizer, acre, "B2", "Bo")
+    expect saved.sorting?.counts == Counts { later: 2 } and saved.sorter == "Olga"
+  })
+}
+
+test "a sorting whose reply is lost is saved, and isn't called out of date"
+    with scenarios, test_tabs {
+  play(() => {
+    Society { organizer, acre, .. } = part_sorted()
+    office = organizer.open_tab("/fields/{acre}?square=B2")
+    office.click("Sort Bo's finds in B2")
+    office.set_network(:lost_reply(1))
+    save_sorting(office, ["", "2", "", "", ""])
+    wait(30s)
+    expect office.texts(css(".breakdown")) == ["2 Roman"]
+      and not office.is_visible("Save the sorting")
+  })
+}
+
+test "a correction below what's sorted is refused, and stays in its form"
+    with scenarios, test_tabs {
+  play(() => {
+    Society { ann, acre, .. } = part_sorted()
+    tab = ann.open_tab("/fields/{acre}?square=A2")
+    tab.click("Correct")
+    tab.type("Pieces of pottery found in A2", "2")
+    tab.click("Save")
+    expect tab.is_visible(
+      "3 finds have been sorted, so the count can't be lower. Ask an organizer to change the sorting."
+    )
+    expect tab.value("Pieces of pottery found in A2") == "2"
+    expect entry_at(ann, acre, "A2", "Ann").corrected is none
+
+    tab.type("Pieces of pottery found in A2", "4")
+    tab.click("Save")
+    expect tab.is_visible("2 Later, 1 Undatable, 1 unsorted") and tab.is_visible("Corrected")
   })
 }

@@ -10,6 +10,7 @@ import ../../share/survey { Report }
 import ../../src/board { Entry }
 import ../../src/corrections
 import ./report_forms { CorrectionForm, correction_draft }
+import ./sortings { Breakdown, SortButton, SortingDialog }
 
 pub fn outcome(report: Report) -> Text {
   finds = if report.finds == 0 { "Nothing" } else { report.finds.with_noun("find", "finds") }
@@ -19,6 +20,7 @@ pub fn outcome(report: Report) -> Text {
 pub view EntryRow(field_id: Text, spot: Spot, entry: Entry, may_organize: Bool) {
   live may_correct = entry.is_mine and not entry.is_struck_out
   var is_correcting = @may_correct and drafts.exists(correction_draft(spot))
+  var is_sorting = false
 
   <li tabindex="-1" class.struck-out={entry.is_struck_out}>
     if @is_correcting {
@@ -36,11 +38,15 @@ pub view EntryRow(field_id: Text, spot: Spot, entry: Entry, may_organize: Bool) 
           <p class="typed">{entry.report.note}</p>
         }
         <small>"{entry.walker}, " <RelativeTime at={entry.at} is_past={true}/></small>
+        <div class="sorted"><Breakdown entry={entry}/></div>
         <div class="row entry-actions">
           if entry.corrected is not none { <span class="badge">"Corrected"</span> }
           if entry.is_struck_out { <span class="badge">"Struck out"</span> }
           if @may_correct {
             <button class="link" on.click={@is_correcting = true}>"Correct"</button>
+          }
+          if may_organize and sortings.can_be_sorted(entry) {
+            <SortButton spot={spot} entry={entry} on.click={@is_sorting = true}/>
           }
           if may_organize {
             <StrikeButton field_id={field_id} spot={spot} entry={entry}/>
@@ -55,6 +61,9 @@ pub view EntryRow(field_id: Text, spot: Spot, entry: Entry, may_organize: Bool) 
           />
         }
       </div>
+    }
+    if @is_sorting {
+      <SortingDialog field_id={field_id} spot={spot} entry={entry} on.close={@is_sorting = false}/>
     }
   </li>
 }

@@ -3,13 +3,14 @@ import browser
 import fields
 import icons { Icon }
 import locale
-import extra/data_table { DataTable }
+import extra/data_table { DataTable, Query }
 import widgets/menus
 import ../../share/grid { Spot }
 import ../../share/survey { Visibility }
-import ../../src/board { Board }
+import ../../src/board { Board, Entry }
 import ./entries { History }
 import ./field_layout { FieldLayout }
+import ./sortings { Breakdown, SortButton, SortingDialog }
 import ./spreadsheets
 
 data Line {
@@ -24,13 +25,18 @@ data Line {
   at: Moment,
   corrected_at: Moment?,
   is_struck_out: Bool,
+  sorted_as: Text,
 }
 
 Line is fields.Fields
 
-fn lines_of(field: Board) -> List<Line> {
+fn needs_sorting(entry: Entry) -> Bool {
+  not entry.is_struck_out and sortings.tray_of(entry).unsorted() > 0
+}
+
+fn lines_of(field: Board, only_unsorted: Bool) -> List<Line> {
   field.tiles.flat_map(tile => {
-    tile.entries.map(entry => Line {
+    tile.entries.filter(entry => not only_unsorted or needs_sorting(entry)).map(entry => Line {
       id: "{tile.spot.name()} {entry.walker_id}",
       spot: tile.spot,
       square: tile.spot.name(),
@@ -42,13 +48,22 @@ fn lines_of(field: Board) -> List<Line> {
       at: entry.at,
       corrected_at: entry.corrected?.at,
       is_struck_out: entry.is_struck_out,
+      sorted_as: sortings.breakdown(entry),
     })
   })
 }
 
+fn entry_of(field: Board, line: Line) -> Entry? {
+  tile = try field.tiles.get(field.grid.position(line.spot))
+  tile.entries.first_where(entry => entry.walker_id == line.walker_id)
+}
+
 view LogScreen(id: Text) at "/fields/{id}/log" in FieldLayout {
   live field = await Server.board.of_field(id)
-  live lines = lines_of(@field)
+  var query = Query {}
+  var being_sorted: Line? = none
+  live only_unsorted = @query.filter_value("unsorted") == "yes"
+  live lines = lines_of(@field, @only_unsorted)
   live columns = [
     data_table.column("square", "Square"),
     data_table.column("walker", "Walker", filter: true),
@@ -56,8 +71,17 @@ view LogScreen(id: Text) at "/fields/{id}/log" in FieldLayout {
     data_table.column("visibility", "Visibility", filter: true),
     data_table.column("at", "Checked off"),
     data_table.column("note", "Note", sortable: false, cell_class: "wrap"),
+    data_table.column("sorted_as", "Sorted as", sortable: false, cell_class: "wrap"),
   ]
-  live table = data_table.table(@lines, line => line.id, @columns, default_sort: "-at")
+  live table = data_table.table(
+    @lines,
+    line => line.id,
+    @columns,
+    @query,
+    default_sort: "-at",
+    own_filters: ["unsorted"],
+    on.query: @query = value,
+  )
 
   <title>"Log of {@field.details.name}"</title>
   <DataTable table={@table} label="Searches" empty="Nobody has searched this field yet.">
@@ -76,11 +100,43 @@ view LogScreen(id: Text) at "/fields/{id}/log" in FieldLayout {
             <History field_id={id} spot={line.spot} walker_id={line.walker_id} corrected_at={at}/>
           }
         }
+        "sorted_as" => if entry_of(@field, line) is some(entry)
+            and (line.finds > 0 or entry.sorting is not none) {
+          <div>
+            <Breakdown entry={entry}/>
+            if @field.may_organize and sortings.can_be_sorted(entry) {
+              <SortButton spot={line.spot} entry={entry} on.click={@being_sorted = line}/>
+            }
+          </div>
+        }
         else => "{@table.cell_text(line, column)}"
       }
     }
+    view filters() {
+      <label>
+        <input
+          type="checkbox"
+          checked={@only_unsorted}
+          on.change={@table.show(
+            @query.with_filter_value("unsorted", if checked { "yes" } else { "" })
+          )}
+        />
+        "With unsorted finds"
+      </label>
+    }
     view buttons() { <DownloadMenu field={@field}/> }
   </DataTable>
+
+  // It's outside the table, since its row leaves a narrowed log if someone else sorts it first.
+  if @being_sorted is some(line) and entry_of(@field, line) is some(entry) {
+    <SortingDialog
+      field_id={id}
+      spot={line.spot}
+      entry={entry}
+      key={line.id}
+      on.close={@being_sorted = none}
+    />
+  }
 }
 
 view DownloadMenu(field: Board) {
