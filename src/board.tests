@@ -202,7 +202,9 @@ test "the log lists every search, newest first, and marks those that are struck 
     expect column(tab, 3) == ["0", "12", "2", "0", "0", "0", "0", "3", "4"]
     expect column(tab, 4)[..3] == ["Poor", "Good", "Poor"] and tab.texts(css("del")) == ["4"]
     rows = download(tab, "A row for each search")
-    expect rows.size == 10 and rows[1].ends_with("|yes||") and rows[2].ends_with("|no||")
+    expect rows.size == 10
+      and rows[1].ends_with("|yes||||||||4")
+      and rows[2].ends_with("|no||||||||3")
 
     tab.click("C3")
     expect tab.is_visible("Square C3")
@@ -224,13 +226,13 @@ test "the spreadsheet of squares doesn't give an unwalked one a count" with scen
     rows = download(organizer.open_tab("/fields/{acre}/log"), "A row for each square")
     expect rows.size == 12
     expect rows[1..8] == [
-      "A1|0|0|Productive|7|1",
-      "B1|20|0|Poorly seen|0|1",
-      "C1|40|0|Empty|0|2",
-      "D1|60|0|Unwalked||0",
-      "A2|0|20|Poorly seen|0|0",
-      "B2|20|20|Productive|2|0",
-      "D2|60|20|Unwalked||0",
+      "A1|0|0|Productive|7|1||||||7",
+      "B1|20|0|Poorly seen|0|1|0|0|0|0|0|0",
+      "C1|40|0|Empty|0|2|0|0|0|0|0|0",
+      "D1|60|0|Unwalked||0||||||",
+      "A2|0|20|Poorly seen|0|0|0|0|0|0|0|0",
+      "B2|20|20|Productive|2|0||||||2",
+      "D2|60|20|Unwalked||0||||||",
     ]
   })
 }
@@ -246,7 +248,7 @@ test "the spreadsheet of searches can't run a note as a formula" with scenarios,
     tab.reload()
     [_, row] = download(tab, "A row for each search") else panic("there should be one search")
     expect row.starts_with("B2|Ann|2|poor|'=1+1, \"samian\"|2027-03-01T09:")
-      and row.ends_with("|no||")
+      and row.ends_with("|no||||||||2")
   })
 }
 

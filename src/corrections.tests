@@ -85,11 +85,13 @@ test "the panel, the log and the spreadsheet show what corrections replaced"
     expect column(tab, 1) == ["A1", "A1 Corrected"] and column(tab, 2) == ["Bo", "Ann"]
     [heading, anns, bos] =
       download(tab, "A row for each search") else panic("there should be two searches")
-    expect heading.ends_with("|Checked off|Struck out|Corrected|First report")
+    expect heading.ends_with(
+      "|Checked off|Struck out|Corrected|First report|Prehistoric|Roman|Medieval|Later|Undatable|Unsorted"
+    )
     expect anns.starts_with("A1|Ann|0|good||2027-03-01T09:00:")
       and anns.contains("|no|2027-03-02T10:00:")
-      and anns.ends_with("Z|40 finds, in poor visibility")
-    expect bos.starts_with("A1|Bo|0|good||2027-03-01T09:00:") and bos.ends_with("|no||")
+      and anns.ends_with("Z|40 finds, in poor visibility|0|0|0|0|0|0")
+    expect bos.starts_with("A1|Bo|0|good||2027-03-01T09:00:") and bos.ends_with("|no|||0|0|0|0|0|0")
   })
 }
 
