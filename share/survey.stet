@@ -20,14 +20,25 @@ pub data Report { finds: Finds, visibility: Visibility, note: Note }
 // A report, and when it was saved.
 pub data SavedReport { report: Report, at: Moment }
 
+// Which finds count, for a map or a list: all of them, or one period's.
+pub table Focus | label: Str {
+  all_finds     | "All finds"
+  prehistoric   | "Prehistoric"
+  roman         | "Roman"
+  medieval      | "Medieval"
+  later         | "Later"
+}
+
 // What a square is called. It's poorly seen if it has been searched and nothing has been found, but
-// not well enough to call it empty.
+// not well enough to call it empty. Only a period's map has squares that aren't sorted yet.
 pub table Status | label: Str {
   productive     | "Productive"
+  not_sorted     | "Not sorted yet"
   empty          | "Empty"
   poorly_seen    | "Poorly seen"
   unwalked       | "Unwalked"
 }
 
 // What the map shows of a square. `clear_looks` is how many people have seen its soil clearly.
-pub data Ground { status: Status, finds: Int, clear_looks: Int, is_left_out: Bool }
+// `status` and `finds` go by `focus`.
+pub data Ground { focus: Focus, status: Status, finds: Int, clear_looks: Int, is_left_out: Bool }

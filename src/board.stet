@@ -3,7 +3,7 @@ import calls
 import server/backend { Now, User }
 import ../share/grid { Grid, Spot }
 import ../share/periods { Sorting }
-import ../share/survey { FieldDetails, Ground, Report, SavedReport }
+import ../share/survey { FieldDetails, Focus, Ground, Report, SavedReport }
 import ./roles { Role }
 import ./square { Search, Square }
 import ./state { State, Viewer }
@@ -26,9 +26,11 @@ pub data Entry {
   is_mine: Bool,
 }
 
+// `ground` counts all finds. `in_period` is there if the board is for one period.
 pub data Tile {
   key spot: Spot,
   ground: Ground,
+  in_period: Ground?,
   held: Claim?,
   entries: List<Entry>,
   may_claim: Bool,
@@ -40,12 +42,21 @@ pub data Board {
   details: FieldDetails,
   grid: Grid,
   is_open: Bool,
+  focus: Focus,
   may_organize: Bool,
   tiles: List<Tile>,
 }
 
-export query of_field(user: User, db: State, now: Now, field_id: Text) -> Board {
+export query of_field(
+  user: User,
+  db: State,
+  now: Now,
+  field_id: Text,
+  asked: Focus? = none,
+) -> Board {
   claim succeeds == (user.role >= Role.walker.rank() and db.saved_field(field_id) is not none)
+
+  claim if succeeds { result.focus == (asked else :all_finds) }
 
   // Each of the field's squares has a tile, in the place where the page looks for it.
   claim if succeeds {
@@ -60,7 +71,8 @@ export query of_field(user: User, db: State, now: Now, field_id: Text) -> Board 
   claim if succeeds {
     every shown in result.tiles {
       saved = db.saved_square(field_id, shown.spot)
-      shown.ground == saved.ground()
+      shown.ground == saved.ground(:all_finds)
+        and (shown.in_period else shown.ground) == saved.ground(result.focus)
         and shown.may_claim
           == (db.saved_field(field_id)?.is_open == true and saved.is_free_for(user.id, now))
     }
@@ -68,24 +80,35 @@ export query of_field(user: User, db: State, now: Now, field_id: Text) -> Board 
 
   viewer = state.viewer(user)
   field = db.field(viewer, field_id)
+  focus = asked else :all_finds
   Board {
     id: field_id,
     details: field.details,
     grid: field.grid,
     is_open: field.is_open,
+    focus,
     may_organize: viewer.is_organizer,
     tiles: db.squares_of(viewer, field_id)
-      .map(plot => tile(db, viewer, now, field.is_open, plot.spot, plot.square)),
+      .map(plot => tile(db, viewer, now, field.is_open, focus, plot.spot, plot.square)),
   }
 }
 
-fn tile(db: State, viewer: Viewer, now: Moment, is_open: Bool, spot: Spot, saved: Square) -> Tile {
-  claim result.spot == spot and result.ground.status == saved.status()
+fn tile(
+  db: State,
+  viewer: Viewer,
+  now: Moment,
+  is_open: Bool,
+  focus: Focus,
+  spot: Spot,
+  saved: Square,
+) -> Tile {
+  claim result.spot == spot and result.ground.status == saved.status(:all_finds)
   claim if result.may_claim { not saved.searches.has(viewer.id) }
 
   Tile {
     spot,
-    ground: saved.ground(),
+    ground: saved.ground(:all_finds),
+    in_period: if focus is :all_finds { none } else { saved.ground(focus) },
     held: shown_claim(db, viewer, now, saved),
     entries: entries(db, viewer, saved),
     may_claim: is_open and saved.obstacle(viewer.id, now) is none,

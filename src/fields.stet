@@ -22,7 +22,7 @@ spec fn FieldSummary.is_true_of(self, db: State) -> Bool {
     and @grounds.size == @grid.rows * @grid.columns
     and every spot: Spot {
       if db.has_square(@id, spot) {
-        @grounds.get(@grid.position(spot)) == db.saved_square(@id, spot).ground()
+        @grounds.get(@grid.position(spot)) == db.saved_square(@id, spot).ground(:all_finds)
       }
     }
 }
@@ -55,7 +55,7 @@ fn summary(db: State, viewer: Viewer, id: Text, field: Field) -> FieldSummary {
     name: field.details.name,
     grid: field.grid,
     is_open: field.is_open,
-    grounds: plots.map(plot => plot.square.ground()),
+    grounds: plots.map(plot => plot.square.ground(:all_finds)),
     my_spots: plots.filter(plot => plot.square.hold?.walker_id == viewer.id).map(plot => plot.spot),
   }
 }

@@ -11,14 +11,14 @@ fn Lead.new(plot: Plot, field: [Plot]) -> Lead {
 
   var finds_around = 0
   for other in field {
-    if other.spot.borders(plot.spot) { finds_around += other.square.finds() }
+    if other.spot.borders(plot.spot) { finds_around += other.square.finds(:all_finds) }
   }
 
   Lead { spot: plot.spot, square: plot.square, finds_around }
 }
 
 spec fn finds_bordering(spot: Spot, field: [Plot]) -> Int {
-  field.filter(other => other.spot.borders(spot)).sum(other => other.square.finds())
+  field.filter(other => other.spot.borders(spot)).sum(other => other.square.finds(:all_finds))
 }
 
 pub spec fn Lead.is_from(self, field: [Plot]) -> Bool {
@@ -44,14 +44,15 @@ spec fn is_ranked(leads: [Lead]) -> Bool {
 }
 
 pub spec fn needs_second_look(square: Square) -> Bool {
-  square.status() is :poorly_seen or (square.status() is :productive and square.clear_looks() == 0)
+  square.status(:all_finds) is :poorly_seen
+    or (square.status(:all_finds) is :productive and square.clear_looks() == 0)
 }
 
-fn is_doubtful(square: Square) -> Bool { square.status() is :poorly_seen }
+fn is_doubtful(square: Square) -> Bool { square.status(:all_finds) is :poorly_seen }
 
 // It has finds, but there are probably more, since nobody has seen its soil clearly.
 fn is_undercounted(square: Square) -> Bool {
-  square.status() is :productive and square.clear_looks() == 0
+  square.status(:all_finds) is :productive and square.clear_looks() == 0
 }
 
 // The squares that pass `is_wanted`, starting with those that have the most finds around them. Ties
@@ -83,8 +84,8 @@ pub fn second_looks(field: [Plot]) -> List<Lead> {
 
   // The doubtful ones come first, starting with those whose neighbors are the most productive.
   claim every later in 1..result.size {
-    if result[later].square.status() is :poorly_seen {
-      result[later - 1].square.status() is :poorly_seen
+    if result[later].square.status(:all_finds) is :poorly_seen {
+      result[later - 1].square.status(:all_finds) is :poorly_seen
         and result[later - 1].finds_around >= result[later].finds_around
     }
   }
@@ -93,7 +94,7 @@ pub fn second_looks(field: [Plot]) -> List<Lead> {
   claim if is_in_reading_order(field) {
     every later in 0..result.size {
       every earlier in 0..later {
-        result[earlier].square.status() != result[later].square.status()
+        result[earlier].square.status(:all_finds) != result[later].square.status(:all_finds)
           or result[earlier].outranks(result[later])
       }
     }
@@ -111,15 +112,18 @@ pub fn second_looks(field: [Plot]) -> List<Lead> {
 
 // The unwalked squares, starting with the most promising.
 pub fn first_looks(field: [Plot]) -> List<Lead> {
-  claim every lead in result { lead.is_from(field) and lead.square.status() is :unwalked }
+  claim every lead in result {
+    lead.is_from(field) and lead.square.status(:all_finds) is :unwalked
+  }
+
   claim every lead in result { lead.finds_around == finds_bordering(lead.spot, field) }
   claim every plot in field {
-    if plot.square.status() is :unwalked { lists(result, plot) }
+    if plot.square.status(:all_finds) is :unwalked { lists(result, plot) }
   }
 
   claim if is_in_reading_order(field) { is_ranked(result) }
 
-  ranked(field, square => square.status() is :unwalked)
+  ranked(field, square => square.status(:all_finds) is :unwalked)
 }
 
 // The leads that this walker could claim now.

@@ -5,7 +5,7 @@ import calls { Edit, Seen }
 import random { Rng }
 import server/scenarios { TestClient, kill, start, wait }
 import ../share/periods { Counts, Tray }
-import ../share/survey { Report, Status }
+import ../share/survey { Focus, Report, Status }
 import ./account { joined_as, signed_in }
 import ./board { Tile }
 import ./corrections
@@ -43,14 +43,19 @@ test "the server agrees with a plain model through a long run of changes" with s
         }
       }
 
-      real.expect_to_show(plain, Person.all[turn % Person.all.size])
+      // There are four people and five views, so each comes to each.
+      real.expect_to_show(
+        plain,
+        Person.all[turn % Person.all.size],
+        Focus.all[turn % Focus.all.size],
+      )
     }
   })
 }
 
 // Without this, a change to the draw could leave the runs above with nothing to compare.
 test "the runs have every kind of change, allowed and refused, and every kind of square" {
-  var outcomes = Set<(Action, Bool)>(), statuses = Set<Status>(), has_run_out = false
+  var outcomes = Set<(Action, Bool)>(), statuses = Set<(Focus, Status)>(), has_run_out = false
   for seed in 0..runs {
     var rng = random.new(seed), plain = Model {}
     for _ in 0..steps_in_a_run {
@@ -63,12 +68,17 @@ test "the runs have every kind of change, allowed and refused, and every kind of
         :restart => {}
       }
 
-      for place in Site.acre.places() { statuses.add(plain.ground(place).status) }
+      for place in Site.acre.places() {
+        for focus in Focus.all { statuses.add((focus, plain.ground(place, focus).status)) }
+      }
+
       has_run_out = has_run_out or plain.claims.any(it => not plain.is_held(it.place))
     }
   }
 
-  expect outcomes.size == 2 * Action.all.size and statuses.size == Status.all.size and has_run_out
+  expect outcomes.size == 2 * Action.all.size and has_run_out
+  expect statuses.size == Focus.all.size * Status.all.size - 1
+    and not statuses.has((:all_finds, :not_sorted))
 }
 
 // ## Drawing a run
@@ -211,7 +221,7 @@ fn Real.send(edit self, step: Step, plain: Model) {
 
 // ## Comparing what's shown
 
-fn Real.expect_to_show(self, plain: Model, viewer: Person) {
+fn Real.expect_to_show(self, plain: Model, viewer: Person, focus: Focus) {
   (client, organizer) = (@clients[Int(viewer)], @clients[Int(Person.organizer)])
   if not plain.is_let_in(viewer) {
     expect client.send(Server.fields.list()) fails e and e.code == "waiting"
@@ -222,7 +232,10 @@ fn Real.expect_to_show(self, plain: Model, viewer: Person) {
   expect summaries.size == Site.all.size
   for site in Site.all {
     (id, places) = (@field_ids[Int(site)], site.places())
-    board = client.send(Server.board.of_field(id))
+    board = client.send(Server.board.of_field(id, focus))
+    expect board.focus == focus
+    expect board.tiles.map(it => it.in_period else it.ground)
+      == places.map(it => plain.ground(it, focus))
     expect board.tiles.size == places.size and board.is_open == not plain.closed.has(site)
     for index, place in places { @expect_tile(board.tiles[index], plain, viewer, place) }
 

@@ -2,7 +2,7 @@
 // code, so that a slip there can't be in both. long_runs.tests compares the two.
 import ../share/grid { Grid, Spot }
 import ../share/periods { Counts }
-import ../share/survey { Ground, Report, Status }
+import ../share/survey { Focus, Ground, Report, Status }
 
 // Cy begins at the gate.
 pub table Person | shown_as: Str {
@@ -75,6 +75,11 @@ fn added_up(counts: Counts) -> Int {
 }
 
 fn Search.counts(self) -> Counts { @sorted?.0 else Counts {} }
+
+fn Search.finds(self, focus: Focus) -> Int {
+  counts = @counts()
+  [@report().finds, counts.prehistoric, counts.roman, counts.medieval, counts.later][Int(focus)]
+}
 
 pub data Model {
   hour: Int = 0,
@@ -179,22 +184,25 @@ fn Model.set_holder(edit self, place: Place, holder: Person?) {
 
 // ## What people are shown
 
-pub fn Model.ground(self, place: Place) -> Ground {
+pub fn Model.ground(self, place: Place, focus: Focus = :all_finds) -> Ground {
   counted = @searches.filter(it => it.place == place and not it.is_struck_out)
-  finds = counted.sum(it => it.report().finds)
+  finds = counted.sum(it => it.finds(focus))
+  unsorted = counted.sum(it => it.report().finds - added_up(it.counts()))
   clear_looks =
     Set.of(counted.filter(it => it.report().visibility is :good).map(it => it.walker)).size
   status: Status = if counted.is_empty() {
     :unwalked
   } else if finds > 0 {
     :productive
+  } else if unsorted > 0 {
+    :not_sorted
   } else if clear_looks >= 2 {
     :empty
   } else {
     :poorly_seen
   }
 
-  Ground { status, finds, clear_looks, is_left_out: @left_out.has(place) }
+  Ground { focus, status, finds, clear_looks, is_left_out: @left_out.has(place) }
 }
 
 pub fn Model.finds_around(self, place: Place) -> Int {

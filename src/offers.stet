@@ -45,14 +45,14 @@ fn offers_for(field: [Plot], walker_id: Str, now: Moment) -> List<Offer> {
   claim result.size == best.size
   claim every index, offer in result {
     offer.spot == best[index].spot
-      and offer.ground == best[index].square.ground()
+      and offer.ground == best[index].square.ground(:all_finds)
       and offer.finds_around == best[index].finds_around
   }
 
   // Nobody is told that there's nothing for them while a square that they could take needs walking.
   claim every plot in field {
     if plot.square.is_free_for(walker_id, now)
-        and (plot.square.status() is :unwalked or leads.needs_second_look(plot.square)) {
+        and (plot.square.status(:all_finds) is :unwalked or leads.needs_second_look(plot.square)) {
       not result.is_empty()
     }
   }
@@ -75,7 +75,7 @@ fn offers_for(field: [Plot], walker_id: Str, now: Moment) -> List<Offer> {
 
   chosen.map(lead => Offer {
     spot: lead.spot,
-    ground: lead.square.ground(),
+    ground: lead.square.ground(:all_finds),
     finds_around: lead.finds_around,
   })
 }

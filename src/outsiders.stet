@@ -3,6 +3,7 @@
 import calls { CallError }
 import server/backend { Now, User }
 import ../share/grid { Spot }
+import ../share/survey { Focus }
 import ./board
 import ./fields
 import ./offers
@@ -11,7 +12,7 @@ import ./state { State }
 
 pub type Query =
   | list_fields
-  | board_of(field_id: Text)
+  | board_of(field_id: Text, focus: Focus?)
   | offers_in(field_id: Text)
   | earlier_reports(field_id: Text, spot: Spot, walker_id: Text)
 
@@ -39,7 +40,7 @@ fn refusal(user: User, db: State, now: Now, asked: Query) -> CallError? {
 fn ask(user: User, db: State, now: Now, asked: Query) {
   match asked {
     :list_fields => _ = fields.list(user, db)
-    :board_of(field_id) => _ = board.of_field(user, db, now, field_id)
+    :board_of(field_id, focus) => _ = board.of_field(user, db, now, field_id, focus)
     :offers_in(field_id) => _ = offers.list(user, db, now, field_id)
     :earlier_reports(field_id, spot, walker_id) =>
       _ = board.earlier_reports(user, db, field_id, spot, walker_id)

@@ -1,7 +1,7 @@
 // One square of a field: who holds it, who has searched it, and so what it's called.
 import ../share/grid { Spot }
 import ../share/periods { Counts, Sorting }
-import ../share/survey { Ground, Report, SavedReport, Status }
+import ../share/survey { Focus, Ground, Report, SavedReport, Status }
 
 pub const hold_time = 48h
 pub const max_corrections = 20
@@ -47,18 +47,44 @@ pub fn Search.reports(self) -> List<SavedReport> {
 
 pub fn Search.sorted(self) -> Counts { @sorting?.counts else Counts {} }
 
-pub fn Search.finds(self) -> Int {
-  if @is_struck_out { 0 } else { @report.finds }
+pub fn Search.finds(self, focus: Focus) -> Int {
+  if @is_struck_out { return 0 }
+  match focus {
+    :all_finds => @report.finds
+    :prehistoric => @sorted().prehistoric
+    :roman => @sorted().roman
+    :medieval => @sorted().medieval
+    :later => @sorted().later
+  }
 }
 
 fn Search.is_clear_look(self) -> Bool { not @is_struck_out and @report.visibility is :good }
 
-pub fn Square.finds(self) -> Int {
+fn Search.has_unsorted(self) -> Bool { not @is_struck_out and @sorted().total() < @report.finds }
+
+// How many such finds it's saved with, even if it's struck out.
+spec fn recorded(search: Search, focus: Focus) -> Int {
+  match focus {
+    :all_finds => search.report.finds
+    :prehistoric => search.sorting?.counts.prehistoric else 0
+    :roman => search.sorting?.counts.roman else 0
+    :medieval => search.sorting?.counts.medieval else 0
+    :later => search.sorting?.counts.later else 0
+  }
+}
+
+spec fn is_all_sorted(search: Search) -> Bool {
+  counts = search.sorting?.counts else return search.report.finds == 0
+  search.report.finds
+    == counts.prehistoric + counts.roman + counts.medieval + counts.later + counts.undatable
+}
+
+pub fn Square.finds(self, focus: Focus) -> Int {
   claim result == @searches.values()
     .filter(search => not search.is_struck_out)
-    .sum(search => search.report.finds)
+    .sum(search => recorded(search, focus))
 
-  @searches.values().sum(search => search.finds())
+  @searches.values().sum(search => search.finds(focus))
 }
 
 // How many people have searched it in good visibility.
@@ -70,20 +96,39 @@ pub fn Square.clear_looks(self) -> Int {
   @searches.count((_, search) => search.is_clear_look())
 }
 
-pub fn Square.status(self) -> Status {
+pub fn Square.status(self, focus: Focus) -> Status {
   spec has_finds = any _, search in @searches {
-    not search.is_struck_out and search.report.finds > 0
+    not search.is_struck_out and recorded(search, focus) > 0
   }
 
+  spec is_all_known = focus is :all_finds
+    or (every _, search in @searches { search.is_struck_out or is_all_sorted(search) })
+
   spec is_confirmed = any one, first in @searches {
-    any other, second in @searches { one != other and saw_nothing(first) and saw_nothing(second) }
+    any other, second in @searches {
+      one != other and saw_none(first, focus) and saw_none(second, focus)
+    }
   }
 
   claim (result is :productive) == has_finds
-  claim (result is :empty) == (is_confirmed and not has_finds)
+  claim (result is :not_sorted) == (not has_finds and not is_all_known)
+  claim (result is :empty) == (is_confirmed and is_all_known and not has_finds)
   claim (result is :unwalked) == (every _, search in @searches { search.is_struck_out })
 
-  if @searches.any((_, search) => search.finds() > 0) { return :productive }
+  // Nobody is told that there are no such finds while one may be lying in a tray.
+  claim if result is :empty {
+    every _, search in @searches {
+      search.is_struck_out
+        or search.report.finds == 0
+        or (is_all_sorted(search) and recorded(search, focus) == 0)
+    }
+  }
+
+  if @searches.any((_, search) => search.finds(focus) > 0) { return :productive }
+  if focus is not :all_finds and @searches.any((_, search) => search.has_unsorted()) {
+    return :not_sorted
+  }
+
   if @has_two_clear_looks() { return :empty }
   if @searches.all((_, search) => search.is_struck_out) { :unwalked } else { :poorly_seen }
 }
@@ -95,17 +140,20 @@ fn Square.has_two_clear_looks(self) -> Bool {
   })
 }
 
-spec fn saw_nothing(search: Search) -> Bool {
-  not search.is_struck_out and search.report.visibility is :good and search.report.finds == 0
+spec fn saw_none(search: Search, focus: Focus) -> Bool {
+  not search.is_struck_out and search.report.visibility is :good and recorded(search, focus) == 0
 }
 
-pub fn Square.ground(self) -> Ground {
-  claim result.status == @status() and result.is_left_out == @is_left_out
-  claim result.finds == @finds() and result.clear_looks == @clear_looks()
+pub fn Square.ground(self, focus: Focus) -> Ground {
+  claim result.focus == focus
+    and result.status == @status(focus)
+    and result.is_left_out == @is_left_out
+  claim result.finds == @finds(focus) and result.clear_looks == @clear_looks()
 
   Ground {
-    status: @status(),
-    finds: @finds(),
+    focus,
+    status: @status(focus),
+    finds: @finds(focus),
     clear_looks: @clear_looks(),
     is_left_out: @is_left_out,
   }

@@ -10,7 +10,14 @@ import ./ground { Thumbnail }
 import ./layout { Field, Shell }
 
 const usual_grid = Grid { columns: 10, rows: 8, meters: 20 }
-const unwalked = Ground { status: :unwalked, finds: 0, clear_looks: 0, is_left_out: false }
+
+const unwalked = Ground {
+  focus: :all_finds,
+  status: :unwalked,
+  finds: 0,
+  clear_looks: 0,
+  is_left_out: false,
+}
 
 view NewFieldScreen() at "/new-field" in Shell {
   live me = await Server.account.me()

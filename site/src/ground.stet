@@ -1,12 +1,13 @@
 // How each kind of square is drawn and described.
 import ../../share/grid { Grid }
-import ../../share/survey { Ground, Status }
+import ../../share/survey { Focus, Ground, Status }
 
 // The classes in style.css that give a square its color and texture.
 pub fn pattern(ground: Ground) -> Literal {
   if ground.is_left_out { return "ground left-out" }
   match ground.status {
     :productive => productive_pattern(ground.finds)
+    :not_sorted => "ground dotted"
     :empty => "ground cleared"
     :poorly_seen => if ground.clear_looks == 0 { "ground hatched" } else { "ground half-cleared" }
     :unwalked => "ground furrowed"
@@ -40,6 +41,7 @@ pub fn explanation(ground: Ground, has_struck_out: Bool) -> Text {
 table explain(status: Status, has_clear_look: Bool) -> Str {
   :productive  | true  => "Pottery has turned up here."
   :productive  | false => "Pottery turned up even though the soil was hard to see, so there may be more."
+  :not_sorted  | _     => "Some finds here haven't been sorted yet."
   :empty       | _     => "At least two people saw the soil clearly, and nobody found anything."
   :poorly_seen | true  => "One person saw the soil clearly and found nothing. It takes a second to call it empty."
   :poorly_seen | false => "Nothing has been found, but nobody has seen the soil clearly."
@@ -81,7 +83,7 @@ pub view Thumbnail(layout: Grid, grounds: List<Ground>) {
 // The map's key, with how many squares there are of each kind.
 pub view Legend(grounds: List<Ground>) {
   <dl class="legend">
-    for status in Status.all {
+    for status in Status.all if status is not :not_sorted {
       <div>
         <dt>{status.label}</dt>
         <dd class="tally">"{count(grounds, status)}"</dd>
@@ -99,6 +101,7 @@ view Samples(status: Status) {
         "Few to many"
       </span>
     }
+    :not_sorted => <span><i class="ground dotted"></i>"Has unsorted finds"</span>
     :empty => <span><i class="ground cleared"></i>"Two clear looks"</span>
     :poorly_seen => {
       <span><i class="ground half-cleared"></i>"One clear look"</span>
