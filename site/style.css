@@ -13,6 +13,8 @@
   --doubt: light-dark(#f6d77c, #7a5f17);
   --doubt-line: light-dark(#e2b23f, #a17f22);
   --cleared: light-dark(#c5dcdc, #2e4c50);
+  --unsorted: light-dark(#e6dff2, #3d3552);
+  --unsorted-dot: light-dark(#6b559c, #b9a8e0);
   --mine: light-dark(#1d4ed8, #93b4ff);
 }
 
@@ -26,6 +28,9 @@
 .ground.hatched { background: var(--hatching) }
 .ground.half-cleared {
   background: linear-gradient(135deg, var(--cleared) 50%, transparent 50%), var(--hatching);
+}
+.ground.dotted {
+  background: radial-gradient(var(--unsorted-dot) 1.5px, var(--unsorted) 2px) center / 7px 7px;
 }
 .ground.cleared { background: var(--cleared) }
 .ground.finds-1 { background: light-dark(#eba583, #7d3517); color: light-dark(#3a1405, white) }

@@ -35,7 +35,7 @@ pub fn half_walked() -> Society {
 pub fn on_map(name: Str) -> Text { css(".tile[aria-label^=\"{name}:\"]") }
 
 // Checks what a square says to a screen reader, and that it's drawn with the matching pattern.
-fn expect_tile(tab: BrowserTab, label: Str, pattern: Str) {
+pub fn expect_tile(tab: BrowserTab, label: Str, pattern: Str) {
   expect tab.count(css(".tile.{pattern}[aria-label=\"{label}\"]")) == 1
 }
 

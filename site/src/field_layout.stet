@@ -1,12 +1,19 @@
 // The heading and the links that a field's screens share.
 import router
+import ../../share/survey { Focus }
 import ../../src/board
 import ./ground
 import ./layout { Shell }
 
-pub view FieldLayout(id: Text, children: view()) at "/fields/{id}" in Shell {
-  live field = await Server.board.of_field(id)
+// `show` is the view that this person has chosen, if they have.
+pub view FieldLayout(id: Text, show: Focus? = none, children: view()) at "/fields/{id}" in Shell {
+  live field = await Server.board.of_field(id, show)
   live screen = router.segments().get(2) else "map"
+  live progress = if @screen == "map" {
+    ground.progress(@field.tiles.map(ground.in_view), @field.focus)
+  } else {
+    ground.progress(@field.tiles.map(tile => tile.ground), :all_finds)
+  }
 
   <title>{@field.details.name}</title>
   <main class="flow">
@@ -16,7 +23,7 @@ pub view FieldLayout(id: Text, children: view()) at "/fields/{id}" in Shell {
           {@field.details.name}
           if not @field.is_open { " " <span class="badge">"Closed"</span> }
         </h1>
-        <p>{ground.progress(@field.tiles.map(tile => tile.ground))}</p>
+        <p>{@progress}</p>
       </hgroup>
       <nav class="field-nav" aria-label="This field">
         <Tab href="/fields/{id}" is_current={@screen == "map"}>"Map"</Tab>

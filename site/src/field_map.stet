@@ -109,23 +109,25 @@ pub view FieldMap(
 pub fn focus(spot: Spot) { Window.focus("tile-{spot.row}-{spot.column}") }
 
 view TileButton(tile: Tile, ...button) {
+  live shown = ground.in_view(tile)
+
   <button
     type="button"
     id="tile-{tile.spot.row}-{tile.spot.column}"
-    class="plain tile {ground.pattern(tile.ground)}"
+    class="plain tile {ground.pattern(@shown)}"
     class.mine={tile.held?.is_mine == true}
     aria-label={description(tile)}
     data-name={tile.spot.name()}
     data-tip={description(tile)}
     ...
   >
-    if tile.ground.finds > 0 { <b>"{tile.ground.finds}"</b> }
+    if @shown.finds > 0 { <b>"{@shown.finds}"</b> }
     if tile.held is some(held) { <span class="holder"><Avatar name={held.walker}/></span> }
   </button>
 }
 
 fn description(tile: Tile) -> Text {
-  text = "{tile.spot.name()}: {ground.summary(tile.ground)}"
+  text = "{tile.spot.name()}: {ground.summary(ground.in_view(tile))}"
   held = tile.held else return text
   "{text}, held by {if held.is_mine { "you" } else { held.walker }}"
 }

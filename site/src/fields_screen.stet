@@ -55,6 +55,6 @@ view FieldCard(field: FieldSummary) {
       <h2>{field.name}</h2>
       if not field.is_open { <span class="badge">"Closed"</span> }
     </span>
-    <small class="muted">{ground.progress(field.grounds)}</small>
+    <small class="muted">{ground.progress(field.grounds, :all_finds)}</small>
   </a>
 }

@@ -24,5 +24,5 @@ dd { margin: 0 }
 .tally { order: -1; font: 700 1.4rem/1 var(--font-heading) }
 .samples { display: grid; gap: 0.2rem; width: 100%; font-size: 0.8rem; color: var(--muted-foreground) }
 .samples > span { display: flex; align-items: center }
-.samples i { width: 1rem; height: 1rem; border-radius: 2px }
+.samples i { flex: none; width: 1rem; height: 1rem; border-radius: 2px }
 .samples i:last-of-type { margin-inline-end: 0.35rem }

@@ -1,6 +1,29 @@
 // How each kind of square is drawn and described.
 import ../../share/grid { Grid }
 import ../../share/survey { Focus, Ground, Status }
+import ../../src/board { Tile }
+
+// A square as it is in the view that its board is for.
+pub fn in_view(tile: Tile) -> Ground { tile.in_period else tile.ground }
+
+// Such as "finds" or "Roman finds".
+pub fn finds_noun(focus: Focus) -> Text {
+  if focus is :all_finds { "finds" } else { "{focus.label} finds" }
+}
+
+// Such as "1 find" or "5 Roman finds".
+pub fn finds_text(finds: Int, focus: Focus) -> Text {
+  one: Text = if focus is :all_finds { "find" } else { "{focus.label} find" }
+  finds.with_noun(one, finds_noun(focus))
+}
+
+fn status_label(status: Status, focus: Focus) -> Text {
+  if status is :empty and focus is not :all_finds {
+    "No {finds_noun(focus)}"
+  } else {
+    Text(status.label)
+  }
+}
 
 // The classes in style.css that give a square its color and texture.
 pub fn pattern(ground: Ground) -> Literal {
@@ -24,15 +47,21 @@ table productive_pattern(finds: Int) -> Literal {
 pub fn summary(ground: Ground) -> Text {
   if ground.is_left_out { return "Left out" }
   match ground.status {
-    :productive => "Productive, {ground.finds.with_noun("find", "finds")}"
+    :productive => "Productive, {finds_text(ground.finds, ground.focus)}"
     :poorly_seen if ground.clear_looks == 1 => "Poorly seen, one clear look"
-    else => Text(ground.status.label)
+    else => status_label(ground.status, ground.focus)
   }
 }
 
 pub fn explanation(ground: Ground, has_struck_out: Bool) -> Text {
   if ground.is_left_out { return "This square isn't part of the survey." }
-  text = explain(ground.status, has_clear_look: ground.clear_looks > 0)
+  has_clear_look = ground.clear_looks > 0
+  text = if ground.focus is :all_finds {
+    Text(explain(ground.status, has_clear_look))
+  } else {
+    explain_period(ground.status, has_clear_look, ground.focus.label)
+  }
+
   if not has_struck_out { return text }
   if ground.status is :unwalked { return "Every search of this square has been struck out." }
   "{text} That leaves aside what's struck out."
@@ -48,6 +77,21 @@ table explain(status: Status, has_clear_look: Bool) -> Str {
   :unwalked    | _     => "Nobody has searched this square yet."
 }
 
+fn explain_period(status: Status, has_clear_look: Bool, period: Str) -> Text {
+  match (status, has_clear_look) {
+    (:productive, true) => "{period} pottery has turned up here."
+    (:productive, false) =>
+      "{period} pottery turned up even though the soil was hard to see, so there may be more."
+    (:not_sorted, _) => "Some finds here haven't been sorted yet, and they may be {period}."
+    (:empty, _) =>
+      "At least two people saw the soil clearly. Any finds have been sorted, and none as {period}."
+    (:poorly_seen, true) => "Nothing {period} has been found, but only one person has seen the soil clearly. It takes a second to be sure."
+    (:poorly_seen, false) =>
+      "Nothing {period} has been found, but nobody has seen the soil clearly."
+    (:unwalked, _) => "Nobody has searched this square yet, for {period} finds or any others."
+  }
+}
+
 // Why a square is worth a second look.
 pub fn doubt(ground: Ground) -> Text {
   if ground.finds > 0 {
@@ -61,11 +105,11 @@ pub fn count(grounds: [Ground], status: Status) -> Int {
   grounds.count(ground => ground.status == status and not ground.is_left_out)
 }
 
-pub fn progress(grounds: [Ground]) -> Text {
+pub fn progress(grounds: [Ground], focus: Focus) -> Text {
   total = grounds.count(ground => not ground.is_left_out)
   walked = total - count(grounds, :unwalked)
   finds = grounds.sum(ground => ground.finds)
-  "{walked} of {total.with_noun("square", "squares")} walked · {finds.with_noun("find", "finds")}"
+  "{walked} of {total.with_noun("square", "squares")} walked · {finds_text(finds, focus)}"
 }
 
 // A small picture of a whole field. `grounds` is in reading order.
@@ -81,27 +125,28 @@ pub view Thumbnail(layout: Grid, grounds: List<Ground>) {
 }
 
 // The map's key, with how many squares there are of each kind.
-pub view Legend(grounds: List<Ground>) {
+pub view Legend(grounds: List<Ground>, focus: Focus) {
   <dl class="legend">
-    for status in Status.all if status is not :not_sorted {
+    for status in Status.all if status is not :not_sorted or focus is not :all_finds {
       <div>
-        <dt>{status.label}</dt>
+        <dt>{status_label(status, focus)}</dt>
         <dd class="tally">"{count(grounds, status)}"</dd>
-        <dd class="samples"><Samples status={status}/></dd>
+        <dd class="samples"><Samples status={status} focus={focus}/></dd>
       </div>
     }
   </dl>
 }
 
-view Samples(status: Status) {
+view Samples(status: Status, focus: Focus) {
   match status {
     :productive => {
       <span>
         for finds in [1, 3, 6, 12] { <i class={productive_pattern(finds)}></i> }
         "Few to many"
       </span>
+      if focus is not :all_finds { <span>"Counting only {finds_noun(focus)}"</span> }
     }
-    :not_sorted => <span><i class="ground dotted"></i>"Has unsorted finds"</span>
+    :not_sorted => <span><i class="ground dotted"></i>"May have {finds_noun(focus)}"</span>
     :empty => <span><i class="ground cleared"></i>"Two clear looks"</span>
     :poorly_seen => {
       <span><i class="ground half-cleared"></i>"One clear look"</span>

@@ -13,23 +13,25 @@ import ./hand_menu { HandMenu }
 import ./report_forms { CheckOffForm }
 
 pub view SquarePanel(field: Board, tile: Tile, on.close) {
+  live shown = ground.in_view(tile)
+
   <section
     class="card stack square-panel"
     aria-label="Square {tile.spot.name()}"
     on.keydown.escape={on.close()}
   >
     <div class="square-heading">
-      <span class="swatch {ground.pattern(tile.ground)}"></span>
+      <span class="swatch {ground.pattern(@shown)}"></span>
       <div>
         <h2>"Square {tile.spot.name()}"</h2>
-        <p class="verdict">{ground.summary(tile.ground)}</p>
+        <p class="verdict">{ground.summary(@shown)}</p>
       </div>
       <button class="ghost icon" aria-label="Close" on.click={on.close()}>
         <Icon name={icons.x}/>
       </button>
     </div>
     <p class="muted">
-      {ground.explanation(tile.ground, tile.entries.any(entry => entry.is_struck_out))}
+      {ground.explanation(@shown, tile.entries.any(entry => entry.is_struck_out))}
     </p>
     match tile.held {
       some(held) if held.is_mine => <MyClaim field_id={field.id} tile={tile} held={held}/>
@@ -66,7 +68,7 @@ view Unclaimed(field: Board, tile: Tile) {
   <div class="row actions">
     if tile.may_claim {
       <button
-        class.primary={tile.ground.status is :unwalked | :poorly_seen}
+        class.primary={ground.in_view(tile).status is :unwalked | :poorly_seen}
         on.click={await Server.walking.claim_square(field.id, tile.spot)}
       >
         "Claim {tile.spot.name()}{if tile.entries.is_empty() { "" } else { " for another look" }}"
