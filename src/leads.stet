@@ -1,24 +1,25 @@
-// Which squares are worth walking next, and in what order.
+// Which squares are worth walking next, and in what order, counting the finds that are in `focus`.
 import ../share/grid { Spot }
+import ../share/survey { Focus }
 import ./square { Plot, Square, is_in_reading_order }
 
 // `finds_around` is the total of the finds in the squares that border this one.
 pub data Lead { spot: Spot, square: Square, finds_around: Int }
 
-fn Lead.new(plot: Plot, field: [Plot]) -> Lead {
+fn Lead.new(plot: Plot, field: [Plot], focus: Focus) -> Lead {
   claim result.spot == plot.spot and identical(result.square, plot.square)
-  claim result.finds_around == finds_bordering(plot.spot, field)
+  claim result.finds_around == finds_bordering(plot.spot, field, focus)
 
   var finds_around = 0
   for other in field {
-    if other.spot.borders(plot.spot) { finds_around += other.square.finds(:all_finds) }
+    if other.spot.borders(plot.spot) { finds_around += other.square.finds(focus) }
   }
 
   Lead { spot: plot.spot, square: plot.square, finds_around }
 }
 
-spec fn finds_bordering(spot: Spot, field: [Plot]) -> Int {
-  field.filter(other => other.spot.borders(spot)).sum(other => other.square.finds(:all_finds))
+spec fn finds_bordering(spot: Spot, field: [Plot], focus: Focus) -> Int {
+  field.filter(other => other.spot.borders(spot)).sum(other => other.square.finds(focus))
 }
 
 pub spec fn Lead.is_from(self, field: [Plot]) -> Bool {
@@ -43,21 +44,21 @@ spec fn is_ranked(leads: [Lead]) -> Bool {
   }
 }
 
-pub spec fn needs_second_look(square: Square) -> Bool {
-  square.status(:all_finds) is :poorly_seen
-    or (square.status(:all_finds) is :productive and square.clear_looks() == 0)
+pub spec fn needs_second_look(square: Square, focus: Focus) -> Bool {
+  square.status(focus) is :poorly_seen
+    or (square.status(focus) is :productive | :not_sorted and square.clear_looks() == 0)
 }
 
-fn is_doubtful(square: Square) -> Bool { square.status(:all_finds) is :poorly_seen }
+fn is_doubtful(square: Square, focus: Focus) -> Bool { square.status(focus) is :poorly_seen }
 
 // It has finds, but there are probably more, since nobody has seen its soil clearly.
-fn is_undercounted(square: Square) -> Bool {
-  square.status(:all_finds) is :productive and square.clear_looks() == 0
+fn is_undercounted(square: Square, focus: Focus) -> Bool {
+  square.status(focus) is :productive | :not_sorted and square.clear_looks() == 0
 }
 
 // The squares that pass `is_wanted`, starting with those that have the most finds around them. Ties
 // stay in the order of `field`.
-fn ranked(field: [Plot], is_wanted: fn(Square) -> Bool) -> List<Lead> {
+fn ranked(field: [Plot], focus: Focus, is_wanted: fn(Square) -> Bool) -> List<Lead> {
   claim every lead in result { is_wanted(lead.square) and lead.is_from(field) }
   claim every plot in field {
     if is_wanted(plot.square) { lists(result, plot) }
@@ -65,27 +66,29 @@ fn ranked(field: [Plot], is_wanted: fn(Square) -> Bool) -> List<Lead> {
 
   claim if is_in_reading_order(field) { is_ranked(result) }
 
-  var leads = field.filter(plot => is_wanted(plot.square)).map(plot => Lead(plot, field))
+  var leads = field.filter(plot => is_wanted(plot.square)).map(plot => Lead(plot, field, focus))
   leads.sort_by(lead => -lead.finds_around)
   leads
 }
 
 // The organizer's list.
-pub fn second_looks(field: [Plot]) -> List<Lead> {
+pub fn second_looks(field: [Plot], focus: Focus) -> List<Lead> {
   claim every lead in result { lead.is_from(field) }
-  claim every lead in result { lead.finds_around == finds_bordering(lead.spot, field) }
+  claim every lead in result {
+    lead.finds_around == finds_bordering(lead.spot, field, focus)
+  }
 
   // No square is missed, and nobody is sent back to one that's settled or unwalked.
   claim every plot in field {
-    if needs_second_look(plot.square) { lists(result, plot) }
+    if needs_second_look(plot.square, focus) { lists(result, plot) }
   }
 
-  claim every lead in result { needs_second_look(lead.square) }
+  claim every lead in result { needs_second_look(lead.square, focus) }
 
   // The doubtful ones come first, starting with those whose neighbors are the most productive.
   claim every later in 1..result.size {
-    if result[later].square.status(:all_finds) is :poorly_seen {
-      result[later - 1].square.status(:all_finds) is :poorly_seen
+    if result[later].square.status(focus) is :poorly_seen {
+      result[later - 1].square.status(focus) is :poorly_seen
         and result[later - 1].finds_around >= result[later].finds_around
     }
   }
@@ -94,7 +97,8 @@ pub fn second_looks(field: [Plot]) -> List<Lead> {
   claim if is_in_reading_order(field) {
     every later in 0..result.size {
       every earlier in 0..later {
-        result[earlier].square.status(:all_finds) != result[later].square.status(:all_finds)
+        (result[earlier].square.status(focus) is :poorly_seen)
+            != (result[later].square.status(focus) is :poorly_seen)
           or result[earlier].outranks(result[later])
       }
     }
@@ -107,23 +111,27 @@ pub fn second_looks(field: [Plot]) -> List<Lead> {
     }
   }
 
-  ranked(field, is_doubtful) + ranked(field, is_undercounted)
+  ranked(field, focus, square => is_doubtful(square, focus))
+    + ranked(field, focus, square => is_undercounted(square, focus))
 }
 
 // The unwalked squares, starting with the most promising.
-pub fn first_looks(field: [Plot]) -> List<Lead> {
+pub fn first_looks(field: [Plot], focus: Focus) -> List<Lead> {
   claim every lead in result {
-    lead.is_from(field) and lead.square.status(:all_finds) is :unwalked
+    lead.is_from(field) and lead.square.status(focus) is :unwalked
   }
 
-  claim every lead in result { lead.finds_around == finds_bordering(lead.spot, field) }
+  claim every lead in result {
+    lead.finds_around == finds_bordering(lead.spot, field, focus)
+  }
+
   claim every plot in field {
-    if plot.square.status(:all_finds) is :unwalked { lists(result, plot) }
+    if plot.square.status(focus) is :unwalked { lists(result, plot) }
   }
 
   claim if is_in_reading_order(field) { is_ranked(result) }
 
-  ranked(field, square => square.status(:all_finds) is :unwalked)
+  ranked(field, focus, square => square.status(focus) is :unwalked)
 }
 
 // The leads that this walker could claim now.

@@ -1,12 +1,16 @@
 import ../share/grid { Grid }
-import ./square { Hold, search, searched, struck_out }
+import ../share/periods { Counts }
+import ./square { Hold, search, searched, sorted, struck_out }
 
-// Each letter is a square, and a digit is that many finds in good visibility.
+// Each letter is a square, and a digit is that many unsorted finds in good visibility.
 table square_for(letter: u8) -> Square {
   '?'       => searched([search(0, :poor)])
   'h'       => searched([search(0, :good)])
   'e'       => searched([search(0, :good), search(0, :good)])
   'p'       => searched([search(1, :poor)])
+  'r'       => searched([sorted(3, :poor, Counts { roman: 1 })])
+  'R'       => searched([sorted(5, :good, Counts { roman: 5 })])
+  'L'       => searched([sorted(9, :good, Counts { later: 9 })])
   'x'       => searched([struck_out(9, :good)])
   '1'..='9' => searched([search(Int(letter - '0'), :good)])
   else      => Square {}
@@ -28,29 +32,36 @@ test "doubtful squares come first, by the finds around them, and then undercount
     "h3?..",
   ])
 
-  expect listed(second_looks(field)) == "D1:12 C3:12 A3:3 A1:0 E2:9"
+  expect listed(second_looks(field, :all_finds)) == "D1:12 C3:12 A3:3 A1:0 E2:9"
 }
 
 test "every undercounted square is listed, by the finds around it and then in reading order" {
-  expect listed(second_looks(drawn(["p.p.p3", "......", "p.?..."]))) == "C3:0 E1:3 A1:0 C1:0 A3:0"
+  expect listed(second_looks(drawn(["p.p.p3", "......", "p.?..."]), :all_finds))
+    == "C3:0 E1:3 A1:0 C1:0 A3:0"
+}
+
+test "for a period, squares that aren't sorted yet rank among the undercounted ones" {
+  field = drawn(["r.pR.rp.L?.4"])
+  expect listed(second_looks(field, :roman)) == "I1:0 J1:0 C1:5 G1:1 A1:0 F1:0"
+  expect listed(first_looks(field, :roman)) == "E1:6 B1:1 H1:0 K1:0"
 }
 
 test "a search that's struck out adds nothing to its neighbors" {
-  expect listed(second_looks(drawn(["x?.?1"]))) == "D1:1 B1:0"
+  expect listed(second_looks(drawn(["x?.?1"]), :all_finds)) == "D1:1 B1:0"
 }
 
 test "a field with nothing doubtful has no second looks" {
-  expect second_looks(drawn([each(".", "..x", "e5e")])).is_empty()
+  expect second_looks(drawn([each(".", "..x", "e5e")]), :all_finds).is_empty()
 }
 
 test "first looks start beside the finds" {
-  expect listed(first_looks(drawn(["..1.4x?"]))) == "D1:5 F1:4 B1:1 A1:0"
+  expect listed(first_looks(drawn(["..1.4x?"]), :all_finds)) == "D1:5 F1:4 B1:1 A1:0"
 }
 
 test "a walker isn't offered a square that they've searched, or one that's held" {
   var field = drawn(["?5?h"])
   field[2].square.hold = Hold { walker_id: "bo", until: Moment.epoch() + 1h }
-  leads = second_looks(field)
+  leads = second_looks(field, :all_finds)
   expect listed(open_to(leads, "ann", Moment.epoch())) == "A1:5 D1:0"
   expect listed(open_to(leads, "ann", Moment.epoch() + 1h)) == "A1:5 C1:5 D1:0"
   expect open_to(leads, "1", Moment.epoch()).is_empty()

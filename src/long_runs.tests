@@ -240,20 +240,21 @@ fn Real.expect_to_show(self, plain: Model, viewer: Person, focus: Focus) {
     for index, place in places { @expect_tile(board.tiles[index], plain, viewer, place) }
 
     summary = summaries.first_where(it => it.id == id) else panic("a field isn't listed")
-    expect summary.grounds == places.map(it => plain.ground(it))
+    expect summary.grounds == places.map(it => plain.ground(it, :all_finds))
       and summary.is_open == board.is_open
     expect summary.my_spots
       == places.filter(it => plain.claim_on(it)?.walker == viewer).map(it => it.spot)
 
     expect client.send(Server.offers.list(id)).map(it => (it.spot, it.ground, it.finds_around))
-      == plain.offers(viewer, site).map(it => (it.spot, plain.ground(it), plain.finds_around(it)))
-    expect organizer.send(Server.second_looks.list(id)).map(it => (it.spot, it.finds_around))
-      == plain.second_looks(site).map(it => (it.spot, plain.finds_around(it)))
+      == plain.offers(viewer, site)
+        .map(it => (it.spot, plain.ground(it, :all_finds), plain.finds_around(it, :all_finds)))
+    expect organizer.send(Server.second_looks.list(id, focus)).map(it => (it.spot, it.finds_around))
+      == plain.second_looks(site, focus).map(it => (it.spot, plain.finds_around(it, focus)))
   }
 }
 
 fn Real.expect_tile(self, tile: Tile, plain: Model, viewer: Person, place: Place) {
-  expect (tile.spot, tile.ground) == (place.spot, plain.ground(place))
+  expect (tile.spot, tile.ground) == (place.spot, plain.ground(place, :all_finds))
   expect tile.may_claim == plain.may_have(viewer, place)
 
   // A claim that has run out is shown only to its walker.

@@ -184,7 +184,7 @@ fn Model.set_holder(edit self, place: Place, holder: Person?) {
 
 // ## What people are shown
 
-pub fn Model.ground(self, place: Place, focus: Focus = :all_finds) -> Ground {
+pub fn Model.ground(self, place: Place, focus: Focus) -> Ground {
   counted = @searches.filter(it => it.place == place and not it.is_struck_out)
   finds = counted.sum(it => it.finds(focus))
   unsorted = counted.sum(it => it.report().finds - added_up(it.counts()))
@@ -205,27 +205,28 @@ pub fn Model.ground(self, place: Place, focus: Focus = :all_finds) -> Ground {
   Ground { focus, status, finds, clear_looks, is_left_out: @left_out.has(place) }
 }
 
-pub fn Model.finds_around(self, place: Place) -> Int {
+pub fn Model.finds_around(self, place: Place, focus: Focus) -> Int {
   block = place.site.places().filter(
     it => (it.spot.row - place.spot.row).abs() < 2
       and (it.spot.column - place.spot.column).abs() < 2
   )
-  block.sum(it => @ground(it).finds) - @ground(place).finds
+  block.sum(it => @ground(it, focus).finds) - @ground(place, focus).finds
 }
 
-fn Model.ranked(self, site: Site, is_wanted: fn(Ground) -> Bool) -> List<Place> {
-  wanted = site.places().filter(it => is_wanted(@ground(it)))
-  wanted.sorted_by(it => (-@finds_around(it), it.spot.row, it.spot.column))
+fn Model.ranked(self, site: Site, focus: Focus, is_wanted: fn(Ground) -> Bool) -> List<Place> {
+  wanted = site.places().filter(it => is_wanted(@ground(it, focus)))
+  wanted.sorted_by(it => (-@finds_around(it, focus), it.spot.row, it.spot.column))
 }
 
-pub fn Model.second_looks(self, site: Site) -> List<Place> {
-  @ranked(site, it => it.status is :poorly_seen)
-    + @ranked(site, it => it.finds > 0 and it.clear_looks == 0)
+pub fn Model.second_looks(self, site: Site, focus: Focus) -> List<Place> {
+  @ranked(site, focus, it => it.status is :poorly_seen)
+    + @ranked(site, focus, it => (it.finds > 0 or it.status is :not_sorted) and it.clear_looks == 0)
 }
 
 pub fn Model.offers(self, walker: Person, site: Site) -> List<Place> {
-  var second = @second_looks(site).filter(it => @may_have(walker, it))
-  var first = @ranked(site, it => it.status is :unwalked).filter(it => @may_have(walker, it))
+  var second = @second_looks(site, :all_finds).filter(it => @may_have(walker, it))
+  var first =
+    @ranked(site, :all_finds, it => it.status is :unwalked).filter(it => @may_have(walker, it))
   second.truncate(3)
   first.truncate(2)
   second + first

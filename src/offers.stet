@@ -40,8 +40,8 @@ export query list(user: User, db: State, now: Now, field_id: Text) -> List<Offer
 }
 
 fn offers_for(field: [Plot], walker_id: Str, now: Moment) -> List<Offer> {
-  spec best = best_free(leads.second_looks(field), 3, walker_id, now)
-    + best_free(leads.first_looks(field), 2, walker_id, now)
+  spec best = best_free(leads.second_looks(field, :all_finds), 3, walker_id, now)
+    + best_free(leads.first_looks(field, :all_finds), 2, walker_id, now)
   claim result.size == best.size
   claim every index, offer in result {
     offer.spot == best[index].spot
@@ -52,7 +52,8 @@ fn offers_for(field: [Plot], walker_id: Str, now: Moment) -> List<Offer> {
   // Nobody is told that there's nothing for them while a square that they could take needs walking.
   claim every plot in field {
     if plot.square.is_free_for(walker_id, now)
-        and (plot.square.status(:all_finds) is :unwalked or leads.needs_second_look(plot.square)) {
+        and (plot.square.status(:all_finds) is :unwalked
+          or leads.needs_second_look(plot.square, :all_finds)) {
       not result.is_empty()
     }
   }
@@ -64,8 +65,8 @@ fn offers_for(field: [Plot], walker_id: Str, now: Moment) -> List<Offer> {
     }
   }
 
-  var second = leads.open_to(leads.second_looks(field), walker_id, now)
-  var first = leads.open_to(leads.first_looks(field), walker_id, now)
+  var second = leads.open_to(leads.second_looks(field, :all_finds), walker_id, now)
+  var first = leads.open_to(leads.first_looks(field, :all_finds), walker_id, now)
   second.truncate(most_second_looks)
   first.truncate(most_first_looks)
   chosen = second + first

@@ -7,6 +7,7 @@ import ./account { joined }
 import ./board { download, expect_tile, on_map }
 import ./main { play }
 import ./people { invited }
+import ./second_looks { column }
 import ./sorting { correct, part_sorted, sort_as, strike }
 import ./walking { Society }
 
@@ -147,5 +148,46 @@ test "the switch and the key fit a phone" with scenarios, test_tabs {
     }
 
     expect tab.bounding_box("All finds").y == tab.bounding_box("Later").y
+  })
+}
+
+// ## Second looks
+
+// Each square, with the finds around it.
+fn listed(tab: BrowserTab) -> Text {
+  (squares, finds) = (column(tab, 2), column(tab, 3))
+  List.filled_by(squares.size, at => "{squares[at]} ({finds[at]})").join(", ")
+}
+
+test "the organizer's list goes by one period's finds" with scenarios, test_tabs {
+  play(() => {
+    Society { organizer, acre, .. } = part_sorted()
+    office = organizer.open_tab("/fields/{acre}/second-looks")
+    expect listed(office) == "C1 (22), B1 (13), B2 (12), A3 (5)"
+    office.click("Roman")
+    expect listed(office) == "B1 (5), C1 (0), D1 (0), B2 (6), A3 (0)"
+    expect column(office, 4)[2..] == [
+      "Only one clear look",
+      "Not sorted yet, and no clear look",
+      "1 Roman find, but no clear look",
+    ]
+    expect office.has_text(css("thead"), "Roman finds around it")
+    expect office.is_visible("8 of 12 squares walked · 6 Roman finds")
+    expect office.count(css("tbody tr:first-child .surroundings .dotted:nth-child(8)")) == 1
+
+    strike(organizer, acre, "A1", "Ann", true)
+    office.reload()
+    expect listed(office) == "B1 (1), C1 (0), D1 (0), B2 (2), A3 (0)"
+  })
+}
+
+test "the view is kept between the list and the map" with scenarios, test_tabs {
+  play(() => {
+    Society { organizer, acre, .. } = part_sorted()
+    office = organizer.open_tab("/fields/{acre}?show=roman")
+    office.click("Second looks")
+    expect chosen_view(office) == "Roman"
+    office.click(each("Map", "B2"))
+    expect_roman_map(office)
   })
 }

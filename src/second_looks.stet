@@ -2,6 +2,7 @@
 import calls
 import server/backend { Staff, Tx, User }
 import ../share/grid { Spot }
+import ../share/survey { Focus }
 import ./leads
 import ./people
 import ./roles { Role }
@@ -9,20 +10,28 @@ import ./state { State }
 
 pub data SecondLook { spot: Spot, finds_around: Int }
 
-export query list(staff: Staff, db: State, field_id: Text) -> List<SecondLook> {
+export query list(
+  staff: Staff,
+  db: State,
+  field_id: Text,
+  asked: Focus? = none,
+) -> List<SecondLook> {
   claim succeeds
     == (User.of_staff(staff).role >= Role.walker.rank() and db.saved_field(field_id) is not none)
 
-  // It's the whole list, for this field.
+  // It's the whole list, for this field and this view.
   claim if succeeds {
-    ranked = leads.second_looks(db.squares_of(state.viewer(User.of_staff(staff)), field_id))
+    ranked = leads.second_looks(
+      db.squares_of(state.viewer(User.of_staff(staff)), field_id),
+      asked else :all_finds,
+    )
     result.size == ranked.size and every index, look in result {
       look.spot == ranked[index].spot and look.finds_around == ranked[index].finds_around
     }
   }
 
   field = db.squares_of(state.viewer(User.of_staff(staff)), field_id)
-  leads.second_looks(field)
+  leads.second_looks(field, asked else :all_finds)
     .map(lead => SecondLook { spot: lead.spot, finds_around: lead.finds_around })
 }
 

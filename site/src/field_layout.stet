@@ -9,7 +9,7 @@ import ./layout { Shell }
 pub view FieldLayout(id: Text, show: Focus? = none, children: view()) at "/fields/{id}" in Shell {
   live field = await Server.board.of_field(id, show)
   live screen = router.segments().get(2) else "map"
-  live progress = if @screen == "map" {
+  live progress = if @screen is "map" | "second-looks" {
     ground.progress(@field.tiles.map(ground.in_view), @field.focus)
   } else {
     ground.progress(@field.tiles.map(tile => tile.ground), :all_finds)
@@ -26,10 +26,13 @@ pub view FieldLayout(id: Text, show: Focus? = none, children: view()) at "/field
         <p>{@progress}</p>
       </hgroup>
       <nav class="field-nav" aria-label="This field">
-        <Tab href="/fields/{id}" is_current={@screen == "map"}>"Map"</Tab>
+        <Tab href={in_view("/fields/{id}", show)} is_current={@screen == "map"}>"Map"</Tab>
         <Tab href="/fields/{id}/log" is_current={@screen == "log"}>"Log"</Tab>
         if @field.may_organize {
-          <Tab href="/fields/{id}/second-looks" is_current={@screen == "second-looks"}>
+          <Tab
+            href={in_view("/fields/{id}/second-looks", show)}
+            is_current={@screen == "second-looks"}
+          >
             "Second looks"
           </Tab>
           <Tab href="/fields/{id}/settings" is_current={@screen == "settings"}>"Settings"</Tab>
@@ -38,6 +41,11 @@ pub view FieldLayout(id: Text, show: Focus? = none, children: view()) at "/field
     </header>
     children()
   </main>
+}
+
+// The map and the second looks pass on the view that has been chosen.
+fn in_view(to: Href, show: Focus?) -> Href {
+  if show is some(focus) { "{to}?show={focus.name}" } else { to }
 }
 
 view Tab(is_current: Bool, children: view(), ...a) {

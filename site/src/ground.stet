@@ -17,6 +17,11 @@ pub fn finds_text(finds: Int, focus: Focus) -> Text {
   finds.with_noun(one, finds_noun(focus))
 }
 
+// Such as "Finds" or "Roman finds".
+pub fn finds_heading(focus: Focus) -> Text {
+  if focus is :all_finds { "Finds" } else { finds_noun(focus) }
+}
+
 fn status_label(status: Status, focus: Focus) -> Text {
   if status is :empty and focus is not :all_finds {
     "No {finds_noun(focus)}"
@@ -95,9 +100,10 @@ fn explain_period(status: Status, has_clear_look: Bool, period: Str) -> Text {
 // Why a square is worth a second look.
 pub fn doubt(ground: Ground) -> Text {
   if ground.finds > 0 {
-    return "{ground.finds.with_noun("find", "finds")}, but no clear look"
+    return "{finds_text(ground.finds, ground.focus)}, but no clear look"
   }
 
+  if ground.status is :not_sorted { return "Not sorted yet, and no clear look" }
   if ground.clear_looks == 0 { "No clear look yet" } else { "Only one clear look" }
 }
 

@@ -2,11 +2,14 @@
 import fields
 import icons { Icon }
 import locale
+import router
 import extra/data_table
 import ../../share/grid { Spot }
+import ../../share/survey { Focus }
 import ../../src/board { Board, Tile }
 import ../../src/second_looks { SecondLook }
 import ./field_layout { FieldLayout }
+import ./focus_switch { ViewSwitch }
 import ./ground
 import ./hand_menu { HandMenu }
 
@@ -20,7 +23,7 @@ fn Line.new(rank: Int, look: SecondLook, tile: Tile) -> Line {
     rank,
     spot: look.spot,
     square: look.spot.name(),
-    why: ground.doubt(tile.ground),
+    why: ground.doubt(ground.in_view(tile)),
     finds_around: look.finds_around,
     searched_by: locale.list(searchers),
   }
@@ -28,14 +31,21 @@ fn Line.new(rank: Int, look: SecondLook, tile: Tile) -> Line {
 
 fn tile_at(field: Board, spot: Spot) -> read Tile? { field.tiles.get(field.grid.position(spot)) }
 
-view SecondLooksScreen(id: Text) at "/fields/{id}/second-looks" in FieldLayout {
-  live field = await Server.board.of_field(id)
-  live looks = await Server.second_looks.list(id)
+view SecondLooksScreen(
+  id: Text,
+  show: Focus? = none,
+) at "/fields/{id}/second-looks" in FieldLayout {
+  live field = await Server.board.of_field(id, show)
+  live looks = await Server.second_looks.list(id, show)
   live lines = lines_for(@field, @looks)
   live columns = [
     data_table.column("rank", "No.", sortable: false, cell_class: "wide-only"),
     data_table.column("square", "Square", sortable: false, cell_class: "card-top"),
-    data_table.column("finds_around", "Finds around it", sortable: false),
+    data_table.column(
+      "finds_around",
+      "{ground.finds_heading(@field.focus)} around it",
+      sortable: false,
+    ),
     data_table.column("why", "Why", sortable: false),
     data_table.column("searched_by", "Searched by", sortable: false, cell_class: "wrap"),
     data_table.column("walker", "Next walker", cell_class: "card-top next-walker", has_data: false),
@@ -43,21 +53,28 @@ view SecondLooksScreen(id: Text) at "/fields/{id}/second-looks" in FieldLayout {
   live table = data_table.table(@lines, line => line.square, @columns)
 
   <title>"Second looks in {@field.details.name}"</title>
+  <ViewSwitch chosen={@field.focus}/>
   if @lines.is_empty() {
     <div class="empty">
       <Icon name={icons.eye}/>
-      <h2>"Nothing needs a second look"</h2>
+      <h2>
+        "Nothing needs a second look"
+        if @field.focus is not :all_finds { " for {ground.finds_noun(@field.focus)}" }
+      </h2>
       <p>"A square is listed here when it has been searched, but not well enough to be sure of."</p>
     </div>
   } else {
     <p class="muted">
-      "Doubtful squares come first, starting with those that have the most finds in the eight squares around them."
+      "Doubtful squares come first, starting with those that have the most {ground.finds_noun(@field.focus)} in the eight squares around them."
     </p>
     <data_table.Table table={@table} label="Second looks" class="second-looks">
       view cell(line, column) {
         match column {
           "square" => {
-            <a class="row square-link" href="/fields/{id}?square={line.square}">
+            <a
+              class="row square-link"
+              href={router.with_current_query("/fields/{id}?square={line.square}")}
+            >
               <Surroundings field={@field} middle={line.spot}/>
               <b>{line.square}</b>
             </a>
@@ -86,7 +103,7 @@ view Surroundings(field: Board, middle: Spot) {
     for row in middle.row - 1..=middle.row + 1 {
       for column in middle.column - 1..=middle.column + 1 {
         if field.grid.spot_at(row, column) is some(spot) and tile_at(field, spot) is some(tile) {
-          <i class={ground.pattern(tile.ground)}></i>
+          <i class={ground.pattern(ground.in_view(tile))}></i>
         } else {
           <i></i>
         }
