@@ -36,12 +36,14 @@ pub data Tile {
   may_claim: Bool,
 }
 
-// There's a tile for each square, in reading order.
+// There's a tile for each square, in reading order. `focus` is the view that was asked for, or else
+// what the field is looking for.
 pub data Board {
   id: Text,
   details: FieldDetails,
   grid: Grid,
   is_open: Bool,
+  looking_for: Focus,
   focus: Focus,
   may_organize: Bool,
   tiles: List<Tile>,
@@ -56,7 +58,10 @@ export query of_field(
 ) -> Board {
   claim succeeds == (user.role >= Role.walker.rank() and db.saved_field(field_id) is not none)
 
-  claim if succeeds { result.focus == (asked else :all_finds) }
+  claim if succeeds {
+    db.saved_field(field_id)?.looking_for == result.looking_for
+      and result.focus == (asked else result.looking_for)
+  }
 
   // Each of the field's squares has a tile, in the place where the page looks for it.
   claim if succeeds {
@@ -80,12 +85,13 @@ export query of_field(
 
   viewer = state.viewer(user)
   field = db.field(viewer, field_id)
-  focus = asked else :all_finds
+  focus = asked else field.looking_for
   Board {
     id: field_id,
     details: field.details,
     grid: field.grid,
     is_open: field.is_open,
+    looking_for: field.looking_for,
     focus,
     may_organize: viewer.is_organizer,
     tiles: db.squares_of(viewer, field_id)

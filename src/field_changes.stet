@@ -4,8 +4,12 @@ part of state
 pub fn State.add_field(edit self, edit tx: Tx, details: FieldDetails, layout: Grid) -> Text {
   claim succeeds == (old tx.role >= Role.organizer.rank())
   claim if succeeds {
-    old @saved_field(result) is none
-      and @replaces_field(old self, result, Field { details, grid: layout, is_open: true })
+    old @saved_field(result) is none and @replaces_field(old self, result, Field {
+      details,
+      grid: layout,
+      is_open: true,
+      looking_for: :all_finds,
+    })
   }
 
   check_organizer(tx.role)
@@ -47,6 +51,17 @@ pub fn State.set_open(edit self, tx: Tx, id: Text, is_open: Bool) {
 
   check_organizer(tx.role)
   @fields.put(id, Field { ..@find_field(id), is_open })
+}
+
+pub fn State.set_looking_for(edit self, tx: Tx, id: Text, looking_for: Focus) {
+  claim succeeds == (tx.role >= Role.organizer.rank() and old @saved_field(id) is not none)
+  claim if succeeds {
+    old @saved_field(id) is some(was)
+      and @replaces_field(old self, id, Field { ..was, looking_for })
+  }
+
+  check_organizer(tx.role)
+  @fields.put(id, Field { ..@find_field(id), looking_for })
 }
 
 pub fn State.set_left_out(edit self, tx: Tx, field_id: Text, spot: Spot, is_left_out: Bool) {

@@ -2,7 +2,7 @@
 import calls { Edit }
 import server/backend { Tx, User }
 import ../share/grid { Grid, Spot }
-import ../share/survey { FieldDetails, Ground }
+import ../share/survey { FieldDetails, Focus, Ground }
 import ./roles { Role }
 import ./state { Field, State, Viewer }
 
@@ -16,7 +16,7 @@ pub data FieldSummary {
   my_spots: List<Spot>,
 }
 
-// Whether each square is called what the map calls it, and is in the same place.
+// Whether each square is called what the map of all finds calls it, and is in the same place.
 spec fn FieldSummary.is_true_of(self, db: State) -> Bool {
   db.saved_field(@id)?.grid == @grid
     and @grounds.size == @grid.rows * @grid.columns
@@ -78,6 +78,10 @@ export mutation describe(
 
 export mutation set_open(edit db: State, edit tx: Tx, id: Text, is_open: Bool) {
   db.set_open(tx, id, is_open)
+}
+
+export mutation set_looking_for(edit db: State, edit tx: Tx, id: Text, looking_for: Focus) {
+  db.set_looking_for(tx, id, looking_for)
 }
 
 export mutation set_left_out(edit db: State, edit tx: Tx, id: Text, spot: Spot, is_left_out: Bool) {

@@ -43,12 +43,9 @@ test "the server agrees with a plain model through a long run of changes" with s
         }
       }
 
-      // There are four people and five views, so each comes to each.
-      real.expect_to_show(
-        plain,
-        Person.all[turn % Person.all.size],
-        Focus.all[turn % Focus.all.size],
-      )
+      // Each person has a turn at each view, and at asking for none.
+      asked = Focus.all.get(turn / Person.all.size % (Focus.all.size + 1))
+      real.expect_to_show(plain, Person.all[turn % Person.all.size], asked)
     }
   })
 }
@@ -140,6 +137,7 @@ fn draw_step(edit rng: Rng, action: Action) -> Step {
       later: draw(edit rng, [0, 0, 1, 2]),
       undatable: draw(edit rng, [0, 0, 0, 1]),
     },
+    focus: draw(edit rng, Focus.all),
     is_on: rng.chance(if action is :set_left_out { 0.3 } else { 0.65 }),
   }
 }
@@ -182,7 +180,7 @@ fn Real.accepts(edit self, step: Step, plain: Model) -> Bool {
 }
 
 fn Real.send(edit self, step: Step, plain: Model) {
-  Step { who, action, place, walker, report, counts, is_on } = step
+  Step { who, action, place, walker, report, counts, focus, is_on } = step
   (client, walker_id) = (@clients[Int(who)], @user_ids[Int(walker)])
   (id, spot) = (copy @field_ids[Int(place.site)], place.spot)
   match action {
@@ -209,6 +207,7 @@ fn Real.send(edit self, step: Step, plain: Model) {
     }
     :set_left_out => client.send(Server.fields.set_left_out(id, spot, is_on))
     :set_open => client.send(Server.fields.set_open(id, is_on))
+    :set_looking_for => client.send(Server.fields.set_looking_for(id, focus))
     :replace_field => {
       client.send(Server.fields.delete(id))
       @field_ids[Int(place.site)] = lay_out(client, place.site)
@@ -221,7 +220,7 @@ fn Real.send(edit self, step: Step, plain: Model) {
 
 // ## Comparing what's shown
 
-fn Real.expect_to_show(self, plain: Model, viewer: Person, focus: Focus) {
+fn Real.expect_to_show(self, plain: Model, viewer: Person, asked: Focus?) {
   (client, organizer) = (@clients[Int(viewer)], @clients[Int(Person.organizer)])
   if not plain.is_let_in(viewer) {
     expect client.send(Server.fields.list()) fails e and e.code == "waiting"
@@ -232,8 +231,10 @@ fn Real.expect_to_show(self, plain: Model, viewer: Person, focus: Focus) {
   expect summaries.size == Site.all.size
   for site in Site.all {
     (id, places) = (@field_ids[Int(site)], site.places())
-    board = client.send(Server.board.of_field(id, focus))
-    expect board.focus == focus
+    sought = plain.looking_for(site)
+    focus = asked else sought
+    board = client.send(Server.board.of_field(id, asked))
+    expect (board.looking_for, board.focus) == (sought, focus)
     expect board.tiles.map(it => it.in_period else it.ground)
       == places.map(it => plain.ground(it, focus))
     expect board.tiles.size == places.size and board.is_open == not plain.closed.has(site)
@@ -247,8 +248,8 @@ fn Real.expect_to_show(self, plain: Model, viewer: Person, focus: Focus) {
 
     expect client.send(Server.offers.list(id)).map(it => (it.spot, it.ground, it.finds_around))
       == plain.offers(viewer, site)
-        .map(it => (it.spot, plain.ground(it, :all_finds), plain.finds_around(it, :all_finds)))
-    expect organizer.send(Server.second_looks.list(id, focus)).map(it => (it.spot, it.finds_around))
+        .map(it => (it.spot, plain.ground(it, sought), plain.finds_around(it, sought)))
+    expect organizer.send(Server.second_looks.list(id, asked)).map(it => (it.spot, it.finds_around))
       == plain.second_looks(site, focus).map(it => (it.spot, plain.finds_around(it, focus)))
   }
 }

@@ -29,19 +29,20 @@ pub fn Site.places(self) -> List<Place> {
 }
 
 // `weight` is how often a run tries it. To replace a field is to delete it and lay out another.
-pub table Action | weight: F64 {
-  claim_square   | 20.0
-  hand_over      | 10.0
-  give_back      | 2.0
-  free_square    | 2.0
-  check_off      | 24.0
-  correct        | 7.0
-  set_struck_out | 7.0
-  sort           | 14.0
-  set_left_out   | 4.0
-  set_open       | 3.0
-  replace_field  | 3.0
-  let_cy_in      | 2.0
+pub table Action  | weight: F64 {
+  claim_square    | 20.0
+  hand_over       | 10.0
+  give_back       | 2.0
+  free_square     | 2.0
+  check_off       | 24.0
+  correct         | 7.0
+  set_struck_out  | 7.0
+  sort            | 14.0
+  set_left_out    | 4.0
+  set_open        | 3.0
+  set_looking_for | 3.0
+  replace_field   | 3.0
+  let_cy_in       | 2.0
 }
 
 // An action uses only the parts that it needs. `walker` is whom an organizer does it to.
@@ -52,6 +53,7 @@ pub data Step {
   walker: Person,
   report: Report,
   counts: Counts,
+  focus: Focus,
   is_on: Bool,
 }
 
@@ -85,12 +87,15 @@ pub data Model {
   hour: Int = 0,
   is_cy_in: Bool = false,
   closed: List<Site> = [],
+  sought: Map<Site, Focus> = Map(),
   left_out: List<Place> = [],
   claims: List<Claim> = [],
   searches: List<Search> = [],
 }
 
 pub fn Model.is_let_in(self, person: Person) -> Bool { person != :cy or @is_cy_in }
+
+pub fn Model.looking_for(self, site: Site) -> Focus { @sought.get(site) else :all_finds }
 
 pub fn Model.claim_on(self, place: Place) -> Claim? { @claims.first_where(it => it.place == place) }
 
@@ -113,7 +118,7 @@ pub fn Model.may_have(self, walker: Person, place: Place) -> Bool {
 // ## Changes
 
 pub fn Model.allows(self, step: Step) -> Bool {
-  Step { who, action, place, walker, report, counts, is_on } = step
+  Step { who, action, place, walker, report, counts, is_on, .. } = step
   (is_organizer, holder) = (who is :organizer, @claim_on(place)?.walker)
   @is_let_in(who) and match action {
     :claim_square => @may_have(who, place)
@@ -135,13 +140,13 @@ pub fn Model.allows(self, step: Step) -> Bool {
       and not @is_searched(place.site)
       and not place.site.places().any(it => @is_held(it))
     :let_cy_in => is_organizer and (is_on or not @is_cy_in)
-    :set_left_out | :set_open => is_organizer
+    :set_left_out | :set_open | :set_looking_for => is_organizer
   }
 }
 
 // Makes a change that's allowed.
 pub fn Model.apply(edit self, step: Step) {
-  Step { who, action, place, walker, report, counts, is_on } = step
+  Step { who, action, place, walker, report, counts, focus, is_on } = step
   match action {
     :claim_square => @set_holder(place, who)
     :hand_over => @set_holder(place, walker)
@@ -168,7 +173,9 @@ pub fn Model.apply(edit self, step: Step) {
     :set_left_out => @left_out.retain(it => it != place)
     :set_open if is_on => @closed.retain(it => it != place.site)
     :set_open => @closed.push(place.site)
+    :set_looking_for => @sought[place.site] = focus
     :replace_field => {
+      @sought[place.site] = :all_finds
       @closed.retain(it => it != place.site)
       @left_out.retain(it => it.site != place.site)
       @claims.retain(it => it.place.site != place.site)
@@ -224,9 +231,9 @@ pub fn Model.second_looks(self, site: Site, focus: Focus) -> List<Place> {
 }
 
 pub fn Model.offers(self, walker: Person, site: Site) -> List<Place> {
-  var second = @second_looks(site, :all_finds).filter(it => @may_have(walker, it))
-  var first =
-    @ranked(site, :all_finds, it => it.status is :unwalked).filter(it => @may_have(walker, it))
+  focus = @looking_for(site)
+  var second = @second_looks(site, focus).filter(it => @may_have(walker, it))
+  var first = @ranked(site, focus, it => it.status is :unwalked).filter(it => @may_have(walker, it))
   second.truncate(3)
   first.truncate(2)
   second + first

@@ -1,7 +1,7 @@
 // The few squares that the app suggests to a walker.
 import server/backend { Now, User }
 import ../share/grid { Spot }
-import ../share/survey { Ground }
+import ../share/survey { Focus, Ground }
 import ./leads
 import ./leads { Lead }
 import ./roles { Role }
@@ -17,10 +17,11 @@ pub data Offer { key spot: Spot, ground: Ground, finds_around: Int }
 export query list(user: User, db: State, now: Now, field_id: Text) -> List<Offer> {
   claim succeeds == (user.role >= Role.walker.rank() and db.saved_field(field_id) is not none)
 
-  // They're for this field, this walker and this moment.
+  // They're for this field, what it's looking for, this walker and this moment.
   claim if succeeds {
-    if db.saved_field(field_id)?.is_open == true {
-      result == offers_for(db.squares_of(state.viewer(user), field_id), user.id, now)
+    if db.saved_field(field_id) is some(saved) and saved.is_open {
+      result
+        == offers_for(db.squares_of(state.viewer(user), field_id), saved.looking_for, user.id, now)
     } else {
       result.is_empty()
     }
@@ -35,25 +36,26 @@ export query list(user: User, db: State, now: Now, field_id: Text) -> List<Offer
   }
 
   viewer = state.viewer(user)
-  if not db.field(viewer, field_id).is_open { return [] }
-  offers_for(db.squares_of(viewer, field_id), viewer.id, now)
+  field = db.field(viewer, field_id)
+  if not field.is_open { return [] }
+  offers_for(db.squares_of(viewer, field_id), field.looking_for, viewer.id, now)
 }
 
-fn offers_for(field: [Plot], walker_id: Str, now: Moment) -> List<Offer> {
-  spec best = best_free(leads.second_looks(field, :all_finds), 3, walker_id, now)
-    + best_free(leads.first_looks(field, :all_finds), 2, walker_id, now)
+fn offers_for(field: [Plot], focus: Focus, walker_id: Str, now: Moment) -> List<Offer> {
+  spec best = best_free(leads.second_looks(field, focus), 3, walker_id, now)
+    + best_free(leads.first_looks(field, focus), 2, walker_id, now)
   claim result.size == best.size
   claim every index, offer in result {
     offer.spot == best[index].spot
-      and offer.ground == best[index].square.ground(:all_finds)
+      and offer.ground == best[index].square.ground(focus)
       and offer.finds_around == best[index].finds_around
   }
 
   // Nobody is told that there's nothing for them while a square that they could take needs walking.
   claim every plot in field {
     if plot.square.is_free_for(walker_id, now)
-        and (plot.square.status(:all_finds) is :unwalked
-          or leads.needs_second_look(plot.square, :all_finds)) {
+        and (plot.square.status(focus) is :unwalked
+          or leads.needs_second_look(plot.square, focus)) {
       not result.is_empty()
     }
   }
@@ -65,8 +67,8 @@ fn offers_for(field: [Plot], walker_id: Str, now: Moment) -> List<Offer> {
     }
   }
 
-  var second = leads.open_to(leads.second_looks(field, :all_finds), walker_id, now)
-  var first = leads.open_to(leads.first_looks(field, :all_finds), walker_id, now)
+  var second = leads.open_to(leads.second_looks(field, focus), walker_id, now)
+  var first = leads.open_to(leads.first_looks(field, focus), walker_id, now)
   second.truncate(most_second_looks)
   first.truncate(most_first_looks)
   chosen = second + first
@@ -76,7 +78,7 @@ fn offers_for(field: [Plot], walker_id: Str, now: Moment) -> List<Offer> {
 
   chosen.map(lead => Offer {
     spot: lead.spot,
-    ground: lead.square.ground(:all_finds),
+    ground: lead.square.ground(focus),
     finds_around: lead.finds_around,
   })
 }

@@ -5,11 +5,13 @@ import ../share/periods { Counts }
 import ../share/survey { Focus }
 import ./account { joined }
 import ./board { download, expect_tile, on_map }
+import ./fields
 import ./main { play }
+import ./offers { offered_to }
 import ./people { invited }
 import ./second_looks { column }
 import ./sorting { correct, part_sorted, sort_as, strike }
-import ./walking { Society }
+import ./walking { Society, claim_it }
 
 fn chosen_view(tab: BrowserTab) -> Text {
   tab.texts(css(".focus-switch [aria-pressed=true]")).join(" ")
@@ -189,5 +191,67 @@ test "the view is kept between the list and the map" with scenarios, test_tabs {
     expect chosen_view(office) == "Roman"
     office.click(each("Map", "B2"))
     expect_roman_map(office)
+  })
+}
+
+// ## What a field is looking for
+
+test "offers follow what the field is looking for, whatever the view" with scenarios, test_tabs {
+  play(() => {
+    Society { organizer, ann, acre, .. } = part_sorted()
+    tab = invited("Cy").0.open_tab("/fields/{acre}?show=roman")
+    expect tab.texts(css(".offers b")) == ["C1", "B1", "B2", "C2", "B3"]
+    expect tab.is_visible("This field is looking for all finds.")
+
+    office = organizer.open_tab("/fields/{acre}/settings")
+    expect chosen_view(office) == "All finds"
+    office.click("Roman")
+    expect chosen_view(office) == "Roman"
+    if each(false, true) {
+      kill()
+      start([])
+    }
+
+    tab.visit("/fields/{acre}")
+    expect_roman_map(tab)
+    tab.click("All finds")
+    tab.reload()
+    expect chosen_view(tab) == "All finds" and tab.is_visible("A1: Productive, 8 finds")
+    expect tab.texts(css(".offers b")) == ["B1", "C1", "D1", "B3", "C2"]
+    expect tab.is_visible("This field is looking for Roman finds.")
+    nothing = "No Roman finds around it yet"
+    expect tab.texts(css(".offers small"))
+      == ["5 Roman finds around it", nothing, nothing, "1 Roman find around it", nothing]
+
+    expect offered_to(ann, acre) == ["C1", "B2", "A3", "B3", "C2"]
+    expect claim_it(ann, acre, "D1") fails e and e.message.starts_with("A second look")
+    expect ann.send(Server.fields.set_looking_for(acre, :later)) fails e and e.kind is :forbidden
+  })
+}
+
+test "the list opens on what the field is looking for, and the other screens keep all finds"
+    with scenarios, test_tabs {
+  play(() => {
+    Society { organizer, acre, .. } = part_sorted()
+    organizer.send(Server.fields.set_looking_for(acre, :roman))
+    office = organizer.open_tab("/")
+    for link in ["Log", "Settings"] {
+      office.visit("/fields/{acre}")
+      office.click(link)
+      expect office.is_visible("8 of 12 squares walked · 34 finds")
+    }
+
+    expect_tile(office, "D1: Productive, 20 finds", "finds-4")
+    office.click("Second looks")
+    expect chosen_view(office) == "Roman"
+      and listed(office) == "B1 (5), C1 (0), D1 (0), B2 (6), A3 (0)"
+    office.click("All finds")
+    expect listed(office) == "C1 (22), B1 (13), B2 (12), A3 (5)"
+
+    office.click("Log")
+    expect download(office, "A row for each square").has("A2|0|20|Productive|3|2|0|0|0|2|1|0")
+    office.visit("/")
+    expect office.is_visible("8 of 12 squares walked · 34 finds")
+      and office.count(css(".dotted")) == 0
   })
 }

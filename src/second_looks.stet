@@ -19,19 +19,20 @@ export query list(
   claim succeeds
     == (User.of_staff(staff).role >= Role.walker.rank() and db.saved_field(field_id) is not none)
 
-  // It's the whole list, for this field and this view.
+  // It's the whole list, for this field, in the view that was asked for or else the field's own.
   claim if succeeds {
-    ranked = leads.second_looks(
-      db.squares_of(state.viewer(User.of_staff(staff)), field_id),
-      asked else :all_finds,
-    )
-    result.size == ranked.size and every index, look in result {
-      look.spot == ranked[index].spot and look.finds_around == ranked[index].finds_around
+    db.saved_field(field_id) is some(saved) and {
+      plots = db.squares_of(state.viewer(User.of_staff(staff)), field_id)
+      ranked = leads.second_looks(plots, asked else saved.looking_for)
+      result.size == ranked.size and every index, look in result {
+        look.spot == ranked[index].spot and look.finds_around == ranked[index].finds_around
+      }
     }
   }
 
-  field = db.squares_of(state.viewer(User.of_staff(staff)), field_id)
-  leads.second_looks(field, asked else :all_finds)
+  viewer = state.viewer(User.of_staff(staff))
+  focus = asked else db.field(viewer, field_id).looking_for
+  leads.second_looks(db.squares_of(viewer, field_id), focus)
     .map(lead => SecondLook { spot: lead.spot, finds_around: lead.finds_around })
 }
 

@@ -10,14 +10,19 @@ import server/saved_state { Tx }
 import server/store
 import ../share/grid { Column, Grid, Row, Spot }
 import ../share/periods { Counts, Sorting, Tray }
-import ../share/survey { FieldDetails, Report, SavedReport }
+import ../share/survey { FieldDetails, Focus, Report, SavedReport }
 import ./roles { Role }
 import ./square { Hold, Plot, Search, Square }
 
 pub type UserName = Text
   where not it.is_blank() and it.char_count() <= 100, "Enter a name of up to 100 characters."
 
-pub data Field { details: FieldDetails, grid: Grid, is_open: Bool = true }
+pub data Field {
+  details: FieldDetails,
+  grid: Grid,
+  is_open: Bool = true,
+  looking_for: Focus = :all_finds,
+}
 
 // A field's id comes first, so that its squares are next to each other.
 type SquareKey = (Text, Row, Column)

@@ -1,1 +1,2 @@
 .offers:empty { display: none }
+.dotted > b { padding: 0 0.15em; background: var(--unsorted) }

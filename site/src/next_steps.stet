@@ -1,6 +1,7 @@
 // What a walker sees beside the map until they choose a square: those that they hold, and a few
 // that are worth claiming.
 import ../../share/grid { Spot }
+import ../../share/survey { Focus }
 import ../../src/board { Board, Tile }
 import ../../src/offers { Offer }
 import ../../src/walking
@@ -26,6 +27,9 @@ pub view MySquares(tiles: List<Tile>, on.pick: Spot) {
 pub view Offers(field: Board, offered: List<Offer>, on.pick: Spot) {
   <section class="card stack on-screen">
     <h2>"Where to walk next"</h2>
+    if field.is_open {
+      <p class="muted">"This field is looking for {sought(field.looking_for)}."</p>
+    }
     if not field.is_open {
       <p class="muted">"This field is closed, so its squares can't be claimed."</p>
     } else if offered.is_empty() {
@@ -56,11 +60,16 @@ pub view Offers(field: Board, offered: List<Offer>, on.pick: Spot) {
   </section>
 }
 
+fn sought(focus: Focus) -> Text {
+  if focus is :all_finds { "all finds" } else { ground.finds_noun(focus) }
+}
+
 fn title(offer: Offer) -> Text {
   if offer.ground.status is :unwalked { "Unwalked" } else { ground.doubt(offer.ground) }
 }
 
 fn reason(offer: Offer) -> Text {
-  if offer.finds_around == 0 { return "No finds around it yet" }
-  "{offer.finds_around.with_noun("find", "finds")} around it"
+  focus = offer.ground.focus
+  if offer.finds_around == 0 { return "No {ground.finds_noun(focus)} around it yet" }
+  "{ground.finds_text(offer.finds_around, focus)} around it"
 }

@@ -1,17 +1,20 @@
-// Where an organizer renames a field, gives it its shape, and closes or deletes it.
+// Where an organizer renames a field, gives it its shape, says what it's looking for, and closes or
+// deletes it.
 import editing { Draft }
 import router
 import widgets/dialog
 import widgets/toasts
 import ../../share/grid { Spot }
-import ../../src/board { Board }
+import ../../src/board { Board, Tile }
 import ../../src/fields
 import ./field_forms { DetailsFields }
 import ./field_layout { FieldLayout }
 import ./field_map { FieldMap }
+import ./focus_switch { FocusSwitch }
 
 view SettingsScreen(id: Text) at "/fields/{id}/settings" in FieldLayout {
   live field = await Server.board.of_field(id)
+  live with_all_finds = @field.tiles.map(tile => Tile { ..tile, in_period: none })
 
   // Each waits for the one before, so that a second press undoes the first on a slow network too.
   action toggle_left_out(spot: Spot) {
@@ -34,13 +37,14 @@ view SettingsScreen(id: Text) at "/fields/{id}/settings" in FieldLayout {
       </p>
       <FieldMap
         layout={@field.grid}
-        tiles={@field.tiles}
+        tiles={@with_all_finds}
         ignores_double_clicks={true}
         on.pick={toggle_left_out(value)}
       />
     </div>
     <aside class="stack">
       <DetailsForm field={@field}/>
+      <LookingFor field={@field}/>
       <Season field={@field}/>
     </aside>
   </div>
@@ -61,6 +65,23 @@ view DetailsForm(field: Board) {
     <DetailsFields details={edit @draft}/>
     <footer><button class="primary">"Save"</button></footer>
   </form>
+}
+
+view LookingFor(field: Board) {
+  <section class="card stack">
+    <h2>"Looking for"</h2>
+    <p class="muted">
+      "Everyone's map opens on this, and so do the second looks. Walkers are offered squares by it."
+    </p>
+    <FocusSwitch
+      label="Looking for"
+      chosen={field.looking_for}
+      on.choose={
+        await Server.fields.set_looking_for(field.id, value)
+        toasts.show("Saved.", kind: :success)
+      }
+    />
+  </section>
 }
 
 view Season(field: Board) {
