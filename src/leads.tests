@@ -1,6 +1,6 @@
 import ../share/grid { Grid }
 import ../share/periods { Counts }
-import ./square { Hold, search, searched, sorted, struck_out }
+import ./square { Hold, Search, search, searched, sorted, struck_out }
 
 // Each letter is a square, and a digit is that many unsorted finds in good visibility.
 table square_for(letter: u8) -> Square {
@@ -65,4 +65,23 @@ test "a walker isn't offered a square that they've searched, or one that's held"
   expect listed(open_to(leads, "ann", Moment.epoch())) == "A1:5 D1:0"
   expect listed(open_to(leads, "ann", Moment.epoch() + 1h)) == "A1:5 C1:5 D1:0"
   expect open_to(leads, "1", Moment.epoch()).is_empty()
+}
+
+// The first six squares go in a field from A1 to C2.
+fn laid_out(squares: [List<Search>]) -> List<Plot> {
+  layout = Grid { columns: 3, rows: 2, meters: 10 }
+  layout.spots()
+    .map(spot => Plot { spot, square: searched(squares.get(layout.position(spot)) else []) })
+}
+
+test "sorting makes no difference to how squares rank for all finds" (squares: List<List<Search>>) {
+  unsorted = squares.map(searches => searches.map(one => Search { ..one, sorting: none }))
+  all_roman = squares.map(searches => searches.map(one => Search {
+    ..one,
+    sorting: sorted(one.report.finds, :good, Counts { roman: one.report.finds }).sorting,
+  }))
+
+  (before, after) = (laid_out(unsorted), laid_out(each(squares, all_roman)))
+  expect listed(second_looks(after, :all_finds)) == listed(second_looks(before, :all_finds))
+  expect listed(first_looks(after, :all_finds)) == listed(first_looks(before, :all_finds))
 }
