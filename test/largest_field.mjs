@@ -1,7 +1,8 @@
 #!/usr/bin/env node
 // Walks every square of the largest field on the built server, with the longest notes and as many
 // corrections as are allowed, and checks the map, the earlier reports and the second looks against
-// answers that are worked out here.
+// answers that are worked out here. It then sorts every search twice, and does the same for Roman
+// finds.
 import assert from "node:assert/strict";
 import { spawn } from "node:child_process";
 import { randomUUID } from "node:crypto";
@@ -42,11 +43,23 @@ function findsAt({ row, column }) {
   return isInside && (row * 7 + column * 3) % 5 === 0 ? (row * column) % 11 : 0;
 }
 
-function findsAround({ row, column }) {
+// The finds of every third row are all Later, and the next row has one left unsorted.
+function countsAt(spot) {
+  const finds = findsAt(spot);
+  const [roman, later] = [[0, finds], [0, Math.max(finds - 1, 0)], [finds, 0]][spot.row % 3] ?? [0, 0];
+  return { prehistoric: 0, roman, medieval: 0, later, undatable: 0 };
+}
+
+function romanStatusAt(spot) {
+  const { roman, later } = countsAt(spot);
+  return roman > 0 ? "productive" : later < findsAt(spot) ? "not_sorted" : "poorly_seen";
+}
+
+function findsAround({ row, column }, count = findsAt) {
   const block = [-1, 0, 1].flatMap((down) =>
-    [-1, 0, 1].map((across) => findsAt({ row: row + down, column: column + across })),
+    [-1, 0, 1].map((across) => count({ row: row + down, column: column + across })),
   );
-  return block.reduce((sum, finds) => sum + finds) - findsAt({ row, column });
+  return block.reduce((sum, finds) => sum + finds) - count({ row, column });
 }
 
 // A square's first report and its 20 corrections. Only the last has the true count.
@@ -92,6 +105,39 @@ async function survey() {
     .sort((a, b) => b.finds_around - a.finds_around);
   assert.deepEqual(await call("second_looks/list", { field_id }), doubtful);
   assert.deepEqual(await call("offers/list", { field_id }), []);
+  return field_id;
+}
+
+async function sortEverySearch(field_id, countsFor) {
+  const { tiles } = await call("board/of_field", { field_id });
+  await Promise.all(
+    Array.from({ length: 10 }, async (_, lane) => {
+      for (const { spot, entries } of tiles.filter((_, at) => at % 10 === lane)) {
+        const [{ walker_id, report, sorting }] = entries;
+        const seen = { finds: report.finds, sorting };
+        await call("sorting/sort", { field_id, spot, walker_id, seen, counts: countsFor(spot) });
+      }
+    }),
+  );
+}
+
+async function lookForRoman(field_id) {
+  await sortEverySearch(field_id, (spot) => ({ undatable: findsAt(spot) }));
+  await sortEverySearch(field_id, countsAt);
+  await call("fields/set_looking_for", { id: field_id, looking_for: "roman" });
+
+  const board = await call("board/of_field", { field_id });
+  assert.deepEqual(
+    board.tiles.map((tile) => [tile.in_period.status, tile.in_period.finds, tile.ground.finds]),
+    spots.map((spot) => [romanStatusAt(spot), countsAt(spot).roman, findsAt(spot)]),
+  );
+
+  const doubtful = spots
+    .filter((spot) => romanStatusAt(spot) === "poorly_seen")
+    .map((spot) => ({ spot, finds_around: findsAround(spot, (other) => countsAt(other).roman) }))
+    .sort((a, b) => b.finds_around - a.finds_around);
+  assert.deepEqual(await call("second_looks/list", { field_id }), doubtful);
+  assert.deepEqual(await call("offers/list", { field_id }), []);
 }
 
 const server = spawn(process.env.PROGRAM, {
@@ -101,7 +147,7 @@ const server = spawn(process.env.PROGRAM, {
 });
 try {
   await waitForServer();
-  await survey();
+  await lookForRoman(await survey());
 } finally {
   server.kill();
 }
