@@ -53,7 +53,8 @@ The survey:
   they sent is withdrawn for good, and whoever did it is told whose. One that was sent before the app
   kept senders is left alone, unless it's sent again.
 - Columns are lettered from A and rows are numbered from 1. A field has up to 26 columns and 30 rows.
-- One find makes a square productive, whatever the visibility and whatever others found.
+- Under "All finds", one find makes a square productive, whatever the visibility and whatever
+  others found.
 - A square that one person has searched in good visibility, finding nothing, counts as poorly seen.
   The map draws it half cleared, unlike one where nobody could see the soil.
 - A square's finds are those of all its searches, added up.
