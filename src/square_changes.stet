@@ -227,7 +227,9 @@ pub fn State.sort_search(
   }
 
   // Nobody who looks at all finds can tell. This has all that a square is ranked by, too.
-  claim if succeeds { @saved_square(field_id, spot).ground(:all_finds) == was.ground(:all_finds) }
+  claim if succeeds {
+    @saved_square(field_id, spot).ground(:all_finds) == was.ground(:all_finds)
+  }
 
   check_organizer(tx.role)
   var changed = @square_to_change(tx, field_id, spot)
