@@ -35,6 +35,8 @@ The survey:
 - A search keeps the time at which it was checked off, even if it's corrected or struck out.
 - A field's grid never changes, so a square's name always means the same piece of ground.
 - Nobody gets a square in a closed field, or one that has been left out of the survey.
+- Claiming a line never takes a square outside that line, one that the walker didn't confirm, or one
+  that doesn't need walking at that moment. It changes no search, and nothing that a square is called.
 
 ## Other rules that people will notice
 - Anyone can make an account, but an organizer has to let them in.
@@ -117,4 +119,19 @@ Looking at one period:
   ones that nobody has seen clearly. Both groups go by that period's finds in the squares around.
 - An organizer chooses what a field is looking for: all finds, as it begins, or one period. The map
   and the list show that until someone chooses a view. Walkers' offers, unwalked squares included,
-  always follow it and name it. It has no bearing on who may claim what.
+  always follow it and name it. It has no bearing on who may claim a single square, or be handed one.
+
+Claiming a whole row or column:
+- Any square's panel has a button for its row and one for its column, unless that would claim nothing.
+  Each claims the line's squares that need walking: the unwalked ones and those that are worth a
+  second look, by what the field is looking for, whatever the walker's view.
+- It passes over any square that the walker couldn't claim by itself: one that's left out, one that
+  they've searched, even if that's struck out, and one that's held. So their own running claim keeps
+  its time, and one of theirs that has run out is renewed if its square needs walking.
+- The button names the squares in reading order, and asks. The question doesn't change while it's
+  open. Confirming takes those of them that the button would still take, and no others.
+- The walker is told which they got and which they didn't, or that they got none. One that became
+  theirs in the meantime is called theirs already. If they missed any, that stays until it's dismissed.
+- They're ordinary claims, which are saved together and start at the same moment.
+- A request for a line that the field doesn't have is refused, and so is one in a closed field. A
+  named square that's outside the line is ignored.
