@@ -2,6 +2,8 @@
 
 A survey board for a village archaeology society. An organizer lays a plowed field out in squares. Walkers claim a square, and check it off with their count of finds and whether they could see the soil. A live map shows each square as productive, empty, poorly seen or unwalked, and the organizer gets a ranked list of squares that are worth a second look. Once the finds are washed, an organizer sorts them by period, and the map, the list and the squares that walkers are offered can then go by one period alone. The results download as spreadsheets.
 
+In the spreadsheets, a poorly seen square's 0s are counts of what was found, and don't say that nothing is there. Read them beside "Clear looks".
+
     ADMIN_EMAIL=you@example.com ADMIN_PASSWORD=a-long-password stet run --watch
 
 Then sign in at http://127.0.0.1:8081, as the first organizer. Invite walkers from People, or let in those who join. `stet run` prints the mail that it would send them, and needs Node 22.15 or later. Any organizer can demote or disable any other.
