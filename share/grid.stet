@@ -35,6 +35,31 @@ pub fn Spot.borders(self, other: Spot) -> Bool {
   self != other and -1 <= @row - other.row <= 1 and -1 <= @column - other.column <= 1
 }
 
+// A whole row or column of squares.
+pub type Line = row(Row) | column(Column)
+
+// Such as "row 3" or "column B".
+pub fn Line.name(self) -> Text {
+  match self {
+    :row(row) => "row {row + 1}"
+    :column(column) => "column {column_letter(column)}"
+  }
+}
+
+pub fn Line.has(self, spot: Spot) -> Bool {
+  match self {
+    :row(row) => spot.row == row
+    :column(column) => spot.column == column
+  }
+}
+
+pub fn Grid.has_line(self, line: Line) -> Bool {
+  match line {
+    :row(row) => row < @rows
+    :column(column) => column < @columns
+  }
+}
+
 pub fn Grid.has(self, spot: Spot) -> Bool { spot.row < @rows and spot.column < @columns }
 
 pub fn Grid.spot_at(self, row: Int, column: Int) -> Spot? {

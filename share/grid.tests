@@ -22,3 +22,16 @@ test "a square borders those that touch it, and the edges don't wrap around" {
   expect around_b2 == ["A1", "B1", "C1", "A2", "C2", "A3", "B3", "C3"]
   expect spots.filter(it => it.borders(spot("D1"))).map(it => it.name()) == ["C1", "C2", "D2"]
 }
+
+test "a line has the squares of one row or one column" {
+  layout = Grid { columns: 4, rows: 3, meters: 10 }
+  for (line, name, squares) in [
+    (Line.row(2), "row 3", "A3 B3 C3 D3"),
+    (Line.column(3), "column D", "D1 D2 D3"),
+    (Line.row(3), "row 4", ""),
+    (Line.column(4), "column E", ""),
+  ] {
+    expect line.name() == name and layout.has_line(line) == not squares.is_empty()
+    expect layout.spots().filter(it => line.has(it)).map(it => it.name()).join(" ") == squares
+  }
+}

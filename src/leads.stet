@@ -56,6 +56,11 @@ fn is_undercounted(square: Square, focus: Focus) -> Bool {
   square.status(focus) is :productive | :not_sorted and square.clear_looks() == 0
 }
 
+// Whether it's unwalked or worth a second look.
+pub fn needs_walking(square: Square, focus: Focus) -> Bool {
+  square.status(focus) is :unwalked or is_doubtful(square, focus) or is_undercounted(square, focus)
+}
+
 // The squares that pass `is_wanted`, starting with those that have the most finds around them. Ties
 // stay in the order of `field`.
 fn ranked(field: [Plot], focus: Focus, is_wanted: fn(Square) -> Bool) -> List<Lead> {

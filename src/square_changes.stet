@@ -45,6 +45,26 @@ pub fn State.hold_square(edit self, tx: Tx, field_id: Text, spot: Spot, walker_i
   @squares.put(key_of(field_id, spot), changed)
 }
 
+// Claims for the caller those of the `named` squares that are in this line, need walking and are
+// free for them. Returns them in reading order.
+pub fn State.hold_line(edit self, tx: Tx, field_id: Text, line: Line, named: [Spot]) -> List<Spot> {
+  check_let_in(tx.role)
+  field = @find_field(field_id)
+  if not field.grid.has_line(line) { fail calls.not_found("This field has no {line.name()}.") }
+  if not field.is_open {
+    fail calls.invalid("This field is closed, so you got none of {line.name()}.")
+  }
+
+  taken = field.grid.spots().filter(spot => {
+    if not (line.has(spot) and named.has(spot)) { return false }
+    saved = or_blank(@squares.get(key_of(field_id, spot)))
+    leads.needs_walking(saved, field.looking_for) and saved.obstacle(tx.user_id, tx.now) is none
+  })
+
+  for spot in taken { @hold_square(tx, field_id, spot, tx.user_id) }
+  taken
+}
+
 // Naming the walker keeps a screen that's out of date from ending someone else's newer claim.
 pub fn State.end_hold(edit self, tx: Tx, field_id: Text, spot: Spot, walker_id: Text) {
   spec was = old @saved_square(field_id, spot)

@@ -8,9 +8,10 @@ import server/backend { User }
 import server/members
 import server/saved_state { Tx }
 import server/store
-import ../share/grid { Column, Grid, Row, Spot }
+import ../share/grid { Column, Grid, Line, Row, Spot }
 import ../share/periods { Counts, Sorting, Tray }
 import ../share/survey { FieldDetails, Focus, Report, SavedReport }
+import ./leads
 import ./roles { Role }
 import ./square { Hold, Plot, Search, Square }
 

@@ -1,11 +1,22 @@
 // What a walker does with a square.
 import server/backend { Tx }
-import ../share/grid { Spot }
+import ../share/grid { Line, Spot }
 import ../share/survey { Report }
 import ./state { State }
 
 export mutation claim_square(edit db: State, edit tx: Tx, field_id: Text, spot: Spot) {
   db.hold_square(tx, field_id, spot, tx.user_id)
+}
+
+// `named` are the squares that the walker has confirmed. Returns those that they got.
+export mutation claim_line(
+  edit db: State,
+  edit tx: Tx,
+  field_id: Text,
+  line: Line,
+  named: List<Spot>,
+) -> List<Spot> {
+  db.hold_line(tx, field_id, line, named)
 }
 
 export mutation give_back(edit db: State, edit tx: Tx, field_id: Text, spot: Spot) {
