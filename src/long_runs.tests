@@ -4,6 +4,7 @@
 import calls { Edit, Seen }
 import random { Rng }
 import server/scenarios { TestClient, kill, start, wait }
+import ../share/grid { Spot }
 import ../share/periods { Counts, Tray }
 import ../share/survey { Focus, Report, Status }
 import ./account { joined_as, signed_in }
@@ -96,7 +97,7 @@ fn draw_turn(edit rng: Rng, plain: Model) -> Turn {
 
 // Most blind steps would be refused, so this looks for one that's allowed. It then sometimes
 // changes who takes it or where, since a near miss is the likeliest to be let through by mistake.
-// Some corrections change nothing.
+// Some corrections change nothing, and some steps try to send Cy back to the gate.
 fn draw_change(edit rng: Rng, plain: Model) -> Step {
   action =
     Action.all[rng.weighted(Action.all.map(it => it.weight)) else panic("there are no weights")]
@@ -114,16 +115,27 @@ fn draw_change(edit rng: Rng, plain: Model) -> Step {
       ..step,
       report: plain.search_by(step.who, step.place)?.report() else step.report,
     }
+    2 | 3 if action is :let_cy_in => Step { ..step, is_on: false }
     2 if action is :sort => Step { ..step, counts: other.counts }
     else => step
   }
 }
 
 fn draw_step(edit rng: Rng, action: Action) -> Step {
+  // These go by the larger field, so the smaller one is sometimes asked for a column that it lacks.
+  spots = Site.acre.places().map(it => it.spot)
+  crossing = draw(edit rng, spots)
+  var named = List<Spot>()
+  for spot in spots {
+    if action is :claim_line and rng.chance(0.8) { named.push(spot) }
+  }
+
   Step {
     who: draw(edit rng, Person.all),
     action,
     place: draw(edit rng, Site.acre.places() + Site.mill.places()),
+    line: if rng.chance(0.5) { :row(crossing.row) } else { :column(crossing.column) },
+    named,
     walker: draw(edit rng, Person.all),
     report: Report {
       finds: draw(edit rng, [0, 0, 0, 0, 0, 1, 2, 3]),
@@ -180,11 +192,15 @@ fn Real.accepts(edit self, step: Step, plain: Model) -> Bool {
 }
 
 fn Real.send(edit self, step: Step, plain: Model) {
-  Step { who, action, place, walker, report, counts, focus, is_on } = step
+  Step { who, action, place, line, named, walker, report, counts, focus, is_on } = step
   (client, walker_id) = (@clients[Int(who)], @user_ids[Int(walker)])
   (id, spot) = (copy @field_ids[Int(place.site)], place.spot)
   match action {
     :claim_square => client.send(Server.walking.claim_square(id, spot))
+    :claim_line => {
+      got = client.send(Server.walking.claim_line(id, line, named))
+      expect got == plain.taken_by(step).map(it => it.spot)
+    }
     :hand_over => client.send(Server.second_looks.hand_over(id, spot, walker_id))
     :give_back => client.send(Server.walking.give_back(id, spot))
     :free_square => client.send(Server.corrections.free_square(id, spot, walker_id))

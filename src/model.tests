@@ -1,6 +1,6 @@
 // A plain model of the survey, written from SPEC.md and NOTES.md. It calls none of the server's
 // code, so that a slip there can't be in both. long_runs.tests compares the two.
-import ../share/grid { Grid, Spot }
+import ../share/grid { Grid, Line, Spot }
 import ../share/periods { Counts }
 import ../share/survey { Focus, Ground, Report, Status }
 
@@ -28,9 +28,14 @@ pub fn Site.places(self) -> List<Place> {
   })
 }
 
+fn Site.places_in(self, line: Line) -> List<Place> {
+  @places().filter(it => line == :row(it.spot.row) or line == :column(it.spot.column))
+}
+
 // `weight` is how often a run tries it. To replace a field is to delete it and lay out another.
 pub table Action  | weight: F64 {
   claim_square    | 20.0
+  claim_line      | 6.0
   hand_over       | 10.0
   give_back       | 2.0
   free_square     | 2.0
@@ -45,11 +50,14 @@ pub table Action  | weight: F64 {
   let_cy_in       | 2.0
 }
 
-// An action uses only the parts that it needs. `walker` is whom an organizer does it to.
+// An action uses only the parts that it needs. `walker` is whom an organizer does it to, and
+// `named` are the squares that someone confirms when they claim `line`.
 pub data Step {
   who: Person,
   action: Action,
   place: Place,
+  line: Line,
+  named: List<Spot>,
   walker: Person,
   report: Report,
   counts: Counts,
@@ -115,13 +123,26 @@ pub fn Model.may_have(self, walker: Person, place: Place) -> Bool {
     and @search_by(walker, place) is none
 }
 
+pub fn Model.may_have_in_line(self, walker: Person, place: Place) -> Bool {
+  focus = @looking_for(place.site)
+  @may_have(walker, place)
+    and (@ground(place, focus).status is :unwalked or @second_looks(place.site, focus).has(place))
+}
+
+// What claiming a line would get.
+pub fn Model.taken_by(self, step: Step) -> List<Place> {
+  step.place.site.places_in(step.line)
+    .filter(it => step.named.has(it.spot) and @may_have_in_line(step.who, it))
+}
+
 // ## Changes
 
 pub fn Model.allows(self, step: Step) -> Bool {
-  Step { who, action, place, walker, report, counts, is_on, .. } = step
+  Step { who, action, place, line, walker, report, counts, is_on, .. } = step
   (is_organizer, holder) = (who is :organizer, @claim_on(place)?.walker)
   @is_let_in(who) and match action {
     :claim_square => @may_have(who, place)
+    :claim_line => not @closed.has(place.site) and not place.site.places_in(line).is_empty()
     :hand_over => is_organizer and @may_have(walker, place)
     :give_back | :check_off => holder == who
     :free_square => is_organizer and holder == walker
@@ -146,9 +167,10 @@ pub fn Model.allows(self, step: Step) -> Bool {
 
 // Makes a change that's allowed.
 pub fn Model.apply(edit self, step: Step) {
-  Step { who, action, place, walker, report, counts, focus, is_on } = step
+  Step { who, action, place, walker, report, counts, focus, is_on, .. } = step
   match action {
     :claim_square => @set_holder(place, who)
+    :claim_line => for taken in @taken_by(step) { @set_holder(taken, who) }
     :hand_over => @set_holder(place, walker)
     :give_back | :free_square => @set_holder(place, none)
     :check_off => {
