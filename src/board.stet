@@ -4,9 +4,10 @@ import server/backend { Now, User }
 import ../share/grid { Grid, Spot }
 import ../share/periods { Sorting }
 import ../share/survey { FieldDetails, Focus, Ground, Report, SavedReport }
+import ./leads
 import ./roles { Role }
 import ./square { Search, Square }
-import ./state { State, Viewer }
+import ./state { Field, State, Viewer }
 
 pub data Claim { walker_id: Text, walker: Text, until: Moment, is_mine: Bool, has_run_out: Bool }
 
@@ -27,6 +28,7 @@ pub data Entry {
 }
 
 // `ground` counts all finds. `in_period` is there if the board is for one period.
+// `may_claim_in_line` goes by what the field is looking for, whatever the view.
 pub data Tile {
   key spot: Spot,
   ground: Ground,
@@ -34,6 +36,7 @@ pub data Tile {
   held: Claim?,
   entries: List<Entry>,
   may_claim: Bool,
+  may_claim_in_line: Bool,
 }
 
 // There's a tile for each square, in reading order. `focus` is the view that was asked for, or else
@@ -95,7 +98,7 @@ export query of_field(
     focus,
     may_organize: viewer.is_organizer,
     tiles: db.squares_of(viewer, field_id)
-      .map(plot => tile(db, viewer, now, field.is_open, focus, plot.spot, plot.square)),
+      .map(plot => tile(db, viewer, now, field, focus, plot.spot, plot.square)),
   }
 }
 
@@ -103,7 +106,7 @@ fn tile(
   db: State,
   viewer: Viewer,
   now: Moment,
-  is_open: Bool,
+  field: Field,
   focus: Focus,
   spot: Spot,
   saved: Square,
@@ -111,13 +114,15 @@ fn tile(
   claim result.spot == spot and result.ground.status == saved.status(:all_finds)
   claim if result.may_claim { not saved.searches.has(viewer.id) }
 
+  may_claim = field.is_open and saved.obstacle(viewer.id, now) is none
   Tile {
     spot,
     ground: saved.ground(:all_finds),
     in_period: if focus is :all_finds { none } else { saved.ground(focus) },
     held: shown_claim(db, viewer, now, saved),
     entries: entries(db, viewer, saved),
-    may_claim: is_open and saved.obstacle(viewer.id, now) is none,
+    may_claim,
+    may_claim_in_line: may_claim and leads.needs_walking(saved, field.looking_for),
   }
 }
 

@@ -273,6 +273,7 @@ fn Real.expect_to_show(self, plain: Model, viewer: Person, asked: Focus?) {
 fn Real.expect_tile(self, tile: Tile, plain: Model, viewer: Person, place: Place) {
   expect (tile.spot, tile.ground) == (place.spot, plain.ground(place, :all_finds))
   expect tile.may_claim == plain.may_have(viewer, place)
+  expect tile.may_claim_in_line == plain.may_have_in_line(viewer, place)
 
   // A claim that has run out is shown only to its walker.
   if plain.claim_on(place) is some(made) and (plain.is_held(place) or made.walker == viewer) {
