@@ -1,15 +1,16 @@
 // Claiming a whole row or column. In `part_sorted`, the squares that need walking are B1, C1, B2,
 // C2 and all of row 3.
 import tasks
-import server/scenarios { TestClient, anonymous, wait }
+import test_tabs { BrowserTab, css }
+import server/scenarios { TestClient, anonymous, becomes_true, kill, start, wait }
 import ../share/grid { Line, spot }
 import ./account { joined }
 import ./fields
 import ./main { play }
 import ./people { invited }
-import ./sorting { part_sorted, strike }
+import ./sorting { correct, part_sorted, strike }
 import ./walking { Society, check_it, claim_it, tile_at }
-import ./board
+import ./board { on_map }
 
 const row_1 = Line.row(0)
 const row_3 = Line.row(2)
@@ -19,7 +20,7 @@ const every_square = "A1 B1 C1 D1 A2 B2 C2 D2 A3 B3 C3 D3"
 // Returns the squares that they got, such as "B1 C1".
 fn claim_line(walker: TestClient, field_id: Str, line: Line, named: Str = every_square) -> Text {
   spots = named.split(' ').list().filter(name => not name.is_empty()).map(name => spot(name))
-  walker.send(Server.walking.claim_line(field_id, line, spots)).map(it => it.name()).join(" ")
+  walker.send(Server.walking.claim_line(field_id, line, spots)).got.map(it => it.name()).join(" ")
 }
 
 fn held_by(walker: TestClient, field_id: Str) -> Text {
@@ -147,6 +148,162 @@ test "a line is saved whole or not at all, even if the server crashes or its dis
     expect held_by(cy, acre) is "" | "A3 B3 C3 D3"
 
     // Sending it again tells him what he got, whichever time that was.
-    expect same_call.send(claiming) == named and held_by(cy, acre) == "A3 B3 C3 D3"
+    expect same_call.send(claiming).got == named and held_by(cy, acre) == "A3 B3 C3 D3"
+  })
+}
+
+// ## Through the page
+
+fn buttons(tab: BrowserTab) -> List<Text> { tab.texts(css(".square-panel .lines button")) }
+
+fn question(tab: BrowserTab) -> List<Text> { tab.texts(css("dialog h2, dialog p")) }
+
+test "a walker cancels a row and then confirms it, and the claims outlast a restart"
+    with scenarios, test_tabs {
+  play(() => {
+    (acre, cy) = (part_sorted().acre, invited("Cy").0)
+    tab = cy.open_tab("/fields/{acre}")
+    tab.click(on_map("C3"))
+    expect buttons(tab) == ["Claim row 3", "Claim column C"]
+    tab.click("Claim row 3")
+    expect question(tab) == ["Claim 4 squares in row 3?", "A3, B3, C3 and D3"]
+    if each(false, true) { tab.click("Cancel") } else { tab.press("escape") }
+    expect held_by(cy, acre) == "" and question(tab).is_empty()
+
+    tab.click("Claim row 3")
+    wait(10m)
+    confirmed = Clock.now()
+    tab.click("Claim them")
+    expect tab.is_visible("You got A3, B3, C3 and D3.") and buttons(tab) == ["Claim column C"]
+    tab.click("Close")
+    until = end_of_claim(cy, acre, "A3")
+    expect (until - confirmed).ms() / 1m.ms() == 48 * 60
+
+    names = ["A3", "B3", "C3", "D3"]
+    for _ in 0..2 {
+      expect tab.texts(css(".my-squares button")) == names.map(name => "Report on {name}")
+      expect names.all(name => end_of_claim(cy, acre, name) == until)
+      expect tab.texts(css(".legend .tally")) == ["5", "1", "2", "4"]
+      kill()
+      start([])
+      tab.reload()
+    }
+  })
+}
+
+test "a line goes by what the field is looking for, whatever the view" with scenarios, test_tabs {
+  play(() => {
+    Society { organizer, acre, .. } = part_sorted()
+    cy = invited("Cy").0
+    tab = cy.open_tab("/fields/{acre}?show=roman&square=A1")
+    tab.click("Claim row 1")
+    expect question(tab) == ["Claim 2 squares in row 1?", "B1 and C1"]
+    tab.click("Cancel")
+
+    organizer.send(Server.fields.set_looking_for(acre, :roman))
+    tab.click("All finds")
+    tab.click("Claim row 1")
+    expect question(tab) == ["Claim 3 squares in row 1?", "B1, C1 and D1"]
+    tab.click("Claim them")
+    expect tab.is_visible("You got B1, C1 and D1.") and held_by(cy, acre) == "B1 C1 D1"
+  })
+}
+
+test "while a walker decides, a square that's settled is skipped, and none is added"
+    with scenarios, test_tabs {
+  play(() => {
+    Society { organizer, bo, acre, .. } = part_sorted()
+    cy = invited("Cy").0
+    tab = cy.open_tab("/fields/{acre}?square=A2")
+    tab.click("Claim row 2")
+    correct(bo, acre, "B2", 2, :good)
+    strike(organizer, acre, "D2", "Ann", true)
+    wait(each(0s, 5s))
+    expect question(tab) == ["Claim 2 squares in row 2?", "B2 and C2"]
+    tab.click("Claim them")
+    wait(1m)
+    expect tab.is_visible("You got C2. You didn't get B2.") and held_by(cy, acre) == "C2"
+
+    tab.click("Claim row 2")
+    expect question(tab) == ["Claim 1 square in row 2?", "D2"]
+  })
+}
+
+test "a walker is told if they got nothing, and the button goes" with scenarios, test_tabs {
+  play(() => {
+    Society { bo, acre, .. } = part_sorted()
+    cy = invited("Cy").0
+    tab = cy.open_tab("/fields/{acre}?square=A1")
+    tab.click("Claim column A")
+    correct(bo, acre, "A3", 1, :good)
+    wait(each(0s, 5s))
+    expect question(tab) == ["Claim 1 square in column A?", "A3"]
+    tab.click("Claim it")
+    expect tab.is_visible("You got nothing. You didn't get A3.") and held_by(cy, acre) == ""
+    expect buttons(tab) == ["Claim row 1"]
+  })
+}
+
+test "a walker is told which squares went to someone else meanwhile, and which to them"
+    with scenarios, test_tabs {
+  play(() => {
+    Society { ann, acre, .. } = part_sorted()
+    cy = invited("Cy").0
+    tab = cy.open_tab("/fields/{acre}?square=C3")
+    tab.click("Claim row 3")
+    if each(false, true) { tab.set_network(:offline) }
+    for name in ["A3", "D3"] { claim_it(ann, acre, name) }
+    claim_it(cy, acre, "C3")
+    wait(5s)
+    tab.click("Claim them")
+    tab.set_network(:ok)
+    wait(20s)
+    expect tab.is_visible("You got B3. You already had C3. You didn't get A3 or D3.")
+  })
+}
+
+test "a walker is told if the field was closed while they decided" with scenarios, test_tabs {
+  play(() => {
+    Society { organizer, ann, acre, .. } = part_sorted()
+    tab = ann.open_tab("/fields/{acre}?square=C3")
+    tab.click("Claim row 3")
+    organizer.send(Server.fields.set_open(acre, false))
+    wait(each(0s, 5s))
+    tab.click("Claim them")
+    expect tab.is_visible("This field is closed, so you got none of row 3.")
+    expect buttons(tab).is_empty()
+  })
+}
+
+test "any square's panel has the buttons, which name only what that walker can have"
+    with scenarios, test_tabs {
+  play(() => {
+    Society { organizer, ann, bo, acre } = part_sorted()
+    claim_it(ann, acre, "B3")
+    organizer.send(Server.fields.set_left_out(acre, spot("C3"), true))
+    tab = bo.open_tab("/fields/{acre}?square=A3")
+    expect buttons(tab) == ["Claim row 3"]
+    for (name, column) in [("B3", "B"), ("C3", "C")] {
+      tab.visit("/fields/{acre}?square={name}")
+      expect buttons(tab) == ["Claim row 3", "Claim column {column}"]
+    }
+
+    tab.click("Claim row 3")
+    expect question(tab) == ["Claim 1 square in row 3?", "D3"]
+  })
+}
+
+test "a walker is told what they got, whatever the network does and wherever they look"
+    with scenarios, test_tabs {
+  play(() => {
+    (acre, cy) = (part_sorted().acre, invited("Cy").0)
+    tab = cy.open_tab("/fields/{acre}?square=C3")
+    tab.click("Claim row 3")
+    tab.set_network(each(:lost_request(1), :lost_reply(1), :repeat(5s), :late_request(3s)))
+    tab.click("Claim them")
+    tab.click(each("Close", on_map("A1")))
+    expect becomes_true(45s, () => tab.is_visible("You got A3, B3, C3 and D3."))
+    wait(10s)
+    expect held_by(cy, acre) == "A3 B3 C3 D3"
   })
 }

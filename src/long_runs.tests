@@ -198,8 +198,9 @@ fn Real.send(edit self, step: Step, plain: Model) {
   match action {
     :claim_square => client.send(Server.walking.claim_square(id, spot))
     :claim_line => {
-      got = client.send(Server.walking.claim_line(id, line, named))
-      expect got == plain.taken_by(step).map(it => it.spot)
+      outcome = client.send(Server.walking.claim_line(id, line, named))
+      expect outcome.got == plain.taken_by(step).map(it => it.spot)
+      expect outcome.already_had == plain.already_had(step).map(it => it.spot)
     }
     :hand_over => client.send(Server.second_looks.hand_over(id, spot, walker_id))
     :give_back => client.send(Server.walking.give_back(id, spot))

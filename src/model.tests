@@ -129,10 +129,17 @@ pub fn Model.may_have_in_line(self, walker: Person, place: Place) -> Bool {
     and (@ground(place, focus).status is :unwalked or @second_looks(place.site, focus).has(place))
 }
 
+fn Step.confirmed(self) -> List<Place> {
+  @place.site.places_in(@line).filter(it => @named.has(it.spot))
+}
+
 // What claiming a line would get.
 pub fn Model.taken_by(self, step: Step) -> List<Place> {
-  step.place.site.places_in(step.line)
-    .filter(it => step.named.has(it.spot) and @may_have_in_line(step.who, it))
+  step.confirmed().filter(it => @may_have_in_line(step.who, it))
+}
+
+pub fn Model.already_had(self, step: Step) -> List<Place> {
+  step.confirmed().filter(it => @is_held(it) and @claim_on(it)?.walker == step.who)
 }
 
 // ## Changes

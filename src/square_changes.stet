@@ -45,9 +45,19 @@ pub fn State.hold_square(edit self, tx: Tx, field_id: Text, spot: Spot, walker_i
   @squares.put(key_of(field_id, spot), changed)
 }
 
+// Both lists are in reading order. A walker may already have a square that they were asked about,
+// if it was handed to them meanwhile or they claimed it in another tab.
+pub data LineOutcome { got: List<Spot>, already_had: List<Spot> }
+
 // Claims for the caller those of the `named` squares that are in this line, need walking and are
-// free for them. Returns them in reading order.
-pub fn State.hold_line(edit self, tx: Tx, field_id: Text, line: Line, named: [Spot]) -> List<Spot> {
+// free for them.
+pub fn State.hold_line(
+  edit self,
+  tx: Tx,
+  field_id: Text,
+  line: Line,
+  named: [Spot],
+) -> LineOutcome {
   check_let_in(tx.role)
   field = @find_field(field_id)
   if not field.grid.has_line(line) { fail calls.not_found("This field has no {line.name()}.") }
@@ -55,14 +65,18 @@ pub fn State.hold_line(edit self, tx: Tx, field_id: Text, line: Line, named: [Sp
     fail calls.invalid("This field is closed, so you got none of {line.name()}.")
   }
 
-  taken = field.grid.spots().filter(spot => {
-    if not (line.has(spot) and named.has(spot)) { return false }
+  asked = field.grid.spots().filter(spot => line.has(spot) and named.has(spot))
+  already_had = asked.filter(spot => {
+    or_blank(@squares.get(key_of(field_id, spot))).hold_at(tx.now)?.walker_id == tx.user_id
+  })
+
+  got = asked.filter(spot => {
     saved = or_blank(@squares.get(key_of(field_id, spot)))
     leads.needs_walking(saved, field.looking_for) and saved.obstacle(tx.user_id, tx.now) is none
   })
 
-  for spot in taken { @hold_square(tx, field_id, spot, tx.user_id) }
-  taken
+  for spot in got { @hold_square(tx, field_id, spot, tx.user_id) }
+  LineOutcome { got, already_had }
 }
 
 // Naming the walker keeps a screen that's out of date from ending someone else's newer claim.

@@ -2,20 +2,20 @@
 import server/backend { Tx }
 import ../share/grid { Line, Spot }
 import ../share/survey { Report }
-import ./state { State }
+import ./state { LineOutcome, State }
 
 export mutation claim_square(edit db: State, edit tx: Tx, field_id: Text, spot: Spot) {
   db.hold_square(tx, field_id, spot, tx.user_id)
 }
 
-// `named` are the squares that the walker has confirmed. Returns those that they got.
+// `named` are the squares that the walker has confirmed.
 export mutation claim_line(
   edit db: State,
   edit tx: Tx,
   field_id: Text,
   line: Line,
   named: List<Spot>,
-) -> List<Spot> {
+) -> LineOutcome {
   db.hold_line(tx, field_id, line, named)
 }
 

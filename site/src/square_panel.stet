@@ -10,6 +10,7 @@ import ../../src/walking
 import ./entries { EntryRow }
 import ./ground
 import ./hand_menu { HandMenu }
+import ./line_buttons { LineButtons }
 import ./report_forms { CheckOffForm }
 
 pub view SquarePanel(field: Board, tile: Tile, on.close) {
@@ -38,6 +39,7 @@ pub view SquarePanel(field: Board, tile: Tile, on.close) {
       some(held) => <TheirClaim field={field} spot={tile.spot} held={held}/>
       none => <Unclaimed field={field} tile={tile}/>
     }
+    <LineButtons field={field} spot={tile.spot}/>
     if not tile.entries.is_empty() {
       <ul class="list entries" aria-label="Searches">
         for entry in tile.entries {

@@ -1,0 +1,2 @@
+.lines { --gap: 0.5rem }
+.lines:empty { display: none }
