@@ -4,8 +4,8 @@ import tasks
 import test_tabs { BrowserTab, css }
 import server/scenarios { TestClient, anonymous, becomes_true, kill, start, wait }
 import ../share/grid { Line, spot }
-import ./account { joined }
-import ./fields
+import ./account { joined, signed_in }
+import ./fields { add_field }
 import ./main { play }
 import ./people { invited }
 import ./sorting { correct, part_sorted, strike }
@@ -165,6 +165,7 @@ test "a walker cancels a row and then confirms it, and the claims outlast a rest
     tab = cy.open_tab("/fields/{acre}")
     tab.click(on_map("C3"))
     expect buttons(tab) == ["Claim row 3", "Claim column C"]
+    expect tab.attribute("Claim row 3", "aria-busy") is none  // Even "false" would dim it.
     tab.click("Claim row 3")
     expect question(tab) == ["Claim 4 squares in row 3?", "A3, B3, C3 and D3"]
     if each(false, true) { tab.click("Cancel") } else { tab.press("escape") }
@@ -305,5 +306,41 @@ test "a walker is told what they got, whatever the network does and wherever the
     expect becomes_true(45s, () => tab.is_visible("You got A3, B3, C3 and D3."))
     wait(10s)
     expect held_by(cy, acre) == "A3 B3 C3 D3"
+  })
+}
+
+fn expect_on_screen(tab: BrowserTab, target: Str, width: Int, height: Int) {
+  box = tab.bounding_box(target)
+  expect 0.0 <= box.x and box.x + box.width <= F64(width)
+  expect 0.0 <= box.y and box.y + box.height <= F64(height)
+}
+
+test "a walker claims the longest column on a phone, and checks off its last square"
+    with scenarios, test_tabs {
+  set_time_limit(5m)
+  (width, height, way_to_z30) = each((320, 568, on_map("Z30")), (568, 320, Text("Report on Z30")))
+  play(() => {
+    (field_id, cy) = (add_field(signed_in("organizer"), "Hundred Acre", 26, 30), invited("Cy").0)
+    tab = cy.open_tab("/fields/{field_id}")
+    tab.resize(width, height)
+    tab.tap(on_map("Z1"))
+    tab.tap("Claim column Z")
+    names = List.filled_by(30, row => "Z{row + 1}")
+    all_named = "{names[..29].join(", ")} and Z30"
+    expect question(tab) == ["Claim 30 squares in column Z?", all_named]
+    for part in [css("dialog"), css("dialog h2"), css("dialog p"), "Claim them", "Cancel"] {
+      expect_on_screen(tab, part, width, height)
+    }
+
+    tab.tap("Claim them")
+    expect tab.is_visible("You got {all_named}.") and held_by(cy, field_id) == names.join(" ")
+    tab.tap("Close")
+    expect tab.count(css(".my-squares button")) == 30
+    wait(1s)  // Any sooner, the next tap might be half of a double one.
+    tab.tap(way_to_z30)
+    tab.type("Pieces of pottery found in Z30", "2")
+    tab.tap("Yes, clearly")
+    tab.tap("Check off Z30")
+    expect tab.is_visible("Z30: Productive, 2 finds")
   })
 }

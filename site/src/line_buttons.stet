@@ -26,7 +26,9 @@ pub view LineButtons(field: Board, spot: Spot) {
       // If a button went while its question was open, the question would go too.
       is_busy = claim_line.running_for(line)
       if is_busy or not claimable(field, line).is_empty() {
-        <button aria-busy={is_busy} on.click={claim_line(line)}>"Claim {line.name()}"</button>
+        <button aria-busy={if is_busy { true }} on.click={claim_line(line)}>
+          "Claim {line.name()}"
+        </button>
       }
     }
   </div>
