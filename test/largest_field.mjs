@@ -2,7 +2,7 @@
 // Walks every square of the largest field on the built server, with the longest notes and as many
 // corrections as are allowed, and checks the map, the earlier reports and the second looks against
 // answers that are worked out here. It then sorts every search twice, and does the same for Roman
-// finds.
+// finds. Last, it claims every line of a second such field, naming all of the squares each time.
 import assert from "node:assert/strict";
 import { spawn } from "node:child_process";
 import { randomUUID } from "node:crypto";
@@ -140,6 +140,26 @@ async function lookForRoman(field_id) {
   assert.deepEqual(await call("offers/list", { field_id }), []);
 }
 
+async function claimEveryLine(walked_id) {
+  const details = { name: "Far Acre", directions: "" };
+  const field_id = await call("fields/add", { plan: { details, grid: { columns, rows, meters: 10 } } });
+  const claimLine = (field_id, line) => call("walking/claim_line", { field_id, line, named: spots });
+  const last = { column: columns - 1 };
+  assert.deepEqual(await claimLine(walked_id, last), { got: [], already_had: [] });
+  assert.deepEqual((await claimLine(field_id, last)).got, spots.filter((spot) => spot.column === last.column));
+
+  for (let row = 0; row < rows; row++) {
+    const line = spots.filter((spot) => spot.row === row);
+    assert.deepEqual(await claimLine(field_id, { row }), { got: line.slice(0, -1), already_had: line.slice(-1) });
+  }
+
+  const { tiles } = await call("board/of_field", { field_id });
+  assert.deepEqual(
+    tiles.map((tile) => [tile.held.is_mine, tile.may_claim_in_line, tile.ground.status]),
+    spots.map(() => [true, false, "unwalked"]),
+  );
+}
+
 const server = spawn(process.env.PROGRAM, {
   env: { ...process.env, ADMIN_EMAIL: login.email, ADMIN_PASSWORD: login.password },
   stdio: "ignore",
@@ -147,7 +167,9 @@ const server = spawn(process.env.PROGRAM, {
 });
 try {
   await waitForServer();
-  await lookForRoman(await survey());
+  const field_id = await survey();
+  await lookForRoman(field_id);
+  await claimEveryLine(field_id);
 } finally {
   server.kill();
 }
