@@ -47,6 +47,8 @@ pub fn Line.name(self) -> Text {
 }
 
 pub fn Line.has(self, spot: Spot) -> Bool {
+  claim result == (self == :row(spot.row) or self == :column(spot.column))
+
   match self {
     :row(row) => spot.row == row
     :column(column) => spot.column == column
@@ -54,9 +56,21 @@ pub fn Line.has(self, spot: Spot) -> Bool {
 }
 
 pub fn Grid.has_line(self, line: Line) -> Bool {
+  claim result == (any spot: Spot { @has(spot) and line.has(spot) })
+
+  prove line.has(first_in(line))
+
   match line {
     :row(row) => row < @rows
     :column(column) => column < @columns
+  }
+}
+
+// A grid has a line just when it has this square.
+spec fn first_in(line: Line) -> Spot {
+  match line {
+    :row(row) => Spot { row, column: 0 }
+    :column(column) => Spot { row: 0, column }
   }
 }
 

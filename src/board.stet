@@ -86,6 +86,15 @@ export query of_field(
     }
   }
 
+  // It's marked for its row and its column exactly when `hold_line` would take it.
+  claim if succeeds {
+    every shown in result.tiles {
+      shown.may_claim_in_line
+        == (shown.may_claim
+          and leads.needs_walking(db.saved_square(field_id, shown.spot), result.looking_for))
+    }
+  }
+
   viewer = state.viewer(user)
   field = db.field(viewer, field_id)
   focus = asked else field.looking_for

@@ -58,6 +58,11 @@ fn is_undercounted(square: Square, focus: Focus) -> Bool {
 
 // Whether it's unwalked or worth a second look.
 pub fn needs_walking(square: Square, focus: Focus) -> Bool {
+  claim result == (square.status(focus) is :unwalked or needs_second_look(square, focus))
+
+  // Nobody is sent to a square that two people have already seen clearly.
+  claim if result { square.clear_looks() < 2 }
+
   square.status(focus) is :unwalked or is_doubtful(square, focus) or is_undercounted(square, focus)
 }
 

@@ -58,6 +58,40 @@ pub fn State.hold_line(
   line: Line,
   named: [Spot],
 ) -> LineOutcome {
+  claim succeeds
+    == (tx.role >= Role.walker.rank()
+      and old @saved_field(field_id) is some(saved)
+      and saved.is_open
+      and saved.grid.has_line(line))
+
+  claim if succeeds {
+    old @saved_field(field_id) is some(saved) and every spot: Spot {
+      was = old @saved_square(field_id, spot)
+      is_asked = old @has_square(field_id, spot) and line.has(spot) and named.has(spot)
+      result.got.has(spot)
+          == (is_asked
+            and leads.needs_walking(was, saved.looking_for)
+            and was.is_free_for(tx.user_id, tx.now))
+        and result.already_had.has(spot)
+          == (is_asked and was.hold_at(tx.now)?.walker_id == tx.user_id)
+    }
+  }
+
+  // What they're told that they got is just what's saved.
+  claim if succeeds { @adds_holds(old self, tx, field_id, result.got) }
+
+  // No search changes in any field, nor what a square is called, nor a claim that's running.
+  claim if succeeds {
+    every id: Text {
+      every spot: Spot {
+        (was, now) = (old @saved_square(id, spot), @saved_square(id, spot))
+        identical(now.searches, was.searches)
+          and (every focus: Focus { now.ground(focus) == was.ground(focus) })
+          and (was.hold_at(tx.now) is none or now.hold == was.hold)
+      }
+    }
+  }
+
   check_let_in(tx.role)
   field = @find_field(field_id)
   if not field.grid.has_line(line) { fail calls.not_found("This field has no {line.name()}.") }
@@ -75,7 +109,19 @@ pub fn State.hold_line(
     leads.needs_walking(saved, field.looking_for) and saved.obstacle(tx.user_id, tx.now) is none
   })
 
-  for spot in got { @hold_square(tx, field_id, spot, tx.user_id) }
+  prove every later in 0..got.size {
+    every earlier in 0..later { got[earlier].is_read_before(got[later]) }
+  }
+
+  for done, spot in got {
+    invariant @adds_holds(old self, tx, field_id, got[..done])
+
+    prove not got[..done].has(spot)
+    prove identical(@saved_square(field_id, spot), old @saved_square(field_id, spot))
+
+    @hold_square(tx, field_id, spot, tx.user_id)
+  }
+
   LineOutcome { got, already_had }
 }
 
@@ -297,6 +343,21 @@ fn State.square_to_change(self, tx: Tx, field_id: Text, spot: Spot) -> Square {
 
 spec fn may_act_for(tx: Tx, walker_id: Text) -> Bool {
   tx.role >= (if walker_id == tx.user_id { Role.walker } else { Role.organizer }).rank()
+}
+
+// Whether this is `before` with these squares held by the caller from now, and nothing else
+// changed.
+spec fn State.adds_holds(self, before: State, tx: Tx, field_id: Text, spots: [Spot]) -> Bool {
+  identical(self, State { ..before, squares: @squares }) and every key: SquareKey {
+    if key.0 == field_id and spots.has(spot_of(key)) {
+      @squares.row(key) is some(now) and identical(now, Square {
+        ..before.saved_square(field_id, spot_of(key)),
+        hold: Hold { walker_id: tx.user_id, until: tx.now + 48h },
+      })
+    } else {
+      identical(@squares.row(key), before.squares.row(key))
+    }
+  }
 }
 
 // Whether this is `before` with one walker's search of a square saved, and that square's hold as
