@@ -1,6 +1,6 @@
 # Empty or Just Unwalked
 
-A survey board for a village archaeology society. An organizer lays a plowed field out in squares. Walkers claim a square, and check it off with their count of finds and whether they could see the soil. A live map shows each square as productive, empty, poorly seen or unwalked, and the organizer gets a ranked list of squares that are worth a second look. Once the finds are washed, an organizer sorts them by period, and the map, the list and the squares that walkers are offered can then go by one period alone. The results download as spreadsheets.
+A survey board for a village archaeology society. An organizer lays a plowed field out in squares. Walkers claim a square, or all that needs walking in a row or a column, and check each off with their count of finds and whether they could see the soil. A live map shows each square as productive, empty, poorly seen or unwalked, and the organizer gets a ranked list of squares that are worth a second look. Once the finds are washed, an organizer sorts them by period, and the map, the list and the squares that walkers are offered can then go by one period alone. The results download as spreadsheets.
 
 In the spreadsheets, a poorly seen square's 0s are counts of what was found, and don't say that nothing is there. Read them beside "Clear looks".
 
@@ -23,6 +23,8 @@ NOTES.md has the rules, and what was decided where the spec is silent. Start rea
 
 **Each change works exactly when NOTES.md allows it, and saves what was asked for** (src/square_changes.stet and src/field_changes.stet). That covers claiming, giving back, freeing, checking off, correcting up to 20 times and not below what's sorted, striking out, sorting no more than the count from a form that's up to date, and all that organizers do to fields. None alters any other square or field, and sorting leaves what a square is called under "All finds", its count and its clear looks as they were. These proofs stop at the functions that the mutations call, and leave it to Stet's `Edit` to say whether a form is out of date. That each mutation passes its arguments on, and that a hand-over to a proper walker gets that far, are only tested.
 
+**Claiming a row or a column takes exactly the right squares** (`hold_line` in src/square_changes.stet). They're the ones that the request names, that are in that line, that are unwalked or worth a second look by what the field is looking for at that moment, and that are free for that walker. It works exactly when the walker has been let in, and the field is open and has that line. The reply lists just those squares, and separately the line's named ones that the walker already held. The new claims all end 48 hours later, and nothing else changes: no search, nothing that a square is called in any view, and no claim that's running. That the page's request names just the squares that the walker confirmed, and that the mutation passes it on, are only tested.
+
 **A name is refused or numbered exactly when someone else in the society has it** (src/names.stet), and a numbered one is free. Names are compared by Stet's `unicode.name_key`. Who counts as in the society, that each way of coming into it calls this code, and that the number is the first free one, are only tested.
 
 **Someone who has been let in isn't sent back to the gate** by the one function that may change a role (`give_role` in src/people.stet).
@@ -30,7 +32,7 @@ NOTES.md has the rules, and what was decided where the spec is silent. Start rea
 **What the server sends** is proved from the saved rows to the query's result.
 - **What a square is called.** It's empty exactly when two different accounts have searched it in good visibility and nobody has found anything, leaving aside searches that are struck out and reports that have been replaced. Productive and unwalked are as exact, and so are its counts of finds and of clear looks.
 - **For one period,** a square has no such finds exactly when two different accounts have searched it in good visibility, every find that counts has been sorted, and none as that period. It's not sorted yet exactly when it has an unsorted find and none of that period. Productive, unwalked and its count are as exact.
-- **The map** has each of the field's squares once, in its place, with what it's called and those counts, both for all finds and for the view that's asked for. If none is, that's what the field is looking for. It says that someone may claim a square exactly when the field is open and the square is free for them. **The first screen** has every field, and calls each square what the map of all finds does.
+- **The map** has each of the field's squares once, in its place, with what it's called and those counts, both for all finds and for the view that's asked for. If none is, that's what the field is looking for. It says that someone may claim a square exactly when the field is open and the square is free for them, and marks it for its row and column exactly when it also needs walking. **The first screen** has every field, and calls each square what the map of all finds does.
 - **A search's earlier reports** are sent as they're saved, to anyone who has been let in.
 - **The second looks** are all the poorly seen squares, and then all the productive or not yet sorted ones that nobody has seen clearly, each once. Both groups go by the view's finds around them, and then by reading order.
 - **A walker's offers** are the first three of those that are free for them now, and then the best two unwalked squares that are, by what the field is looking for. So none is one that they've searched, that someone holds or that's left out. A closed field has none.
@@ -45,16 +47,16 @@ NOTES.md has the rules, and what was decided where the spec is silent. Start rea
 - Stet's `Staff` keeps everyone but organizers from the second looks and from People.
 
 ## What's only tested
-`stet test --scripts` covers the rest. `--browser` adds a test that presses things at random, and two that a map which is zoomed in follows the keyboard. The gate doesn't run those. The tests of double clicks and taps, and that the map's switch and key fit a phone, use Chromium even without it.
+`stet test --scripts` covers the rest. `--browser` adds a test that presses things at random, and two that a map which is zoomed in follows the keyboard. The gate doesn't run those. The tests of double clicks and taps, and that the map's switch, its key and the longest line's question fit a phone, use Chromium even without it.
 
-- Everything on the page, including how the map is drawn, its totals, the spreadsheets, whom "Hand to" offers, the narrowed log, that a link keeps its view, that the form for sorting sends what it was opened on, and that a double click changes no square.
+- Everything on the page, including how the map is drawn, its totals, the spreadsheets, whom "Hand to" offers, the narrowed log, that a link keeps its view, a line's buttons, question and answer, that the form for sorting sends what it was opened on, and that a double click changes no square.
 - The holders and searches that the map shows, their sortings and who made them, which searches are marked as corrected, a field's name and directions, who is shown an organizer's buttons, and the first screen's names, order and reminders.
 - That sorting leaves the order of the second looks and the offers as it was for all finds. What that order goes by is proved not to change.
 - That visitors can't tell that a field or a find exists, that newcomers can't by trying a change, and that only organizers can tell anyone's email address. The survey's tables are private to src/state.stet, and reading them takes a `Viewer`, which only someone who has been let in can get.
 - Joining, signing in, and what organizers do to accounts, including that each new invitation's sender is saved, and accounts that an earlier release left.
 - People who act at once, screens that are out of date, lost replies, crashes and restarts, and the largest field on the built server.
 
-src/long_runs.tests also has four people make 12 runs of 200 random turns in two fields, with waits and restarts. After each turn it compares the server with the plain model in src/model.tests: whether the change was allowed, and the maps in each view, the sortings, the earlier reports, the first screen, the offers and the second looks. src/account_runs.tests does the same for accounts, names and invitations, in 8 runs of 120 steps.
+src/long_runs.tests also has four people make 12 runs of 200 random turns in two fields, with waits and restarts. After each turn it compares the server with the plain model in src/model.tests: whether the change was allowed, what a line took, and the maps in each view, the sortings, the earlier reports, the first screen, the offers and the second looks. src/account_runs.tests does the same for accounts, names and invitations, in 8 runs of 120 steps.
 
 Nothing shows that two accounts are two people, so organizers should know whom they let in. Saving needs a signal: a report that can't be sent stays on the walker's device, and is back in its form when they next open that square, to be sent again.
 

@@ -109,6 +109,7 @@ pub fn State.hold_line(
     leads.needs_walking(saved, field.looking_for) and saved.obstacle(tx.user_id, tx.now) is none
   })
 
+  // No square comes twice, so each is still free when its turn comes.
   prove every later in 0..got.size {
     every earlier in 0..later { got[earlier].is_read_before(got[later]) }
   }
