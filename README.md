@@ -13,30 +13,42 @@ NOTES.md has the rules, and what was decided where the spec is silent. Start rea
 ## What's proved
 `stet prove` shows these for every input, in calls that end without a panic. It takes Stet's store and its sign-in on trust.
 
-**No mutation can break these,** even one that's added later (src/rules.stet). They're checked at each save too, and say nothing of rows that an earlier release saved.
-- A square never passes to someone else while its claim lasts, and only its walker or an organizer ends a claim. Meanwhile the square isn't left out, and its field isn't deleted.
-- Every claim lasts 48 hours, and is made in an open field. Only an organizer hands a square over, and only to someone who has been let in, has accepted any invitation and isn't disabled.
-- Only a square's holder adds a search, in their own name and at that moment. No search is removed or redated. Only its walker corrects it, and not while it's struck out. Only an organizer strikes it out or restores it.
-- No report is lost or altered. A correction adds a different one after the others, and each keeps the time at which it was saved.
-- Only an organizer changes a search's sorting, in their own name and at that moment, and never while it's struck out or along with its report. So a correction keeps it.
+The proofs are about the server. That the page sends what someone asked for, and shows truly what came back, is only tested. So is that each request for a change is passed on to the proved function that makes it.
+
+Below, a square is *free* for a walker if it isn't left out, they haven't searched it, and no claim on it is running. It *needs walking* if it's unwalked or worth a second look, by what the field is looking for.
+
+**No change can break these,** even one that's added later (src/rules.stet). They're checked at each save too, and say nothing of what an earlier release saved.
+- While a claim is running, only its walker or an organizer can end it. Until then the square doesn't pass to anyone else or get left out, and its field isn't deleted.
+- Every claim is for 48 hours, and is made in an open field. Only an organizer hands a square over, and only to someone who has been let in, has accepted any invitation and isn't disabled.
+- Only a square's holder adds a search, in their own name and at that moment, though their claim may have run out. No search is removed or redated. Only its walker corrects it, and not while it's struck out. Only an organizer strikes it out or restores it.
+- No saved report is lost or altered. A correction adds a different one after the others, and each keeps the time at which it was saved.
+- Only an organizer changes a search's sorting, in their own name and at that moment, and never while it's struck out. A correction keeps the sorting.
 - Only an organizer changes a field or leaves a square out, no grid ever changes, and nobody who is waiting to be let in changes a square.
 
-**Each change works exactly when NOTES.md allows it, and saves what was asked for** (src/square_changes.stet and src/field_changes.stet). That covers claiming, giving back, freeing, checking off, correcting up to 20 times and not below what's sorted, striking out, sorting no more than the count from a form that's up to date, and all that organizers do to fields. None alters any other square or field, and sorting leaves what a square is called under "All finds", its count and its clear looks as they were. These proofs stop at the functions that the mutations call, and leave it to Stet's `Edit` to say whether a form is out of date. That each mutation passes its arguments on, and that a hand-over to a proper walker gets that far, are only tested.
+**Each change to a square or a field works exactly when NOTES.md allows it, and saves what was asked for** (src/square_changes.stet and src/field_changes.stet). None alters any other square or field.
+- That covers claiming, giving back, freeing, checking off, correcting, striking out, sorting, and all that organizers do to fields. That a square can be handed to anyone who has been let in and can sign in is only tested.
+- A search is corrected at most 20 times, and never to below what's sorted. Stet's `Edit` is trusted to say whether a correction, or a field's name and directions, came from a form that was out of date.
+- A sorting is saved only from a form that's up to date, and adds up to no more than the count. Under "All finds", it leaves what the square is called, its count and its clear looks as they were.
 
-**Claiming a row or a column takes exactly the right squares** (`hold_line` in src/square_changes.stet). They're the ones that the request names, that are in that line, that are unwalked or worth a second look by what the field is looking for at that moment, and that are free for that walker. It works exactly when the walker has been let in, and the field is open and has that line. The reply lists just those squares, and separately the line's named ones that the walker already held. The new claims all end 48 hours later, and nothing else changes: no search, nothing that a square is called in any view, and no claim that's running. That the page's request names just the squares that the walker confirmed, and that the mutation passes it on, are only tested.
+**Claiming a row or a column takes exactly the right squares** (`hold_line` in src/square_changes.stet).
+- It takes those that the request names, if they're in that line, need walking at that moment and are free for that walker. That the request names just the squares that the walker confirmed is only tested.
+- It works exactly when the walker has been let in, and the field is open and has that line.
+- The new claims all end 48 hours later. Nothing else changes: no search, nothing that a square is called in any view, and no claim that's running.
+- Its answer lists just the squares that it took, and separately the line's named ones that the walker already held.
 
-**A name is refused or numbered exactly when someone else in the society has it** (src/names.stet), and a numbered one is free. Names are compared by Stet's `unicode.name_key`. Who counts as in the society, that each way of coming into it calls this code, and that the number is the first free one, are only tested.
+**Someone in the society is refused a new name exactly when another member has it** (src/names.stet). A newcomer may have any name. As they're let in it's numbered exactly when it's taken, and the numbered name is nobody else's. Capitals and spaces at the ends are ignored, but names that only look alike count as different. Who counts as in the society, that each way of coming into it checks the name, and that the number is the first unused one, are only tested.
 
-**Someone who has been let in isn't sent back to the gate** by the one function that may change a role (`give_role` in src/people.stet).
+**Someone who has been let in isn't sent back to the gate** (`give_role` in src/people.stet, the one function that may change a role).
 
-**What the server sends** is proved from the saved rows to the query's result.
-- **What a square is called.** It's empty exactly when two different accounts have searched it in good visibility and nobody has found anything, leaving aside searches that are struck out and reports that have been replaced. Productive and unwalked are as exact, and so are its counts of finds and of clear looks.
-- **For one period,** a square has no such finds exactly when two different accounts have searched it in good visibility, every find that counts has been sorted, and none as that period. It's not sorted yet exactly when it has an unsorted find and none of that period. Productive, unwalked and its count are as exact.
-- **The map** has each of the field's squares once, in its place, with what it's called and those counts, both for all finds and for the view that's asked for. If none is, that's what the field is looking for. It says that someone may claim a square exactly when the field is open and the square is free for them, and marks it for its row and column exactly when it also needs walking. **The first screen** has every field, and calls each square what the map of all finds does.
-- **A search's earlier reports** are sent as they're saved, to anyone who has been let in.
-- **The second looks** are all the poorly seen squares, and then all the productive or not yet sorted ones that nobody has seen clearly, each once. Both groups go by the view's finds around them, and then by reading order.
-- **A walker's offers** are the first three of those that are free for them now, and then the best two unwalked squares that are, by what the field is looking for. So none is one that they've searched, that someone holds or that's left out. A closed field has none.
-- **A newcomer** who asks for the fields, a map, offers or earlier reports is refused, in the same way whatever has been saved (src/outsiders.stet).
+**These parts of what the server sends** are true of what's saved. Only the latest report of each search counts, and none that's struck out.
+- **What a square is called.** It's empty exactly when two different accounts have searched it in good visibility and nobody has found anything. It's productive exactly when it has a find, and unwalked exactly when it has no search that counts. Its counts of finds and of clear looks are right.
+- **For one period,** a square has no such finds exactly when two different accounts have searched it in good visibility, and every find has been sorted, none as that period. It's not sorted yet exactly when it has an unsorted find and none of that period. It's productive exactly when it has one of that period, and its count of those is right.
+- **The map** has each of the field's squares once, in its place, with what it's called and those counts. It has them for all finds and for the view that's asked for, or else for what the field is looking for. It lets someone claim a square exactly when the field is open and the square is free for them, and offers it with its row and column exactly when it also needs walking.
+- **The first screen** has every field, and calls each square what the map of all finds does.
+- **A search's earlier reports** are sent just as they were saved, to anyone who has been let in.
+- **The second looks** are all the poorly seen squares, and then all the productive or not yet sorted ones that nobody has seen clearly, each once. In each group, those with the most of the view's finds around them come first, and ties go by reading order.
+- **A walker's offers** are the first three second looks that are free for them now, and then the best two unwalked squares that are free for them. Both go by what the field is looking for. A closed field has none.
+- **A newcomer** who asks for the fields, a map, offers or earlier reports is refused, and the refusal gives nothing away (src/outsiders.stet).
 
 ## What's checked as it runs
 - Only an organizer sets someone else's name. A change that breaks this or either of the next two isn't saved.
