@@ -38,6 +38,9 @@ The survey:
 - Claiming a line never takes a square outside that line, one that the walker didn't confirm, or one
   that doesn't need walking at that moment. It changes no search, and nothing that a square is called.
 
+The page:
+- A late answer never changes which square someone is reporting on, once they've chosen it.
+
 ## Other rules that people will notice
 - Anyone can make an account, but an organizer has to let them in.
 - Two accounts count as two people.
@@ -69,7 +72,8 @@ The survey:
   off, or renew the claim, until someone else takes it or it's left out.
 - A check-off may be any time late, and is dated when it's sent.
 - Each walker is offered the three best second looks that are open to them, and then the two
-  unwalked squares that have the most finds around them.
+  unwalked squares that have the most finds around them. Claiming an offer opens its square, unless
+  they've opened another square or screen before the answer comes.
 - A report or a correction that hasn't been saved stays on that device, for that account, even
   through a sign-out. It's listed beside the map, and goes at Give it back, Cancel or Discard.
 - A search that has been corrected is marked "Corrected". Anyone who can see it can read its earlier

@@ -46,7 +46,9 @@ pub view Offers(field: Board, offered: List<Offer>, on.pick: Spot) {
             aria-label="Claim {offer.spot.name()}"
             on.click={
               await Server.walking.claim_square(field.id, offer.spot)
-              await on.pick(offer.spot)
+
+              // It isn't awaited, so it does nothing if they've opened another square meanwhile.
+              on.pick(offer.spot)
             }
           >
             "Claim"

@@ -74,7 +74,7 @@ pub view SortingDialog(field_id: Text, spot: Spot, entry: Entry, on.close) {
 
     // allow(unchecked-edit): no refresh changes `opened`.
     await Server.sorting.sort(field_id, spot, entry.walker_id, Seen.of(@opened), counts)
-    await on.close()
+    on.close()
   }
 
   // Escape mustn't close a square's panel too.
