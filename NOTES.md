@@ -40,6 +40,7 @@ The survey:
 
 The page:
 - A late answer never changes which square someone is reporting on, once they've chosen it.
+- The page never says that a square was claimed, given back or handed over when it wasn't.
 
 ## Other rules that people will notice
 - Anyone can make an account, but an organizer has to let them in.
@@ -76,6 +77,9 @@ The page:
   they've opened another square or screen before the answer comes.
 - A report or a correction that hasn't been saved stays on that device, for that account, even
   through a sign-out. It's listed beside the map, and goes at Give it back, Cancel or Discard.
+- After a reply is lost, pressing the same thing again is a new request. It takes effect, or else the
+  page says that it wasn't sent, and the next press does. A report is still saved only once.
+- An answer that comes late says what its own press did, even if that has since been undone.
 - A search that has been corrected is marked "Corrected". Anyone who can see it can read its earlier
   reports, oldest first, each with its note and the time that it was saved. A correction from before
   the app kept these isn't marked, and what it left counts as the first report.

@@ -2,6 +2,7 @@
 import calls { Edit }
 import server/backend { Password, Session, Tx, User }
 import ../share/joining { anyone_may_join }
+import ../share/press { Press }
 import ./account_mail
 import ./names
 import ./roles { Role }
@@ -24,6 +25,7 @@ export mutation rename(
   edit db: State,
   edit tx: Tx,
   change: Edit<UserName>,
+  _press: Press? = none,
 ) -> UserName {
   name = change.over(own_name(db, user))
   names.set(edit db, tx, user.id, name)

@@ -2,6 +2,7 @@
 import calls { Edit, Seen }
 import server/backend { Staff, Tx }
 import ../share/grid { Spot }
+import ../share/press { Press }
 import ../share/survey { Report }
 import ./state { State }
 
@@ -11,6 +12,7 @@ export mutation correct(
   field_id: Text,
   spot: Spot,
   change: Edit<Report>,
+  _press: Press? = none,
 ) -> Report {
   db.correct_search(tx, field_id, spot, change)
 }
@@ -26,6 +28,7 @@ export mutation set_struck_out(
   walker_id: Text,
   seen: Seen<Report>,
   is_struck_out: Bool,
+  _press: Press? = none,
 ) {
   db.set_struck_out(tx, field_id, spot, walker_id, seen, is_struck_out)
 }
@@ -37,6 +40,7 @@ export mutation free_square(
   field_id: Text,
   spot: Spot,
   walker_id: Text,
+  _press: Press? = none,
 ) {
   db.end_hold(tx, field_id, spot, walker_id)
 }

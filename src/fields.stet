@@ -2,6 +2,7 @@
 import calls { Edit }
 import server/backend { Tx, User }
 import ../share/grid { Grid, Spot }
+import ../share/press { Press }
 import ../share/survey { FieldDetails, Focus, Ground }
 import ./roles { Role }
 import ./state { Field, State, Viewer }
@@ -72,19 +73,39 @@ export mutation describe(
   edit tx: Tx,
   id: Text,
   change: Edit<FieldDetails>,
+  _press: Press? = none,
 ) -> FieldDetails {
   db.describe_field(tx, id, change)
 }
 
-export mutation set_open(edit db: State, edit tx: Tx, id: Text, is_open: Bool) {
+export mutation set_open(
+  edit db: State,
+  edit tx: Tx,
+  id: Text,
+  is_open: Bool,
+  _press: Press? = none,
+) {
   db.set_open(tx, id, is_open)
 }
 
-export mutation set_looking_for(edit db: State, edit tx: Tx, id: Text, looking_for: Focus) {
+export mutation set_looking_for(
+  edit db: State,
+  edit tx: Tx,
+  id: Text,
+  looking_for: Focus,
+  _press: Press? = none,
+) {
   db.set_looking_for(tx, id, looking_for)
 }
 
-export mutation set_left_out(edit db: State, edit tx: Tx, id: Text, spot: Spot, is_left_out: Bool) {
+export mutation set_left_out(
+  edit db: State,
+  edit tx: Tx,
+  id: Text,
+  spot: Spot,
+  is_left_out: Bool,
+  _press: Press? = none,
+) {
   db.set_left_out(tx, id, spot, is_left_out)
 }
 

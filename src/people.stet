@@ -8,6 +8,7 @@ import unicode
 import server/backend { After, Staff, Tx }
 import server/members
 import server/password_reset
+import ../share/press { Press }
 import ./account
 import ./account { UserName }
 import ./account_mail
@@ -72,6 +73,7 @@ export mutation answer_at_gate(
   edit tx: Tx,
   id: Text,
   answer: Answer,
+  _press: Press? = none,
 ) -> Outcome {
   member = tx.members.get(id) else fail calls.not_found()
   if not is_at_gate(member) {
@@ -103,7 +105,13 @@ pub fn can_walk(member: members.Member) -> Bool { is_let_in(member) and not memb
 // Adds a member, and mails them a link. Until they've used it, inviting them again sends a new one.
 // Checking the mail settings needs a port, which a transaction can't use. So this returns `After`,
 // and Invitation's `save` is the transaction.
-export mutation invite(_: Staff, name: UserName, email: Text, role: Role) -> After<Invitation, ()> {
+export mutation invite(
+  _: Staff,
+  name: UserName,
+  email: Text,
+  role: Role,
+  _press: Press? = none,
+) -> After<Invitation, ()> {
   account_mail.check_can_send()
   After(Invitation { name, email, role })
 }
@@ -129,6 +137,7 @@ export mutation set_role(
   edit tx: Tx,
   id: Text,
   role: Role,
+  _press: Press? = none,
 ) -> Outcome {
   give_role(staff, edit db, edit tx, id, role)
 }
@@ -140,6 +149,7 @@ export mutation set_disabled(
   edit tx: Tx,
   id: Text,
   is_disabled: Bool,
+  _press: Press? = none,
 ) -> Outcome {
   if is_disabled { return disable(staff, edit db, edit tx, id) }
   members.enable(edit tx, id, members.as_staff(staff), database)

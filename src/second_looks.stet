@@ -2,6 +2,7 @@
 import calls
 import server/backend { Staff, Tx, User }
 import ../share/grid { Spot }
+import ../share/press { Press }
 import ../share/survey { Focus }
 import ./leads
 import ./people
@@ -44,6 +45,7 @@ export mutation hand_over(
   field_id: Text,
   spot: Spot,
   walker_id: Text,
+  _press: Press? = none,
 ) {
   if not (tx.members.get(walker_id) is some(member) and people.can_walk(member)) {
     fail calls.invalid("That person isn't one of the society's walkers.")

@@ -1,6 +1,7 @@
 // A user's own account.
 import editing { Draft }
 import widgets/toasts
+import ../../share/press { Press }
 import ../../src/account
 import ./layout { Field, Shell }
 
@@ -26,7 +27,7 @@ view NameForm(name: account.UserName) {
     edits={edit @draft}
     key={1}
     on.submit={
-      await Server.account.rename(form)
+      await Server.account.rename(form, _press: Press())
       toasts.show("Your name has been changed.", kind: :success)
     }
   >

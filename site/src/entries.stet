@@ -6,6 +6,7 @@ import icons { Icon }
 import locale
 import widgets/relative_time { RelativeTime }
 import ../../share/grid { Spot }
+import ../../share/press { Press }
 import ../../share/survey { Report }
 import ../../src/board { Entry }
 import ../../src/corrections
@@ -113,6 +114,7 @@ view StrikeButton(field_id: Text, spot: Spot, entry: Entry) {
         entry.walker_id,
         @decision.seen,
         not entry.is_struck_out,
+        Press(),
       )
     }
   >

@@ -2,6 +2,7 @@
 import icons { Icon }
 import widgets/menus
 import widgets/toasts
+import ../../share/press { Press }
 import ../../src/board { Tile }
 import ../../src/people { Walker }
 import ../../src/second_looks
@@ -13,7 +14,7 @@ pub view HandMenu(field_id: Text, tile: Tile) {
     (@walkers else []).filter(walker => not tile.entries.any(entry => entry.walker_id == walker.id))
 
   fn hand_to(walker: Walker) {
-    await Server.second_looks.hand_over(field_id, tile.spot, walker.id)
+    await Server.second_looks.hand_over(field_id, tile.spot, walker.id, Press())
     toasts.show("{walker.name} has {tile.spot.name()} now.", kind: :success)
   }
 

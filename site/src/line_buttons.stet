@@ -2,6 +2,7 @@
 import widgets/dialog
 import widgets/toasts
 import ../../share/grid { Line, Spot }
+import ../../share/press { Press }
 import ../../src/board { Board }
 import ../../src/walking
 
@@ -17,7 +18,7 @@ pub view LineButtons(field: Board, spot: Spot) {
     )
     if not is_sure { return }
 
-    outcome = await Server.walking.claim_line(field.id, line, named)
+    outcome = await Server.walking.claim_line(field.id, line, named, Press())
     tell(named, outcome.got, outcome.already_had)
   }
 

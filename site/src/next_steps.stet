@@ -1,6 +1,7 @@
 // What a walker sees beside the map until they choose a square: those that they hold, and a few
 // that are worth claiming.
 import ../../share/grid { Spot }
+import ../../share/press { Press }
 import ../../share/survey { Focus }
 import ../../src/board { Board, Tile }
 import ../../src/offers { Offer }
@@ -45,7 +46,7 @@ pub view Offers(field: Board, offered: List<Offer>, on.pick: Spot) {
           <button
             aria-label="Claim {offer.spot.name()}"
             on.click={
-              await Server.walking.claim_square(field.id, offer.spot)
+              await Server.walking.claim_square(field.id, offer.spot, Press())
 
               // It isn't awaited, so it does nothing if they've opened another square meanwhile.
               on.pick(offer.spot)

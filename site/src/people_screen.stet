@@ -3,6 +3,7 @@ import avatar { Avatar }
 import icons { Icon }
 import widgets/menus
 import widgets/toasts
+import ../../share/press { Press }
 import ../../src/people { Outcome, Person }
 import ../../src/roles { Role }
 import ./layout { Field, Shell }
@@ -39,13 +40,13 @@ view NewcomerRow(person: Person) {
     <button
       class="ghost"
       aria-label="Turn {person.email} away"
-      on.click={tell(person, await Server.people.answer_at_gate(person.id, :turn_away))}
+      on.click={tell(person, await Server.people.answer_at_gate(person.id, :turn_away, Press()))}
     >
       "Turn away"
     </button>
     <button
       aria-label="Let {person.email} in"
-      on.click={tell(person, await Server.people.answer_at_gate(person.id, :let_in))}
+      on.click={tell(person, await Server.people.answer_at_gate(person.id, :let_in, Press()))}
     >
       "Let in"
     </button>
@@ -68,7 +69,7 @@ view MemberRow(person: Person) {
 
 view MemberMenu(person: Person) {
   fn enable() {
-    _ = await Server.people.set_disabled(person.id, false)
+    _ = await Server.people.set_disabled(person.id, false, Press())
 
     // Only an earlier release could have disabled an invitee.
     if person.is_invited {
@@ -82,14 +83,18 @@ view MemberMenu(person: Person) {
   <menus.Menu class="ghost icon" aria-label="Change {person.email}">
     view label() { <Icon name={icons.ellipsis}/> }
     for role in [Role.walker, Role.organizer] if role != person.role key role {
-      <menus.MenuItem on.click={tell(person, await Server.people.set_role(person.id, role))}>
+      <menus.MenuItem
+        on.click={tell(person, await Server.people.set_role(person.id, role, Press()))}
+      >
         "Make {role.name}"
       </menus.MenuItem>
     }
     if person.is_disabled {
       <menus.MenuItem on.click={await enable()}>"Enable"</menus.MenuItem>
     } else if not person.is_invited {
-      <menus.MenuItem on.click={tell(person, await Server.people.set_disabled(person.id, true))}>
+      <menus.MenuItem
+        on.click={tell(person, await Server.people.set_disabled(person.id, true, Press()))}
+      >
         "Disable"
       </menus.MenuItem>
     }
@@ -123,7 +128,7 @@ view InvitationForm() {
   <form
     class="card invitation"
     on.submit={
-      await Server.people.invite(form)
+      await Server.people.invite(form, _press: Press())
       form.reset()
       toasts.show("The invitation is on its way.", kind: :success)
     }

@@ -4,6 +4,7 @@ import drafts
 import editing { Draft }
 import widgets/toasts
 import ../../share/grid { Spot }
+import ../../share/press { Press }
 import ../../share/survey { Report, Visibility }
 import ../../src/corrections
 import ../../src/walking
@@ -28,7 +29,7 @@ pub view CheckOffForm(field_id: Text, spot: Spot) {
         type="button"
         class="ghost"
         on.click={
-          await Server.walking.give_back(field_id, spot)
+          await Server.walking.give_back(field_id, spot, Press())
           form.reset()
           toasts.show("You've given {spot.name()} back.")
         }
@@ -48,7 +49,7 @@ pub view CorrectionForm(field_id: Text, spot: Spot, report: Report, on.close) {
     edits={edit @draft}
     key={spot.name()}
     on.submit={
-      await Server.corrections.correct(field_id, spot, form)
+      await Server.corrections.correct(field_id, spot, form, _press: Press())
       on.close()
     }
   >

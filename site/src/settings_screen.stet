@@ -5,6 +5,7 @@ import router
 import widgets/dialog
 import widgets/toasts
 import ../../share/grid { Spot }
+import ../../share/press { Press }
 import ../../src/board { Board, Tile }
 import ../../src/fields
 import ./field_forms { DetailsFields }
@@ -21,7 +22,7 @@ view SettingsScreen(id: Text) at "/fields/{id}/settings" in FieldLayout {
     queue if running
 
     tile = @field.tiles.get(@field.grid.position(spot)) else return
-    await Server.fields.set_left_out(id, spot, not tile.ground.is_left_out)
+    await Server.fields.set_left_out(id, spot, not tile.ground.is_left_out, Press())
   }
 
   if not @field.may_organize {
@@ -58,7 +59,7 @@ view DetailsForm(field: Board) {
     edits={edit @draft}
     key={field.id}
     on.submit={
-      await Server.fields.describe(field.id, form)
+      await Server.fields.describe(field.id, form, _press: Press())
       toasts.show("Saved.", kind: :success)
     }
   >
@@ -77,7 +78,7 @@ view LookingFor(field: Board) {
       label="Looking for"
       chosen={field.looking_for}
       on.choose={
-        await Server.fields.set_looking_for(field.id, value)
+        await Server.fields.set_looking_for(field.id, value, Press())
         toasts.show("Saved.", kind: :success)
       }
     />
@@ -105,7 +106,7 @@ view Season(field: Board) {
       "Close the field once it's sown. That stops new claims, and those who hold a square can still check it off."
     </p>
     <div class="row">
-      <button on.click={await Server.fields.set_open(field.id, not field.is_open)}>
+      <button on.click={await Server.fields.set_open(field.id, not field.is_open, Press())}>
         if field.is_open { "Close the field" } else { "Open the field" }
       </button>
       if field.tiles.all(tile => tile.entries.is_empty()) {

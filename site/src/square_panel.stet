@@ -4,6 +4,7 @@ import icons { Icon }
 import locale
 import widgets/dialog
 import ../../share/grid { Spot }
+import ../../share/press { Press }
 import ../../src/board { Board, Claim, Tile }
 import ../../src/corrections
 import ../../src/walking
@@ -71,7 +72,7 @@ view Unclaimed(field: Board, tile: Tile) {
     if tile.may_claim {
       <button
         class.primary={ground.in_view(tile).status is :unwalked | :poorly_seen}
-        on.click={await Server.walking.claim_square(field.id, tile.spot)}
+        on.click={await Server.walking.claim_square(field.id, tile.spot, Press())}
       >
         "Claim {tile.spot.name()}{if tile.entries.is_empty() { "" } else { " for another look" }}"
       </button>
@@ -85,7 +86,10 @@ view MyClaim(field_id: Text, tile: Tile, held: Claim) {
     if held.has_run_out {
       "Your claim has run out. You can still check it off until someone else takes it."
       if tile.may_claim {
-        <button class="link" on.click={await Server.walking.claim_square(field_id, tile.spot)}>
+        <button
+          class="link"
+          on.click={await Server.walking.claim_square(field_id, tile.spot, Press())}
+        >
           "Renew"
         </button>
       }
@@ -105,7 +109,7 @@ view TheirClaim(field: Board, spot: Spot, held: Claim) {
       accept: "Free {spot.name()}",
     )
     if is_sure {
-      await Server.corrections.free_square(field.id, spot, walker_id)
+      await Server.corrections.free_square(field.id, spot, walker_id, Press())
     }
   }
 
