@@ -171,11 +171,15 @@ test "of a sorting and a lower count at once, exactly one is saved" with scenari
 
 // ## On the page
 
+const boxes: [Str] = ["prehistoric", "roman", "medieval", "later", "undatable"]
+
+fn in_boxes(tab: BrowserTab) -> List<Text> {
+  boxes.map(kind => tab.value(css("dialog [name={kind}]")))
+}
+
 // Fills in the whole form, from Prehistoric to Undatable, and saves it.
 fn save_sorting(tab: BrowserTab, typed: [Str]) {
-  for index, kind in ["prehistoric", "roman", "medieval", "later", "undatable"] {
-    tab.type(css("dialog [name={kind}]"), typed[index])
-  }
+  for index, kind in boxes { tab.type(css("dialog [name={kind}]"), typed[index]) }
 
   tab.click("Save the sorting")
 }
@@ -293,6 +297,30 @@ test "of two organizers with the form open, the first to save stands" with scena
     expect tabs[0].texts(css("dialog .breakdown")) == ["2 Later"]
     saved = entry_at(organizer, acre, "B2", "Bo")
     expect saved.sorting?.counts == Counts { later: 2 } and saved.sorter == "Olga"
+  })
+}
+
+test "updating the form takes a newer sorting, and keeps the typing if only the count is new"
+    with scenarios, test_tabs {
+  is_sorted_by_di = each(true, false)
+  play(() => {
+    Society { organizer, bo, acre, .. } = society()
+    walk(bo, acre, "B2", 6, :good)
+    office = organizer.open_tab("/fields/{acre}?square=B2")
+    office.click("Sort Bo's finds in B2")
+    office.type("Roman", "3")
+    if is_sorted_by_di {
+      sort_as(invited("Di", :organizer).0, acre, "B2", "Bo", Counts { medieval: 3 })
+    } else {
+      correct(bo, acre, "B2", 8, :good)
+    }
+
+    wait(3s)
+    office.click("Update the form")
+    expect in_boxes(office).join(",") == if is_sorted_by_di { ",,3,," } else { ",3,,," }
+    office.click("Save the sorting")
+    expect office.texts(css(".breakdown"))
+      == [if is_sorted_by_di { "3 Medieval, 3 unsorted" } else { "3 Roman, 5 unsorted" }]
   })
 }
 
