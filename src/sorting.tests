@@ -324,6 +324,71 @@ test "updating the form takes a newer sorting, and keeps the typing if only the 
   })
 }
 
+// What can happen while the form is open. A box is typed in, or someone else saves.
+type Meanwhile =
+  | typing(box: BoxNumber, digit: Digit?)
+  | sorted(box: BoxNumber, digit: Digit)
+  | recounted
+  | updated
+
+type BoxNumber = Int where 0 <= it < 5
+type Digit = Int where 0 <= it <= 3
+type Meanwhiles = List<Meanwhile> where it.size <= 8
+
+fn only_in(box: BoxNumber, count: Digit) -> Counts {
+  [prehistoric, roman, medieval, later, undatable] =
+    List.filled_by(5, at => if at == box { count } else { 0 }) else panic("there are five boxes")
+  Counts { prehistoric, roman, medieval, later, undatable }
+}
+
+test "what's saved is the last sorting that the form took, with only what was typed after that" (
+  steps: Meanwhiles,
+  is_in_log: Bool,
+) with scenarios, test_tabs {
+  set_time_limit(2m)
+  play(() => {
+    Society { organizer, bo, acre, .. } = society()
+    di = invited("Di", :organizer).0
+    walk(bo, acre, "B2", 20, :good)
+    sort_as(di, acre, "B2", "Bo", Counts { roman: 1 })
+    office = organizer.open_tab("/fields/{acre}{if is_in_log { "/log" } else { "?square=B2" }}")
+    office.click("Sort Bo's finds in B2")
+
+    var shown: List<Text> = ["", "1", "", "", ""]
+    var newer: List<Text>? = none
+    var is_out_of_date = false
+    for turn, step in steps + [:updated] {
+      match step {
+        :typing(box, digit) => {
+          shown[box] = digit.map(it => "{it}") else ""
+          office.type(css("dialog [name={boxes[box]}]"), shown[box])
+        }
+        :sorted(box, digit) => {
+          sort_as(di, acre, "B2", "Bo", only_in(box, digit))
+          newer = List.filled_by(5, at => if at == box and digit > 0 { "{digit}" } else { "" })
+        }
+        :recounted => correct(bo, acre, "B2", 21 + turn, :good)
+        :updated => if is_out_of_date {
+          office.click("Update the form")
+          if newer.take() is some(theirs) { shown = theirs }
+        }
+      }
+
+      if step is not :typing(_, _) { is_out_of_date = step is not :updated }
+      wait(3s)
+      expect in_boxes(office) == shown
+    }
+
+    office.click("Save the sorting")
+    saved = entry_at(bo, acre, "B2", "Bo")
+    Counts { prehistoric, roman, medieval, later, undatable } =
+      saved.sorting?.counts else panic("it isn't sorted")
+    expect shown.map(text => text.to_int() else 0)
+      == [prehistoric, roman, medieval, later, undatable]
+    expect saved.sorter == "Organizer"
+  })
+}
+
 test "a sorting whose reply is lost is saved, and isn't called out of date"
     with scenarios, test_tabs {
   play(() => {
