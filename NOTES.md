@@ -105,6 +105,8 @@ Sorting:
 - A sorting is refused if its total is above the count, if the search is struck out, or if the count
   or the sorting has changed since the form was opened. Any save of a sorting counts as a change,
   and a new note or visibility doesn't. The form stays refused until "Update the form" is pressed.
+- If a sorting has been saved since the form was opened or last updated, updating puts it in all five
+  boxes, in place of whatever was typed. If only the count has changed, the typing stays.
 - Everyone who sees a search sees its sorting, and who last sorted it and when. The log can be
   narrowed to searches with unsorted finds that aren't struck out.
 - A correction keeps the sorting. One that would take the count below what's sorted is refused,

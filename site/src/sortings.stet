@@ -113,7 +113,15 @@ pub view SortingDialog(field_id: Text, spot: Spot, entry: Entry, on.close) {
       if @opened != tray_of(entry) {
         <div class="aside-note" role="status">
           <p>"This search has changed since you opened the form."</p>
-          <button type="button" class="link" on.click={@opened = tray_of(entry)}>
+          <button
+            type="button"
+            class="link"
+            on.click={
+              // A box that has been typed in wouldn't take the newer sorting, and the rest would.
+              if @opened.sorting != entry.sorting { form.reset() }
+              @opened = tray_of(entry)
+            }
+          >
             "Update the form"
           </button>
         </div>
