@@ -399,3 +399,36 @@ test "nothing is kept of a report that's given back, saved or canceled" with sce
     }
   })
 }
+
+test "giving back a square that has a report asks first, even after a reload"
+    with scenarios, test_tabs {
+  play(() => {
+    Society { ann, acre, .. } = society()
+    for name in ["A1", "B1"] { claim_it(ann, acre, name) }
+    tab = ann.open_tab("/fields/{acre}?square=A1")
+    fill_report(tab, "37", "Yes, clearly")
+    tab.type("Note (optional)", "Two rims")
+    tab.reload()
+    tab.click("Give it back")
+    expect tab.texts(css("dialog h2, dialog p"))
+      == ["Give A1 back?", "Your report on A1 hasn't been saved, and will be thrown away."]
+    if each(false, true) { tab.click("Cancel") } else { tab.press("escape") }
+    expect tile_at(ann, acre, "A1").held?.is_mine == true
+    expect tab.value("Pieces of pottery found in A1") == "37"
+      and tab.is_checked("Yes, clearly")
+      and tab.value("Note (optional)") == "Two rims"
+
+    wait(1s)
+    tab.click("Give it back")
+    tab.click("Give A1 back")
+    expect tab.is_visible("You've given A1 back.") and tile_at(ann, acre, "A1").held is none
+    tab.reload()
+    expect not tab.has_text(css("body"), "Two rims")
+    tab.click("Claim A1")
+    expect tab.value("Pieces of pottery found in A1") == ""
+
+    tab.click(on_map("B1"))
+    tab.click("Give it back")
+    expect tile_at(ann, acre, "B1").held is none
+  })
+}
