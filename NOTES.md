@@ -41,6 +41,7 @@ The survey:
 The page:
 - A late answer never changes which square someone is reporting on, once they've chosen it.
 - The page never says that a square was claimed, given back or handed over when it wasn't.
+- A report that's been typed is never thrown away unless its walker agrees.
 
 ## Other rules that people will notice
 - Anyone can make an account, but an organizer has to let them in.
@@ -77,6 +78,10 @@ The page:
   they've opened another square or screen before the answer comes.
 - A report or a correction that hasn't been saved stays on that device, for that account, even
   through a sign-out. It's listed beside the map, and goes at Give it back, Cancel or Discard.
+- "Give it back" asks first if anything has been typed or chosen for that square, in any tab on that
+  device. It names the square, and says that the report will be thrown away. Cancel keeps both, and a
+  blank form takes one press. The report goes only once the page hears that the square has gone back,
+  and not if it's been typed in since the press.
 - After a reply is lost, pressing the same thing again is a new request. It takes effect, or else the
   page says that it wasn't sent, and the next press does. A report is still saved only once.
 - An answer that comes late says what its own press did, even if that has since been undone.

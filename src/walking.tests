@@ -211,7 +211,7 @@ test "a report needs a count that makes sense, and an answer about the soil"
     fill_report(tab, "-1", "Yes, clearly")
     tab.click("Check off A1")
     expect tab.is_visible("Enter a count from 0 to 9,999.")
-    tab.click("Give it back")
+    for target in ["Give it back", "Give A1 back"] { tab.click(target) }
     expect tab.is_visible("A1: Unwalked") and tab.is_enabled("Claim A1")
   })
 }
@@ -394,6 +394,7 @@ test "nothing is kept of a report that's given back, saved or canceled" with sce
     for button in ["Give it back", "Check off A1", "Cancel", "Save"] {
       fill_report(tab, if button == "Check off A1" { "37" } else { "5" }, "No, poorly")
       tab.click(button)
+      if button == "Give it back" { tab.click("Give A1 back") }
       tab.reload()
       expect not tab.has_text(css("body"), "You typed this earlier")
       tab.click(if button == "Give it back" { "Claim A1" } else { "Correct" })
@@ -521,6 +522,27 @@ test "a slow answer to giving back throws away just what the walker agreed to lo
     expect tile_at(ann, acre, "A1").held is none
     tab.reload()
     expect tab.texts(css("aside dd")).join(", ") == if types_after { "Two rims" } else { "" }
+  })
+}
+
+test "giving a square back leaves the reports on other squares, and in other fields"
+    with scenarios, test_tabs {
+  play(() => {
+    Society { organizer, ann, acre, .. } = society()
+    mill = add_field(organizer, "Mill Piece", 2, 11)
+    places = [(mill, "A1"), (mill, "A11"), (mill, "B1"), (acre, "A1")]
+    tab = ann.open_tab("/")
+    for (field_id, name) in places.reversed() {
+      claim_it(ann, field_id, name)
+      tab.visit("/fields/{field_id}?square={name}")
+      tab.type("Note (optional)", "Two rims")
+    }
+
+    for target in ["Give it back", "Give A1 back"] { tab.click(target) }
+    for (field_id, name) in places[1..] {
+      tab.visit("/fields/{field_id}?square={name}")
+      expect tab.value("Note (optional)") == "Two rims"
+    }
   })
 }
 
