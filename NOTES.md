@@ -72,6 +72,9 @@ The page:
 - A disabled walker's claims stay until they're freed or run out.
 - Once a claim has run out, the square looks free to everyone else. Its walker can still check it
   off, or renew the claim, until someone else takes it or it's left out.
+- Its walker is told so in words under "Your squares" and on the first screen. On their map it has a
+  dashed border and a clock, and a screen reader says so. An open screen shows that within a minute,
+  if it has a signal, and the mark goes when they renew.
 - A check-off may be any time late, and is dated when it's sent.
 - Each walker is offered the three best second looks that are open to them, and then the two
   unwalked squares that have the most finds around them. Claiming an offer opens its square, unless

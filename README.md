@@ -45,6 +45,7 @@ Below, a square is *free* for a walker if it isn't left out, they haven't search
 - **For one period,** a square has no such finds exactly when two different accounts have searched it in good visibility, and every find has been sorted, none as that period. It's not sorted yet exactly when it has an unsorted find and none of that period. It's productive exactly when it has one of that period, and its count of those is right.
 - **The map** has each of the field's squares once, in its place, with what it's called and those counts. It has them for all finds and for the view that's asked for, or else for what the field is looking for. It lets someone claim a square exactly when the field is open and the square is free for them, and offers it with its row and column exactly when it also needs walking.
 - **The first screen** has every field, and calls each square what the map of all finds does.
+- **A claim that has run out** is marked as such for its own walker, on the map and on the first screen. No other square is, and none is for anyone else.
 - **A search's earlier reports** are sent just as they were saved, to anyone who has been let in.
 - **The second looks** are all the poorly seen squares, and then all the productive or not yet sorted ones that nobody has seen clearly, each once. In each group, those with the most of the view's finds around them come first, and ties go by reading order.
 - **A walker's offers** are the first three second looks that are free for them now, and then the best two unwalked squares that are free for them. Both go by what the field is looking for. A closed field has none.
@@ -62,7 +63,7 @@ Below, a square is *free* for a walker if it isn't left out, they haven't search
 `stet test --scripts` covers the rest. `--browser` adds a test that presses things at random, and two that a map which is zoomed in follows the keyboard. The gate doesn't run those. The tests of double clicks and taps, and that the map's switch, its key and the longest line's question fit a phone, use Chromium even without it.
 
 - Everything on the page, including how the map is drawn, its totals, the spreadsheets, whom "Hand to" offers, the narrowed log, that a link keeps its view, a line's buttons, question and answer, that the form for sorting sends what it was opened on, and that a double click changes no square.
-- The holders and searches that the map shows, their sortings and who made them, which searches are marked as corrected, a field's name and directions, who is shown an organizer's buttons, and the first screen's names, order and reminders.
+- The holders and searches that the map shows, their sortings and who made them, which searches are marked as corrected, a field's name and directions, who is shown an organizer's buttons, and the first screen's names and order, and which squares it lists as someone's.
 - That sorting leaves the order of the second looks and the offers as it was for all finds. What that order goes by is proved not to change.
 - That visitors can't tell that a field or a find exists, that newcomers can't by trying a change, and that only organizers can tell anyone's email address. The survey's tables are private to src/state.stet, and reading them takes a `Viewer`, which only someone who has been let in can get.
 - Joining, signing in, and what organizers do to accounts, including that each new invitation's sender is saved, and accounts that an earlier release left.

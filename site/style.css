@@ -16,6 +16,7 @@
   --unsorted: light-dark(#e6dff2, #3d3552);
   --unsorted-dot: light-dark(#6b559c, #b9a8e0);
   --mine: light-dark(#1d4ed8, #93b4ff);
+  --run-out: light-dark(#b0123c, #ff9db4);
 }
 
 /* The kinds of square differ by more than color, for bright sun and for color blindness. */

@@ -95,6 +95,14 @@ export query of_field(
     }
   }
 
+  // A claim is marked as run out exactly when it has, and only for its own walker.
+  claim if succeeds {
+    every shown in result.tiles {
+      (shown.held?.has_run_out == true)
+        == db.saved_square(field_id, shown.spot).has_run_out_for(user.id, now)
+    }
+  }
+
   viewer = state.viewer(user)
   field = db.field(viewer, field_id)
   focus = asked else field.looking_for

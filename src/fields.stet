@@ -1,6 +1,6 @@
 // The society's fields.
 import calls { Edit }
-import server/backend { Tx, User }
+import server/backend { Now, Tx, User }
 import ../share/grid { Grid, Spot }
 import ../share/press { Press }
 import ../share/survey { FieldDetails, Focus, Ground }
@@ -8,6 +8,7 @@ import ./roles { Role }
 import ./state { Field, State, Viewer }
 
 // `grounds` is in reading order, and `my_spots` are the squares that the user has yet to check off.
+// `run_out_spots` are those of them whose claims have run out.
 pub data FieldSummary {
   key id: Text,
   name: Text,
@@ -15,6 +16,7 @@ pub data FieldSummary {
   is_open: Bool,
   grounds: List<Ground>,
   my_spots: List<Spot>,
+  run_out_spots: List<Spot>,
 }
 
 // Whether each square is called what the map of all finds calls it, and is in the same place.
@@ -28,8 +30,16 @@ spec fn FieldSummary.is_true_of(self, db: State) -> Bool {
     }
 }
 
+// Whether it marks just the squares on which this walker's claim has run out, as the map does.
+spec fn FieldSummary.marks_run_out(self, db: State, walker_id: Str, now: Moment) -> Bool {
+  every spot: Spot {
+    @run_out_spots.has(spot)
+      == (db.has_square(@id, spot) and db.saved_square(@id, spot).has_run_out_for(walker_id, now))
+  }
+}
+
 // The open fields come first, starting with the newest.
-export query list(user: User, db: State) -> List<FieldSummary> {
+export query list(user: User, db: State, now: Now) -> List<FieldSummary> {
   claim succeeds == (user.role >= Role.walker.rank())
   claim if succeeds {
     every id: Text {
@@ -38,26 +48,40 @@ export query list(user: User, db: State) -> List<FieldSummary> {
   }
 
   claim if succeeds {
-    every shown in result { shown.is_true_of(db) }
+    every shown in result {
+      shown.is_true_of(db) and shown.marks_run_out(db, user.id, now)
+    }
   }
 
   viewer = state.viewer(user)
-  summaries = db.all_fields(viewer).map(((id, field)) => summary(db, viewer, id, field))
+  summaries = db.all_fields(viewer).map(((id, field)) => summary(db, viewer, now, id, field))
   summaries.sorted_by(field => not field.is_open)
 }
 
-fn summary(db: State, viewer: Viewer, id: Text, field: Field) -> FieldSummary {
+fn summary(db: State, viewer: Viewer, now: Moment, id: Text, field: Field) -> FieldSummary {
   proved require db.saved_field(id) == field
   claim succeeds and result.id == id and result.is_true_of(db)
+  claim succeeds and result.marks_run_out(db, viewer.id, now)
 
   plots = db.squares_of(viewer, id)
+  mine = plots.filter(plot => plot.square.hold?.walker_id == viewer.id)
+  run_out_spots = mine.filter(plot => plot.square.hold_at(now) is none).map(plot => plot.spot)
+  prove every plot in plots {
+    if plot.square.has_run_out_for(viewer.id, now) { run_out_spots.has(plot.spot) }
+  }
+
+  prove every spot in run_out_spots {
+    db.has_square(id, spot) and db.saved_square(id, spot).has_run_out_for(viewer.id, now)
+  }
+
   FieldSummary {
     id,
     name: field.details.name,
     grid: field.grid,
     is_open: field.is_open,
     grounds: plots.map(plot => plot.square.ground(:all_finds)),
-    my_spots: plots.filter(plot => plot.square.hold?.walker_id == viewer.id).map(plot => plot.spot),
+    my_spots: mine.map(plot => plot.spot),
+    run_out_spots,
   }
 }
 

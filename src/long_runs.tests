@@ -262,6 +262,8 @@ fn Real.expect_to_show(self, plain: Model, viewer: Person, asked: Focus?) {
       and summary.is_open == board.is_open
     expect summary.my_spots
       == places.filter(it => plain.claim_on(it)?.walker == viewer).map(it => it.spot)
+    expect summary.run_out_spots
+      == summary.my_spots.filter(spot => not plain.is_held(Place { site, spot }))
 
     expect client.send(Server.offers.list(id)).map(it => (it.spot, it.ground, it.finds_around))
       == plain.offers(viewer, site)

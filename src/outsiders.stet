@@ -39,7 +39,7 @@ fn refusal(user: User, db: State, now: Now, asked: Query) -> CallError? {
 
 fn ask(user: User, db: State, now: Now, asked: Query) {
   match asked {
-    :list_fields => _ = fields.list(user, db)
+    :list_fields => _ = fields.list(user, db, now)
     :board_of(field_id, focus) => _ = board.of_field(user, db, now, field_id, focus)
     :offers_in(field_id) => _ = offers.list(user, db, now, field_id)
     :earlier_reports(field_id, spot, walker_id) =>

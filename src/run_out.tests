@@ -85,3 +85,26 @@ test "each place marks just the claims that have run out, in any field and any v
     expect first.texts(css(".reminders > :not(b)")) == on_first
   })
 }
+
+test "the marks can be seen on a phone, even beside the longest name" with scenarios, test_tabs {
+  set_time_limit(2m)
+  play(() => {
+    Society { organizer, ann, .. } = society()
+    field_id = add_field(organizer, "Long Acre ".repeat(8))
+    claim_it(ann, field_id, "A1")
+    wait(24h)
+    claim_it(ann, field_id, "B1")
+    wait(25h)
+    tab = ann.open_tab("/")
+    tab.resize(320, 568)
+    for address in ["/", "/fields/{field_id}"] {
+      tab.visit(address)
+      badge = tab.bounding_box(css(".badge.danger"))
+      expect badge.width > 0.0 and 0.0 <= badge.x and badge.x + badge.width <= 320.0
+      expect not tab.overflows_horizontally(css("html"))
+    }
+
+    (clock, tile) = (tab.bounding_box(css(".tile .clock")), tab.bounding_box(on_map("A1")))
+    expect clock.width > tile.width / 2.0
+  })
+}

@@ -169,6 +169,11 @@ pub spec fn Square.is_free_for(self, walker_id: Str, now: Moment) -> Bool {
   not @is_left_out and not @searches.has(walker_id) and not is_held
 }
 
+// Whether this walker's claim on it has run out, and nothing has replaced it.
+pub spec fn Square.has_run_out_for(self, walker_id: Str, now: Moment) -> Bool {
+  @hold is some(hold) and hold.walker_id == walker_id and hold.until <= now
+}
+
 // Why a square can't go to someone.
 pub type Obstacle = left_out | searched_by_them | held
 

@@ -158,6 +158,9 @@ async function claimEveryLine(walked_id) {
     tiles.map((tile) => [tile.held.is_mine, tile.may_claim_in_line, tile.ground.status]),
     spots.map(() => [true, false, "unwalked"]),
   );
+
+  const listed = (await call("fields/list", {})).find((field) => field.id === field_id);
+  assert.deepEqual([listed.my_spots, listed.run_out_spots], [spots, []]);
 }
 
 const server = spawn(process.env.PROGRAM, {

@@ -42,6 +42,14 @@
 .tile[aria-current] { outline: 3px solid var(--foreground); outline-offset: 0; z-index: 1 }
 .tile:focus-visible { outline: 3px solid var(--ring); outline-offset: 0; z-index: 2 }
 .tile.mine { box-shadow: inset 0 0 0 calc(var(--side) * 0.07) var(--mine) }
+.tile.run-out { box-shadow: none }
+.tile.run-out::after {
+  content: "";
+  position: absolute;
+  inset: 0;
+  border: max(1.5px, var(--side) * 0.07) dashed var(--run-out);
+  border-radius: inherit;
+}
 
 /* Zooming in takes the letters and numbers out of view, so each square then shows its own name. */
 .zoomed .tile::before {
@@ -52,8 +60,8 @@
   opacity: 0.75;
 }
 
-.holder { position: absolute; inset: 18%; display: grid }
-b + .holder { inset: 52% 3% 3% 52% }
+.holder, .clock { position: absolute; inset: 18%; display: grid }
+b + :is(.holder, .clock) { inset: 52% 3% 3% 52% }
 .holder :global(*) {
   width: 100%;
   height: 100%;
@@ -62,3 +70,11 @@ b + .holder { inset: 52% 3% 3% 52% }
   box-shadow: 0 0 0 1.5px var(--foreground);
 }
 b + .holder :global(*) { font-size: calc(var(--side) * 0.19) }
+.clock {
+  border-radius: 50%;
+  background: var(--run-out);
+  color: var(--background);
+  box-shadow: 0 0 0 1px var(--background);
+  print-color-adjust: exact;
+}
+.clock :global(svg) { position: absolute; inset: 15%; width: 70%; height: 70% }

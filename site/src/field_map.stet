@@ -1,5 +1,6 @@
 // The field from above, with a button for each square.
 import avatar { Avatar }
+import icons { Icon }
 import extra/data_table/cells { Cell }
 import extra/gestures
 import extra/zoomable { Zoom, Zoomable }
@@ -116,18 +117,24 @@ view TileButton(tile: Tile, ...button) {
     id="tile-{tile.spot.row}-{tile.spot.column}"
     class="plain tile {ground.pattern(@shown)}"
     class.mine={tile.held?.is_mine == true}
+    class.run-out={tile.held?.has_run_out == true}
     aria-label={description(tile)}
     data-name={tile.spot.name()}
     data-tip={description(tile)}
     ...
   >
     if @shown.finds > 0 { <b>"{@shown.finds}"</b> }
-    if tile.held is some(held) { <span class="holder"><Avatar name={held.walker}/></span> }
+    match tile.held {
+      some(held) if held.has_run_out => <span class="clock"><Icon name={icons.clock_alert}/></span>
+      some(held) => <span class="holder"><Avatar name={held.walker}/></span>
+      none => {}
+    }
   </button>
 }
 
 fn description(tile: Tile) -> Text {
   text = "{tile.spot.name()}: {ground.summary(ground.in_view(tile))}"
   held = tile.held else return text
+  if held.has_run_out { return "{text}, your claim has run out" }
   "{text}, held by {if held.is_mine { "you" } else { held.walker }}"
 }

@@ -3,7 +3,7 @@ import icons { Icon }
 import ../../src/account
 import ../../src/fields { FieldSummary }
 import ./ground { Thumbnail }
-import ./layout { Shell }
+import ./layout { RunOutBadge, Shell }
 
 view FieldsScreen() at "/" in Shell {
   live all_fields = await Server.fields.list()
@@ -42,7 +42,10 @@ view Reminders(all_fields: List<FieldSummary>) {
     <b>"Yours to check off"</b>
     for field in all_fields {
       for spot in field.my_spots key spot {
-        <a href="/fields/{field.id}?square={spot.name()}">"{spot.name()} in {field.name}"</a>
+        <span>
+          <a href="/fields/{field.id}?square={spot.name()}">"{spot.name()} in {field.name}"</a>
+          if field.run_out_spots.has(spot) { " " <RunOutBadge/> }
+        </span>
       }
     }
   </div>

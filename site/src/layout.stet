@@ -72,6 +72,11 @@ pub view Logo() {
   </span>
 }
 
+// Follows a square in a list of someone's claims.
+pub view RunOutBadge() {
+  <span class="badge danger"><Icon name={icons.clock_alert}/>"Claim has run out"</span>
+}
+
 // An input and its label. If what's typed is refused, Stet puts the reason after the label, inside
 // the div.
 pub view Field(label: Str, ...input) {<div><label>{label} <input .../></label></div>}

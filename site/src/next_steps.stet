@@ -7,6 +7,7 @@ import ../../src/board { Board, Tile }
 import ../../src/offers { Offer }
 import ../../src/walking
 import ./ground
+import ./layout { RunOutBadge }
 
 pub view MySquares(tiles: List<Tile>, on.pick: Spot) {
   live mine = tiles.filter(tile => tile.held?.is_mine == true)
@@ -16,9 +17,13 @@ pub view MySquares(tiles: List<Tile>, on.pick: Spot) {
       <h2>"Your squares"</h2>
       <div class="row my-squares">
         for tile in @mine {
-          <button class="primary" on.click={on.pick(tile.spot)}>
-            "Report on {tile.spot.name()}"
-          </button>
+          has_run_out = tile.held?.has_run_out == true
+          <div class="row" class.whole-line={has_run_out}>
+            <button class="primary" on.click={on.pick(tile.spot)}>
+              "Report on {tile.spot.name()}"
+            </button>
+            if has_run_out { " " <RunOutBadge/> }
+          </div>
         }
       </div>
     </section>
