@@ -1,6 +1,6 @@
 #!/bin/sh
-# Checks when play.sh tries again. It's given a stand-in for node, which answers each try with words
-# and a status that the real check has given.
+# Checks when play.sh tries again. It's given a stand-in for node, which answers each try with a
+# status and a report in the real check's form.
 play=$(dirname "$0")/play.sh
 export FAKE="$PWD/fake"
 mkdir -p "$FAKE"
@@ -33,6 +33,16 @@ expect() {
 
 expect 0 1 "$passed"
 expect 0 2 "2 FAILED: $untidy" "$passed"
-expect 1 1 "1 FAILED: Error: Error: boom; $untidy" "$passed"
+expect 2 4 "2 FAILED: $untidy" "2 FAILED: $untidy" "2 FAILED: $untidy" "2 FAILED: $untidy" "$passed"
+
+# Whatever else a try reports ends the check, wherever that comes and whatever the status.
+for fault in "Error: Error: boom" "a request got 500" "Error: boom\n    at draw" "Error: $untidy"; do
+  for report in "$fault" "$fault; $untidy" "$untidy; $fault" "$fault\nFAILED: $untidy" "$untidy\n$fault"; do
+    for status in 1 2; do
+      expect $status 1 "$status FAILED: $report" "$passed"
+      expect $status 2 "2 FAILED: $untidy" "$status FAILED: $report" "$passed"
+    done
+  done
+done
 
 [ "$failures" = 0 ]
