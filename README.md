@@ -60,9 +60,11 @@ Below, a square is *free* for a walker if it isn't left out, they haven't search
 - Stet's `Staff` keeps everyone but organizers from the second looks and from People.
 
 ## What's only tested
-`stet test --scripts` covers the rest. `--browser` adds a test that presses things at random, and two that a map which is zoomed in follows the keyboard. The gate doesn't run those. The tests of double clicks and taps, and that the map's switch, its key and the longest line's question fit a phone, use Chromium even without it.
+`stet test --scripts` covers the rest. `--browser` adds a test that presses things at random, and two that a map which is zoomed in follows the keyboard. The gate doesn't run those. The tests of double clicks and taps, and that the map's switch, its key, the longest line's question and the marks on a claim that has run out fit a phone, use Chromium even without it.
 
-- Everything on the page, including how the map is drawn, its totals, the spreadsheets, whom "Hand to" offers, the narrowed log, that a link keeps its view, a line's buttons, question and answer, that the form for sorting sends what it was opened on, and that a double click changes no square.
+- Everything on the page, including how the map is drawn, its totals, the spreadsheets, whom "Hand to" offers, the narrowed log, that a link keeps its view, a line's buttons, question and answer, that the form for sorting sends what it was opened on and never mixes two sortings, and that a double click changes no square.
+- That a late answer leaves people where they are, that pressing again after a lost reply doesn't bring back the old answer, and that giving a square back asks before it throws a report away.
+- That the first screen opens in Chromium without an error (test/play.sh). That's tried again only if deleting the browser's profile was all that failed, which test/play_tries.sh checks.
 - The holders and searches that the map shows, their sortings and who made them, which searches are marked as corrected, a field's name and directions, who is shown an organizer's buttons, and the first screen's names and order, and which squares it lists as someone's.
 - That sorting leaves the order of the second looks and the offers as it was for all finds. What that order goes by is proved not to change.
 - That visitors can't tell that a field or a find exists, that newcomers can't by trying a change, and that only organizers can tell anyone's email address. The survey's tables are private to src/state.stet, and reading them takes a `Viewer`, which only someone who has been let in can get.
