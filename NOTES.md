@@ -1,7 +1,8 @@
 # Notes
 
 ## Open questions about the spec
-None.
+- Is six months long enough to keep an unsent report? Stet erases one that nobody has opened for that
+  long, without asking, which is an exception to the rule below about typed reports.
 
 ## Rules that must always hold
 Who may see and do what:
@@ -86,7 +87,7 @@ The page:
   blank form takes one press. The report goes only once the page hears that the square has gone back,
   and not if it's been typed in since the press.
 - After a reply is lost, pressing the same thing again is a new request. It takes effect, or else the
-  page says that it wasn't sent, and the next press does. A report is still saved only once.
+  page says that it wasn't sent, and the next press does. A report or a new field is saved only once.
 - An answer that comes late says what its own press did, even if that has since been undone.
 - A search that has been corrected is marked "Corrected". Anyone who can see it can read its earlier
   reports, oldest first, each with its note and the time that it was saved. A correction from before

@@ -45,7 +45,7 @@ Below, a square is *free* for a walker if it isn't left out, they haven't search
 - **For one period,** a square has no such finds exactly when two different accounts have searched it in good visibility, and every find has been sorted, none as that period. It's not sorted yet exactly when it has an unsorted find and none of that period. It's productive exactly when it has one of that period, and its count of those is right.
 - **The map** has each of the field's squares once, in its place, with what it's called and those counts. It has them for all finds and for the view that's asked for, or else for what the field is looking for. It lets someone claim a square exactly when the field is open and the square is free for them, and offers it with its row and column exactly when it also needs walking.
 - **The first screen** has every field, and calls each square what the map of all finds does.
-- **A claim that has run out** is marked as such for its own walker, on the map and on the first screen. No other square is, and none is for anyone else.
+- **Claims that have run out.** For the map and for the first screen, a square is flagged exactly when it has a claim of that person's own that has run out. Drawing the mark is only tested.
 - **A search's earlier reports** are sent just as they were saved, to anyone who has been let in.
 - **The second looks** are all the poorly seen squares, and then all the productive or not yet sorted ones that nobody has seen clearly, each once. In each group, those with the most of the view's finds around them come first, and ties go by reading order.
 - **A walker's offers** are the first three second looks that are free for them now, and then the best two unwalked squares that are free for them. Both go by what the field is looking for. A closed field has none.
