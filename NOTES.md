@@ -1,9 +1,5 @@
 # Notes
 
-## Open questions about the spec
-- Is six months long enough to keep an unsent report? Stet erases one that nobody has opened for that
-  long, without asking, which is an exception to the rule below about typed reports.
-
 ## Rules that must always hold
 Who may see and do what:
 - A visitor, or a newcomer who is waiting to be let in, sees nothing of any field and changes nothing.
@@ -42,7 +38,8 @@ The survey:
 The page:
 - A late answer never changes which square someone is reporting on, once they've chosen it.
 - The page never says that a square was claimed, given back or handed over when it wasn't.
-- A report that's been typed is never thrown away unless its walker agrees.
+- A report that's been typed is never thrown away unless its walker agrees, or nobody has opened it
+  for six months.
 
 ## Other rules that people will notice
 - Anyone can make an account, but an organizer has to let them in.
