@@ -3,13 +3,13 @@ import server/scenarios { anonymous }
 import server/two_worlds
 import ../share/grid { spot }
 import ../share/periods { Counts }
-import ./account { joined, signed_in }
+import ./corrections
 import ./fields { add_field }
+import ./helpers/accounts { invited, joined, signed_in }
 import ./main { play }
-import ./people { invited }
+import ./people
 import ./sorting { sort_as }
 import ./walking { claim_it, walk }
-import ./corrections
 
 // This finds each export by itself, and fails if someone can use one that their role shouldn't. All
 // of the society's walkers work on the same fields, so those are listed as shared.

@@ -2,10 +2,9 @@
 // that's written from NOTES.md. After each, People has to list just what the model has.
 import random { Rng }
 import server/scenarios { TestClient, checkpoint, kill, start }
-import ./account { joined_as, mailed_code, signed_in }
+import ./helpers/accounts { accept, id_of, joined_as, mailed_code, rename, signed_in }
 import ./main { play }
-import ./names { rename }
-import ./people { Answer, Invitee, Outcome, accept }
+import ./people { Answer, Invitee, Outcome }
 import ./roles { Role }
 
 const runs = 8

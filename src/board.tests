@@ -3,11 +3,11 @@ import test_tabs { BrowserTab, browser_only, css }
 import server/scenarios { becomes_true, wait }
 import ../share/grid { spot }
 import ./corrections { strike_a1 }
+import ./fields { add_field }
+import ./helpers/accounts { id_of }
 import ./main { play }
-import ./people { id_of }
 import ./second_looks { column }
 import ./walking { Society, claim_it, society, walk }
-import ./fields { add_field }
 
 // Walks the society's field until it looks like this, where a number is a count of finds:
 //

@@ -4,11 +4,11 @@ import server/scenarios { TestClient, kill, start, wait }
 import ../share/grid { spot }
 import ../share/survey { SavedReport, Visibility }
 import ./board { download }
+import ./fields
+import ./helpers/accounts { id_of }
 import ./main { play }
-import ./people { id_of }
 import ./second_looks { column }
 import ./walking { Society, claim_it, society, tile_at, walk }
-import ./fields
 
 const forty = Report { finds: 40, visibility: :good, note: "" }
 const four = Report { finds: 4, visibility: :good, note: "" }

@@ -3,11 +3,10 @@ import test_tabs { BrowserTab, css }
 import server/scenarios { TestClient, anonymous, wait }
 import ../share/grid { Columns, Rows, spot }
 import ../share/survey { FieldName }
-import ./account { joined, signed_in }
 import ./board { half_walked, on_map }
 import ./corrections
+import ./helpers/accounts { id_of, invited, joined, signed_in }
 import ./main { play }
-import ./people { id_of, invited }
 import ./offers { offered_to }
 import ./walking { Society, check_it, claim_it, society, tile_at, walk }
 

@@ -4,13 +4,12 @@ import tasks
 import test_tabs { BrowserTab, css }
 import server/scenarios { TestClient, anonymous, becomes_true, kill, start, wait }
 import ../share/grid { Line, spot }
-import ./account { joined, signed_in }
+import ./board { on_map }
 import ./fields { add_field }
+import ./helpers/accounts { invited, joined, signed_in }
 import ./main { play }
-import ./people { invited }
 import ./sorting { correct, part_sorted, strike }
 import ./walking { Society, check_it, claim_it, tile_at }
-import ./board { on_map }
 
 const row_1 = Line.row(0)
 const row_3 = Line.row(2)

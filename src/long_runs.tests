@@ -7,14 +7,14 @@ import server/scenarios { TestClient, kill, start, wait }
 import ../share/grid { Spot }
 import ../share/periods { Counts, Tray }
 import ../share/survey { Focus, Report, Status }
-import ./account { joined_as, signed_in }
 import ./board { Tile }
 import ./corrections
 import ./fields { add_field }
+import ./helpers/accounts { id_of, invited, joined_as, signed_in }
 import ./main { play }
 import ./model { Action, Model, Person, Place, Site, Step }
 import ./offers
-import ./people { id_of, invited }
+import ./people
 import ./second_looks
 import ./sorting
 import ./walking

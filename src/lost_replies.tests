@@ -4,14 +4,15 @@ import test_server
 import test_tabs { BrowserTab, css }
 import server/scenarios { TestClient, wait }
 import ../share/grid { spot }
-import ./account { joined }
+import ../share/survey { FieldDetails }
+import ./account
 import ./board { Board, on_map }
 import ./fields
+import ./helpers/accounts { id_of, joined }
 import ./main { play }
-import ./people { Person, id_of }
+import ./people { Person }
 import ./sorting { correct, strike }
 import ./walking { Society, claim_it, society, tile_at, walk }
-import ../share/survey { FieldDetails }
 
 // Waits first, so that earlier toasts have gone and nothing has just moved.
 fn press(tab: BrowserTab, targets: [Str]) {

@@ -1,17 +1,12 @@
 import calls { Edit }
 import tasks
 import test_tabs { role }
-import server/scenarios { TestClient, kill, start, wait }
-import ./account { Me, joined_as, signed_in }
+import server/scenarios { kill, start, wait }
+import ./account { Me }
+import ./helpers/accounts { id_of, joined_as, rename, signed_in }
 import ./main { play }
-import ./people { id_of }
+import ./people
 import ./walking { Society, society }
-
-pub fn rename(client: TestClient, name: Str) {
-  was = client.send(Server.account.me()).name
-  saved = client.send(Server.account.rename(Edit.of(was, name)))
-  expect saved == name
-}
 
 test "nobody is renamed or invited under another's name" with scenarios, test_tabs {
   play(() => {

@@ -5,10 +5,11 @@ import server/members
 import server/password_reset
 import server/saved_state
 import server/scenarios { checkpoint, kill, start }
-import ./account { joined_as, mailed_code, signed_in }
+import ./helpers/accounts {
+  accept, id_of, invited, joined_as, mailed_code, rename, send_invitation, signed_in,
+}
 import ./main { play_after }
-import ./names { rename }
-import ./people { accept, id_of, invited, send_invitation }
+import ./people
 import ./roles { Role }
 import ./state { database }
 

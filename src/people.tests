@@ -1,25 +1,14 @@
 import tasks
 import test_tabs { css, open_tab }
-import server/scenarios { TestClient, anonymous, becomes_true, checkpoint, wait }
-import ./account { join_by_form, joined, mailed_code, signed_in }
+import server/scenarios { anonymous, becomes_true, checkpoint, wait }
+import ./fields
+import ./helpers/accounts {
+  accept, id_of, invited, join_by_form, joined, mailed_code, rename, send_invitation, signed_in,
+}
 import ./main { play }
-import ./names { rename }
 import ./people
 import ./reset
 import ./roles { Role }
-import ./fields
-
-// Returns someone whom the organizer has invited, and their account's id.
-pub fn invited(name: Str, role: Role = :walker) -> (TestClient, Text) {
-  organizer = signed_in("organizer")
-  accept(send_invitation(organizer, name, role))
-  (signed_in(name.lower_ascii()), id_of(organizer, name))
-}
-
-pub fn id_of(organizer: TestClient, name: Str) -> Text {
-  everyone = organizer.send(Server.people.list())
-  copy (everyone.first_where(it => it.name == name) else panic("not listed")).id
-}
 
 test "an organizer invites another, demotes them, and disables them" with scenarios, test_tabs {
   play(() => {
@@ -136,17 +125,6 @@ test "nobody who has been let in is sent back to the gate, or loses their name" 
 }
 
 // ## Invitations
-
-// Returns the code in the link that they're mailed.
-pub fn send_invitation(sender: TestClient, name: Str, role: Role = :walker) -> Text {
-  since = checkpoint()
-  sender.send(Server.people.invite(name, "{name.lower_ascii()}@example.com", role))
-  mailed_code(name, since)
-}
-
-pub fn accept(code: Str) {
-  anonymous().send(Server.reset.set_password(code, "a-password"))
-}
 
 test "someone who hasn't accepted can be withdrawn, but not disabled" with scenarios, test_tabs {
   play(() => {

@@ -3,12 +3,11 @@ import test_tabs { BrowserTab, css }
 import server/scenarios { kill, start, wait }
 import ../share/periods { Counts }
 import ../share/survey { Focus }
-import ./account { joined }
 import ./board { download, expect_tile, on_map }
 import ./fields
+import ./helpers/accounts { invited, joined }
 import ./main { play }
 import ./offers { offered_to }
-import ./people { invited }
 import ./second_looks { column }
 import ./sorting { correct, part_sorted, sort_as, strike }
 import ./walking { Society, claim_it }

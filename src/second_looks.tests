@@ -2,11 +2,11 @@ import test_tabs { BrowserTab, css }
 import server/scenarios { TestClient, wait }
 import ../share/grid { spot }
 import ../share/survey { Report }
-import ./account { joined }
 import ./board { half_walked }
 import ./corrections { strike_a1 }
+import ./helpers/accounts { id_of, invited, joined }
 import ./main { play }
-import ./people { id_of, invited }
+import ./people
 import ./walking { Society, claim_it, society, tile_at, walk }
 
 pub fn column(tab: BrowserTab, number: Int) -> List<Text> {

@@ -7,8 +7,8 @@ import ../share/survey { Finds, Report, Visibility }
 import ./board { Entry, download }
 import ./corrections
 import ./fields
+import ./helpers/accounts { invited }
 import ./main { play }
-import ./people { invited }
 import ./second_looks { column }
 import ./walking { Society, society, tile_at, walk }
 

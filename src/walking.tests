@@ -4,11 +4,10 @@ import test_tabs { BrowserTab, css }
 import server/scenarios { TestClient, anonymous, becomes_true, kill, start, wait }
 import ../share/grid { spot }
 import ../share/survey { Finds, Visibility }
-import ./account { joined, signed_in }
 import ./board { Tile, on_map }
 import ./fields { add_field }
+import ./helpers/accounts { invited, joined, signed_in }
 import ./main { play }
-import ./people { invited }
 
 // Most scenes begin with these: an organizer, two walkers and the id of a field from A1 to D3.
 pub data Society { organizer: TestClient, ann: TestClient, bo: TestClient, acre: Text }
