@@ -3,13 +3,11 @@ import server/scenarios { anonymous }
 import server/two_worlds
 import ../share/grid { spot }
 import ../share/periods { Counts }
-import ./corrections
-import ./fields { add_field }
 import ./helpers/accounts { invited, joined, signed_in }
+import ./helpers/fieldwork { add_field, claim_it, sort_as, strike, walk }
 import ./main { play }
 import ./people
-import ./sorting { sort_as }
-import ./walking { claim_it, walk }
+import ./walking
 
 // This finds each export by itself, and fails if someone can use one that their role shouldn't. All
 // of the society's walkers work on the same fields, so those are listed as shared.
@@ -65,19 +63,13 @@ const only_for_organizers = """
 
 // This is called for each of two users, on one server.
 fn set_up_users(name: Str) -> Customer {
-  ((walker, walker_id), organizer) = (invited(name), signed_in("organizer"))
+  (walker, organizer) = (invited(name).0, signed_in("organizer"))
   (newcomer, signed_out) = (joined("new-{name}"), joined("old-{name}"))
   expect signed_out.post("/_calls/sign_out", "").status() == 204
   (leaver, leaver_id) = invited("left-{name}", :organizer)
   field_id = add_field(organizer, "{name}'s field")
   walk(walker, field_id, "A1", 2, :good)
-  seen = Seen.of(Report { finds: 2, visibility: :good, note: "" })
-  for is_struck_out in [true, false] {
-    organizer.send(
-      Server.corrections.set_struck_out(field_id, spot("A1"), walker_id, seen, is_struck_out)
-    )
-  }
-
+  for is_struck_out in [true, false] { strike(organizer, field_id, "A1", name, is_struck_out) }
   sort_as(organizer, field_id, "A1", name, Counts { roman: 1 })
   claim_it(walker, field_id, "B1")
   claim_it(leaver, field_id, "C1")

@@ -3,6 +3,7 @@
 import random { Rng }
 import server/scenarios { TestClient, checkpoint, kill, start }
 import ./helpers/accounts { accept, id_of, joined_as, mailed_code, rename, signed_in }
+import ./helpers/chance { draw }
 import ./main { play }
 import ./people { Answer, Invitee, Outcome }
 import ./roles { Role }
@@ -52,8 +53,6 @@ data Roll {
 }
 
 fn email(login: Str) -> Text { "{login}@example.com" }
-
-fn draw<T: Copy>(edit rng: Rng, choices: [T]) -> T { copy choices[rng.below(choices.size)] }
 
 fn Roll.take_step(edit self, edit rng: Rng, new_login: Text) {
   by = draw(edit rng, @accounts.keys().filter(it => @account(it).can_organize()))

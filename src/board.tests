@@ -2,34 +2,12 @@ import csv
 import test_tabs { BrowserTab, browser_only, css }
 import server/scenarios { becomes_true, wait }
 import ../share/grid { spot }
-import ./corrections { strike_a1 }
-import ./fields { add_field }
-import ./helpers/accounts { id_of }
+import ./fields
+import ./helpers/fieldwork { add_field, claim_it, strike, walk }
+import ./helpers/societies { Society, half_walked, society }
 import ./main { play }
 import ./second_looks { column }
-import ./walking { Society, claim_it, society, walk }
-
-// Walks the society's field until it looks like this, where a number is a count of finds:
-//
-//        A                B                 C        D
-//     1  4 + 3            one clear look    empty    held by Bo
-//     2  no clear look    2, seen poorly    -        -
-//     3  -                -                 12       no clear look
-pub fn half_walked() -> Society {
-  everyone = society()
-  Society { ann, bo, acre, .. } = everyone
-  walk(ann, acre, "A1", 4, :good)
-  walk(bo, acre, "A1", 3, :poor)
-  walk(ann, acre, "B1", 0, :good)
-  walk(ann, acre, "C1", 0, :good)
-  walk(bo, acre, "C1", 0, :good)
-  claim_it(bo, acre, "D1")
-  walk(bo, acre, "A2", 0, :poor)
-  walk(bo, acre, "B2", 2, :poor)
-  walk(ann, acre, "C3", 12, :good)
-  walk(ann, acre, "D3", 0, :poor)
-  everyone
-}
+import ./walking
 
 // The target for a square on the map.
 pub fn on_map(name: Str) -> Text { css(".tile[aria-label^=\"{name}:\"]") }
@@ -189,11 +167,7 @@ test "the log lists every search, newest first, and marks those that are struck 
     with scenarios, test_tabs {
   play(() => {
     Society { organizer, bo, acre, .. } = half_walked()
-    strike_a1(organizer, acre, id_of(organizer, "Ann"), Report {
-      finds: 4,
-      visibility: :good,
-      note: "",
-    })
+    strike(organizer, acre, "A1", "Ann", true)
 
     tab = bo.open_tab("/fields/{acre}")
     tab.click("Log")

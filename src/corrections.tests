@@ -6,22 +6,14 @@ import ../share/survey { SavedReport, Visibility }
 import ./board { download }
 import ./fields
 import ./helpers/accounts { id_of }
+import ./helpers/fieldwork { claim_it, correct_from, entry_at, strike, strike_from, tile_at, walk }
+import ./helpers/societies { Society, society }
 import ./main { play }
 import ./second_looks { column }
-import ./walking { Society, claim_it, society, tile_at, walk }
+import ./walking
 
 const forty = Report { finds: 40, visibility: :good, note: "" }
 const four = Report { finds: 4, visibility: :good, note: "" }
-
-fn correct_a1(walker: TestClient, field_id: Str, was: Report, now: Report) {
-  _ = walker.send(Server.corrections.correct(field_id, spot("A1"), Edit.of(was, now)))
-}
-
-pub fn strike_a1(organizer: TestClient, field_id: Str, walker_id: Str, seen: Report) {
-  organizer.send(
-    Server.corrections.set_struck_out(field_id, spot("A1"), walker_id, Seen.of(seen), true)
-  )
-}
 
 test "a walker corrects their own search, and the square is no longer empty"
     with scenarios, test_tabs {
@@ -44,7 +36,13 @@ test "a correction doesn't wipe out the finds that were first reported" with sce
     Society { ann, bo, acre, .. } = society()
     walk(ann, acre, "A1", 40, :poor)
     walk(bo, acre, "A1", 0, :good)
-    correct_a1(ann, acre, Report { ..forty, visibility: :poor }, Report { ..forty, finds: 0 })
+    correct_from(
+      ann,
+      acre,
+      "A1",
+      Report { ..forty, visibility: :poor },
+      Report { ..forty, finds: 0 },
+    )
     tab = bo.open_tab("/fields/{acre}?square=A1")
     expect tab.is_visible("A1: Empty") and tab.is_visible("Corrected")
     tab.click("Earlier reports")
@@ -63,9 +61,9 @@ test "the panel, the log and the spreadsheet show what corrections replaced"
     walk(bo, acre, "A1", 0, :good)
     organizer.send(Server.fields.set_open(acre, false))
     wait(24h)
-    correct_a1(ann, acre, first, second)
+    correct_from(ann, acre, "A1", first, second)
     wait(1h)
-    correct_a1(ann, acre, second, Report { finds: 0, visibility: :good, note: "" })
+    correct_from(ann, acre, "A1", second, Report { finds: 0, visibility: :good, note: "" })
     if each(false, true) {
       kill()
       start([])
@@ -111,8 +109,11 @@ test "a search can be corrected 20 times, and saving it unchanged doesn't count"
     tab.click("Save")
     expect tab.is_visible("Correct") and not tab.is_visible("Corrected")
 
-    for done in 0..20 { correct_a1(bo, acre, reports[done], reports[done + 1]) }
-    correct_a1(bo, acre, reports[20], reports[20])
+    for done in 0..20 {
+      correct_from(bo, acre, "A1", reports[done], reports[done + 1])
+    }
+
+    correct_from(bo, acre, "A1", reports[20], reports[20])
     tab.reload()
     tab.click("Correct")
     tab.type("Pieces of pottery found in A1", "21")
@@ -120,11 +121,9 @@ test "a search can be corrected 20 times, and saving it unchanged doesn't count"
     expect tab.is_visible("This search has been corrected 20 times, which is the most allowed.")
     expect tile_at(ann, acre, "A1").entries[0].report == reports[20]
 
+    shown = entry_at(organizer, acre, "A1", "Bo")
     for is_struck_out in [true, false] {
-      seen = Seen.of(reports[20])
-      organizer.send(
-        Server.corrections.set_struck_out(acre, spot("A1"), bo_id, seen, is_struck_out)
-      )
+      strike_from(organizer, acre, "A1", shown, is_struck_out)
       expect earlier_at_a1(ann, acre, bo_id).map(it => copy it.report) == reports[..20]
     }
   })
@@ -157,7 +156,7 @@ test "an organizer strikes a search out, and restores it" with scenarios, test_t
     expect tab.is_visible("A1: Productive, 2 finds")
     expect tab.texts(css(".struck-out .outcome")) == ["40 finds, in good visibility"]
     expect not ann.open_tab("/fields/{acre}?square=A1").is_visible("Correct")
-    expect correct_a1(ann, acre, forty, four) fails e and e.message.contains("struck out")
+    expect correct_from(ann, acre, "A1", forty, four) fails e and e.message.contains("struck out")
     expect claim_it(ann, acre, "A1") fails e and e.message.starts_with("A second look")
 
     tab.click("Restore Ann's search")
@@ -171,9 +170,10 @@ test "a search keeps its time when it's corrected and struck out" with scenarios
     walk(ann, acre, "A1", 40, :good)
     searched_at = tile_at(ann, acre, "A1").entries[0].at
     wait(1h)
-    correct_a1(ann, acre, forty, four)
-    strike_a1(organizer, acre, id_of(organizer, "Ann"), four)
-    expect tile_at(ann, acre, "A1").entries.map(entry => entry.at) == [searched_at]
+    correct_from(ann, acre, "A1", forty, four)
+    strike(organizer, acre, "A1", "Ann", true)
+    expect tile_at(ann, acre, "A1").entries.map(entry => (entry.at, entry.report))
+      == [(searched_at, four)]
   })
 }
 
@@ -182,12 +182,11 @@ test "nobody corrects someone else's search, and a walker can't strike one out" 
     Society { organizer, ann, bo, acre } = society()
     walk(ann, acre, "A1", 40, :good)
     for other in [copy bo, copy organizer] {
-      expect correct_a1(other, acre, forty, four) fails e and e.kind is :not_found
+      expect correct_from(other, acre, "A1", forty, four) fails e and e.kind is :not_found
     }
 
     for walker in [copy ann, copy bo] {
-      expect strike_a1(walker, acre, id_of(organizer, "Ann"), forty) fails e
-        and e.kind is :forbidden
+      expect strike(walker, acre, "A1", "Ann", true) fails e and e.kind is :forbidden
     }
 
     expect tile_at(ann, acre, "A1").ground.finds == 40
@@ -198,11 +197,11 @@ test "a screen that's out of date can't undo a correction, or strike it out" wit
   play(() => {
     Society { organizer, ann, acre, .. } = society()
     walk(ann, acre, "A1", 40, :good)
-    correct_a1(ann, acre, forty, four)
-    expect correct_a1(ann, acre, forty, Report { ..forty, note: "Tile" }) fails e
+    shown = entry_at(organizer, acre, "A1", "Ann")
+    correct_from(ann, acre, "A1", forty, four)
+    expect correct_from(ann, acre, "A1", forty, Report { ..forty, note: "Tile" }) fails e
       and e.code == "changed_elsewhere"
-    expect strike_a1(organizer, acre, id_of(organizer, "Ann"), forty) fails e
-      and e.code == "changed_elsewhere"
+    expect strike_from(organizer, acre, "A1", shown, true) fails e and e.code == "changed_elsewhere"
   })
 }
 
@@ -229,7 +228,7 @@ test "a square whose only search is struck out doesn't say that nobody has searc
   play(() => {
     Society { organizer, ann, acre, .. } = society()
     walk(ann, acre, "A1", 40, :good)
-    strike_a1(organizer, acre, id_of(organizer, "Ann"), forty)
+    strike(organizer, acre, "A1", "Ann", true)
     tab = ann.open_tab("/fields/{acre}?square=A1")
     expect tab.is_visible("A1: Unwalked")
       and not tab.is_visible("Nobody has searched this square yet.")
@@ -247,9 +246,7 @@ test "a square's panel says when it's leaving a search aside" with scenarios, te
       walk(other, acre, "A1", 0, visibility)
     }
 
-    if is_struck_out {
-      strike_a1(organizer, acre, id_of(organizer, "Ann"), Report { ..forty, finds: anns_finds })
-    }
+    if is_struck_out { strike(organizer, acre, "A1", "Ann", true) }
 
     [explanation] = bo.open_tab("/fields/{acre}?square=A1").texts(css(".square-panel > .muted"))
       else panic("there should be one explanation")

@@ -2,24 +2,14 @@ import tasks
 import test_tabs { BrowserTab, css }
 import server/scenarios { TestClient, anonymous, wait }
 import ../share/grid { Columns, Rows, spot }
-import ../share/survey { FieldName }
-import ./board { half_walked, on_map }
+import ../share/survey
+import ./board { on_map }
 import ./corrections
 import ./helpers/accounts { id_of, invited, joined, signed_in }
+import ./helpers/fieldwork { add_field, check_it, claim_it, offered_to, tile_at, walk }
+import ./helpers/societies { Society, half_walked, society }
 import ./main { play }
-import ./offers { offered_to }
-import ./walking { Society, check_it, claim_it, society, tile_at, walk }
-
-// Returns the new field's id.
-pub fn add_field(
-  organizer: TestClient,
-  name: FieldName = "Long Acre",
-  columns: Columns = 4,
-  rows: Rows = 3,
-) -> Text {
-  details = FieldDetails { name, directions: "" }
-  organizer.send(Server.fields.add(Plan { details, grid: Grid { columns, rows, meters: 20 } }))
-}
+import ./walking
 
 test "a walker sees each field's progress, with the newest open one first"
     with scenarios, test_tabs {

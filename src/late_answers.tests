@@ -3,8 +3,9 @@ import test_server
 import test_tabs { BrowserTab, css }
 import server/scenarios { wait }
 import ./board { on_map }
+import ./helpers/fieldwork { claim_it, tile_at, walk }
+import ./helpers/societies { Society, society }
 import ./main { play }
-import ./walking { Society, claim_it, society, tile_at, walk }
 
 // The page sends a save again after 2 seconds, so holding up one request wouldn't do. Every try is
 // lost until `let_answer_come`.

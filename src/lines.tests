@@ -5,11 +5,12 @@ import test_tabs { BrowserTab, css }
 import server/scenarios { TestClient, anonymous, becomes_true, kill, start, wait }
 import ../share/grid { Line, spot }
 import ./board { on_map }
-import ./fields { add_field }
+import ./fields
 import ./helpers/accounts { invited, joined, signed_in }
+import ./helpers/fieldwork { add_field, check_it, claim_it, correct, strike, tile_at }
+import ./helpers/societies { Society, part_sorted }
 import ./main { play }
-import ./sorting { correct, part_sorted, strike }
-import ./walking { Society, check_it, claim_it, tile_at }
+import ./walking
 
 const row_1 = Line.row(0)
 const row_3 = Line.row(2)

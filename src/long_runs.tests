@@ -9,8 +9,10 @@ import ../share/periods { Counts, Tray }
 import ../share/survey { Focus, Report, Status }
 import ./board { Tile }
 import ./corrections
-import ./fields { add_field }
+import ./fields
 import ./helpers/accounts { id_of, invited, joined_as, signed_in }
+import ./helpers/chance { draw }
+import ./helpers/fieldwork { add_field }
 import ./main { play }
 import ./model { Action, Model, Person, Place, Site, Step }
 import ./offers
@@ -153,8 +155,6 @@ fn draw_step(edit rng: Rng, action: Action) -> Step {
     is_on: rng.chance(if action is :set_left_out { 0.3 } else { 0.65 }),
   }
 }
-
-fn draw<T: Copy>(edit rng: Rng, choices: [T]) -> T { copy choices[rng.below(choices.size)] }
 
 // ## The real server
 

@@ -9,10 +9,11 @@ import ./account
 import ./board { Board, on_map }
 import ./fields
 import ./helpers/accounts { id_of, joined }
+import ./helpers/fieldwork { claim_it, correct, strike, tile_at, walk }
+import ./helpers/societies { Society, society }
 import ./main { play }
 import ./people { Person }
-import ./sorting { correct, strike }
-import ./walking { Society, claim_it, society, tile_at, walk }
+import ./walking
 
 // Waits first, so that earlier toasts have gone and nothing has just moved.
 fn press(tab: BrowserTab, targets: [Str]) {

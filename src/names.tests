@@ -4,9 +4,9 @@ import test_tabs { role }
 import server/scenarios { kill, start, wait }
 import ./account { Me }
 import ./helpers/accounts { id_of, joined_as, rename, signed_in }
+import ./helpers/societies { Society, society }
 import ./main { play }
 import ./people
-import ./walking { Society, society }
 
 test "nobody is renamed or invited under another's name" with scenarios, test_tabs {
   play(() => {

@@ -1,12 +1,8 @@
 import test_tabs { css }
-import server/scenarios { TestClient, wait }
-import ./board { half_walked }
+import server/scenarios { wait }
+import ./helpers/fieldwork { claim_it, offered_to }
+import ./helpers/societies { Society, half_walked, society }
 import ./main { play }
-import ./walking { Society, claim_it, society }
-
-pub fn offered_to(walker: TestClient, field_id: Str) -> List<Text> {
-  walker.send(Server.offers.list(field_id)).map(offer => offer.spot.name())
-}
 
 test "each walker is offered the best squares that they haven't searched" with scenarios {
   play(() => {

@@ -6,11 +6,10 @@ import ../share/survey { Focus }
 import ./board { download, expect_tile, on_map }
 import ./fields
 import ./helpers/accounts { invited, joined }
+import ./helpers/fieldwork { claim_it, correct, offered_to, sort_as, strike }
+import ./helpers/societies { Society, part_sorted }
 import ./main { play }
-import ./offers { offered_to }
 import ./second_looks { column }
-import ./sorting { correct, part_sorted, sort_as, strike }
-import ./walking { Society, claim_it }
 
 fn chosen_view(tab: BrowserTab) -> Text {
   tab.texts(css(".focus-switch [aria-pressed=true]")).join(" ")

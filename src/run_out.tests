@@ -2,9 +2,10 @@
 import test_tabs { BrowserTab, css }
 import server/scenarios { wait }
 import ./board { on_map }
-import ./fields { add_field }
+import ./fields
+import ./helpers/fieldwork { add_field, claim_it, walk }
+import ./helpers/societies { Society, society }
 import ./main { play }
-import ./walking { Society, claim_it, society, walk }
 
 test "an open map and first screen mark a claim as it runs out, until it's renewed"
     with scenarios, test_tabs {

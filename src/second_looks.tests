@@ -1,13 +1,11 @@
 import test_tabs { BrowserTab, css }
 import server/scenarios { TestClient, wait }
 import ../share/grid { spot }
-import ../share/survey { Report }
-import ./board { half_walked }
-import ./corrections { strike_a1 }
 import ./helpers/accounts { id_of, invited, joined }
+import ./helpers/fieldwork { claim_it, strike, tile_at, walk }
+import ./helpers/societies { Society, half_walked, society }
 import ./main { play }
 import ./people
-import ./walking { Society, claim_it, society, tile_at, walk }
 
 pub fn column(tab: BrowserTab, number: Int) -> List<Text> {
   tab.texts(css("tbody tr > :nth-child({number})"))
@@ -65,11 +63,7 @@ test "someone whose search was struck out isn't named, and can't be handed that 
     Society { organizer, ann, bo, acre } = society()
     walk(ann, acre, "A1", 0, :good)
     walk(bo, acre, "A1", 0, :good)
-    strike_a1(organizer, acre, id_of(organizer, "Ann"), Report {
-      finds: 0,
-      visibility: :good,
-      note: "",
-    })
+    strike(organizer, acre, "A1", "Ann", true)
 
     tab = organizer.open_tab("/fields/{acre}/second-looks")
     expect column(tab, 5) == ["Bo"]

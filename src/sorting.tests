@@ -1,83 +1,17 @@
 import calls { Edit }
 import tasks
 import test_tabs { BrowserTab, css }
-import server/scenarios { TestClient, wait }
+import server/scenarios { wait }
 import ../share/grid { spot }
-import ../share/survey { Finds, Report, Visibility }
+import ../share/survey { Report }
 import ./board { Entry, download }
 import ./corrections
 import ./fields
 import ./helpers/accounts { invited }
+import ./helpers/fieldwork { correct, entry_at, seen_in, sort_as, sort_from, strike, walk }
+import ./helpers/societies { Society, part_sorted, society }
 import ./main { play }
 import ./second_looks { column }
-import ./walking { Society, society, tile_at, walk }
-
-// Walks the society's field, and sorts the finds in brackets:
-//
-//        A                           B            C          D
-//     1  Ann 6 (4 Roman, 2 Later),   Ann 0, poor  Bo 0, poor Ann 20 (20 Later)
-//        Bo 2 (1 Roman)
-//     2  Ann 3 (2 Later,             Bo 2, poor   -          Ann 0, Bo 0
-//        1 Undatable), Bo 0
-//     3  Bo 1, poor (1 Roman)        -            -          -
-pub fn part_sorted() -> Society {
-  everyone = society()
-  Society { organizer, ann, bo, acre } = everyone
-  walk(ann, acre, "A1", 6, :good)
-  walk(bo, acre, "A1", 2, :good)
-  walk(ann, acre, "B1", 0, :poor)
-  walk(bo, acre, "C1", 0, :poor)
-  walk(ann, acre, "D1", 20, :good)
-  walk(ann, acre, "A2", 3, :good)
-  walk(bo, acre, "A2", 0, :good)
-  walk(bo, acre, "B2", 2, :poor)
-  walk(ann, acre, "D2", 0, :good)
-  walk(bo, acre, "D2", 0, :good)
-  walk(bo, acre, "A3", 1, :poor)
-  sort_as(organizer, acre, "A1", "Ann", Counts { roman: 4, later: 2 })
-  sort_as(organizer, acre, "A1", "Bo", Counts { roman: 1 })
-  sort_as(organizer, acre, "D1", "Ann", Counts { later: 20 })
-  sort_as(organizer, acre, "A2", "Ann", Counts { later: 2, undatable: 1 })
-  sort_as(organizer, acre, "A3", "Bo", Counts { roman: 1 })
-  everyone
-}
-
-fn entry_at(viewer: TestClient, field_id: Str, name: Str, walker: Str) -> Entry {
-  entries = tile_at(viewer, field_id, name).entries
-  copy (entries.first_where(it => it.walker == walker) else panic("there's no such search"))
-}
-
-fn seen_in(entry: Entry) -> Seen<Tray> {
-  Seen.of(Tray { finds: entry.report.finds, sorting: entry.sorting })
-}
-
-fn sort_from(sorter: TestClient, field_id: Str, name: Str, opened: Entry, counts: Counts) {
-  sorter.send(Server.sorting.sort(field_id, spot(name), opened.walker_id, seen_in(opened), counts))
-}
-
-pub fn sort_as(sorter: TestClient, field_id: Str, name: Str, walker: Str, counts: Counts) {
-  sort_from(sorter, field_id, name, entry_at(sorter, field_id, name, walker), counts)
-}
-
-pub fn correct(walker: TestClient, field_id: Str, name: Str, finds: Finds, visibility: Visibility) {
-  was = tile_at(walker, field_id, name).entries.first_where(it => it.is_mine)?.report
-    else panic("they haven't searched it")
-  change = Edit.of(was, Report { ..was, finds, visibility })
-  _ = walker.send(Server.corrections.correct(field_id, spot(name), change))
-}
-
-pub fn strike(organizer: TestClient, field_id: Str, name: Str, walker: Str, is_struck_out: Bool) {
-  entry = entry_at(organizer, field_id, name, walker)
-  organizer.send(
-    Server.corrections.set_struck_out(
-      field_id,
-      spot(name),
-      entry.walker_id,
-      Seen.of(entry.report),
-      is_struck_out,
-    )
-  )
-}
 
 test "only an organizer sorts, and no more finds than there are" with scenarios {
   play(() => {

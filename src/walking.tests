@@ -3,48 +3,12 @@ import test_server
 import test_tabs { BrowserTab, css }
 import server/scenarios { TestClient, anonymous, becomes_true, kill, start, wait }
 import ../share/grid { spot }
-import ../share/survey { Finds, Visibility }
-import ./board { Tile, on_map }
-import ./fields { add_field }
+import ./board { on_map }
+import ./fields
 import ./helpers/accounts { invited, joined, signed_in }
+import ./helpers/fieldwork { add_field, check_it, claim_it, tile_at, walk }
+import ./helpers/societies { Society, society }
 import ./main { play }
-
-// Most scenes begin with these: an organizer, two walkers and the id of a field from A1 to D3.
-pub data Society { organizer: TestClient, ann: TestClient, bo: TestClient, acre: Text }
-
-pub fn society() -> Society {
-  organizer = signed_in("organizer")
-  acre = add_field(organizer)
-  Society { organizer, ann: invited("Ann").0, bo: invited("Bo").0, acre }
-}
-
-pub fn claim_it(walker: TestClient, field_id: Str, name: Str) {
-  walker.send(Server.walking.claim_square(field_id, spot(name)))
-}
-
-pub fn check_it(
-  walker: TestClient,
-  field_id: Str,
-  name: Str,
-  finds: Finds,
-  visibility: Visibility,
-) {
-  walker.send(Server.walking.check_off(field_id, spot(name), Report {
-    finds,
-    visibility,
-    note: "",
-  }))
-}
-
-pub fn walk(walker: TestClient, field_id: Str, name: Str, finds: Finds, visibility: Visibility) {
-  claim_it(walker, field_id, name)
-  check_it(walker, field_id, name, finds, visibility)
-}
-
-pub fn tile_at(viewer: TestClient, field_id: Str, name: Str) -> Tile {
-  tiles = viewer.send(Server.board.of_field(field_id)).tiles
-  copy (tiles.first_where(tile => tile.spot == spot(name)) else panic("there's no such square"))
-}
 
 test "it takes two different people to call a square empty" with scenarios {
   play(() => {
