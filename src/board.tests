@@ -1,21 +1,12 @@
-import csv
 import test_tabs { BrowserTab, browser_only, css }
 import server/scenarios { becomes_true, wait }
 import ../share/grid { spot }
 import ./fields
 import ./helpers/fieldwork { add_field, claim_it, strike, walk }
+import ./helpers/page { column, download, expect_tile, on_map, pause_between_presses }
 import ./helpers/societies { Society, half_walked, society }
 import ./main { play }
-import ./second_looks { column }
 import ./walking
-
-// The target for a square on the map.
-pub fn on_map(name: Str) -> Text { css(".tile[aria-label^=\"{name}:\"]") }
-
-// Checks what a square says to a screen reader, and that it's drawn with the matching pattern.
-pub fn expect_tile(tab: BrowserTab, label: Str, pattern: Str) {
-  expect tab.count(css(".tile.{pattern}[aria-label=\"{label}\"]")) == 1
-}
 
 test "the map draws each kind of square, and its key counts them" with scenarios, test_tabs {
   play(() => {
@@ -52,7 +43,7 @@ test "a square's panel says why it's called what it is" with scenarios, test_tab
     ] {
       tab.click(on_map(name))
       expect tab.has_text(css(".square-panel"), explanation)
-      wait(1s)  // Any sooner, the next click might be half of a double click.
+      pause_between_presses()
     }
   })
 }
@@ -120,16 +111,19 @@ fn fills_frame(tab: BrowserTab) -> Bool {
     and frame.y + frame.height - map.height - 1.0 <= map.y <= frame.y + 1.0
 }
 
+// The map slides to its new place.
+fn wait_for_map_to_move() { wait(1s) }
+
 test "a map that's zoomed in follows the arrow keys" with scenarios, test_tabs {
   browser_only()
   play(() => {
     Society { organizer, ann, .. } = society()
     tab = ann.open_tab("/fields/{add_field(organizer, "Hundred Acre", 26, 30)}?square=M15")
     tab.click("Zoom in")
-    wait(1s)
+    wait_for_map_to_move()
     tab.focus(on_map("M15"))
     for _ in 0..13 { tab.press("right") }
-    wait(1s)
+    wait_for_map_to_move()
     expect is_focused_in_view(tab, "Z15")
   })
 }
@@ -145,7 +139,7 @@ test "whichever key takes the focus to a square, it's in view at any zoom"
     for _ in 0..zoom_steps { tab.press_in("Zoom in", "enter") }
     (key_from, key) = each(("Zoom in", "shift+tab"), ("Claim A1", "escape"))
     tab.press_in(key_from, key)
-    wait(1s)
+    wait_for_map_to_move()
     expect is_focused_in_view(tab, "A1")
 
     last = grid.column_letter(columns - 1)
@@ -155,7 +149,7 @@ test "whichever key takes the focus to a square, it's in view at any zoom"
       ("left", columns, "A{rows}"),
     ] {
       for _ in 0..presses { tab.press(arrow) }
-      wait(1s)
+      wait_for_map_to_move()
       expect is_focused_in_view(tab, corner) and fills_frame(tab)
     }
   })
@@ -183,14 +177,6 @@ test "the log lists every search, newest first, and marks those that are struck 
     tab.click("C3")
     expect tab.is_visible("Square C3")
   })
-}
-
-// Each row's cells are joined by |.
-pub fn download(tab: BrowserTab, choice: Str) -> List<Text> {
-  tab.click("Download")
-  tab.click(choice)
-  file = tab.downloads().last() else panic("nothing was downloaded")
-  csv.rows(file.text(), ',').map(row => row.join("|"))
 }
 
 test "the spreadsheet of squares doesn't give an unwalked one a count" with scenarios, test_tabs {

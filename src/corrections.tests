@@ -3,13 +3,13 @@ import test_tabs { css }
 import server/scenarios { TestClient, kill, start, wait }
 import ../share/grid { spot }
 import ../share/survey { SavedReport, Visibility }
-import ./board { download }
+import ./board
 import ./fields
 import ./helpers/accounts { id_of }
 import ./helpers/fieldwork { claim_it, correct_from, entry_at, strike, strike_from, tile_at, walk }
+import ./helpers/page { column, download }
 import ./helpers/societies { Society, society }
 import ./main { play }
-import ./second_looks { column }
 import ./walking
 
 const forty = Report { finds: 40, visibility: :good, note: "" }

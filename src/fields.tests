@@ -3,10 +3,11 @@ import test_tabs { BrowserTab, css }
 import server/scenarios { TestClient, anonymous, wait }
 import ../share/grid { Columns, Rows, spot }
 import ../share/survey
-import ./board { on_map }
+import ./board
 import ./corrections
 import ./helpers/accounts { id_of, invited, joined, signed_in }
 import ./helpers/fieldwork { add_field, check_it, claim_it, offered_to, tile_at, walk }
+import ./helpers/page { on_map }
 import ./helpers/societies { Society, half_walked, society }
 import ./main { play }
 import ./walking
@@ -73,19 +74,22 @@ test "an organizer lays out a field, and is told if its grid is too large"
   })
 }
 
+// For half a second, a click in the settings might be half of a double click.
+fn wait_for_press_to_count() { wait(1s) }
+
 test "a square that's left out isn't counted, offered or claimed" with scenarios, test_tabs {
   play(() => {
     Society { organizer, ann, acre, .. } = society()
     tab = organizer.open_tab("/fields/{acre}/settings")
     tab.click(on_map("A1"))
-    wait(1s)  // Until then, it might be half of a double click.
+    wait_for_press_to_count()
     expect tab.is_visible("A1: Left out") and tab.is_visible("0 of 11 squares walked · 0 finds")
     expect ann.open_tab("/fields/{acre}").texts(css(".tally")) == ["0", "0", "0", "11"]
     expect offered_to(ann, acre) == ["B1", "C1"]
     expect claim_it(ann, acre, "A1") fails e and e.message == "A1 has been left out of the survey."
 
     tab.click(on_map("A1"))
-    wait(1s)
+    wait_for_press_to_count()
     claim_it(ann, acre, "A1")
   })
 }

@@ -2,8 +2,9 @@
 import test_server
 import test_tabs { BrowserTab, css }
 import server/scenarios { wait }
-import ./board { on_map }
+import ./board
 import ./helpers/fieldwork { claim_it, tile_at, walk }
+import ./helpers/page { on_map, pause_between_presses }
 import ./helpers/societies { Society, society }
 import ./main { play }
 
@@ -98,7 +99,7 @@ test "no late answer moves someone who has opened another square" with scenarios
       :close => tab.click("Close")
       :switch_view_and_open_c2 => {
         tab.click("Roman")
-        wait(1s)  // Any sooner, the next click might be half of a double click.
+        pause_between_presses()
         tab.click(on_map("C2"))
       }
       :log => tab.click("Log")
@@ -133,7 +134,7 @@ test "a late answer to one sorting leaves another's form open" with scenarios, t
     tab.set_network(:offline)
     wait(50s)  // A form that's waiting can be canceled after 30.
     tab.click("Cancel")
-    wait(1s)
+    pause_between_presses()
     tab.click("Sort Bo's finds in C2")
     tab.type("Roman", "2")
     let_answer_come(tab)

@@ -1,6 +1,7 @@
 import ../share/grid { Grid }
 import ../share/periods { Counts }
-import ./square { Hold, Search, search, searched, sorted, struck_out }
+import ./helpers/searches { search, searched, sorted, struck_out }
+import ./square { Hold, Search }
 
 // Each letter is a square, and a digit is that many unsorted finds in good visibility.
 table square_for(letter: u8) -> Square {

@@ -4,10 +4,11 @@ import tasks
 import test_tabs { BrowserTab, css }
 import server/scenarios { TestClient, anonymous, becomes_true, kill, start, wait }
 import ../share/grid { Line, spot }
-import ./board { on_map }
+import ./board
 import ./fields
 import ./helpers/accounts { invited, joined, signed_in }
 import ./helpers/fieldwork { add_field, check_it, claim_it, correct, strike, tile_at }
+import ./helpers/page { on_map, pause_between_presses }
 import ./helpers/societies { Society, part_sorted }
 import ./main { play }
 import ./walking
@@ -336,7 +337,7 @@ test "a walker claims the longest column on a phone, and checks off its last squ
     expect tab.is_visible("You got {all_named}.") and held_by(cy, field_id) == names.join(" ")
     tab.tap("Close")
     expect tab.count(css(".my-squares button")) == 30
-    wait(1s)  // Any sooner, the next tap might be half of a double one.
+    pause_between_presses()
     tab.tap(way_to_z30)
     tab.type("Pieces of pottery found in Z30", "2")
     tab.tap("Yes, clearly")

@@ -6,10 +6,11 @@ import server/scenarios { TestClient, wait }
 import ../share/grid { spot }
 import ../share/survey { FieldDetails }
 import ./account
-import ./board { Board, on_map }
+import ./board { Board }
 import ./fields
 import ./helpers/accounts { id_of, joined }
 import ./helpers/fieldwork { claim_it, correct, strike, tile_at, walk }
+import ./helpers/page { on_map }
 import ./helpers/societies { Society, society }
 import ./main { play }
 import ./people { Person }
@@ -19,7 +20,7 @@ import ./walking
 fn press(tab: BrowserTab, targets: [Str]) {
   wait(15s)
   for target in targets { tab.click(target) }
-  wait(1s)
+  wait(1s)  // A click in the settings only counts after half a second.
 }
 
 fn press_unanswered(tab: BrowserTab, targets: [Str]) {

@@ -1,9 +1,10 @@
 import calls { Edit }
 import tasks
 import test_tabs { role }
-import server/scenarios { kill, start, wait }
+import server/scenarios { kill, start }
 import ./account { Me }
 import ./helpers/accounts { id_of, joined_as, rename, signed_in }
+import ./helpers/page { pause_between_presses }
 import ./helpers/societies { Society, society }
 import ./main { play }
 import ./people
@@ -39,12 +40,12 @@ test "newcomers whose name is taken get a number as they're let in" with scenari
       expect office.is_visible(
         "{login}@example.com is now called {name}, since their name was taken."
       )
-      wait(1s)
+      pause_between_presses()
     }
 
     // Someone who has been turned away is let in from their menu.
     office.click("Turn third@example.com away")
-    wait(1s)
+    pause_between_presses()
     office.click("Change third@example.com")
     office.click("Make walker")
     expect office.is_visible("third@example.com is now called Ann 4, since their name was taken.")

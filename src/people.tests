@@ -5,6 +5,7 @@ import ./fields
 import ./helpers/accounts {
   accept, id_of, invited, join_by_form, joined, mailed_code, rename, send_invitation, signed_in,
 }
+import ./helpers/page { pause_between_presses }
 import ./main { play }
 import ./people
 import ./reset
@@ -25,7 +26,7 @@ test "an organizer invites another, demotes them, and disables them" with scenar
     office.click("Change ann@example.com")
     office.click("Make walker")
     expect ann.send(Server.people.list()) fails e and e.kind is :forbidden
-    wait(1s)
+    pause_between_presses()
     office.click("Change ann@example.com")
     office.click("Disable")
     expect ann.send(Server.people.list()) fails e and e.kind is :signed_out
@@ -61,7 +62,7 @@ test "a newcomer waits at the gate until an organizer lets them in" with scenari
     expect office.is_visible("2 waiting") and office.count(css(".newcomers li")) == 2
     office.click("Turn mal@example.com away")
     expect office.is_visible("1 waiting") and office.is_visible("Disabled")
-    wait(1s)
+    pause_between_presses()
     office.click("Let ann@example.com in")
     expect not office.is_visible("Waiting to be let in")
     expect becomes_true(15s, () => newcomer.texts(css("h1")) == ["Fields"])

@@ -3,13 +3,13 @@ import test_tabs { BrowserTab, css }
 import server/scenarios { kill, start, wait }
 import ../share/periods { Counts }
 import ../share/survey { Focus }
-import ./board { download, expect_tile, on_map }
+import ./board
 import ./fields
 import ./helpers/accounts { invited, joined }
 import ./helpers/fieldwork { claim_it, correct, offered_to, sort_as, strike }
+import ./helpers/page { column, download, expect_tile, on_map, pause_between_presses }
 import ./helpers/societies { Society, part_sorted }
 import ./main { play }
-import ./second_looks { column }
 
 fn chosen_view(tab: BrowserTab) -> Text {
   tab.texts(css(".focus-switch [aria-pressed=true]")).join(" ")
@@ -75,7 +75,7 @@ test "a square's panel follows the view, and names the period" with scenarios, t
       tab.click(on_map(name))
       expect tab.texts(css(".verdict")) == [verdict]
         and tab.has_text(css(".square-panel"), explanation)
-      wait(1s)
+      pause_between_presses()
     }
 
     tab.click("Close")

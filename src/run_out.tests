@@ -1,9 +1,9 @@
 // How a walker is told that their claim has run out.
 import test_tabs { BrowserTab, css }
 import server/scenarios { wait }
-import ./board { on_map }
 import ./fields
 import ./helpers/fieldwork { add_field, claim_it, walk }
+import ./helpers/page { on_map }
 import ./helpers/societies { Society, society }
 import ./main { play }
 

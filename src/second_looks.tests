@@ -1,15 +1,12 @@
-import test_tabs { BrowserTab, css }
+import test_tabs { css }
 import server/scenarios { TestClient, wait }
 import ../share/grid { spot }
 import ./helpers/accounts { id_of, invited, joined }
 import ./helpers/fieldwork { claim_it, strike, tile_at, walk }
+import ./helpers/page { column }
 import ./helpers/societies { Society, half_walked, society }
 import ./main { play }
 import ./people
-
-pub fn column(tab: BrowserTab, number: Int) -> List<Text> {
-  tab.texts(css("tbody tr > :nth-child({number})"))
-}
 
 fn hand(organizer: TestClient, field_id: Str, name: Str, walker_id: Str) {
   organizer.send(Server.second_looks.hand_over(field_id, spot(name), walker_id))

@@ -4,14 +4,14 @@ import test_tabs { BrowserTab, css }
 import server/scenarios { wait }
 import ../share/grid { spot }
 import ../share/survey { Report }
-import ./board { Entry, download }
+import ./board { Entry }
 import ./corrections
 import ./fields
 import ./helpers/accounts { invited }
 import ./helpers/fieldwork { correct, entry_at, seen_in, sort_as, sort_from, strike, walk }
+import ./helpers/page { column, download, pause_between_presses }
 import ./helpers/societies { Society, part_sorted, society }
 import ./main { play }
-import ./second_looks { column }
 
 test "only an organizer sorts, and no more finds than there are" with scenarios {
   play(() => {
@@ -177,13 +177,13 @@ test "an organizer sorts from a square's panel, and each number goes to its own 
     office.press("escape")
     expect office.is_visible("Square D1") and not office.is_visible("Save the sorting")
 
-    wait(1s)
+    pause_between_presses()
     office.click("Sort Ann's finds in D1")
     save_sorting(office, ["1", "2", "3", "4", "6"])
     expect office.texts(css(".breakdown"))
       == ["1 Prehistoric, 2 Roman, 3 Medieval, 4 Later, 6 Undatable, 4 unsorted"]
 
-    wait(1s)
+    pause_between_presses()
     office.click("Sort Ann's finds in D1")
     office.click("Save the sorting")
     expect entry_at(organizer, acre, "D1", "Ann").sorting?.counts

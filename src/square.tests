@@ -1,19 +1,4 @@
-import ../share/survey { Finds, Visibility }
-
-pub fn search(finds: Finds, visibility: Visibility) -> Search {
-  Search { report: Report { finds, visibility, note: "" }, at: Moment.epoch() }
-}
-
-pub fn struck_out(finds: Finds, visibility: Visibility) -> Search {
-  Search { ..search(finds, visibility), is_struck_out: true }
-}
-
-// The searches are by walkers whose ids are "1", "2" and so on.
-pub fn searched(searches: [Search]) -> Square {
-  var by_walker = Map<Text, Search>()
-  for index, one in searches { by_walker["{index + 1}"] = one }
-  Square { searches: by_walker }
-}
+import ./helpers/searches { search, searched, sorted, struck_out }
 
 test "a square is empty only after two clear searches that find nothing" {
   (clear, murky) = (search(0, :good), search(0, :poor))
@@ -60,13 +45,6 @@ test "a square is never free for someone who has searched it, even if that was s
 }
 
 // ## One period
-
-pub fn sorted(finds: Finds, visibility: Visibility, counts: Counts) -> Search {
-  Search {
-    ..search(finds, visibility),
-    sorting: Sorting { counts, sorter_id: "olive", at: Moment.epoch() },
-  }
-}
 
 test "for one period, a square is the first of five things that fits" {
   (clear, later) = (search(0, :good), sorted(2, :good, Counts { later: 1, undatable: 1 }))

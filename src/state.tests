@@ -3,7 +3,7 @@
 import system
 import ../share/grid { spot }
 import ../share/survey { Finds }
-import ./square { search, struck_out }
+import ./helpers/searches { search, struck_out }
 
 const long_acre = Field {
   details: FieldDetails { name: "Long Acre", directions: "" },

@@ -1,12 +1,12 @@
 import tasks
 import test_server
 import test_tabs { BrowserTab, css }
-import server/scenarios { TestClient, anonymous, becomes_true, kill, start, wait }
+import server/scenarios { anonymous, becomes_true, kill, start, wait }
 import ../share/grid { spot }
-import ./board { on_map }
 import ./fields
 import ./helpers/accounts { invited, joined, signed_in }
 import ./helpers/fieldwork { add_field, check_it, claim_it, tile_at, walk }
+import ./helpers/page { Detour, fill_report, leave_and_come_back, on_map, pause_between_presses }
 import ./helpers/societies { Society, society }
 import ./main { play }
 
@@ -135,11 +135,6 @@ test "a stranger can't see or claim a square, and nobody can claim one that isn'
 }
 
 // ## Through the page
-
-fn fill_report(tab: BrowserTab, finds: Str, answer: Str) {
-  tab.type(css("input[inputmode=numeric]"), finds)
-  tab.click(answer)
-}
 
 test "a walker claims a square on the map, and checks it off" with scenarios, test_tabs {
   play(() => {
@@ -275,37 +270,11 @@ test "a count that couldn't be sent is still there after a look at another squar
     tab.set_network(:ok)
     wait(5s)
     tab.click("Check off B1")
-    wait(1s)
+    pause_between_presses()
     tab.click(on_map("A1"))
     tab.click("Check off A1")
     expect tab.is_visible("A1: Productive, 37 finds") and tab.is_visible("B1: Productive, 2 finds")
   })
-}
-
-// The ways to leave A1's panel that don't say to throw away what's in it.
-type Detour = another_square | close | escape | log | reload | new_tab
-
-// Returns the tab in which A1's panel is open again.
-fn leave_and_come_back(walker: TestClient, tab: BrowserTab, detour: Detour) -> BrowserTab {
-  address = tab.address()
-  match detour {
-    :another_square => tab.click(on_map("B1"))
-    :close => tab.click("Close")
-    :escape => tab.press_in("Note (optional)", "escape")
-    :log => {
-      tab.click("Log")
-      tab.click("Map")
-    }
-    :reload => tab.reload()
-    :new_tab => {
-      tab.close()
-      return walker.open_tab(address)
-    }
-  }
-
-  wait(1s)  // Any sooner, the next click might be half of a double click.
-  tab.click(on_map("A1"))
-  tab
 }
 
 test "a report or a correction can still be sent as it was typed, however its square is left"
@@ -383,7 +352,7 @@ test "giving back a square that has a report asks first, even after a reload"
       and tab.is_checked("Yes, clearly")
       and tab.value("Note (optional)") == "Two rims"
 
-    wait(1s)
+    pause_between_presses()
     tab.click("Give it back")
     tab.click("Give A1 back")
     expect tab.is_visible("You've given A1 back.") and tile_at(ann, acre, "A1").held is none
@@ -437,13 +406,13 @@ test "giving back asks exactly when something has been entered, wherever the wal
       expect tab.is_visible("Give A1 back?")
       tab.click("Cancel")
       expect answers(tab) == typed and tile_at(ann, acre, "A1").held?.is_mine == true
-      wait(1s)
+      pause_between_presses()
       for target in ["Give it back", "Give A1 back"] { tab.click(target) }
     }
 
     expect tile_at(ann, acre, "A1").held is none
     expect not tab.has_text(css("body"), "You typed this")
-    wait(1s)
+    pause_between_presses()
     tab.click("Claim A1")
     expect answers(tab) == ("", false, "")
   })
