@@ -10,6 +10,7 @@ import ./fields
 import ./helpers/accounts { invited }
 import ./helpers/fieldwork { correct, entry_at, seen_in, sort_as, sort_from, strike, walk }
 import ./helpers/page { column, download, pause_between_presses }
+import ./helpers/searches { sorted }
 import ./helpers/societies { Society, part_sorted, society }
 import ./main { play }
 

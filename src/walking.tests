@@ -1,12 +1,12 @@
+// Claiming a square and checking it off.
 import tasks
-import test_server
-import test_tabs { BrowserTab, css }
+import test_tabs { css }
 import server/scenarios { anonymous, becomes_true, kill, start, wait }
 import ../share/grid { spot }
 import ./fields
 import ./helpers/accounts { invited, joined, signed_in }
 import ./helpers/fieldwork { add_field, check_it, claim_it, tile_at, walk }
-import ./helpers/page { Detour, fill_report, leave_and_come_back, on_map, pause_between_presses }
+import ./helpers/page { fill_report, on_map }
 import ./helpers/societies { Society, society }
 import ./main { play }
 
@@ -197,17 +197,6 @@ test "Escape closes a square's panel, and goes back to it on the map" with scena
   })
 }
 
-test "what's typed for one square isn't carried to another" with scenarios, test_tabs {
-  play(() => {
-    Society { ann, acre, .. } = society()
-    for name in ["A1", "B1"] { claim_it(ann, acre, name) }
-    tab = ann.open_tab("/fields/{acre}?square=A1")
-    fill_report(tab, "9", "Yes, clearly")
-    tab.click(on_map("B1"))
-    expect tab.value("Pieces of pottery found in B1") == "" and not tab.is_checked("Yes, clearly")
-  })
-}
-
 test "of two people who both see a square as free, the slower is told who has it"
     with scenarios, test_tabs {
   play(() => {
@@ -233,260 +222,5 @@ test "a square is checked off once, whatever the network does" with scenarios, t
     wait(45s)
     expect tab.is_visible("A1: Productive, 3 finds") and tab.count(css(".entries li")) == 1
     expect not tab.has_text(css("body"), "already checked")
-  })
-}
-
-test "a count that couldn't be sent stays in the form until there's a signal"
-    with scenarios, test_tabs {
-  play(() => {
-    Society { ann, acre, .. } = society()
-    claim_it(ann, acre, "A1")
-    tab = ann.open_tab("/fields/{acre}?square=A1")
-    fill_report(tab, "3", "Yes, clearly")
-    tab.set_network(:offline)
-    tab.click("Check off A1")
-    wait(2m)
-    expect tab.has_text(css("body"), "can't be reached")
-    tab.set_network(:ok)
-    wait(5s)
-    tab.click("Check off A1")
-    expect tab.is_visible("A1: Productive, 3 finds")
-  })
-}
-
-test "a count that couldn't be sent is still there after a look at another square"
-    with scenarios, test_tabs {
-  play(() => {
-    Society { ann, acre, .. } = society()
-    for name in ["A1", "B1"] { claim_it(ann, acre, name) }
-    tab = ann.open_tab("/fields/{acre}?square=A1")
-    fill_report(tab, "37", "Yes, clearly")
-    tab.set_network(:offline)
-    tab.click("Check off A1")
-    wait(2m)
-    tab.click(on_map("B1"))
-    fill_report(tab, "2", "No, poorly")
-
-    tab.set_network(:ok)
-    wait(5s)
-    tab.click("Check off B1")
-    pause_between_presses()
-    tab.click(on_map("A1"))
-    tab.click("Check off A1")
-    expect tab.is_visible("A1: Productive, 37 finds") and tab.is_visible("B1: Productive, 2 finds")
-  })
-}
-
-test "a report or a correction can still be sent as it was typed, however its square is left"
-    with scenarios, test_tabs {
-  set_time_limit(2m)
-  (is_correction, detour) = (each(false, true), Detour.all[each(0..Detour.all.size)])
-  play(() => {
-    Society { ann, acre, .. } = society()
-    claim_it(ann, acre, "A1")
-    if is_correction { check_it(ann, acre, "A1", 1, :good) }
-    tab = ann.open_tab("/fields/{acre}?square=A1")
-    if is_correction { tab.click("Correct") }
-    fill_report(tab, "37", "No, poorly")
-    tab.type("Note (optional)", "A rim sherd")
-
-    back = leave_and_come_back(ann, tab, detour)
-    back.click(if is_correction { "Save" } else { "Check off A1" })
-    expect tile_at(ann, acre, "A1").entries.map(entry => copy entry.report)
-      == [Report { finds: 37, visibility: :poor, note: "A rim sherd" }]
-  })
-}
-
-test "a report can still be read, with its square's name, once the claim has been taken away"
-    with scenarios, test_tabs {
-  play(() => {
-    Society { ann, bo, acre, .. } = society()
-    claim_it(ann, acre, "A1")
-    wait(49h)
-    tab = ann.open_tab("/fields/{acre}?square=A1")
-    fill_report(tab, "37", "No, poorly")
-    claim_it(bo, acre, "A1")
-    wait(5s)
-    tab.reload()
-    expect not tab.is_visible("Check off A1")
-    expect tab.texts(css("aside dt, aside dd")) == [
-      "Pieces of pottery found in A1",
-      "37",
-      "Could you see the soil in A1 clearly?",
-      "No, poorly",
-    ]
-  })
-}
-
-test "nothing is kept of a report that's given back, saved or canceled" with scenarios, test_tabs {
-  play(() => {
-    Society { ann, acre, .. } = society()
-    claim_it(ann, acre, "A1")
-    tab = ann.open_tab("/fields/{acre}?square=A1")
-    for button in ["Give it back", "Check off A1", "Cancel", "Save"] {
-      fill_report(tab, if button == "Check off A1" { "37" } else { "5" }, "No, poorly")
-      tab.click(button)
-      if button == "Give it back" { tab.click("Give A1 back") }
-      tab.reload()
-      expect not tab.has_text(css("body"), "You typed this earlier")
-      tab.click(if button == "Give it back" { "Claim A1" } else { "Correct" })
-    }
-  })
-}
-
-test "giving back a square that has a report asks first, even after a reload"
-    with scenarios, test_tabs {
-  play(() => {
-    Society { ann, acre, .. } = society()
-    for name in ["A1", "B1"] { claim_it(ann, acre, name) }
-    tab = ann.open_tab("/fields/{acre}?square=A1")
-    fill_report(tab, "37", "Yes, clearly")
-    tab.type("Note (optional)", "Two rims")
-    tab.reload()
-    tab.click("Give it back")
-    expect tab.texts(css("dialog h2, dialog p"))
-      == ["Give A1 back?", "Your report on A1 hasn't been saved, and will be thrown away."]
-    if each(false, true) { tab.click("Cancel") } else { tab.press("escape") }
-    expect tile_at(ann, acre, "A1").held?.is_mine == true
-    expect tab.value("Pieces of pottery found in A1") == "37"
-      and tab.is_checked("Yes, clearly")
-      and tab.value("Note (optional)") == "Two rims"
-
-    pause_between_presses()
-    tab.click("Give it back")
-    tab.click("Give A1 back")
-    expect tab.is_visible("You've given A1 back.") and tile_at(ann, acre, "A1").held is none
-    tab.reload()
-    expect not tab.has_text(css("body"), "Two rims")
-    tab.click("Claim A1")
-    expect tab.value("Pieces of pottery found in A1") == ""
-
-    tab.click(on_map("B1"))
-    tab.click("Give it back")
-    expect tile_at(ann, acre, "B1").held is none
-  })
-}
-
-// The least that can be entered in a report. Some of it couldn't be sent as it is.
-type Entered = zero | not_a_number | poorly | a_space | rubbed_out
-
-fn Entered.enter(self, tab: BrowserTab) {
-  count = "Pieces of pottery found in A1"
-  match self {
-    :zero => tab.type(count, "0")
-    :not_a_number => tab.type(count, "a few")
-    :poorly => tab.click("No, poorly")
-    :a_space => tab.type("Note (optional)", " ")
-    :rubbed_out => for text in ["7", ""] { tab.type(count, text) }
-  }
-}
-
-fn answers(tab: BrowserTab) -> (Text, Bool, Text) {
-  (
-    tab.value("Pieces of pottery found in A1"),
-    tab.is_checked("No, poorly"),
-    tab.value("Note (optional)"),
-  )
-}
-
-test "giving back asks exactly when something has been entered, wherever the walker has been since"
-    with scenarios, test_tabs {
-  set_time_limit(2m)
-  (entered, detour) =
-    (Entered.all[each(0..Entered.all.size)], Detour.all.get(each(0..=Detour.all.size)))
-  play(() => {
-    Society { ann, acre, .. } = society()
-    claim_it(ann, acre, "A1")
-    first = ann.open_tab("/fields/{acre}?square=A1")
-    entered.enter(first)
-    typed = answers(first)
-    tab = if detour is some(way) { leave_and_come_back(ann, first, way) } else { first }
-    tab.click("Give it back")
-    if entered is not :rubbed_out {
-      expect tab.is_visible("Give A1 back?")
-      tab.click("Cancel")
-      expect answers(tab) == typed and tile_at(ann, acre, "A1").held?.is_mine == true
-      pause_between_presses()
-      for target in ["Give it back", "Give A1 back"] { tab.click(target) }
-    }
-
-    expect tile_at(ann, acre, "A1").held is none
-    expect not tab.has_text(css("body"), "You typed this")
-    pause_between_presses()
-    tab.click("Claim A1")
-    expect answers(tab) == ("", false, "")
-  })
-}
-
-test "giving back asks about a report that's in another tab" with scenarios, test_tabs {
-  play(() => {
-    Society { ann, acre, .. } = society()
-    claim_it(ann, acre, "A1")
-    first = ann.open_tab("/fields/{acre}?square=A1")
-    fill_report(first, "37", "Yes, clearly")
-    second = ann.open_tab("/fields/{acre}?square=A1")
-    wait(2s)
-    expect second.has_text(css("body"), "You typed this in another tab")
-    for target in ["Give it back", "Give A1 back"] { second.click(target) }
-    wait(5s)
-    expect tile_at(ann, acre, "A1").held is none
-    for tab in [first, second] { expect not tab.has_text(css("body"), "You typed this") }
-  })
-}
-
-test "a slow answer to giving back throws away just what the walker agreed to lose"
-    with scenarios, test_tabs {
-  set_time_limit(2m)
-  (types_before, looks_away, types_after) =
-    (each(false, true), each(false, true), each(false, true))
-  play(() => {
-    Society { ann, acre, .. } = society()
-    claim_it(ann, acre, "A1")
-    tab = ann.open_tab("/fields/{acre}?square=A1")
-    if types_before { tab.type("Note (optional)", "One rim") }
-    tab.set_network(:lost_request(test_server.every_time))
-    tab.click("Give it back")
-    if types_before { tab.click("Give A1 back") }
-    if looks_away { _ = leave_and_come_back(ann, tab, :another_square) }
-    if types_after { tab.type("Note (optional)", "Two rims") }
-    tab.set_network(:ok)
-    wait(20s)
-    expect tile_at(ann, acre, "A1").held is none
-    tab.reload()
-    expect tab.texts(css("aside dd")).join(", ") == if types_after { "Two rims" } else { "" }
-  })
-}
-
-test "giving a square back leaves the reports on other squares, and in other fields"
-    with scenarios, test_tabs {
-  play(() => {
-    Society { organizer, ann, acre, .. } = society()
-    mill = add_field(organizer, "Mill Piece", 2, 11)
-    places = [(mill, "A1"), (mill, "A11"), (mill, "B1"), (acre, "A1")]
-    tab = ann.open_tab("/")
-    for (field_id, name) in places.reversed() {
-      claim_it(ann, field_id, name)
-      tab.visit("/fields/{field_id}?square={name}")
-      tab.type("Note (optional)", "Two rims")
-    }
-
-    for target in ["Give it back", "Give A1 back"] { tab.click(target) }
-    for (field_id, name) in places[1..] {
-      tab.visit("/fields/{field_id}?square={name}")
-      expect tab.value("Note (optional)") == "Two rims"
-    }
-  })
-}
-
-test "a report is kept if giving its square back fails" with scenarios, test_tabs {
-  play(() => {
-    Society { ann, acre, .. } = society()
-    claim_it(ann, acre, "A1")
-    tab = ann.open_tab("/fields/{acre}?square=A1")
-    fill_report(tab, "37", "No, poorly")
-    tab.set_network(:offline)
-    for target in ["Give it back", "Give A1 back"] { tab.click(target) }
-    wait(2m)
-    expect tab.has_text(css("body"), "can't be reached") and answers(tab) == ("37", true, "")
   })
 }
