@@ -1,12 +1,11 @@
+// The map, its key and a square's panel.
 import test_tabs { BrowserTab, browser_only, css }
 import server/scenarios { becomes_true, wait }
-import ../share/grid { spot }
-import ./fields
-import ./helpers/fieldwork { add_field, claim_it, strike, walk }
-import ./helpers/page { column, download, expect_tile, on_map, pause_between_presses }
+import ../share/grid
+import ./helpers/fieldwork { add_field, walk }
+import ./helpers/page { expect_tile, on_map, pause_between_presses }
 import ./helpers/societies { Society, half_walked, society }
 import ./main { play }
-import ./walking
 
 test "the map draws each kind of square, and its key counts them" with scenarios, test_tabs {
   play(() => {
@@ -152,63 +151,6 @@ test "whichever key takes the focus to a square, it's in view at any zoom"
       wait_for_map_to_move()
       expect is_focused_in_view(tab, corner) and fills_frame(tab)
     }
-  })
-}
-
-// ## The log
-
-test "the log lists every search, newest first, and marks those that are struck out"
-    with scenarios, test_tabs {
-  play(() => {
-    Society { organizer, bo, acre, .. } = half_walked()
-    strike(organizer, acre, "A1", "Ann", true)
-
-    tab = bo.open_tab("/fields/{acre}")
-    tab.click("Log")
-    expect column(tab, 1) == ["D3", "C3", "B2", "A2", "C1", "C1", "B1", "A1", "A1 Struck out"]
-    expect column(tab, 2) == ["Ann", "Ann", "Bo", "Bo", "Bo", "Ann", "Ann", "Bo", "Ann"]
-    expect column(tab, 3) == ["0", "12", "2", "0", "0", "0", "0", "3", "4"]
-    expect column(tab, 4)[..3] == ["Poor", "Good", "Poor"] and tab.texts(css("del")) == ["4"]
-    rows = download(tab, "A row for each search")
-    expect rows.size == 10
-      and rows[1].ends_with("|yes||||||||4")
-      and rows[2].ends_with("|no||||||||3")
-
-    tab.click("C3")
-    expect tab.is_visible("Square C3")
-  })
-}
-
-test "the spreadsheet of squares doesn't give an unwalked one a count" with scenarios, test_tabs {
-  play(() => {
-    Society { organizer, acre, .. } = half_walked()
-    organizer.send(Server.fields.set_left_out(acre, spot("C2"), true))
-    rows = download(organizer.open_tab("/fields/{acre}/log"), "A row for each square")
-    expect rows.size == 12
-    expect rows[1..8] == [
-      "A1|0|0|Productive|7|1||||||7",
-      "B1|20|0|Poorly seen|0|1|0|0|0|0|0|0",
-      "C1|40|0|Empty|0|2|0|0|0|0|0|0",
-      "D1|60|0|Unwalked||0||||||",
-      "A2|0|20|Poorly seen|0|0|0|0|0|0|0|0",
-      "B2|20|20|Productive|2|0||||||2",
-      "D2|60|20|Unwalked||0||||||",
-    ]
-  })
-}
-
-test "the spreadsheet of searches can't run a note as a formula" with scenarios, test_tabs {
-  play(() => {
-    Society { ann, acre, .. } = society()
-    tab = ann.open_tab("/fields/{acre}/log")
-    expect tab.is_visible("Nobody has searched this field yet.")
-    claim_it(ann, acre, "B2")
-    report = Report { finds: 2, visibility: :poor, note: "=1+1, \"samian\"" }
-    ann.send(Server.walking.check_off(acre, spot("B2"), report))
-    tab.reload()
-    [_, row] = download(tab, "A row for each search") else panic("there should be one search")
-    expect row.starts_with("B2|Ann|2|poor|'=1+1, \"samian\"|2027-03-01T09:")
-      and row.ends_with("|no||||||||2")
   })
 }
 

@@ -13,7 +13,6 @@ import ./fields
 import ./helpers/accounts { id_of, invited, joined_as, signed_in }
 import ./helpers/chance { draw }
 import ./helpers/fieldwork { add_field }
-import ./helpers/page { expect_tile }
 import ./main { play }
 import ./model { Action, Model, Person, Place, Site, Step }
 import ./offers

@@ -5,7 +5,9 @@ import server/members
 import server/password_reset
 import server/saved_state
 import server/scenarios { checkpoint, kill, start }
-import ./helpers/accounts { accept, id_of, invited, joined_as, mailed_code, rename, send_invitation, signed_in }
+import ./helpers/accounts {
+  accept, id_of, invited, joined_as, mailed_code, rename, send_invitation, signed_in,
+}
 import ./main { play_after }
 import ./people
 import ./roles { Role }

@@ -2,7 +2,9 @@ import tasks
 import test_tabs { css, open_tab }
 import server/scenarios { anonymous, becomes_true, checkpoint, wait }
 import ./fields
-import ./helpers/accounts { accept, id_of, invited, join_by_form, joined, mailed_code, rename, send_invitation, signed_in }
+import ./helpers/accounts {
+  accept, id_of, invited, join_by_form, joined, mailed_code, rename, send_invitation, signed_in,
+}
 import ./helpers/page { pause_between_presses }
 import ./main { play }
 import ./people

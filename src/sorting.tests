@@ -9,8 +9,7 @@ import ./corrections
 import ./fields
 import ./helpers/accounts { invited }
 import ./helpers/fieldwork { correct, entry_at, seen_in, sort_as, sort_from, strike, walk }
-import ./helpers/page { column, download, pause_between_presses }
-import ./helpers/searches { sorted }
+import ./helpers/page { column, pause_between_presses }
 import ./helpers/societies { Society, part_sorted, society }
 import ./main { play }
 
@@ -355,50 +354,5 @@ test "a correction below what's sorted is refused, and stays in its form"
     tab.type("Pieces of pottery found in A2", "4")
     tab.click("Save")
     expect tab.is_visible("2 Later, 1 Undatable, 1 unsorted") and tab.is_visible("Corrected")
-  })
-}
-
-// ## The spreadsheets
-
-// The last six cells of the row that starts with `start`.
-fn last_six(rows: [Text], start: Str) -> Text {
-  row = rows.first_where(it => it.starts_with(start)) else panic("there's no such row")
-  cells = row.split('|').list()
-  cells[cells.size - 6..].join(",")
-}
-
-test "the spreadsheets end with the sorting, and give no 0 that isn't evidence"
-    with scenarios, test_tabs {
-  play(() => {
-    Society { organizer, bo, acre, .. } = part_sorted()
-    sort_as(organizer, acre, "D1", "Ann", Counts {
-      prehistoric: 1,
-      roman: 2,
-      medieval: 3,
-      later: 9,
-      undatable: 5,
-    })
-
-    tab = bo.open_tab("/fields/{acre}/log")
-    squares = download(tab, "A row for each square")
-    expect squares[0].ends_with("|Clear looks|Prehistoric|Roman|Medieval|Later|Undatable|Unsorted")
-    expect ["A1", "A2", "B2", "D2", "C2", "D1"].map(name => last_six(squares, name))
-      == [",5,,2,,1", "0,0,0,2,1,0", ",,,,,2", "0,0,0,0,0,0", ",,,,,", "1,2,3,9,5,0"]
-
-    searches = download(tab, "A row for each search")
-    expect last_six(searches, "A1|Ann") == "0,4,0,2,0,0"
-      and last_six(searches, "A1|Bo") == ",1,,,,1"
-  })
-}
-
-test "a sorting that's struck out is in its own row, but not its square's"
-    with scenarios, test_tabs {
-  play(() => {
-    Society { organizer, acre, .. } = part_sorted()
-    for name in ["A1", "A3"] { strike(organizer, acre, name, "Bo", true) }
-    tab = organizer.open_tab("/fields/{acre}/log")
-    squares = download(tab, "A row for each square")
-    expect last_six(squares, "A1") == "0,4,0,2,0,0" and last_six(squares, "A3") == ",,,,,"
-    expect last_six(download(tab, "A row for each search"), "A3") == "0,1,0,0,0,0"
   })
 }

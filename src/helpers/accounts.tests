@@ -4,7 +4,9 @@
 // the result, or fails as it would on the page. `post_call` returns the whole reply.
 import calls { Edit }
 import test_tabs { BrowserTab }
-import server/scenarios { Checkpoint, Reply, TestClient, anonymous, as_user, becomes_true, checkpoint, last_as_reply }
+import server/scenarios {
+  Checkpoint, Reply, TestClient, anonymous, as_user, becomes_true, checkpoint, last_as_reply,
+}
 import ../../share/joining { anyone_may_join }
 import ../account
 import ../people
