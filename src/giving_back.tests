@@ -163,3 +163,26 @@ test "a report is kept if giving its square back fails" with scenarios, test_tab
     expect tab.has_text(css("body"), "can't be reached") and answers(tab) == ("37", true, "")
   })
 }
+
+test "after giving back has failed, the walker is asked again and can still check off"
+    with scenarios, test_tabs {
+  play(() => {
+    Society { ann, acre, .. } = society()
+    claim_it(ann, acre, "A1")
+    tab = ann.open_tab("/fields/{acre}?square=A1")
+    tab.type("Pieces of pottery found in A1", "37")
+    tab.set_network(:offline)
+    for target in ["Give it back", "Give A1 back"] { tab.click(target) }
+    wait(2m)
+    tab.set_network(:ok)
+    wait(20s)
+    expect tile_at(ann, acre, "A1").held?.is_mine == true
+
+    tab.click("Give it back")
+    expect tab.is_visible("Give A1 back?")
+    tab.click("Cancel")
+    expect tab.value("Pieces of pottery found in A1") == "37"
+    for target in ["Yes, clearly", "Check off A1"] { tab.click(target) }
+    expect tab.is_visible("A1: Productive, 37 finds")
+  })
+}

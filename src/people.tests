@@ -189,6 +189,21 @@ test "an organizer's invitations go when they're disabled or made a walker"
   })
 }
 
+test "whoever disables an organizer is told of each withdrawn invitation, and that stays up"
+    with scenarios, test_tabs {
+  play(() => {
+    (olga, _) = invited("Olga", :organizer)
+    for name in ["Di", "Ed"] { _ = send_invitation(olga, name) }
+    office = signed_in("organizer").open_tab("/people")
+    for target in ["Change olga@example.com", "Disable"] { office.click(target) }
+    told = "Olga's invitations to Di (di@example.com), Ed (ed@example.com) were withdrawn."
+    expect office.is_visible(told)
+    wait(1m)
+    expect office.is_visible(told)
+    expect office.texts(css(".members small")) == ["organizer@example.com", "olga@example.com"]
+  })
+}
+
 test "an invitation that races its sender's being disabled doesn't outlast them" with scenarios {
   play(() => {
     (organizer, (olga, olga_id)) = (signed_in("organizer"), invited("Olga", :organizer))

@@ -6,9 +6,9 @@ import ../share/survey { Focus }
 import ./board
 import ./fields
 import ./helpers/accounts { invited, joined }
-import ./helpers/fieldwork { claim_it, correct, offered_to, sort_as, strike }
+import ./helpers/fieldwork { claim_it, correct, offered_to, sort_as, strike, walk }
 import ./helpers/page { column, download, expect_tile, on_map, pause_between_presses }
-import ./helpers/societies { Society, part_sorted }
+import ./helpers/societies { Society, part_sorted, society }
 import ./main { play }
 
 fn chosen_view(tab: BrowserTab) -> Text {
@@ -178,6 +178,21 @@ test "the organizer's list goes by one period's finds" with scenarios, test_tabs
     strike(organizer, acre, "A1", "Ann", true)
     office.reload()
     expect listed(office) == "B1 (1), C1 (0), D1 (0), B2 (2), A3 (0)"
+  })
+}
+
+test "sorting a square's finds can put it on one period's list" with scenarios, test_tabs {
+  play(() => {
+    Society { organizer, ann, acre, .. } = society()
+    walk(ann, acre, "A1", 2, :good)
+    office = organizer.open_tab("/fields/{acre}/second-looks?show=roman")
+    expect office.texts(css(".empty h2")) == ["Nothing needs a second look for Roman finds"]
+
+    sort_as(organizer, acre, "A1", "Ann", Counts { later: 2 })
+    wait(3s)
+    expect column(office, 2) == ["A1"] and column(office, 4) == ["Only one clear look"]
+    office.click("All finds")
+    expect office.texts(css(".empty h2")) == ["Nothing needs a second look"]
   })
 }
 

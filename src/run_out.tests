@@ -3,7 +3,7 @@ import test_tabs { BrowserTab, css }
 import server/scenarios { wait }
 import ./fields
 import ./helpers/fieldwork { add_field, claim_it, walk }
-import ./helpers/page { on_map }
+import ./helpers/page { fill_report, on_map }
 import ./helpers/societies { Society, society }
 import ./main { play }
 
@@ -41,6 +41,23 @@ fn expect_unmarked(map: BrowserTab, first: BrowserTab) {
   expect map.is_visible("A1: Unwalked, held by you") and map.count(css(".run-out")) == 0
   expect map.texts(css(".my-squares > *")) == ["Report on A1", "Report on B1"]
   expect first.texts(css(".reminders > :not(b)")) == ["A1 in Long Acre", "B1 in Long Acre"]
+}
+
+test "in a closed field, a claim that has run out can be checked off but not renewed"
+    with scenarios, test_tabs {
+  play(() => {
+    Society { organizer, ann, acre, .. } = society()
+    claim_it(ann, acre, "A1")
+    wait(49h)
+    organizer.send(Server.fields.set_open(acre, false))
+    tab = ann.open_tab("/fields/{acre}?square=A1")
+    expect tab.has_text(css(".square-panel"), "Your claim has run out.")
+    expect not tab.is_visible("Renew")
+
+    fill_report(tab, "2", "Yes, clearly")
+    tab.click("Check off A1")
+    expect tab.texts(css(".verdict")) == ["Productive, 2 finds"]
+  })
 }
 
 // When Ann claims a square, if she does. It's then seen 50 hours after the start.

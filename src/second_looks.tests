@@ -1,8 +1,9 @@
 import test_tabs { css }
 import server/scenarios { TestClient, wait }
 import ../share/grid { spot }
+import ./fields
 import ./helpers/accounts { id_of, invited, joined }
-import ./helpers/fieldwork { claim_it, strike, tile_at, walk }
+import ./helpers/fieldwork { add_field, claim_it, strike, tile_at, walk }
 import ./helpers/page { column }
 import ./helpers/societies { Society, half_walked, society }
 import ./main { play }
@@ -66,6 +67,41 @@ test "someone whose search was struck out isn't named, and can't be handed that 
     expect column(tab, 5) == ["Bo"]
     tab.click("Hand A1 to someone")
     expect tab.texts(css("[role=menuitem]")) == ["Organizer"]
+  })
+}
+
+test "the next walker is whoever's claim is running, or else a menu while the field is open"
+    with scenarios, test_tabs {
+  play(() => {
+    Society { organizer, ann, bo, acre } = society()
+    for name in ["A1", "B1"] { walk(ann, acre, name, 0, :poor) }
+    claim_it(organizer, acre, "A1")
+    wait(49h)
+    claim_it(bo, acre, "B1")
+    tab = organizer.open_tab("/fields/{acre}/second-looks")
+    expect column(tab, 2) == ["A1", "B1"] and column(tab, 6) == ["Hand to", "Bo has it"]
+
+    organizer.send(Server.fields.set_open(acre, false))
+    wait(3s)
+    expect column(tab, 6) == ["", "Bo has it"]
+  })
+}
+
+test "a square that everyone has searched is listed, but can't be handed or offered to anyone"
+    with scenarios, test_tabs {
+  play(() => {
+    Society { organizer, ann, bo, .. } = society()
+    glebe = add_field(organizer, "Glebe", 1, 1)
+    for walker in [copy ann, bo, copy organizer] { walk(walker, glebe, "A1", 0, :poor) }
+    office = organizer.open_tab("/fields/{glebe}/second-looks")
+    expect column(office, 2) == ["A1"]
+    office.click("Hand A1 to someone")
+    expect office.texts(css("[role=menuitem]")) == ["Everyone has searched it"]
+    expect office.is_disabled("Everyone has searched it")
+
+    tab = ann.open_tab("/fields/{glebe}")
+    expect tab.count(css(".offers li")) == 0
+    expect tab.has_text(css("aside"), "There's nothing for you here just now.")
   })
 }
 

@@ -9,7 +9,7 @@ import ./corrections
 import ./fields
 import ./helpers/accounts { invited }
 import ./helpers/fieldwork { correct, entry_at, seen_in, sort_as, sort_from, strike, walk }
-import ./helpers/page { column, pause_between_presses }
+import ./helpers/page { column, download, pause_between_presses }
 import ./helpers/societies { Society, part_sorted, society }
 import ./main { play }
 
@@ -354,5 +354,27 @@ test "a correction below what's sorted is refused, and stays in its form"
     tab.type("Pieces of pottery found in A2", "4")
     tab.click("Save")
     expect tab.is_visible("2 Later, 1 Undatable, 1 unsorted") and tab.is_visible("Corrected")
+  })
+}
+
+test "a blank sorting outlasts a correction to no finds, which can't then be sorted"
+    with scenarios, test_tabs {
+  play(() => {
+    Society { organizer, bo, acre, .. } = society()
+    walk(bo, acre, "B2", 3, :good)
+    office = organizer.open_tab("/fields/{acre}?square=B2")
+    office.click("Sort Bo's finds in B2")
+    office.click("Save the sorting")
+    correct(bo, acre, "B2", 0, :good)
+    for screen in ["?square=B2", "/log"] {
+      office.visit("/fields/{acre}{screen}")
+      expect office.texts(css(".sorter")) == ["Sorted by Organizer, Mar 1, 2027, 9:00 AM"]
+      expect not office.is_visible("Sort")
+    }
+
+    expect download(office, "A row for each square").has("B2|20|20|Poorly seen|0|1|0|0|0|0|0|0")
+    _ = download(office, "A row for each search")
+    expect office.downloads().map(file => copy file.name)
+      == ["Long Acre squares.csv", "Long Acre searches.csv"]
   })
 }

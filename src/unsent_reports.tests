@@ -1,12 +1,14 @@
 // A report or a correction that has been typed and not yet saved. giving_back.tests has what
 // becomes of it when its square is given back.
 import test_tabs { css }
-import server/scenarios { wait }
+import server/scenarios { becomes_true, wait }
 import ../share/survey { Report }
+import ./helpers/accounts { id_of, sign_in_by_form }
 import ./helpers/fieldwork { check_it, claim_it, tile_at }
 import ./helpers/page { Detour, fill_report, leave_and_come_back, on_map, pause_between_presses }
 import ./helpers/societies { Society, society }
 import ./main { play }
+import ./people
 
 test "what's typed for one square isn't carried to another" with scenarios, test_tabs {
   play(() => {
@@ -114,5 +116,27 @@ test "nothing is kept of a report that's given back, saved or canceled" with sce
       expect not tab.has_text(css("body"), "You typed this earlier")
       tab.click(if button == "Give it back" { "Claim A1" } else { "Correct" })
     }
+  })
+}
+
+test "a report is hidden when its walker's session ends, and is back once they sign in"
+    with scenarios, test_tabs {
+  play(() => {
+    Society { organizer, ann, acre, .. } = society()
+    claim_it(ann, acre, "A1")
+    tab = ann.open_tab("/fields/{acre}?square=A1")
+    fill_report(tab, "37", "Yes, clearly")
+    for is_disabled in [true, false] {
+      _ = organizer.send(Server.people.set_disabled(id_of(organizer, "Ann"), is_disabled))
+    }
+
+    expect becomes_true(10s, () => tab.is_visible("Your session has ended."))
+    expect not tab.screen().contains("Long Acre") and not tab.title().contains("Long Acre")
+    expect not tab.is_visible("Pieces of pottery found in A1")
+
+    sign_in_by_form(tab, "ann", "a-password")
+    expect tab.value("Pieces of pottery found in A1") == "37"
+    tab.click("Check off A1")
+    expect tab.is_visible("A1: Productive, 37 finds")
   })
 }
