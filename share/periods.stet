@@ -1,13 +1,32 @@
 // How finds are sorted by their age.
 import ./survey { Finds }
 
-// How many of a search's finds have been sorted as each kind. The first four are periods.
+// What a find can be sorted as, in the order that they're shown. The first four are periods.
+pub table Kind | label: Str {
+  prehistoric | "Prehistoric"
+  roman | "Roman"
+  medieval | "Medieval"
+  later | "Later"
+  undatable | "Undatable"
+}
+
+// How many of a search's finds have been sorted as each kind.
 pub data Counts {
   prehistoric: Finds = 0,
   roman: Finds = 0,
   medieval: Finds = 0,
   later: Finds = 0,
   undatable: Finds = 0,
+}
+
+pub fn Counts.sorted_as(self, kind: Kind) -> edit Finds {
+  match kind {
+    :prehistoric => @prehistoric
+    :roman => @roman
+    :medieval => @medieval
+    :later => @later
+    :undatable => @undatable
+  }
 }
 
 pub fn Counts.total(self) -> Int { @prehistoric + @roman + @medieval + @later + @undatable }

@@ -105,15 +105,13 @@ test "of a sorting and a lower count at once, exactly one is saved" with scenari
 
 // ## On the page
 
-const boxes: [Str] = ["prehistoric", "roman", "medieval", "later", "undatable"]
+const boxes: [Str] = ["Prehistoric", "Roman", "Medieval", "Later", "Undatable"]
 
-fn in_boxes(tab: BrowserTab) -> List<Text> {
-  boxes.map(kind => tab.value(css("dialog [name={kind}]")))
-}
+fn in_boxes(tab: BrowserTab) -> List<Text> { boxes.map(kind => tab.value(kind)) }
 
 // Fills in the whole form, from Prehistoric to Undatable, and saves it.
 fn save_sorting(tab: BrowserTab, typed: [Str]) {
-  for index, kind in boxes { tab.type(css("dialog [name={kind}]"), typed[index]) }
+  for index, kind in boxes { tab.type(kind, typed[index]) }
 
   tab.click("Save the sorting")
 }
@@ -146,7 +144,7 @@ test "an organizer sorts from the log of a closed field, narrowed to unsorted fi
 
     office.click("With unsorted finds")
     office.click("Sort Bo's finds in B2")
-    expect office.value(css("dialog [name=roman]")) == "2"
+    expect office.value("Roman") == "2"
     save_sorting(office, ["", "", "", "", ""])
     expect office.is_visible("2 unsorted") and not office.is_visible("2 Roman")
   })
@@ -295,7 +293,7 @@ test "what's saved is the last sorting that the form took, with only what was ty
       match step {
         :typing(box, digit) => {
           shown[box] = digit.map(it => "{it}") else ""
-          office.type(css("dialog [name={boxes[box]}]"), shown[box])
+          office.type(boxes[box], shown[box])
         }
         :sorted(box, digit) => {
           sort_as(di, acre, "B2", "Bo", only_in(box, digit))

@@ -3,18 +3,11 @@ import calls { Seen }
 import locale
 import widgets/dialog
 import ../../share/grid { Spot }
-import ../../share/periods { Counts, Tray }
+import ../../share/periods { Counts, Kind, Tray }
 import ../../share/survey { Finds }
 import ../../src/board { Entry }
 import ../../src/sorting
 import ./layout { Field }
-
-pub const kinds: [Str] = ["Prehistoric", "Roman", "Medieval", "Later", "Undatable"]
-
-// In the order of `kinds`.
-pub fn numbers(counts: Counts) -> List<Int> {
-  [counts.prehistoric, counts.roman, counts.medieval, counts.later, counts.undatable]
-}
 
 pub fn tray_of(entry: Entry) -> Tray { Tray { finds: entry.report.finds, sorting: entry.sorting } }
 
@@ -22,8 +15,9 @@ pub fn tray_of(entry: Entry) -> Tray { Tray { finds: entry.report.finds, sorting
 pub fn breakdown(entry: Entry) -> Text {
   var parts = List<Text>()
   tray = tray_of(entry)
-  for index, count in numbers(tray.counts()) {
-    if count > 0 { parts.push("{count} {kinds[index]}") }
+  for kind in Kind.all {
+    count = tray.counts().sorted_as(kind)
+    if count > 0 { parts.push("{count} {kind.label}") }
   }
 
   if tray.unsorted() > 0 { parts.push("{tray.unsorted()} unsorted") }
@@ -43,37 +37,35 @@ pub view SortButton(spot: Spot, entry: Entry, ...button) {
   <button class="link" aria-label="Sort {entry.walker}'s finds in {spot.name()}" ...>"Sort"</button>
 }
 
-// A blank means 0.
-data Typed {
-  prehistoric: Finds?,
-  roman: Finds?,
-  medieval: Finds?,
-  later: Finds?,
-  undatable: Finds?,
+// What's typed for one kind. A blank means 0.
+data Typed { kind: Kind, count: Finds? }
+
+fn counts_from(boxes: [Typed]) -> Counts {
+  var counts = Counts {}
+  for box in boxes { counts.sorted_as(box.kind) = box.count else 0 }
+  counts
 }
 
-fn unless_zero(count: Finds) -> Text {
-  if count == 0 { "" } else { "{count}" }
+// One of the `boxes` that the form is read as.
+view CountBox(kind: Kind, saved: Finds) {
+  <input type="hidden" name="boxes[{Int(kind)}].kind" value={kind.name}/>
+  <Field
+    label={kind.label}
+    name="boxes[{Int(kind)}].count"
+    inputmode="numeric"
+    value={if saved == 0 { "" } else { "{saved}" }}
+  />
 }
 
 pub view SortingDialog(field_id: Text, spot: Spot, entry: Entry, on.close) {
   // This doesn't follow the search, so the server refuses a save once that has changed.
   var opened = tray_of(entry)
-  live was = @opened.counts()
   live title =
     "Sorting {entry.walker}'s {entry.report.finds.with_noun("find", "finds")} in {spot.name()}"
 
-  fn save(typed: Typed) {
-    counts = Counts {
-      prehistoric: typed.prehistoric else 0,
-      roman: typed.roman else 0,
-      medieval: typed.medieval else 0,
-      later: typed.later else 0,
-      undatable: typed.undatable else 0,
-    }
-
+  fn save(boxes: List<Typed>) {
     // allow(unchecked-edit): no refresh changes `opened`.
-    await Server.sorting.sort(field_id, spot, entry.walker_id, Seen.of(@opened), counts)
+    await Server.sorting.sort(field_id, spot, entry.walker_id, Seen.of(@opened), counts_from(boxes))
     on.close()
   }
 
@@ -88,48 +80,36 @@ pub view SortingDialog(field_id: Text, spot: Spot, entry: Entry, on.close) {
       <h2>{@title}</h2>
       <div><Breakdown entry={entry}/></div>
       <div class="counts">
-        <Field
-          label="Prehistoric"
-          name="prehistoric"
-          inputmode="numeric"
-          value={unless_zero(@was.prehistoric)}
-        />
-        <Field label="Roman" name="roman" inputmode="numeric" value={unless_zero(@was.roman)}/>
-        <Field
-          label="Medieval"
-          name="medieval"
-          inputmode="numeric"
-          value={unless_zero(@was.medieval)}
-        />
-        <Field label="Later" name="later" inputmode="numeric" value={unless_zero(@was.later)}/>
-        <Field
-          label="Undatable"
-          name="undatable"
-          inputmode="numeric"
-          value={unless_zero(@was.undatable)}
-        />
+        for kind in Kind.all { <CountBox kind={kind} saved={@opened.counts().sorted_as(kind)}/> }
       </div>
       <small class="muted">"A blank means 0. Whatever is left over stays unsorted."</small>
-      if @opened != tray_of(entry) {
-        <div class="aside-note" role="status">
-          <p>"This search has changed since you opened the form."</p>
-          <button
-            type="button"
-            class="link"
-            on.click={
-              // A box that has been typed in wouldn't take the newer sorting, and the rest would.
-              if @opened.sorting != entry.sorting { form.reset() }
-              @opened = tray_of(entry)
-            }
-          >
-            "Update the form"
-          </button>
-        </div>
-      }
+      if @opened != tray_of(entry) { <UpdateOffer opened={edit @opened} latest={tray_of(entry)}/> }
       <footer>
         <button class="primary">"Save the sorting"</button>
         <button type="button" class="ghost" on.click={on.close()}>"Cancel"</button>
       </footer>
     </form>
   </dialog.Dialog>
+}
+
+// Updating makes it as if the form had been opened on `latest`, so that it can be saved again.
+// - A newer sorting replaces all that was typed. It would otherwise go in just the untouched boxes,
+//   and the form would mix two people's sortings.
+// - If only the count is new, the typing stays.
+view UpdateOffer(edit opened: Tray, latest: Tray) {
+  live has_newer_sorting = latest.sorting != @opened.sorting
+
+  <div class="aside-note" role="status">
+    <p>"This search has changed since you opened the form."</p>
+    <button
+      type="button"
+      class="link"
+      on.click={
+        if @has_newer_sorting { form.reset() }
+        @opened = latest
+      }
+    >
+      "Update the form"
+    </button>
+  </div>
 }

@@ -1,5 +1,6 @@
 // A field's results as CSV, for the society's report or the county's records.
 import csv
+import ../../share/periods { Kind }
 import ../../src/board { Board, Entry }
 import ./entries { outcome }
 import ./sortings
@@ -59,17 +60,14 @@ pub fn searches(field: Board) -> Text {
   finished(sheet)
 }
 
-fn sorting_headings() -> List<Text> { sortings.kinds.map(kind => Text(kind)) + ["Unsorted"] }
+fn sorting_headings() -> List<Text> { Kind.all.map(kind => Text(kind.label)) + ["Unsorted"] }
 
 // A 0 isn't evidence if there has been no search, or while any find is unsorted.
 fn sorting_cells(entries: [Entry]) -> List<Text> {
   if entries.is_empty() { return sorting_headings().map(_ => Text("")) }
   trays = entries.map(sortings.tray_of)
   unsorted = trays.sum(tray => tray.unsorted())
-  sorted = List.filled_by(
-    sortings.kinds.size,
-    kind => trays.sum(tray => sortings.numbers(tray.counts())[kind]),
-  )
+  sorted = Kind.all.map(kind => trays.sum(tray => tray.counts().sorted_as(kind)))
   sorted.map(count => if count == 0 and unsorted > 0 { "" } else { "{count}" }) + ["{unsorted}"]
 }
 
