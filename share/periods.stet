@@ -3,11 +3,11 @@ import ./survey { Finds }
 
 // What a find can be sorted as, in the order that they're shown. The first four are periods.
 pub table Kind | label: Str {
-  prehistoric | "Prehistoric"
-  roman | "Roman"
-  medieval | "Medieval"
-  later | "Later"
-  undatable | "Undatable"
+  prehistoric  | "Prehistoric"
+  roman        | "Roman"
+  medieval     | "Medieval"
+  later        | "Later"
+  undatable    | "Undatable"
 }
 
 // How many of a search's finds have been sorted as each kind.
@@ -34,7 +34,8 @@ pub fn Counts.total(self) -> Int { @prehistoric + @roman + @medieval + @later + 
 // What an organizer made of a search's finds, and when.
 pub data Sorting { counts: Counts, sorter_id: Text, at: Moment }
 
-// What a search had when the form for sorting it was opened.
+// A search's finds, and how they've been sorted. The form for sorting sends back the one that it
+// was opened on.
 pub data Tray { finds: Finds, sorting: Sorting? }
 
 pub fn Tray.counts(self) -> Counts { @sorting?.counts else Counts {} }

@@ -1,6 +1,6 @@
 // One square of a field: who holds it, who has searched it, and so what it's called.
 import ../share/grid { Spot }
-import ../share/periods { Counts, Sorting }
+import ../share/periods { Sorting, Tray }
 import ../share/survey { Focus, Ground, Report, SavedReport, Status }
 
 pub const hold_time = 48h
@@ -45,22 +45,22 @@ pub fn Search.reports(self) -> List<SavedReport> {
   @earlier + [SavedReport { report: @report, at: @corrected_at else @at }]
 }
 
-pub fn Search.sorted(self) -> Counts { @sorting?.counts else Counts {} }
+pub fn Search.tray(self) -> Tray { Tray { finds: @report.finds, sorting: @sorting } }
 
 pub fn Search.finds(self, focus: Focus) -> Int {
   if @is_struck_out { return 0 }
   match focus {
     :all_finds => @report.finds
-    :prehistoric => @sorted().prehistoric
-    :roman => @sorted().roman
-    :medieval => @sorted().medieval
-    :later => @sorted().later
+    :prehistoric => @tray().counts().prehistoric
+    :roman => @tray().counts().roman
+    :medieval => @tray().counts().medieval
+    :later => @tray().counts().later
   }
 }
 
 fn Search.is_clear_look(self) -> Bool { not @is_struck_out and @report.visibility is :good }
 
-fn Search.has_unsorted(self) -> Bool { not @is_struck_out and @sorted().total() < @report.finds }
+fn Search.has_unsorted(self) -> Bool { not @is_struck_out and @tray().unsorted() > 0 }
 
 // How many such finds it's saved with, even if it's struck out.
 spec fn recorded(search: Search, focus: Focus) -> Int {

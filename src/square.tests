@@ -1,3 +1,4 @@
+import ../share/periods { Counts }
 import ./helpers/searches { search, searched, sorted, struck_out }
 
 test "a square is empty only after two clear searches that find nothing" {
@@ -60,6 +61,7 @@ test "for one period, a square is the first of five things that fits" {
 
 test "each period counts its own finds, from every search that isn't struck out" {
   one = sorted(99, :good, Counts { prehistoric: 1, roman: 2, medieval: 3, later: 4, undatable: 5 })
+
   square = searched([one, Search { ..one, is_struck_out: true }, one])
   expect Focus.all.map(focus => square.finds(focus)) == [198, 2, 4, 6, 8]
 }

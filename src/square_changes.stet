@@ -189,7 +189,7 @@ pub fn State.correct_search(
       and was.searches.get(tx.user_id) is some(own)
       and not own.is_struck_out
       and change.over(own.report) returns typed
-      and typed.finds >= own.sorted().total()
+      and typed.finds >= own.tray().counts().total()
       and (typed == own.report or own.earlier.size < 20))
 
   claim if succeeds {
@@ -225,7 +225,7 @@ pub fn State.correct_search(
     )
   }
 
-  sorted = search.sorted().total()
+  sorted = search.tray().counts().total()
   if report.finds < sorted {
     fail calls.invalid(
       "{sorted.with_noun("find has", "finds have")} been sorted, so the count can't be lower. Ask an organizer to change the sorting."
@@ -322,7 +322,7 @@ pub fn State.sort_search(
 
   finds = search.report.finds.with_noun("find", "finds")
   seen.check_unchanged(
-    Tray { finds: search.report.finds, sorting: search.sorting },
+    search.tray(),
     "Not saved, since this search was corrected or sorted after you opened the form. It has {finds}.",
   )
   if counts.total() > search.report.finds {

@@ -80,10 +80,14 @@ pub view SortingDialog(field_id: Text, spot: Spot, entry: Entry, on.close) {
       <h2>{@title}</h2>
       <div><Breakdown entry={entry}/></div>
       <div class="counts">
-        for kind in Kind.all { <CountBox kind={kind} saved={@opened.counts().sorted_as(kind)}/> }
+        for kind in Kind.all {
+          <CountBox kind={kind} saved={@opened.counts().sorted_as(kind)}/>
+        }
       </div>
       <small class="muted">"A blank means 0. Whatever is left over stays unsorted."</small>
-      if @opened != tray_of(entry) { <UpdateOffer opened={edit @opened} latest={tray_of(entry)}/> }
+      if @opened != tray_of(entry) {
+        <UpdateOffer opened={edit @opened} latest={tray_of(entry)}/>
+      }
       <footer>
         <button class="primary">"Save the sorting"</button>
         <button type="button" class="ghost" on.click={on.close()}>"Cancel"</button>
