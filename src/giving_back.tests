@@ -130,6 +130,25 @@ test "a slow answer to giving back throws away just what the walker agreed to lo
   })
 }
 
+test "a report that's begun in another tab while a square is going back is kept"
+    with scenarios, test_tabs {
+  play(() => {
+    Society { ann, acre, .. } = society()
+    claim_it(ann, acre, "A1")
+    (first, second) =
+      (ann.open_tab("/fields/{acre}?square=A1"), ann.open_tab("/fields/{acre}?square=A1"))
+    first.type("Note (optional)", "One rim")
+    first.set_network(:lost_request(test_server.every_time))
+    for target in ["Give it back", "Give A1 back"] { first.click(target) }
+    second.type("Note (optional)", "Two rims")
+    first.set_network(:ok)
+    wait(20s)
+    expect tile_at(ann, acre, "A1").held is none
+    second.reload()
+    expect second.texts(css("aside dd")) == ["Two rims"]
+  })
+}
+
 test "giving a square back leaves the reports on other squares, and in other fields"
     with scenarios, test_tabs {
   play(() => {

@@ -2,18 +2,14 @@
 // saved, since a field may have no signal.
 import drafts
 import editing { Draft }
-import widgets/dialog
 import widgets/toasts
 import ../../share/grid { Spot }
 import ../../share/press { Press }
 import ../../share/survey { Report, Visibility }
 import ../../src/corrections
 import ../../src/walking
+import ./giving_back { give_back, keep_report }
 import ./layout { Field }
-
-// The reports to throw away once their squares have gone back, by field and square. Typing while
-// that's on its way keeps the report. It's outside the form, which may be closed and opened again.
-var agreed_to_lose = Set<(Text, Spot)>()
 
 fn report_draft(spot: Spot) -> Text { "report on {spot.name()}" }
 
@@ -23,7 +19,7 @@ pub view CheckOffForm(field_id: Text, spot: Spot) {
   <form
     edits={edit @draft}
     key={spot.name()}
-    on.input={_ = @agreed_to_lose.swap_remove((field_id, spot))}
+    on.input={keep_report(field_id, spot)}
     on.submit={
       await Server.walking.check_off(field_id, spot, form)
       toasts.show("{spot.name()} is checked off. Thank you!", kind: :success)
@@ -33,34 +29,15 @@ pub view CheckOffForm(field_id: Text, spot: Spot) {
     <drafts.Autosave name={report_draft(spot)}/>
     <footer>
       <button class="primary">"Check off {spot.name()}"</button>
-      <button type="button" class="ghost" on.click={await give_back(field_id, spot)}>
+      <button
+        type="button"
+        class="ghost"
+        on.click={await give_back(field_id, spot, report_draft(spot))}
+      >
         "Give it back"
       </button>
     </footer>
   </form>
-}
-
-// The report may be in another tab, and couldn't be sent from there once the square had gone.
-fn give_back(field_id: Text, spot: Spot) {
-  name = report_draft(spot)
-  if drafts.exists(name) {
-    is_sure = await dialog.confirm(
-      "Give {spot.name()} back?",
-      detail: "Your report on {spot.name()} hasn't been saved, and will be thrown away.",
-      accept: "Give {spot.name()} back",
-      is_destructive: true,
-    )
-    if not is_sure { return }
-    @agreed_to_lose.add((field_id, spot))
-  }
-
-  reports = drafts.all.filter(it => it.path == "/fields/{field_id}" and it.place.ends_with(name))
-  await Server.walking.give_back(field_id, spot, Press())
-  if @agreed_to_lose.swap_remove((field_id, spot)) {
-    for report in reports { drafts.discard(report) }
-  }
-
-  toasts.show("You've given {spot.name()} back.")
 }
 
 pub fn correction_draft(spot: Spot) -> Text { "correction of {spot.name()}" }
