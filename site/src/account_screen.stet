@@ -3,7 +3,7 @@ import editing { Draft }
 import widgets/toasts
 import ../../share/press { Press }
 import ../../src/account
-import ./layout { Field, Shell }
+import ./layout { LabeledInput, Shell }
 
 view AccountScreen() at "/account" in Shell {
   live me = await Server.account.me()
@@ -31,7 +31,7 @@ view NameForm(name: account.UserName) {
       toasts.show("Your name has been changed.", kind: :success)
     }
   >
-    <Field label="Your name" value={edit @draft} required autocomplete="name"/>
+    <LabeledInput label="Your name" value={edit @draft} required autocomplete="name"/>
     <footer><button>"Change name"</button></footer>
   </form>
 }
@@ -45,14 +45,14 @@ view PasswordForm() {
       toasts.show("Your password has been changed.", kind: :success)
     }
   >
-    <Field
+    <LabeledInput
       label="Current password"
       name="old_password"
       type="password"
       required
       autocomplete="current-password"
     />
-    <Field
+    <LabeledInput
       label="New password"
       name="new_password"
       type="password"

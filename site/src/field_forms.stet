@@ -1,4 +1,4 @@
-// The screen on which an organizer lays out a new field, and the fields that it shares with the
+// The screen on which an organizer lays out a new field, and the inputs that it shares with the
 // settings.
 import editing { Draft }
 import router
@@ -7,7 +7,7 @@ import ../../share/survey { FieldDetails, Ground }
 import ../../src/account
 import ../../src/fields { Plan }
 import ./ground { Thumbnail }
-import ./layout { Field, Shell }
+import ./layout { LabeledInput, Shell }
 
 const usual_grid = Grid { columns: 10, rows: 8, meters: 20 }
 
@@ -41,11 +41,16 @@ view NewFieldScreen() at "/new-field" in Shell {
           router.push("/fields/{id}")
         }
       >
-        <DetailsFields details={edit @draft.details}/>
-        <div class="grid-fields">
-          <Field label="Columns" type="number" value={edit @draft.grid.columns} required/>
-          <Field label="Rows" type="number" value={edit @draft.grid.rows} required/>
-          <Field label="Square size (m)" type="number" value={edit @draft.grid.meters} required/>
+        <DetailsInputs details={edit @draft.details}/>
+        <div class="grid-inputs">
+          <LabeledInput label="Columns" type="number" value={edit @draft.grid.columns} required/>
+          <LabeledInput label="Rows" type="number" value={edit @draft.grid.rows} required/>
+          <LabeledInput
+            label="Square size (m)"
+            type="number"
+            value={edit @draft.grid.meters}
+            required
+          />
         </div>
         <small class="muted">
           "The grid can't be changed later. If the field isn't a rectangle, cover all of it, and then leave squares out in its settings."
@@ -71,8 +76,8 @@ view Preview(layout: Grid) {
   </p>
 }
 
-pub view DetailsFields(edit details: Draft<FieldDetails>) {
-  <Field label="Name" value={edit @details.name} required autocomplete="off"/>
+pub view DetailsInputs(edit details: Draft<FieldDetails>) {
+  <LabeledInput label="Name" value={edit @details.name} required autocomplete="off"/>
   <div>
     <label>
       "Directions for walkers"

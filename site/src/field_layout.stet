@@ -26,11 +26,13 @@ pub view FieldLayout(id: Text, show: Focus? = none, children: view()) at "/field
         <p>{@progress}</p>
       </hgroup>
       <nav class="field-nav" aria-label="This field">
-        <Tab href={in_view("/fields/{id}", show)} is_current={@screen == "map"}>"Map"</Tab>
+        <Tab href={link_keeping_view("/fields/{id}", show)} is_current={@screen == "map"}>
+          "Map"
+        </Tab>
         <Tab href="/fields/{id}/log" is_current={@screen == "log"}>"Log"</Tab>
         if @field.may_organize {
           <Tab
-            href={in_view("/fields/{id}/second-looks", show)}
+            href={link_keeping_view("/fields/{id}/second-looks", show)}
             is_current={@screen == "second-looks"}
           >
             "Second looks"
@@ -44,7 +46,7 @@ pub view FieldLayout(id: Text, show: Focus? = none, children: view()) at "/field
 }
 
 // The map and the second looks pass on the view that has been chosen.
-fn in_view(to: Href, show: Focus?) -> Href {
+fn link_keeping_view(to: Href, show: Focus?) -> Href {
   if show is some(focus) { "{to}?show={focus.name}" } else { to }
 }
 

@@ -79,4 +79,4 @@ pub view RunOutBadge() {
 
 // An input and its label. If what's typed is refused, Stet puts the reason after the label, inside
 // the div.
-pub view Field(label: Str, ...input) {<div><label>{label} <input .../></label></div>}
+pub view LabeledInput(label: Str, ...input) {<div><label>{label} <input .../></label></div>}

@@ -13,7 +13,7 @@ import ./field_layout { FieldLayout }
 import ./sortings { Breakdown, SortButton, SortingDialog }
 import ./spreadsheets
 
-data Line {
+data LoggedSearch {
   id: Text,
   spot: Spot,
   square: Text,
@@ -28,42 +28,44 @@ data Line {
   sorted_as: Text,
 }
 
-Line is fields.Fields
+LoggedSearch is fields.Fields
 
 fn needs_sorting(entry: Entry) -> Bool {
   not entry.is_struck_out and sortings.tray_of(entry).unsorted() > 0
 }
 
-fn lines_of(field: Board, only_unsorted: Bool) -> List<Line> {
+fn searches_in(field: Board, only_unsorted: Bool) -> List<LoggedSearch> {
   field.tiles.flat_map(tile => {
-    tile.entries.filter(entry => not only_unsorted or needs_sorting(entry)).map(entry => Line {
-      id: "{tile.spot.name()} {entry.walker_id}",
-      spot: tile.spot,
-      square: tile.spot.name(),
-      walker_id: entry.walker_id,
-      walker: entry.walker,
-      finds: entry.report.finds,
-      visibility: entry.report.visibility,
-      note: entry.report.note,
-      at: entry.at,
-      corrected_at: entry.corrected?.at,
-      is_struck_out: entry.is_struck_out,
-      sorted_as: sortings.breakdown(entry),
-    })
+    tile.entries
+      .filter(entry => not only_unsorted or needs_sorting(entry))
+      .map(entry => LoggedSearch {
+        id: "{tile.spot.name()} {entry.walker_id}",
+        spot: tile.spot,
+        square: tile.spot.name(),
+        walker_id: entry.walker_id,
+        walker: entry.walker,
+        finds: entry.report.finds,
+        visibility: entry.report.visibility,
+        note: entry.report.note,
+        at: entry.at,
+        corrected_at: entry.corrected?.at,
+        is_struck_out: entry.is_struck_out,
+        sorted_as: sortings.breakdown(entry),
+      })
   })
 }
 
-fn entry_of(field: Board, line: Line) -> Entry? {
-  tile = try field.tiles.get(field.grid.position(line.spot))
-  tile.entries.first_where(entry => entry.walker_id == line.walker_id)
+fn entry_of(field: Board, search: LoggedSearch) -> Entry? {
+  tile = try field.tiles.get(field.grid.position(search.spot))
+  tile.entries.first_where(entry => entry.walker_id == search.walker_id)
 }
 
 view LogScreen(id: Text) at "/fields/{id}/log" in FieldLayout {
   live field = await Server.board.of_field(id)
   var query = Query {}
-  var being_sorted: Line? = none
+  var being_sorted: LoggedSearch? = none
   live only_unsorted = @query.filter_value("unsorted") == "yes"
-  live lines = lines_of(@field, @only_unsorted)
+  live searches = searches_in(@field, @only_unsorted)
   live columns = [
     data_table.column("square", "Square"),
     data_table.column("walker", "Walker", filter: true),
@@ -74,8 +76,8 @@ view LogScreen(id: Text) at "/fields/{id}/log" in FieldLayout {
     data_table.column("sorted_as", "Sorted as", sortable: false, cell_class: "wrap"),
   ]
   live table = data_table.table(
-    @lines,
-    line => line.id,
+    @searches,
+    search => search.id,
     @columns,
     @query,
     default_sort: "-at",
@@ -85,31 +87,36 @@ view LogScreen(id: Text) at "/fields/{id}/log" in FieldLayout {
 
   <title>"Log of {@field.details.name}"</title>
   <DataTable table={@table} label="Searches" empty="Nobody has searched this field yet.">
-    view cell(line, column) {
+    view cell(search, column) {
       match column {
         "square" => {
-          <a href="/fields/{id}?square={line.square}">{line.square}</a>
-          if line.corrected_at is not none { " " <span class="badge">"Corrected"</span> }
-          if line.is_struck_out { " " <span class="badge">"Struck out"</span> }
+          <a href="/fields/{id}?square={search.square}">{search.square}</a>
+          if search.corrected_at is not none { " " <span class="badge">"Corrected"</span> }
+          if search.is_struck_out { " " <span class="badge">"Struck out"</span> }
         }
-        "finds" if line.is_struck_out => <del>"{line.finds}"</del>
-        "at" => "{locale.date_time(line.at)}"
+        "finds" if search.is_struck_out => <del>"{search.finds}"</del>
+        "at" => "{locale.date_time(search.at)}"
         "note" => {
-          {line.note}
-          if line.corrected_at is some(at) {
-            <History field_id={id} spot={line.spot} walker_id={line.walker_id} corrected_at={at}/>
+          {search.note}
+          if search.corrected_at is some(at) {
+            <History
+              field_id={id}
+              spot={search.spot}
+              walker_id={search.walker_id}
+              corrected_at={at}
+            />
           }
         }
-        "sorted_as" => if entry_of(@field, line) is some(entry)
-            and (line.finds > 0 or entry.sorting is not none) {
+        "sorted_as" => if entry_of(@field, search) is some(entry)
+            and (search.finds > 0 or entry.sorting is not none) {
           <div>
             <Breakdown entry={entry}/>
             if @field.may_organize and sortings.can_be_sorted(entry) {
-              <SortButton spot={line.spot} entry={entry} on.click={@being_sorted = line}/>
+              <SortButton spot={search.spot} entry={entry} on.click={@being_sorted = search}/>
             }
           </div>
         }
-        else => "{@table.cell_text(line, column)}"
+        else => "{@table.cell_text(search, column)}"
       }
     }
     view filters() {
@@ -128,12 +135,12 @@ view LogScreen(id: Text) at "/fields/{id}/log" in FieldLayout {
   </DataTable>
 
   // It's outside the table, since its row leaves a narrowed log if someone else sorts it first.
-  if @being_sorted is some(line) and entry_of(@field, line) is some(entry) {
+  if @being_sorted is some(search) and entry_of(@field, search) is some(entry) {
     <SortingDialog
       field_id={id}
-      spot={line.spot}
+      spot={search.spot}
       entry={entry}
-      key={line.id}
+      key={search.id}
       on.close={@being_sorted = none}
     />
   }

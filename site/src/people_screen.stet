@@ -6,7 +6,7 @@ import widgets/toasts
 import ../../share/press { Press }
 import ../../src/people { Outcome, Person }
 import ../../src/roles { Role }
-import ./layout { Field, Shell }
+import ./layout { LabeledInput, Shell }
 
 view PeopleScreen() at "/people" in Shell {
   live everyone = await Server.people.list()
@@ -134,8 +134,8 @@ view InvitationForm() {
     }
   >
     <h2>"Invite someone"</h2>
-    <Field label="Their name" name="name" required autocomplete="off"/>
-    <Field label="Their email" name="email" type="email" required autocomplete="off"/>
+    <LabeledInput label="Their name" name="name" required autocomplete="off"/>
+    <LabeledInput label="Their email" name="email" type="email" required autocomplete="off"/>
     <label>
       "Their role"
       <select name="role">

@@ -9,7 +9,7 @@ import ../../share/survey { Report, Visibility }
 import ../../src/corrections
 import ../../src/walking
 import ./giving_back { give_back, keep_report }
-import ./layout { Field }
+import ./layout { LabeledInput }
 
 fn report_draft(spot: Spot) -> Text { "report on {spot.name()}" }
 
@@ -25,7 +25,7 @@ pub view CheckOffForm(field_id: Text, spot: Spot) {
       toasts.show("{spot.name()} is checked off. Thank you!", kind: :success)
     }
   >
-    <ReportFields spot={spot} report={edit @draft}/>
+    <ReportInputs spot={spot} report={edit @draft}/>
     <drafts.Autosave name={report_draft(spot)}/>
     <footer>
       <button class="primary">"Check off {spot.name()}"</button>
@@ -53,7 +53,7 @@ pub view CorrectionForm(field_id: Text, spot: Spot, report: Report, on.close) {
       on.close()
     }
   >
-    <ReportFields spot={spot} report={edit @draft}/>
+    <ReportInputs spot={spot} report={edit @draft}/>
     <drafts.Autosave name={correction_draft(spot)}/>
     <footer>
       <button class="primary">"Save"</button>
@@ -73,8 +73,8 @@ pub view CorrectionForm(field_id: Text, spot: Spot, report: Report, on.close) {
 
 // Neither the count nor the visibility has a default, since a square could be called empty on one.
 // Their labels name the square, because a draft whose form has gone is listed by its labels.
-view ReportFields(spot: Spot, edit report: Draft<Report>) {
-  <Field
+view ReportInputs(spot: Spot, edit report: Draft<Report>) {
+  <LabeledInput
     label="Pieces of pottery found in {spot.name()}"
     inputmode="numeric"
     value={edit @report.finds}
@@ -101,7 +101,7 @@ view ReportFields(spot: Spot, edit report: Draft<Report>) {
       "No, poorly"
     </label>
   </fieldset>
-  <Field
+  <LabeledInput
     label="Note (optional)"
     placeholder="Two rim sherds, heavy stubble…"
     autocomplete="off"

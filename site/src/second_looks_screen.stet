@@ -13,13 +13,20 @@ import ./focus_switch { ViewSwitch }
 import ./ground
 import ./hand_menu { HandMenu }
 
-data Line { rank: Int, spot: Spot, square: Text, why: Text, finds_around: Int, searched_by: Text }
+data RankedSquare {
+  rank: Int,
+  spot: Spot,
+  square: Text,
+  why: Text,
+  finds_around: Int,
+  searched_by: Text,
+}
 
-Line is fields.Fields
+RankedSquare is fields.Fields
 
-fn Line.new(rank: Int, look: SecondLook, tile: Tile) -> Line {
+fn RankedSquare.new(rank: Int, look: SecondLook, tile: Tile) -> RankedSquare {
   searchers = tile.entries.filter(entry => not entry.is_struck_out).map(entry => copy entry.walker)
-  Line {
+  RankedSquare {
     rank,
     spot: look.spot,
     square: look.spot.name(),
@@ -37,7 +44,7 @@ view SecondLooksScreen(
 ) at "/fields/{id}/second-looks" in FieldLayout {
   live field = await Server.board.of_field(id, show)
   live looks = await Server.second_looks.list(id, show)
-  live lines = lines_for(@field, @looks)
+  live ranking = ranking_of(@field, @looks)
   live columns = [
     data_table.column("rank", "No.", sortable: false, cell_class: "wide-only"),
     data_table.column("square", "Square", sortable: false, cell_class: "card-top"),
@@ -50,11 +57,11 @@ view SecondLooksScreen(
     data_table.column("searched_by", "Searched by", sortable: false, cell_class: "wrap"),
     data_table.column("walker", "Next walker", cell_class: "card-top next-walker", has_data: false),
   ]
-  live table = data_table.table(@lines, line => line.square, @columns)
+  live table = data_table.table(@ranking, ranked => ranked.square, @columns)
 
   <title>"Second looks in {@field.details.name}"</title>
   <ViewSwitch chosen={@field.focus}/>
-  if @lines.is_empty() {
+  if @ranking.is_empty() {
     <div class="empty">
       <Icon name={icons.eye}/>
       <h2>
@@ -68,19 +75,19 @@ view SecondLooksScreen(
       "Doubtful squares come first, starting with those that have the most {ground.finds_noun(@field.focus)} in the eight squares around them."
     </p>
     <data_table.Table table={@table} label="Second looks" class="second-looks">
-      view cell(line, column) {
+      view cell(ranked, column) {
         match column {
           "square" => {
             <a
               class="row square-link"
-              href={router.with_current_query("/fields/{id}?square={line.square}")}
+              href={router.with_current_query("/fields/{id}?square={ranked.square}")}
             >
-              <Surroundings field={@field} middle={line.spot}/>
-              <b>{line.square}</b>
+              <Surroundings field={@field} middle={ranked.spot}/>
+              <b>{ranked.square}</b>
             </a>
           }
-          "walker" => <NextWalker field={@field} spot={line.spot}/>
-          else => "{@table.cell_text(line, column)}"
+          "walker" => <NextWalker field={@field} spot={ranked.spot}/>
+          else => "{@table.cell_text(ranked, column)}"
         }
       }
     </data_table.Table>
@@ -88,13 +95,13 @@ view SecondLooksScreen(
   }
 }
 
-fn lines_for(field: Board, looks: [SecondLook]) -> List<Line> {
-  var lines = List<Line>()
+fn ranking_of(field: Board, looks: [SecondLook]) -> List<RankedSquare> {
+  var ranking = List<RankedSquare>()
   for index, look in looks {
-    if tile_at(field, look.spot) is some(tile) { lines.push(Line(index + 1, look, tile)) }
+    if tile_at(field, look.spot) is some(tile) { ranking.push(RankedSquare(index + 1, look, tile)) }
   }
 
-  lines
+  ranking
 }
 
 // A square among its neighbors, which shows why it has its place in the list.

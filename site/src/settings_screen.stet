@@ -8,7 +8,7 @@ import ../../share/grid { Spot }
 import ../../share/press { Press }
 import ../../src/board { Board, Tile }
 import ../../src/fields
-import ./field_forms { DetailsFields }
+import ./field_forms { DetailsInputs }
 import ./field_layout { FieldLayout }
 import ./field_map { FieldMap }
 import ./focus_switch { FocusSwitch }
@@ -63,7 +63,7 @@ view DetailsForm(field: Board) {
       toasts.show("Saved.", kind: :success)
     }
   >
-    <DetailsFields details={edit @draft}/>
+    <DetailsInputs details={edit @draft}/>
     <footer><button class="primary">"Save"</button></footer>
   </form>
 }

@@ -7,7 +7,7 @@ import ../../share/periods { Counts, Kind, Tray }
 import ../../share/survey { Finds }
 import ../../src/board { Entry }
 import ../../src/sorting
-import ./layout { Field }
+import ./layout { LabeledInput }
 
 pub fn tray_of(entry: Entry) -> Tray { Tray { finds: entry.report.finds, sorting: entry.sorting } }
 
@@ -49,7 +49,7 @@ fn counts_from(boxes: [Typed]) -> Counts {
 // One of the `boxes` that the form is read as.
 view CountBox(kind: Kind, saved: Finds) {
   <input type="hidden" name="boxes[{Int(kind)}].kind" value={kind.name}/>
-  <Field
+  <LabeledInput
     label={kind.label}
     name="boxes[{Int(kind)}].count"
     inputmode="numeric"
