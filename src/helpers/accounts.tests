@@ -7,7 +7,6 @@ import test_tabs { BrowserTab }
 import server/scenarios {
   Checkpoint, Reply, TestClient, anonymous, as_user, becomes_true, checkpoint, last_as_reply,
 }
-import ../../share/joining { anyone_may_join }
 import ../account
 import ../people
 import ../reset
@@ -19,10 +18,8 @@ pub fn signed_in(name: Str) -> TestClient {
   as_user(name).with_login(anonymous().post_call(signing_in))
 }
 
-pub fn joined(name: Str) -> TestClient {
-  if not anyone_may_join { return invited(name).0 }
-  joined_as(name, name)
-}
+// Returns a newcomer, who is waiting to be let in.
+pub fn joined(name: Str) -> TestClient { joined_as(name, name) }
 
 // `login` is their address up to the @.
 pub fn joined_as(login: Str, name: Str) -> TestClient {
@@ -76,11 +73,6 @@ pub fn rename(client: TestClient, name: Str) {
 // ## Through the page
 
 pub fn join_by_form(tab: BrowserTab, name: Str) {
-  if not anyone_may_join {
-    _ = invited(name)
-    return sign_in_by_form(tab, name, "a-password")
-  }
-
   tab.click("Create an account")
   tab.type("Email", "{name}@example.com")
   tab.type("Name", name)
