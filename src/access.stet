@@ -1,5 +1,6 @@
-// Who may see and do what. Queries and mutations get their rows from these functions, and don't
-// test the caller themselves.
+// Who may see and do what. Queries read the survey through these functions, which take a Viewer.
+// Mutations call square_changes.stet and field_changes.stet instead, where each change tests its
+// caller with the two checks here, and gets its square from `square_to_change`.
 part of state
 
 // Someone who has been let in. Only this module can make one, so a query can't skip the check.
@@ -40,7 +41,7 @@ fn State.find_field(self, id: Str) -> Field {
 pub fn State.square_at(self, _viewer: Viewer, field_id: Text, spot: Spot) -> Square {
   claim identical(result, @saved_square(field_id, spot))
 
-  or_blank(@squares.get(key_of(field_id, spot)))
+  @square_or_blank(field_id, spot)
 }
 
 // Every square of a field, in reading order.
@@ -50,5 +51,5 @@ pub fn State.squares_of(self, _viewer: Viewer, field_id: Text) -> List<Plot> {
 
   @find_field(field_id).grid
     .spots()
-    .map(spot => Plot { spot, square: or_blank(@squares.get(key_of(field_id, spot))) })
+    .map(spot => Plot { spot, square: @square_or_blank(field_id, spot) })
 }

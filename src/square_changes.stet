@@ -101,11 +101,11 @@ pub fn State.hold_line(
 
   asked = field.grid.spots().filter(spot => line.has(spot) and named.has(spot))
   already_had = asked.filter(spot => {
-    or_blank(@squares.get(key_of(field_id, spot))).hold_at(tx.now)?.walker_id == tx.user_id
+    @square_or_blank(field_id, spot).hold_at(tx.now)?.walker_id == tx.user_id
   })
 
   got = asked.filter(spot => {
-    saved = or_blank(@squares.get(key_of(field_id, spot)))
+    saved = @square_or_blank(field_id, spot)
     leads.needs_walking(saved, field.looking_for) and saved.obstacle(tx.user_id, tx.now) is none
   })
 
@@ -333,13 +333,14 @@ pub fn State.sort_search(
   @squares.put(key_of(field_id, spot), changed)
 }
 
+// Refuses a newcomer, and a square that the field doesn't have.
 fn State.square_to_change(self, tx: Tx, field_id: Text, spot: Spot) -> Square {
   check_let_in(tx.role)
   if not @find_field(field_id).grid.has(spot) {
     fail calls.not_found("This field has no square {spot.name()}.")
   }
 
-  or_blank(@squares.get(key_of(field_id, spot)))
+  @square_or_blank(field_id, spot)
 }
 
 spec fn may_act_for(tx: Tx, walker_id: Text) -> Bool {

@@ -54,7 +54,10 @@ pub State is store.Tables
 
 pub fn State.name_of(self, user_id: Str) -> Text { @names.get(user_id) else "" }
 
-fn or_blank(row: Square?) -> Square { row else Square {} }
+// It's blank if it has no row. This tests neither the caller nor that the field has such a square.
+fn State.square_or_blank(self, field_id: Text, spot: Spot) -> Square {
+  @squares.get(key_of(field_id, spot)) else Square {}
+}
 
 // ## For claims
 // These never run, so they don't let other modules read the tables.

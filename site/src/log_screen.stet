@@ -12,6 +12,7 @@ import ./entries { History }
 import ./field_layout { FieldLayout }
 import ./sortings { Breakdown, SortButton, SortingDialog }
 import ./spreadsheets
+import ./tiles { tile_at }
 
 data LoggedSearch {
   id: Text,
@@ -56,7 +57,7 @@ fn searches_in(field: Board, only_unsorted: Bool) -> List<LoggedSearch> {
 }
 
 fn entry_of(field: Board, search: LoggedSearch) -> Entry? {
-  tile = try field.tiles.get(field.grid.position(search.spot))
+  tile = try tile_at(field, search.spot)
   tile.entries.first_where(entry => entry.walker_id == search.walker_id)
 }
 

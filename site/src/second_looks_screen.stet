@@ -12,6 +12,7 @@ import ./field_layout { FieldLayout }
 import ./focus_switch { ViewSwitch }
 import ./ground
 import ./hand_menu { HandMenu }
+import ./tiles { tile_at }
 
 data RankedSquare {
   rank: Int,
@@ -35,8 +36,6 @@ fn RankedSquare.new(rank: Int, look: SecondLook, tile: Tile) -> RankedSquare {
     searched_by: locale.list(searchers),
   }
 }
-
-fn tile_at(field: Board, spot: Spot) -> read Tile? { field.tiles.get(field.grid.position(spot)) }
 
 view SecondLooksScreen(
   id: Text,

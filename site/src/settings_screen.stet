@@ -12,6 +12,7 @@ import ./field_forms { DetailsInputs }
 import ./field_layout { FieldLayout }
 import ./field_map { FieldMap }
 import ./focus_switch { FocusSwitch }
+import ./tiles { tile_at }
 
 view SettingsScreen(id: Text) at "/fields/{id}/settings" in FieldLayout {
   live field = await Server.board.of_field(id)
@@ -21,7 +22,7 @@ view SettingsScreen(id: Text) at "/fields/{id}/settings" in FieldLayout {
   action toggle_left_out(spot: Spot) {
     queue if running
 
-    tile = @field.tiles.get(@field.grid.position(spot)) else return
+    tile = tile_at(@field, spot) else return
     await Server.fields.set_left_out(id, spot, not tile.ground.is_left_out, Press())
   }
 
