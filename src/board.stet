@@ -128,9 +128,6 @@ fn tile(
   spot: Spot,
   saved: Square,
 ) -> Tile {
-  claim result.spot == spot and result.ground.status == saved.status(:all_finds)
-  claim if result.may_claim { not saved.searches.has(viewer.id) }
-
   may_claim = field.is_open and saved.obstacle(viewer.id, now) is none
   Tile {
     spot,
