@@ -1,79 +1,113 @@
 # Empty or Just Unwalked
 
-A survey board for a village archaeology society. An organizer lays a plowed field out in squares. Walkers claim a square, or all that needs walking in a row or a column, and check each off with their count of finds and whether they could see the soil. A live map shows each square as productive, empty, poorly seen or unwalked, and the organizer gets a ranked list of squares that are worth a second look. Once the finds are washed, an organizer sorts them by period, and the map, the list and the squares that walkers are offered can then go by one period alone. The results download as spreadsheets.
+This is a survey board for a village archaeology society. It keeps the squares where nothing was found apart from those that nobody has properly searched.
 
-In the spreadsheets, a poorly seen square's 0s are counts of what was found, and don't say that nothing is there. Read them beside "Clear looks".
+An organizer lays a plowed field out in squares. Walkers claim a square, or all that needs walking in a row or a column. They check each one off with their count of finds, and say whether they could see the soil. A live map then calls each square one of four things:
 
-    ADMIN_EMAIL=you@example.com ADMIN_PASSWORD=a-long-password stet run --watch
+| A square is | when |
+|-|-|
+| Productive | anyone has found anything in it, whatever the visibility. |
+| Empty | two different people have seen its soil clearly, and nobody has found anything. |
+| Poorly seen | it has been searched and nothing was found, but fewer than two people saw its soil clearly. |
+| Unwalked | it has no search that counts. |
 
-Then sign in at http://127.0.0.1:8081, as the first organizer. Invite walkers from People, or let in those who join. `stet run` prints the mail that it would send them, and needs Node 22.15 or later. Any organizer can demote or disable any other.
+The organizer gets a ranked list of the squares that are worth a second look. Once the finds are washed, an organizer sorts them by period. The map, the list and the squares that walkers are offered can then go by one period alone, such as Roman.
 
-NOTES.md has the rules, and what was decided where the spec is silent. Start reading the code at src/square.stet, src/leads.stet and src/rules.stet. The page is in site/.
+The results download from a field's log as spreadsheets. There, a poorly seen square's 0s are counts of what was found, and don't say that nothing is there. Read them beside "Clear looks".
+
+## Try it
+You need Stet, and Node 22.15 or later. Start the server from this folder:
+
+    ADMIN_EMAIL=you@example.com ADMIN_PASSWORD=a-long-password stet run
+
+It takes two people to call a square empty, so you'll play both.
+
+1. Open http://127.0.0.1:8080, and sign in as `you@example.com` with `a-long-password`. You're the first organizer.
+2. Press "Lay out a field", name it Long Acre, and press "Lay it out".
+3. Choose A1 on the map, and press "Claim A1". Enter 0 pieces of pottery, choose "Yes, clearly", and press "Check off A1". The square is now "Poorly seen, one clear look".
+4. Open the same address in a private window, and press "Create an account". Enter `ann@example.com`, the name Ann and the password `another-long-password`, and press "Join".
+5. The server prints its mail instead of sending it, so find the line after "Your code to join" in its terminal. Enter that code, and press "Join" again. Ann is now waiting at the gate.
+6. In your own window, open People and press "Let in".
+7. In Ann's window, open Long Acre, choose A1, and press "Claim A1 for another look". Enter 0, choose "Yes, clearly", and press "Check off A1".
+
+A1 is now called "Empty". Ctrl+C stops the server, and what you've saved stays in the folder data/.
+
+Anyone can make an account as Ann did, and organizers can also invite people from People. Any organizer can demote or disable any other. NOTES.md has the rest of the rules.
+
+## Known limits
+- Two accounts count as two people, so organizers should know whom they let in.
+- Names that only look alike count as different, and a newcomer's name can be padded to look like an address.
+- Saving needs a signal. A report that can't be sent stays on the walker's device, for them to send again.
+- With no signal, leaving the map loses it until the signal is back.
+- The first screen doesn't mention an unsent correction, and one that changes only the note is listed without its square.
+- A search on the wrong square can't be moved, and its walker can't search that square again.
+- "Free it" says that the walker can claim again, even in a closed field.
+- Someone who is turned away stays on People as "Disabled". "Invited" stays even if the link has expired or its mail was refused.
+- On a phone, the notice of squares that a line missed can cover "Check off" until it's dismissed.
 
 ## What's proved
-`stet prove` shows these for every input, in calls that end without a panic. It takes Stet's store and its sign-in on trust.
+`stet prove` shows the following for every input, in calls that end without a panic. It takes Stet's store and its sign-in on trust. The proofs are about the server, so everything on the page is only tested.
 
-The proofs are about the server. That the page sends what someone asked for, and shows truly what came back, is only tested. So is that each request for a change is passed on to the proved function that makes it.
+A square is *free* for a walker if it isn't left out, they haven't searched it, and no claim on it is running. It *needs walking* if it's unwalked or worth a second look, by what the field is looking for.
 
-Below, a square is *free* for a walker if it isn't left out, they haven't searched it, and no claim on it is running. It *needs walking* if it's unwalked or worth a second look, by what the field is looking for.
+### What people are shown
+- A square is called what the table above says, and its counts of finds and clear looks are right. Only each search's latest report counts, and none that's struck out.
+- For one period, a square is productive exactly when it has a find of that period. Failing that, it's "Not sorted yet" if any find is unsorted, and otherwise it goes by the table, leaving aside other kinds of find. Its count of that period's finds is right.
+- The map has each square once, in its place, and the first screen has every field. They agree on what each square is called for all finds.
+- The map lets someone claim a square exactly when the field is open and the square is free for them. It includes the square in a row or a column exactly when it also needs walking.
+- The map and the first screen are told of just those of a person's own claims that have run out.
+- The second looks are all the poorly seen squares, and then the productive or not yet sorted ones that nobody has seen clearly. In each group, those with the most of the view's finds around them come first, and ties go by reading order.
+- A walker is offered the first three second looks that are free for them, and then the two free unwalked squares with the most finds around them. Both go by what the field is looking for, and a closed field has no offers.
+- A search's earlier reports are sent just as they were saved.
+- A newcomer who asks for the fields, a map, offers or earlier reports is refused, and the refusal gives nothing away.
 
-**No change can break these,** even one that's added later (src/rules.stet). They're checked at each save too, and say nothing of what an earlier release saved.
-- While a claim is running, only its walker or an organizer can end it. Until then the square doesn't pass to anyone else or get left out, and its field isn't deleted.
-- Every claim is for 48 hours, and is made in an open field. Only an organizer hands a square over, and only to someone who has been let in, has accepted any invitation and isn't disabled.
-- Only a square's holder adds a search, in their own name and at that moment, though their claim may have run out. No search is removed or redated. Only its walker corrects it, and not while it's struck out. Only an organizer strikes it out or restores it.
-- No saved report is lost or altered. A correction adds a different one after the others, and each keeps the time at which it was saved.
-- Only an organizer changes a search's sorting, in their own name and at that moment, and never while it's struck out. A correction keeps the sorting.
-- Only an organizer changes a field or leaves a square out, no grid ever changes, and nobody who is waiting to be let in changes a square.
+### What no change can do
+These are in src/rules.stet, and also cover changes that are added later. They say nothing of what an earlier release saved.
+- A running claim can be ended only by its walker or an organizer. Until then, its square isn't given to anyone else, left out or deleted.
+- Every claim is for 48 hours, and is made in an open field.
+- Only an organizer hands a square over, and only to someone who has been let in and can sign in.
+- Only a square's holder adds a search, in their own name and at that moment. No search is removed or redated.
+- Only its walker corrects a search, and not while it's struck out. No saved report is lost or altered.
+- Only an organizer strikes out, restores or sorts a search. One that's struck out isn't sorted, and a correction keeps the sorting.
+- Only an organizer changes a field or leaves a square out, and no grid ever changes.
+- Nobody who is waiting to be let in changes a square.
 
-**Each change to a square or a field works exactly when NOTES.md allows it, and saves what was asked for** (src/square_changes.stet and src/field_changes.stet). None alters any other square or field.
-- That covers claiming, giving back, freeing, checking off, correcting, striking out, sorting, and all that organizers do to fields. That a square can be handed to anyone who has been let in and can sign in is only tested.
-- A search is corrected at most 20 times, and never to below what's sorted. Stet's `Edit` is trusted to say whether a correction, or a field's name and directions, came from a form that was out of date.
-- A sorting is saved only from a form that's up to date, and adds up to no more than the count. Under "All finds", it leaves what the square is called, its count and its clear looks as they were.
-
-**Claiming a row or a column takes exactly the right squares** (`hold_line` in src/square_changes.stet).
-- It takes those that the request names, if they're in that line, need walking at that moment and are free for that walker. That the request names just the squares that the walker confirmed is only tested.
-- It works exactly when the walker has been let in, and the field is open and has that line.
-- The new claims all end 48 hours later. Nothing else changes: no search, nothing that a square is called in any view, and no claim that's running.
-- Its answer lists just the squares that it took, and separately the line's named ones that the walker already held.
-
-**Someone in the society is refused a new name exactly when another member has it** (src/names.stet). A newcomer may have any name. As they're let in it's numbered exactly when it's taken, and the numbered name is nobody else's. Capitals and spaces at the ends are ignored, but names that only look alike count as different. Who counts as in the society, that each way of coming into it checks the name, and that the number is the first unused one, are only tested.
-
-**Someone who has been let in isn't sent back to the gate** (`give_role` in src/people.stet, the one function that may change a role).
-
-**These parts of what the server sends** are true of what's saved. Only the latest report of each search counts, and none that's struck out.
-- **What a square is called.** It's empty exactly when two different accounts have searched it in good visibility and nobody has found anything. It's productive exactly when it has a find, and unwalked exactly when it has no search that counts. Its counts of finds and of clear looks are right.
-- **For one period,** a square has no such finds exactly when two different accounts have searched it in good visibility, and every find has been sorted, none as that period. It's not sorted yet exactly when it has an unsorted find and none of that period. It's productive exactly when it has one of that period, and its count of those is right.
-- **The map** has each of the field's squares once, in its place, with what it's called and those counts. It has them for all finds and for the view that's asked for, or else for what the field is looking for. It lets someone claim a square exactly when the field is open and the square is free for them, and offers it with its row and column exactly when it also needs walking.
-- **The first screen** has every field, and calls each square what the map of all finds does.
-- **Claims that have run out.** For the map and for the first screen, a square is flagged exactly when it has a claim of that person's own that has run out. Drawing the mark is only tested.
-- **A search's earlier reports** are sent just as they were saved, to anyone who has been let in.
-- **The second looks** are all the poorly seen squares, and then all the productive or not yet sorted ones that nobody has seen clearly, each once. In each group, those with the most of the view's finds around them come first, and ties go by reading order.
-- **A walker's offers** are the first three second looks that are free for them now, and then the best two unwalked squares that are free for them. Both go by what the field is looking for. A closed field has none.
-- **A newcomer** who asks for the fields, a map, offers or earlier reports is refused, and the refusal gives nothing away (src/outsiders.stet).
+### What each change does
+- Each change to a square or a field works exactly when the rules allow it, saves what was asked for, and alters no other square or field. Stet's `Edit` is trusted to tell whether a form was out of date.
+- A search is corrected at most 20 times, and never to below what's sorted.
+- A sorting is saved only from a form that's up to date, and adds up to no more than the count. It changes nothing about how a square is called or counted for all finds.
+- Claiming a row or a column takes exactly those of the request's squares that are in that line, need walking and are free for that walker. Its answer lists just those, and separately the ones that the walker already held.
+- Someone in the society is refused a new name exactly when another member has it. A newcomer's name is numbered exactly when it's taken, and is then nobody else's.
+- Someone who has been let in isn't sent back to the gate.
 
 ## What's checked as it runs
-- Only an organizer sets someone else's name. A change that breaks this or either of the next two isn't saved.
-- No renaming or invitation gives someone in the society another's name.
+A change that would break one of these isn't saved.
+- Only an organizer sets someone else's name, and no renaming or invitation gives someone in the society another's name.
 - An invitation whose sender is known lasts only while they're an organizer who isn't disabled.
-- No square has a holder who has searched it, and one that's left out has no holder and no search. The type `Square` demands this wherever one is made.
-- A search's sorted finds never add up to more than its latest count. The type `Search` demands this in the same way.
-- Stet's `Staff` keeps everyone but organizers from the second looks and from People.
+- No square is held by someone who has searched it, and one that's left out has no holder and no search.
+- A search's sorted finds never add up to more than its latest count.
+
+Stet's `Staff` also checks each request, to keep everyone but organizers from the second looks and from People.
 
 ## What's only tested
-`stet test --scripts` covers the rest. `--browser` adds a test that presses things at random, and two that a map which is zoomed in follows the keyboard. The gate doesn't run those. The tests of double clicks and taps, and that the map's switch, its key, the longest line's question and the marks on a claim that has run out fit a phone, use Chromium even without it.
+`stet test --scripts` covers the rest, mostly with scenes that run the real page against the real server.
+- The page sends what someone asked for, such as just the squares of a line that they confirmed, and shows truly what came back. That includes the map's drawing, the log, the spreadsheets and the example above.
+- The page copes with late answers, lost replies, double clicks and screens that are out of date, and keeps an unsent report.
+- Each request is passed on to the proved function that makes its change. A square can be handed to anyone who has been let in and can sign in.
+- The server sends the right holders, searches, sortings and marks of correction, and each field's name and directions. The first screen has its fields in order, and lists the right squares as someone's own.
+- Sorting leaves the second looks and the offers in the same order for all finds.
+- Visitors can't tell that a field or a find exists, and newcomers can't by trying a change. Only organizers can see email addresses, or are shown an organizer's buttons.
+- Joining, signing in, invitations and the other changes to accounts work, even on accounts that an earlier release left. Each way into the society checks the name, and a name gets the first free number.
+- The server copes with people who act at once, with crashes and restarts, and with the largest field.
 
-- Everything on the page, including how the map is drawn, its totals, the spreadsheets, whom "Hand to" offers, the narrowed log, that a link keeps its view, a line's buttons, question and answer, that the form for sorting sends what it was opened on and never mixes two sortings, and that a double click changes no square.
-- That a late answer leaves people where they are, that pressing again after a lost reply doesn't bring back the old answer, and that giving a square back asks before it throws a report away.
-- That the first screen opens in Chromium without an error (test/play.sh). That's tried again only if deleting the browser's profile was all that failed, which test/play_tries.sh checks.
-- The holders and searches that the map shows, their sortings and who made them, which searches are marked as corrected, a field's name and directions, who is shown an organizer's buttons, and the first screen's names and order, and which squares it lists as someone's.
-- That sorting leaves the order of the second looks and the offers as it was for all finds. What that order goes by is proved not to change.
-- That visitors can't tell that a field or a find exists, that newcomers can't by trying a change, and that only organizers can tell anyone's email address. The survey's tables are private to src/state.stet, and reading them takes a `Viewer`, which only someone who has been let in can get.
-- Joining, signing in, and what organizers do to accounts, including that each new invitation's sender is saved, and accounts that an earlier release left.
-- People who act at once, screens that are out of date, lost replies, crashes and restarts, and the largest field on the built server.
+Two more tests make long runs of random changes, one to the survey and one to accounts. After each change, they compare the server with a plain model of the rules.
 
-src/long_runs.tests also has four people make 12 runs of 200 random turns in two fields, with waits and restarts. After each turn it compares the server with the plain model in src/model.tests: whether the change was allowed, what a line took, and the maps in each view, the sortings, the earlier reports, the first screen, the offers and the second looks. src/account_runs.tests does the same for accounts, names and invitations, in 8 runs of 120 steps.
+Some tests use Chromium, such as those of double taps and of what fits a phone. Three more run only if you add `--browser`: one presses things at random, and two check that a zoomed map follows the keyboard.
 
-Nothing shows that two accounts are two people, so organizers should know whom they let in. Saving needs a signal: a report that can't be sent stays on the walker's device, and is back in its form when they next open that square, to be sent again.
+## Working on the code
+The server is in src/, the page is in site/, and what they both use is in share/. Start reading at src/square.stet, src/leads.stet and src/rules.stet. AGENTS.md says how the code and the tests are laid out.
+
+`stet run --watch` rebuilds as you edit, and serves the app at http://127.0.0.1:8081. The links in the mail that it prints have port 8080, so change that to 8081 before you open one.
 
 ## Stet's parts
 The page uses the look, data_table, zoomable, gestures, dialog, toasts, menus, tooltips, avatar, relative_time and icons. It leaves these:
