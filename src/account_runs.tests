@@ -1,5 +1,6 @@
 // People make a long run of random changes to accounts, on the real server and on a plain model
-// that's written from NOTES.md. After each, People has to list just what the model has.
+// that's written from README.md and NOTES.md. After each, People has to list just what the model
+// has.
 import random { Rng }
 import server/scenarios { TestClient, checkpoint, kill, start }
 import ./helpers/accounts { accept, id_of, joined_as, mailed_code, rename, signed_in }

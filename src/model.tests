@@ -1,5 +1,5 @@
-// A plain model of the survey, written from SPEC.md and NOTES.md. It calls none of the server's
-// code, so that a slip there can't be in both. long_runs.tests compares the two.
+// A plain model of the survey, written from SPEC.md, README.md and NOTES.md. It calls none of the
+// server's code, so that a slip there can't be in both. long_runs.tests compares the two.
 import ../share/grid { Line, Spot }
 import ../share/periods { Counts }
 import ../share/survey { Focus, Ground, Report, Status }
